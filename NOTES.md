@@ -1,0 +1,14 @@
+# Notes
+
+## Open questions
+- **May an acknowledgment be dropped for delay, or pushed out of a full queue?** SPEC.md says that one is removed only if a later one carries all its information, and this package takes that literally. A queued acknowledgment is never dropped, and nothing queued is pushed out. A full queue refuses arrivals, and those can be acknowledgments.
+- **Whose waits have to stay above target?** Each flow's own. One flow's standing queue never costs another flow a packet for delay.
+- **Does a repeated acknowledgment mean anything?** Not in the header invented here, which reports loss by a bitmap. So an exact repeat replaces the one before it. That would be wrong for TCP.
+
+## Rules that must always hold
+1. An acknowledgment is removed only if a later queued one carries all its information.
+2. Nothing is dropped or marked for delay until waits have stayed above target for a full interval. From then on the pace rises for as long as they stay there.
+3. Surviving packets of each flow keep their order.
+4. Every packet that I hand in comes back exactly once: sent, marked, dropped, replaced or refused.
+5. My game's packets go ahead of other people's uploads, and no upload is starved for it.
+6. Memory is fixed once the queue is made, and a packet takes a small, fixed amount of work.
