@@ -1,7 +1,3 @@
 // A queue for a home gateway's uplink, which keeps games prompt while others fill the line.
 
 pub module
-
-import ./acks
-
-pub type Ack = acks.Ack
