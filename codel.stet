@@ -1,0 +1,128 @@
+// Controlled delay (CoDel, RFC 8289), for the queue of one flow. A signal is a drop or a mark.
+
+must not panic
+
+pub type Period = Duration where it > 0s
+
+// A time, counted from a start of the caller's choice.
+pub type Time = Duration where it >= 0s
+
+pub data Limits { target: Period, interval: Period }
+
+// A packet at the moment that it leaves its queue.
+pub data Sample {
+  now: Time,
+  waited: Duration,
+  // Whether more than one full-size packet's worth is queued behind it. With less, a long wait
+  // comes from a slow line, and a signal wouldn't shorten it.
+  has_backlog: Bool,
+  can_signal: Bool,
+}
+
+type Phase = calm | watching | signaling
+type Pace = u32 where it >= 1
+
+pub type Codel {
+  phase: Phase = :calm,
+  // Signals are interval / sqrt(pace) apart, and each one adds 1 to it.
+  pace: Pace = 1,
+  // The pace at the first signal of the latest spell.
+  first_pace: Pace = 1,
+  slow_since: Time = 0s,
+  next_signal: Time = 0s,
+}
+
+// Takes note of a packet that's leaving, and says whether to drop or mark it.
+pub fn Codel.should_signal(edit self, limits: Limits, sample: Sample) -> Bool {
+  claim if result {
+    sample.can_signal and sample.has_backlog and sample.waited > limits.target
+  }
+
+  // Once the first signal is due, it's given.
+  claim if (old @phase) is :watching and is_slow(limits, sample) and sample.can_signal {
+    result == (sample.now - old @slow_since >= limits.interval)
+  }
+
+  if not is_slow(limits, sample) {
+    @phase = :calm
+    return false
+  }
+
+  match @phase {
+    :calm => {
+      @phase = :watching
+      @slow_since = sample.now
+      return false
+    }
+    :watching => {
+      if sample.now - @slow_since < limits.interval or not sample.can_signal { return false }
+      @start_signaling(limits.interval, sample.now)
+    }
+    :signaling => {
+      if sample.now < @next_signal { return false }
+      if not sample.can_signal {
+        // One signal stays due, but a run of acknowledgments mustn't save up a burst of them.
+        @next_signal = sample.now
+        return false
+      }
+
+      // The pace stops rising after four billion signals in a row.
+      @pace = @pace.saturating_add(1)
+    }
+  }
+
+  @next_signal += gap(limits.interval, @pace)
+  true
+}
+
+fn is_slow(limits: Limits, sample: Sample) -> Bool {
+  sample.waited > limits.target and sample.has_backlog
+}
+
+// A queue that's slow again soon after a spell picks up at about the pace that cured it.
+fn Codel.start_signaling(edit self, interval: Period, now: Time) {
+  is_relapse = @pace > @first_pace and (now - @next_signal) / 16 < interval
+  @pace = if is_relapse { @pace - @first_pace } else { 1 }
+  @first_pace = @pace
+  @next_signal = now
+  @phase = :signaling
+}
+
+// Returns interval / sqrt(pace), rounded up to a microsecond. The root has 15 bits of fraction.
+fn gap(interval: Period, pace: Pace) -> Duration {
+  claim 0s < result <= interval
+
+  root = (Int(pace) << 30).isqrt()
+  (interval.micros().mul_div(1 << 15, root, :ceiling) else never) * 1us
+}
+
+// A law about every run of packets, which ends with `last`. That one is signaled only if all the
+// waits from some packet on were above the target, and that packet left a full interval earlier.
+pub fn is_last_signaled(limits: Limits, earlier: [Sample], last: Sample) -> Bool {
+  claim if result { last.waited > limits.target }
+  claim if result {
+    any start in 0..earlier.size {
+      last.now - earlier[start].now >= limits.interval
+        and every i in start..earlier.size { earlier[i].waited > limits.target }
+    }
+  }
+
+  var codel = Codel {}
+  spec var start = 0
+  for at, sample in earlier {
+    invariant if codel.phase is not :calm {
+      0 <= start < at
+        and earlier[start].now == codel.slow_since
+        and every i in start..at { earlier[i].waited > limits.target }
+    }
+
+    invariant if codel.phase is :signaling {
+      codel.next_signal - codel.slow_since >= limits.interval
+    }
+
+    spec start = if codel.phase is :calm { at } else { start }
+    _ = codel.should_signal(limits, sample)
+  }
+
+  codel.should_signal(limits, last)
+}
