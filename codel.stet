@@ -32,6 +32,8 @@ pub type Codel {
   next_signal: Time = 0s,
 }
 
+pub fn Codel.new() -> Codel { Codel {} }
+
 // Takes note of a packet that's leaving, and says whether to drop or mark it.
 pub fn Codel.should_signal(edit self, limits: Limits, sample: Sample) -> Bool {
   claim if result {
@@ -92,7 +94,8 @@ fn Codel.start_signaling(edit self, interval: Period, now: Time) {
 fn gap(interval: Period, pace: Pace) -> Duration {
   claim 0s < result <= interval
 
-  root = (Int(pace) << 30).isqrt()
+  // Unlike isqrt, this has no loop, so its cost is known.
+  root = (F64(pace).sqrt() * 32_768.0).to_int(1 << 15, 1 << 31) else never
   (interval.micros().mul_div(1 << 15, root, :ceiling) else never) * 1us
 }
 
@@ -107,7 +110,7 @@ pub fn is_last_signaled(limits: Limits, earlier: [Sample], last: Sample) -> Bool
     }
   }
 
-  var codel = Codel {}
+  var codel = Codel()
   spec var start = 0
   for at, sample in earlier {
     invariant if codel.phase is not :calm {

@@ -15,7 +15,7 @@ fn signals(edit codel: Codel, from: Int, to: Int) -> List<Int> {
 }
 
 test "signals start after an interval, and come at a rising pace" {
-  var codel = Codel {}
+  var codel = Codel()
   expect signals(edit codel, 0, 410) == [100, 200, 271, 329, 379]
 }
 
@@ -25,7 +25,7 @@ test "the interval has to be full, to the microsecond" {
 }
 
 test "one short wait, or a queue that's nearly empty, starts the interval again" {
-  var codel = Codel {}
+  var codel = Codel()
   before = each(99, 150)  // Either just before the first signal, or after it.
   _ = signals(edit codel, 0, before)
   relief =
@@ -35,7 +35,7 @@ test "one short wait, or a queue that's nearly empty, starts the interval again"
 }
 
 test "a relapse picks up the old pace, but only if it comes soon" {
-  var codel = Codel {}
+  var codel = Codel()
   _ = signals(edit codel, 0, 410)
   _ = codel.should_signal(limits, Sample { ..slow(410), waited: 0s })
 
@@ -46,7 +46,7 @@ test "a relapse picks up the old pace, but only if it comes soon" {
 }
 
 test "packets that can't be signaled leave one signal due, and not a burst" {
-  var codel = Codel {}
+  var codel = Codel()
   _ = signals(edit codel, 0, each(50, 150))
   for ms in 150..5000 {
     expect not codel.should_signal(limits, Sample { ..slow(ms), can_signal: false })

@@ -7,17 +7,24 @@
 pub module
 
 import cost
-import ./codel
+import ./acks
+import ./codel { Codel }
 import ./scheduler { Scheduler }
 import ./wire { Header }
 
 // A time, counted from a start of your choice.
 pub type Time = codel.Time
 
+pub type Period = codel.Period
 pub type Capacity = u32 where it >= 1
 pub type FlowCount = Size where 1 <= it <= 1 << 16
 
 pub data Settings {
+  // The wait that a flow's packets should get back under.
+  target: Period = 5ms,
+  // How long waits may stay above the target before a packet is dropped or marked. It should be
+  // about the longest usual round trip.
+  interval: Period = 100ms,
   // The most packets that can wait at once.
   capacity: Capacity = 1024,
   // Flows are numbered from 0 up to this, and each has its own queue.
@@ -28,17 +35,35 @@ pub data Settings {
 
 pub type Refusal = no_room | over_mtu | unknown_flow
 
-// What became of a packet that arrived.
-pub type Arrival<T: Owned> = queued | refused(T, Refusal)
+// What became of a packet that arrived. With `replaced` it was queued too, and the item is that of
+// an older acknowledgment that it made redundant.
+pub type Arrival<T: Owned> = queued | replaced(T) | refused(T, Refusal)
 
-// What to do with the next packet, and how long it waited.
-pub type Departure<T: Owned> = empty | send(T, Duration)
+// What to do with the next packet, and how long it waited. For `mark`, pass its bytes to wire.mark
+// and then send it. After a `drop` the line is still free, so call dequeue again.
+pub type Departure<T: Owned> = empty | send(T, Duration) | mark(T, Duration) | drop(T, Duration)
 
 // Each slot is in one linked list, which is either a flow's queue or the free list.
-type Slot<T: Owned> { item: T?, next: u32, size: Size = 0, arrived: Time = 0s }
+type Slot<T: Owned> {
+  item: T?,
+  next: u32,
+  size: Size = 0,
+  arrived: Time = 0s,
+  kind: wire.Kind = :droppable_data,
+}
+
+fn Slot.of(now: Time, header: Header, take item: T) -> Slot<T> {
+  Slot { item, next: 0, size: header.size, arrived: now, kind: header.kind }
+}
 
 // Its first and last slots mean nothing while it has no packets.
-type Flow { first: u32 = 0, last: u32 = 0, packets: u32 = 0 }
+type Flow {
+  first: u32 = 0,
+  last: u32 = 0,
+  packets: u32 = 0,
+  bytes: Size = 0,
+  codel: Codel = Codel(),
+}
 
 pub type Uplink<T: Owned> {
   pub readonly settings: Settings,
@@ -65,6 +90,18 @@ pub fn Uplink.new(settings: Settings = Settings {}) -> Uplink<T> {
 pub fn Uplink.enqueue(edit self, now: Time, header: Header, take item: T) -> Arrival<T> {
   require now >= @time
 
+  // What's given back is an acknowledgment, and the one that takes its place says all that it said.
+  claim if result is :replaced(removed) {
+    (old self).newest_slot(header.flow) is some(before)
+      and @newest_slot(header.flow) is some(after)
+      and identical(before.item, some(removed))
+      and identical(after.item, some(old item))
+      and after.kind == header.kind
+      and before.kind is :ack(older)
+      and header.kind is :ack(newer)
+      and acks.tells_all_of(newer, older)
+  }
+
   claim never allocates
   claim cost.steps() <= 16
 
@@ -73,11 +110,20 @@ pub fn Uplink.enqueue(edit self, now: Time, header: Header, take item: T) -> Arr
   if header.size > @settings.mtu { return :refused(item, :over_mtu) }
 
   edit flow = @flows[header.flow]
+
+  // Only the flow's last packet is replaced. To replace one that has data behind it would either
+  // reorder the flow, or send its news to the back again and again, so that it never left.
+  if flow.packets > 0 and makes_redundant(header.kind, @slots[flow.last].kind) {
+    older = replace(edit @slots[flow.last], Slot.of(now, header, item))
+    flow.bytes += header.size - older.size
+    return :replaced(take older.item else panic("a flow's last slot has a packet"))
+  }
+
   if not has_room(flow.packets, @size, @settings.capacity) { return :refused(item, :no_room) }
 
   at = @first_free
   @first_free = @slots[at].next
-  @slots[at] = Slot { item, next: 0, size: header.size, arrived: now }
+  @slots[at] = Slot.of(now, header, item)
   if flow.packets == 0 {
     flow.first = at
     @scheduler.wake(header.flow)
@@ -87,8 +133,18 @@ pub fn Uplink.enqueue(edit self, now: Time, header: Header, take item: T) -> Arr
 
   flow.last = at
   flow.packets += 1
+  flow.bytes += header.size
   @size += 1
   :queued
+}
+
+fn makes_redundant(arriving: wire.Kind, queued: wire.Kind) -> Bool {
+  arriving is :ack(newer) and queued is :ack(older) and newer.covers(older)
+}
+
+spec fn Uplink.newest_slot(self, number: u16) -> Slot<T>? {
+  flow = try @flows.get(number)
+  if flow.packets > 0 { @slots.get(flow.last) } else { none }
 }
 
 // A flow with fewer packets than this may use the last eighth of the slots.
@@ -111,6 +167,7 @@ fn has_room(flow_packets: u32, all_packets: u32, capacity: Capacity) -> Bool {
 pub fn Uplink.dequeue(edit self, now: Time) -> Departure<T> {
   require now >= @time
 
+  claim if result is :drop(_, waited) | :mark(_, waited) { waited > @settings.target }
   claim never allocates
   claim cost.steps() <= 16
 
@@ -121,10 +178,25 @@ pub fn Uplink.dequeue(edit self, now: Time) -> Departure<T> {
   item = slot.item.take() else panic("a flow that's in line has a packet")
   flow.first = slot.next
   flow.packets -= 1
+  flow.bytes -= slot.size
   slot.next = @first_free
   @first_free = at
   @size -= 1
 
+  waited = now - slot.arrived
+  is_signaled = flow.codel.should_signal(
+    codel.Limits { target: @settings.target, interval: @settings.interval },
+    codel.Sample {
+      now,
+      waited,
+      has_backlog: flow.bytes > @settings.mtu,
+      can_signal: slot.kind is :droppable_data | :markable_data,
+    },
+  )
+
+  // A drop doesn't use the flow's turn. There's a backlog behind it, so the flow stays in line.
+  if is_signaled and slot.kind is :droppable_data { return :drop(item, waited) }
+
   @scheduler.charge(slot.size, flow.packets > 0)
-  :send(item, now - slot.arrived)
+  if is_signaled { :mark(item, waited) } else { :send(item, waited) }
 }

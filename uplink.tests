@@ -64,3 +64,123 @@ test "every slot can be used, again and again" {
     expect drain(edit queue) == List.filled_by(capacity, flow => flow)
   }
 }
+
+fn ack(flow: u16, first_missing: u32, send_limit: u32 = 1000) -> Header {
+  Header { flow, size: 28, kind: :ack(wire.Ack { connection: 1, first_missing, send_limit }) }
+}
+
+// Sends a packet every 10 ms until the queue is empty, and lists the drops and marks.
+fn signals(edit queue: Uplink<Int>) -> List<Text> {
+  var found = List<Text>(), now = queue.time + 10ms
+  loop {
+    match queue.dequeue(now) {
+      :empty => return found
+      :send(_, _) => {}
+      :mark(item, _) => found.push("mark {item} at {now}")
+      :drop(item, _) => {
+        found.push("drop {item} at {now}")
+        continue
+      }
+    }
+
+    now += 10ms
+  }
+}
+
+test "a standing queue loses packets at a rising pace, from one interval on" {
+  var queue = small(128)
+  _ = offer(edit queue, full_size(1), 0, 45)
+  expect signals(edit queue) == [
+    "drop 10 at 110ms", "drop 21 at 210ms", "drop 30 at 290ms", "drop 36 at 340ms",
+    "drop 42 at 390ms",
+  ]
+}
+
+test "a sender that heeds marks gets those instead" {
+  var queue = small(128)
+  _ = offer(edit queue, Header { ..full_size(1), kind: :markable_data }, 0, 32)
+  expect signals(edit queue) == ["mark 10 at 110ms", "mark 20 at 210ms", "mark 28 at 290ms"]
+}
+
+test "a burst that clears within an interval loses nothing" {
+  var queue = small()
+  for _ in 0..5 {
+    _ = offer(edit queue, full_size(1), 0, 12)
+    expect signals(edit queue) == []
+  }
+}
+
+test "a stalled line isn't a standing queue until waits have been seen to stay long" {
+  var queue = small()
+  _ = offer(edit queue, full_size(1), 0, 9)
+  expect queue.dequeue(1h) == :send(0, 1h)
+  expect queue.dequeue(1h + 99ms) == :send(1, 1h + 99ms)
+  expect queue.dequeue(1h + 100ms) == :drop(2, 1h + 100ms)
+}
+
+test "one flow's standing queue costs another flow nothing" {
+  var queue = small(128)
+  _ = offer(edit queue, full_size(1), 0, 30)
+  expect queue.dequeue(10ms) is :send(0, _) and queue.dequeue(110ms) is :drop(1, _)
+  _ = offer(edit queue, full_size(2), 100, 105)
+  expect queue.dequeue(1s) is :send(100, _)
+}
+
+test "acknowledgments are never dropped or marked, however long they wait" {
+  var queue = small(1024)
+  for item in 0..400 {
+    // Each lowers the limit, so none is redundant.
+    readable = ack(1, 5, send_limit: u32(1000 - item))
+    header = if item % 2 == 0 { readable } else { Header { ..readable, kind: :opaque_ack } }
+    expect queue.enqueue(0s, header, item) == :queued
+  }
+
+  expect signals(edit queue) == []
+}
+
+test "a run of acknowledgments leaves as its newest" {
+  var queue = small()
+  expect queue.enqueue(0ms, ack(1, 10), 0) == :queued
+  expect queue.enqueue(1ms, ack(1, 12), 1) == :replaced(0)
+  expect queue.enqueue(2ms, ack(1, 12), 2) == :replaced(1)
+  expect queue.dequeue(5ms) == :send(2, 3ms)
+
+  // One that has been sent is out of reach.
+  expect queue.enqueue(6ms, ack(1, 14), 3) == :queued
+}
+
+test "an acknowledgment stays if the next packet doesn't say all that it says" {
+  var queue = small()
+  _ = queue.enqueue(0s, ack(1, 10), 0)
+  next = each(ack(1, 9), ack(1, 11, send_limit: 999), ack(2, 11), game(1), Header {
+    ..ack(1, 11),
+    kind: :opaque_ack,
+  })
+
+  expect queue.enqueue(0s, next, 1) == :queued
+  expect drain(edit queue) == [0, 1]
+}
+
+test "data and opaque acknowledgments are never replaced" {
+  var queue = small()
+  _ = queue.enqueue(0s, each(game(1), Header { ..ack(1, 10), kind: :opaque_ack }), 0)
+  expect queue.enqueue(0s, ack(1, 11), 1) == :queued
+}
+
+test "an acknowledgment with data behind it keeps its place" {
+  var queue = small()
+  for item, header in [ack(1, 10), full_size(1), ack(1, 11), ack(1, 12), full_size(1)] {
+    _ = queue.enqueue(0s, header, item)
+  }
+
+  expect drain(edit queue) == [0, 1, 3, 4]
+}
+
+test "a full queue still takes an acknowledgment that replaces one" {
+  var queue = small(1)
+  _ = queue.enqueue(0s, ack(1, 10), 0)
+  expect queue.enqueue(0s, ack(1, 9), 1) == :refused(1, :no_room)
+  expect queue.enqueue(0s, Header { ..ack(1, 11), size: 1501 }, 2) == :refused(2, :over_mtu)
+  expect queue.enqueue(0s, ack(1, 11), 3) == :replaced(0)
+  expect drain(edit queue) == [3]
+}
