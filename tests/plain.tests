@@ -1,0 +1,137 @@
+// A slow and obvious version of the queue, made of lists. It calls none of the package's code.
+import uplink { Arrival, Departure, Settings }
+import uplink/wire { Ack, Header }
+
+data Waiting { item: Int, header: Header, arrived: Duration }
+
+// The delay fields have their names from RFC 8289.
+data Flow {
+  credit: Int = 1,
+  round: Int = 0,
+  first_above_time: Duration? = none,
+  dropping: Bool = false,
+  drop_next: Duration = 0s,
+  count: Int = 0,
+  last_count: Int = 0,
+}
+
+pub type Plain {
+  settings: Settings,
+  waiting: List<Waiting> = [],
+  flows: List<Flow>,
+  // The flows that have packets, by the order in which they got in line.
+  sparse: List<u16> = [],
+  others: List<u16> = [],
+  round: Int = 0,
+}
+
+pub fn Plain.new(settings: Settings) -> Plain {
+  Plain { settings, flows: List.filled(settings.flows, Flow {}) }
+}
+
+fn reports(ack: Ack, number: Int) -> Bool {
+  bit = number - ack.first_missing - 1
+  number < ack.first_missing or (0 <= bit < 64 and ((ack.arrived_after >> bit) & 1) == 1)
+}
+
+pub fn says_all_of(later: Header, earlier: Header) -> Bool {
+  :ack(newer) = later.kind else return false
+  :ack(older) = earlier.kind else return false
+  for number in Int(newer.first_missing)..Int(older.first_missing) + 65 {
+    if reports(older, number) and not reports(newer, number) { return false }
+  }
+
+  later.flow == earlier.flow
+    and newer.connection == older.connection
+    and newer.send_limit >= older.send_limit
+    and newer.marks_seen >= older.marks_seen
+}
+
+pub fn Plain.enqueue(edit self, now: Duration, header: Header, item: Int) -> Arrival<Int> {
+  if header.flow >= @settings.flows { return :refused(item, :unknown_flow) }
+  if header.size > @settings.mtu { return :refused(item, :over_mtu) }
+
+  packet = Waiting { item, header, arrived: now }
+  if @waiting.find_last_where(other => other.header.flow == header.flow) is some(at)
+      and says_all_of(header, @waiting[at].header) {
+    @waiting.push(packet)
+    return :replaced(@waiting.remove(at).item)
+  }
+
+  held = @waiting.count(other => other.header.flow == header.flow)
+  free = Int(@settings.capacity) - @waiting.size
+  if held >= free or (held >= 4 and held >= free - @settings.capacity / 8) {
+    return :refused(item, :no_room)
+  }
+
+  if @waiting.is_empty() { @round += 1 }
+  if held == 0 { @line_up(header.flow) }
+  @waiting.push(packet)
+  :queued
+}
+
+fn Plain.line_up(edit self, number: u16) {
+  edit flow = @flows[number]
+  if flow.credit <= 0 and flow.round >= @round - 1 {
+    flow = Flow { ..flow, round: flow.round + 1, credit: flow.credit + @settings.mtu }
+    @others.push(number)
+  } else {
+    if flow.round != @round { flow = Flow { ..flow, round: @round, credit: @settings.mtu } }
+    @sparse.push(number)
+  }
+}
+
+pub fn Plain.dequeue(edit self, now: Duration) -> Departure<Int> {
+  number = @sparse.first() else @others.min_by(other => @flows[other].round) else return :empty
+  @round = @flows[number].round
+  at = @waiting.find_where(other => other.header.flow == number) else panic("it has no packet")
+  packet = @waiting.remove(at)
+  waited = now - packet.arrived
+  backlog = @waiting.sum(other => if other.header.flow == number { other.header.size } else { 0 })
+  is_above = waited > @settings.target and backlog > @settings.mtu
+  is_data = packet.header.kind is :droppable_data | :markable_data
+  is_signaled = @flows[number].control(now, @settings.interval, is_above, is_data)
+  if is_signaled and packet.header.kind is :droppable_data { return :drop(packet.item, waited) }
+
+  @flows[number].credit -= packet.header.size
+  if backlog == 0 or @flows[number].credit <= 0 {
+    @sparse.retain(other => other != number)
+    @others.retain(other => other != number)
+    if backlog > 0 { @line_up(number) }
+  }
+
+  if is_signaled { :mark(packet.item, waited) } else { :send(packet.item, waited) }
+}
+
+fn Flow.control(
+  edit self,
+  now: Duration,
+  interval: Duration,
+  is_above: Bool,
+  is_data: Bool,
+) -> Bool {
+  @first_above_time = if is_above { @first_above_time else now + interval } else { none }
+  if not (@first_above_time is some(time) and now >= time) {
+    @dropping = false
+    return false
+  }
+
+  if not is_data {
+    if @dropping { @drop_next = max(@drop_next, now) }
+    return false
+  }
+
+  if @dropping {
+    if now < @drop_next { return false }
+    @count += 1
+  } else {
+    delta = @count - @last_count
+    @count = if delta > 1 and now - @drop_next < interval * 16 { delta } else { 1 }
+    @last_count = @count
+    @drop_next = now
+    @dropping = true
+  }
+
+  @drop_next += (interval.micros() << 15).ceil_div((@count << 30).isqrt()) * 1us
+  true
+}

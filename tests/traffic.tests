@@ -1,0 +1,164 @@
+// Runs random traffic through the queue. Each answer is compared with the plain version's, and the
+// whole history is held to the rules, without regard to how either version works.
+import random
+import uplink { Departure, Settings, Uplink }
+import uplink/wire { Ack, Header, Kind }
+import ./plain { Plain, says_all_of }
+
+type Fate = waiting | refused | replaced(Int) | left
+data Packet { header: Header, arrived: Duration, fate: Fate }
+data Wait { until: Duration, length: Duration }
+
+type Trial {
+  settings: Settings,
+  queue: Uplink<Int>,
+  plain: Plain,
+  now: Duration = 0s,
+  // A packet's item is its position here.
+  packets: List<Packet> = [],
+  // For each flow, the packet that left last and the waits of all that have left.
+  latest: Map<u16, Int> = Map(),
+  waits: Map<u16, List<Wait>> = Map(),
+  outcomes: Map<Text, Int> = Map(),
+}
+
+fn Trial.arrive(edit self, header: Header) {
+  item = @packets.size
+  arrival = @queue.enqueue(@now, header, item)
+  expect arrival == @plain.enqueue(@now, header, item)
+  @outcomes.increment(arrival.name)
+  @packets.push(Packet { header, arrived: @now, fate: :waiting })
+  match arrival {
+    :queued => {}
+    :refused(given_back, _) => {
+      expect given_back == item
+      @settle(item, :refused)
+    }
+    :replaced(older) => {
+      expect older < item and says_all_of(header, @packets[older].header)
+      @settle(older, :replaced(item))
+    }
+  }
+
+  expect @queue.size <= @settings.capacity
+}
+
+fn Trial.depart(edit self) {
+  departure = @queue.dequeue(@now)
+  expect departure == @plain.dequeue(@now)
+  @outcomes.increment(departure.name)
+  :send(item, waited) | :mark(item, waited) | :drop(item, waited) = departure else {
+    expect @queue.size == 0
+    return
+  }
+
+  @settle(item, :left)
+  Packet { header, arrived, .. } = @packets[item]
+  expect waited == @now - arrived
+  expect item > (@latest.get(header.flow) else -1)
+  @latest[header.flow] = item
+  @waits.get_or_insert(header.flow, []).push(Wait { until: @now, length: waited })
+
+  if departure is :mark(_, _) {
+    expect header.kind == :markable_data and @has_stayed_slow(header.flow)
+  }
+
+  if departure is :drop(_, _) {
+    expect header.kind == :droppable_data and @has_stayed_slow(header.flow)
+  }
+}
+
+// No packet comes back twice.
+fn Trial.settle(edit self, item: Int, fate: Fate) {
+  expect @packets[item].fate == :waiting
+  @packets[item].fate = fate
+}
+
+fn Trial.has_stayed_slow(self, flow: u16) -> Bool {
+  for wait in reverse @waits[flow] {
+    if wait.length <= @settings.target { return false }
+    if @now - wait.until >= @settings.interval { return true }
+  }
+
+  false
+}
+
+// Every packet has come back, and what a replaced acknowledgment said went out in the end.
+fn Trial.finish(edit self) {
+  while @queue.size > 0 {
+    @now += 1ms
+    @depart()
+  }
+
+  for packet in @packets {
+    var heir = packet
+    while heir.fate is :replaced(item) { heir = @packets[item] }
+    expect heir.fate != :waiting
+    if packet.fate is :replaced(_) {
+      expect heir.fate == :left and says_all_of(heir.header, packet.header)
+    }
+  }
+}
+
+// Flow 0 mostly has acknowledgments, and flow 1 data. The last flow's number is out of range.
+fn random_header(edit rng: random.Rng, settings: Settings, progress: u32) -> Header {
+  flow = u16(if rng.chance(0.7) { rng.below(2) } else { rng.below(settings.flows + 1) })
+  kind: Kind = if rng.chance(if flow == 0 { 0.8 } else { 0.15 }) {
+    if rng.chance(0.1) { :opaque_ack } else { :ack(random_ack(edit rng, progress)) }
+  } else if rng.chance(0.5) {
+    :markable_data
+  } else {
+    :droppable_data
+  }
+
+  size = if rng.chance(0.5) {
+    12 + rng.below(settings.mtu - 10)
+  } else {
+    [28, settings.mtu][rng.below(2)]
+  }
+
+  Header { flow, size, kind }
+}
+
+// Acknowledgments mostly move forward, but any part of one may go back.
+fn random_ack(edit rng: random.Rng, progress: u32) -> Ack {
+  Ack {
+    connection: u32(rng.chance(0.05)),
+    first_missing: progress + u32(rng.below(4)),
+    arrived_after: if rng.chance(0.3) { rng.next() >> rng.below(64) } else { 0 },
+    send_limit: progress + u32(rng.below(4)),
+    marks_seen: u32(rng.chance(0.05)),
+  }
+}
+
+// The load changes every so often, so that queues build up, stand and drain.
+fn run(seed: Int, capacity: u32, steps: Int) -> Trial {
+  settings = Settings { target: 2ms, interval: 10ms, capacity, flows: 6, mtu: 200 }
+  var trial = Trial { settings, queue: Uplink<Int>.new(settings), plain: Plain(settings) }
+  var rng = random.new(seed), load = 0.7
+  for step in 0..steps {
+    if rng.chance(0.01) { load = 0.3 + 0.5 * rng.float() }
+    trial.now += if rng.chance(0.002) { 200ms } else { rng.below(3) * 500us }
+    if rng.chance(load) {
+      trial.arrive(random_header(edit rng, settings, u32(step)))
+    } else {
+      trial.depart()
+    }
+  }
+
+  trial.finish()
+  trial
+}
+
+type SmallCapacity = u32 where 1 <= it <= 80
+
+test "any traffic keeps the rules" (seed: Int, capacity: SmallCapacity) {
+  expect run(seed, capacity, 600).queue.size == 0
+}
+
+test "a long run keeps the rules, and has every outcome many times" {
+  outcomes = run(each(1, 2, 3), 64, 20_000).outcomes
+  for name in ["queued", "replaced", "refused", "empty", "send", "mark", "drop"] {
+    expect (outcomes.get(name) else 0) >= 50
+  }
+}
