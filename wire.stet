@@ -110,6 +110,12 @@ pub fn is_marked(packet: [u8]) -> Bool {
   (packet[1] & marked_flag) != 0
 }
 
+pub fn data_number(packet: [u8]) -> u32 {
+  require packet.size >= header_size
+
+  packet.load_be32(8)
+}
+
 // Returns the header of a data packet. Its payload goes after it.
 pub fn data_header(
   flow: u16,

@@ -22,7 +22,7 @@ test "data reads back, with or without a mark" (flow: u16, heeds_marks: Bool, pa
   var packet = concat([data_header(flow, 1, 2, heeds_marks)[..], payload[..]])
   kind: Kind = if heeds_marks { :markable_data } else { :droppable_data }
   expect read_header(packet) == Header { flow, size: 12 + payload.size, kind }
-  expect not is_marked(packet)
+  expect not is_marked(packet) and data_number(packet) == 2
 
   mark(edit packet)
   expect is_marked(packet) and packet[12..] == payload
