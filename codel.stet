@@ -94,7 +94,7 @@ fn Codel.start_signaling(edit self, interval: Period, now: Time) {
 fn gap(interval: Period, pace: Pace) -> Duration {
   claim 0s < result <= interval
 
-  // Unlike isqrt, this has no loop, so its cost is known.
+  // Unlike isqrt, this has no loop.
   root = (F64(pace).sqrt() * 32_768.0).to_int(1 << 15, 1 << 31) else never
   (interval.micros().mul_div(1 << 15, root, :ceiling) else never) * 1us
 }

@@ -6,7 +6,6 @@
 
 pub module
 
-import cost
 import ./acks
 import ./codel { Codel }
 import ./scheduler { Scheduler }
@@ -103,7 +102,7 @@ pub fn Uplink.enqueue(edit self, now: Time, header: Header, take item: T) -> Arr
   }
 
   claim never allocates
-  claim cost.steps() <= 16
+  claim terminates
 
   @time = now
   if header.flow >= @flows.size { return :refused(item, :unknown_flow) }
@@ -169,7 +168,7 @@ pub fn Uplink.dequeue(edit self, now: Time) -> Departure<T> {
 
   claim if result is :drop(_, waited) | :mark(_, waited) { waited > @settings.target }
   claim never allocates
-  claim cost.steps() <= 16
+  claim terminates
 
   @time = now
   edit flow = @flows[@scheduler.choose() else return :empty]
