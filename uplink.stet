@@ -146,6 +146,10 @@ spec fn Uplink.newest_slot(self, number: u16) -> Slot<T>? {
   if flow.packets > 0 { @slots.get(flow.last) } else { none }
 }
 
+spec fn Uplink.holds(self, item: T, kind: wire.Kind) -> Bool {
+  any slot in @slots { identical(slot.item, some(item)) and slot.kind == kind }
+}
+
 // A flow with fewer packets than this may use the last eighth of the slots.
 const short_queue = 4
 
@@ -167,6 +171,12 @@ pub fn Uplink.dequeue(edit self, now: Time) -> Departure<T> {
   require now >= @time
 
   claim if result is :drop(_, waited) | :mark(_, waited) { waited > @settings.target }
+
+  // An acknowledgment is never dropped or marked, and nor is a mark wasted on a sender that ignores
+  // it.
+  claim if result is :drop(item, _) { (old self).holds(item, :droppable_data) }
+  claim if result is :mark(item, _) { (old self).holds(item, :markable_data) }
+
   claim never allocates
   claim terminates
 

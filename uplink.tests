@@ -184,3 +184,20 @@ test "a full queue still takes an acknowledgment that replaces one" {
   expect queue.enqueue(0s, ack(1, 11), 3) == :replaced(0)
   expect drain(edit queue) == [3]
 }
+
+test "every flow number can have packets waiting at once" {
+  flows = 1 << 16
+  var queue = Uplink<Int>.new(Settings { capacity: 1 << 18 })
+  for item in 0..3 * flows {
+    expect queue.enqueue(0s, full_size(u16(item % flows)), item) == :queued
+  }
+
+  expect drain(edit queue) == List.filled_by(3 * flows, item => item)
+}
+
+test "the latest time and the longest interval don't bring a drop forward" {
+  end = (1 << 60) * 1us
+  var queue = Uplink<Int>.new(Settings { interval: end, flows: 2 })
+  _ = offer(edit queue, full_size(1), 0, 9)
+  expect queue.dequeue(1s) == :send(0, 1s) and queue.dequeue(end) == :send(1, end)
+}

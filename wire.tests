@@ -45,3 +45,8 @@ test "a short packet is rejected" {
 }
 
 test "an unknown type is rejected" { expect read_header([u8(2); 28]) fails :unknown_type(2) }
+
+test "a rejection says what's wrong" {
+  expect "{Malformed.truncated}" == "the packet ends inside its header"
+  expect "{Malformed.unknown_type(9)}" == "the packet has the unknown type 9"
+}
