@@ -12,3 +12,14 @@
 4. Every packet that I hand in comes back exactly once: sent, marked, dropped, replaced or refused.
 5. My game's packets go ahead of other people's uploads, and no upload is starved for it.
 6. Memory is fixed once the queue is made, and a packet takes a small, fixed amount of work.
+
+## Other rules
+- A flow may grow only while it holds fewer slots than are free. The last eighth of the slots is kept for flows with fewer than four packets. Past that, its arrivals are refused.
+- An acknowledgment that replaces another gets in even if the queue is full.
+- An acknowledgment with another packet of its flow behind it is kept, so that data can't hold its news back for ever.
+- An acknowledgment's wait starts when it arrives, and not when the one that it replaced did.
+- A flow with no more than one `mtu` of bytes behind a packet isn't slow, however long that packet waited. A wait of exactly the target isn't slow either.
+- A sender that heeds marks is never dropped for delay. If it doesn't slow down, it only meets the limit on room.
+- If a drop or a mark is due when an acknowledgment leaves, it falls on the flow's next data packet, provided that the queue is still slow.
+- A flow that's slow again within 16 intervals picks up at about its earlier pace.
+- Shares go by flow, and not by device, so a device with more flows gets more.
