@@ -3,6 +3,7 @@
 import random
 import uplink { Departure, Settings, Uplink }
 import uplink/wire { Ack, Header, Kind }
+import ../bench/household/traffic as household
 import ./plain { Plain, says_all_of }
 
 type Fate = waiting | refused | replaced(Int) | left
@@ -20,6 +21,10 @@ type Trial {
   latest: Map<u16, Int> = Map(),
   waits: Map<u16, List<Wait>> = Map(),
   outcomes: Map<Text, Int> = Map(),
+}
+
+fn Trial.new(settings: Settings) -> Trial {
+  Trial { settings, queue: Uplink<Int>.new(settings), plain: Plain(settings) }
 }
 
 fn Trial.arrive(edit self, header: Header) {
@@ -43,13 +48,13 @@ fn Trial.arrive(edit self, header: Header) {
   expect @queue.size <= @settings.capacity
 }
 
-fn Trial.depart(edit self) {
+fn Trial.depart(edit self) -> ignorable Departure<Int> {
   departure = @queue.dequeue(@now)
   expect departure == @plain.dequeue(@now)
   @outcomes.increment(departure.name)
   :send(item, waited) | :mark(item, waited) | :drop(item, waited) = departure else {
     expect @queue.size == 0
-    return
+    return departure
   }
 
   @settle(item, :left)
@@ -66,6 +71,8 @@ fn Trial.depart(edit self) {
   if departure is :drop(_, _) {
     expect header.kind == :droppable_data and @has_stayed_slow(header.flow)
   }
+
+  departure
 }
 
 // No packet comes back twice.
@@ -134,8 +141,7 @@ fn random_ack(edit rng: random.Rng, progress: u32) -> Ack {
 // The load changes every so often, so that queues build up, stand and drain.
 fn run(seed: Int, capacity: u32, steps: Int) -> Trial {
   settings = Settings { target: 2ms, interval: 10ms, capacity, flows: 6, mtu: 200 }
-  var trial = Trial { settings, queue: Uplink<Int>.new(settings), plain: Plain(settings) }
-  var rng = random.new(seed), load = 0.7
+  var trial = Trial(settings), rng = random.new(seed), load = 0.7
   for step in 0..steps {
     if rng.chance(0.01) { load = 0.3 + 0.5 * rng.float() }
     trial.now += if rng.chance(0.002) { 200ms } else { rng.below(3) * 500us }
@@ -161,4 +167,67 @@ test "a long run keeps the rules, and has every outcome many times" {
   for name in ["queued", "replaced", "refused", "empty", "send", "mark", "drop"] {
     expect (outcomes.get(name) else 0) >= 50
   }
+}
+
+// Three regular flows, whose numbers end in the same byte, fall silent now and then. Meanwhile a
+// crowd of others comes and goes, so a flow often returns to a share or a pace that it left behind.
+fn run_with_crowd(seed: Int, crowd: Size, steps: Int) -> Trial {
+  settings = Settings { target: 1ms, interval: 4ms, capacity: 500, mtu: 200 }
+  var trial = Trial(settings), rng = random.new(seed), load = 0.6, crowd_share = 0.0
+  numbers = List.filled_by(crowd, _ => u16(rng.below(1 << 16)))
+  for step in 0..steps {
+    if rng.chance(0.01) {
+      load = [0.1, 0.4, 0.6, 0.8][rng.below(4)]
+      crowd_share = [0.0, 0.2, 1.0][rng.below(3)]
+    }
+
+    trial.now += rng.below(3) * 200us
+    if not rng.chance(load) {
+      trial.depart()
+      continue
+    }
+
+    flow = if rng.chance(crowd_share) { numbers[rng.below(crowd)] } else { u16(256 * rng.below(3)) }
+    trial.arrive(Header { ..random_header(edit rng, settings, u32(step)), flow })
+  }
+
+  trial.finish()
+  trial
+}
+
+type Crowd = Size where 1 <= it <= 2000
+
+test "any traffic with a crowd of flows keeps the rules" (seed: Int, crowd: Crowd) {
+  expect run_with_crowd(seed, crowd, 800).queue.size == 0
+}
+
+test "a long run with a crowd keeps the rules, and has every outcome many times" {
+  outcomes = run_with_crowd(1, each(20, 2000), 20_000).outcomes
+  for name in ["queued", "replaced", "refused", "empty", "send", "mark", "drop"] {
+    expect (outcomes.get(name) else 0) >= 50
+  }
+}
+
+test "the benchmark's household keeps the rules" {
+  traffic = household.Traffic(1s, seed: 1)
+  var trial = Trial(Settings {}), line_free_at = 0s
+  for packet in traffic.packets {
+    now = Int(packet.micros) * 1us
+    while line_free_at < now {
+      trial.now = line_free_at
+      line_free_at = match trial.depart() {
+        :empty => now
+        :send(item, _) | :mark(item, _) => {
+          line_free_at + 8s * traffic.packets[item].size / household.line_bits_per_second
+        }
+        :drop(_, _) => line_free_at
+      }
+    }
+
+    trial.now = now
+    trial.arrive(wire.read_header(traffic.bytes[packet.start..Int(packet.start) + packet.size]))
+  }
+
+  trial.finish()
+  expect trial.outcomes["replaced"] > 15_000 and trial.outcomes["drop"] > 0
 }
