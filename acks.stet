@@ -32,10 +32,12 @@ fn Ack.reports_arrivals_of(self, older: Ack) -> Bool {
     if has_arrived(older, number) { has_arrived(self, number) }
   }
 
-  advance = Int(@first_missing) - Int(older.first_missing)
   prove not has_arrived(self, @first_missing)
-  prove if advance < 0 { has_arrived(older, @first_missing) }
-  if advance < 0 { return false }
+  prove if @first_missing < older.first_missing { has_arrived(older, @first_missing) }
+  if @first_missing < older.first_missing { return false }
+  if older.arrived_after == 0 { return true }  // Few acknowledgments report a gap.
+
+  advance = Int(@first_missing) - Int(older.first_missing)
   if advance > 64 { return true }
 
   // The newer one's bitmap, lined up with the older one's.

@@ -67,31 +67,32 @@ pub fn read_header(packet: [u8]) -> Header fails Malformed {
 
   claim never allocates
 
-  if packet.size < header_size { fail :truncated }
-  kind: Kind = match packet[0] {
-    wire.data_type => if (packet[1] & heeds_marks_flag) != 0 {
-      :markable_data
-    } else {
-      :droppable_data
-    }
-    wire.ack_type => read_ack(packet)
-    else => fail :unknown_type(packet[0])
+  // Most packets on an uplink are plain acknowledgments. One load tests the type and the flags.
+  if packet.size == ack_size and packet.load_le16(0) == ack_type {
+    return Header { flow: packet.load_be16(2), size: ack_size, kind: :ack(read_ack(packet)) }
   }
 
-  Header { flow: packet.load_be16(2), size: packet.size, kind }
+  if packet.size < header_size { fail :truncated }
+  if packet[0] == data_type {
+    kind: Kind = if (packet[1] & heeds_marks_flag) != 0 { :markable_data } else { :droppable_data }
+    return Header { flow: packet.load_be16(2), size: packet.size, kind }
+  }
+
+  if packet[0] != ack_type { fail :unknown_type(packet[0]) }
+  if packet.size < ack_size { fail :truncated }
+  Header { flow: packet.load_be16(2), size: packet.size, kind: :opaque_ack }
 }
 
-fn read_ack(packet: [u8]) -> Kind fails Malformed {
-  if packet.size < ack_size { fail :truncated }
-  if packet.size > ack_size or packet[1] != 0 { return :opaque_ack }
+fn read_ack(packet: [u8]) -> Ack {
+  require packet.size == ack_size
 
-  :ack(Ack {
+  Ack {
     connection: packet.load_be32(4),
     first_missing: packet.load_be32(8),
     arrived_after: packet.load_be64(12),
     send_limit: packet.load_be32(20),
     marks_seen: packet.load_be32(24),
-  })
+  }
 }
 
 // Sets the congestion mark, which asks the packet's sender to slow down.
