@@ -6,86 +6,103 @@
 // Here it remembers the round instead. So a game can go first with every packet until its quantum
 // is spent, and every flow in line has a packet and some credit, so that no call needs a loop.
 
-type Share {
-  // The last round that the flow has been given a quantum for.
-  round: Int = 0,
-  // The bytes that are left of that quantum. A flow's last packet in a turn may overdraw it.
-  credit: Int = 1,
-  // The flow behind this one in its line.
-  next: u16 = 0,
+// What a flow may still send. The caller keeps it with the rest of the flow's state.
+pub type Share {
+  // The bytes that are left of its quantum. A flow's last packet in a turn may overdraw it.
+  credit: Int = 0,
+  // If the flow isn't in line, the last round in which that credit, or that debt, still counts.
+  until: Int = 0,
 }
 
-// A linked list of flows. Its ends mean nothing while it's empty.
-type Line { first: u16 = 0, last: u16 = 0, is_empty: Bool = true }
+pub fn Share.new() -> Share { Share {} }
+
+// A ring of flows. Its two positions only count up, and wrap around.
+type Line { flows: List<u16>, mask: u32, head: u32 = 0, tail: u32 = 0 } where mask < flows.size
+
+fn Line.new(most_flows: FlowCount) -> Line {
+  size = 1 << (most_flows - 1).bit_width()
+  Line { flows: List.filled(size, u16(0)), mask: u32(size - 1) }
+}
+
+fn Line.is_empty(self) -> Bool { @head == @tail }
+fn Line.first(self) -> u16 { @flows[@head & @mask] }
+fn Line.pop(edit self) { @head +%= 1 }
+
+fn Line.push(edit self, flow: u16) {
+  at = @tail & @mask
+  @tail +%= 1
+  @flows[at] = flow
+}
+
+pub type FlowCount = Size where 1 <= it <= 1 << 16
 
 pub type Scheduler {
   quantum: Size,
-  shares: List<Share>,
   round: Int = 0,
-  sparse: Line = Line {},
-  this_round: Line = Line {},
-  next_round: Line = Line {},
+  sparse: Line,
+  this_round: Line,
+  next_round: Line,
 }
 
-// No packet may be larger than the quantum.
-pub fn Scheduler.new(flows: Size, quantum: Size) -> Scheduler {
-  Scheduler { quantum, shares: List.filled(flows, Share {}) }
-}
-
-// Puts a flow in line. Call it when a packet arrives for a flow that had none.
-pub fn Scheduler.wake(edit self, flow: u16) {
-  // Otherwise a game on a quiet line would wear down one quantum, and be caught without credit.
-  if @sparse.is_empty and @this_round.is_empty and @next_round.is_empty { @round += 1 }
-
-  edit share = @shares[flow]
-  if share.credit > 0 or share.round < @round - 1 {
-    if share.round < @round {
-      share.round = @round
-      share.credit = @quantum
-    }
-
-    @sparse.push(edit @shares, flow)
-  } else {
-    @defer(flow)
+// No more than `most_flows` may be in line at once, and no packet may be larger than the quantum.
+pub fn Scheduler.new(most_flows: FlowCount, quantum: Size) -> Scheduler {
+  Scheduler {
+    quantum,
+    sparse: Line(most_flows),
+    this_round: Line(most_flows),
+    next_round: Line(most_flows),
   }
 }
 
+// Puts a flow in line. Call it when a packet arrives for a flow that had none, and say whether all
+// the others have none either.
+pub inline fn Scheduler.wake(edit self, flow: u16, edit share: Share, is_alone: Bool) {
+  // Otherwise a game on a quiet line would wear down one quantum, and be caught without credit.
+  if is_alone { @round += 1 }
+
+  credit = if @has_lapsed(share) { @quantum } else { share.credit }
+  if credit > 0 {
+    share.credit = credit
+    @sparse.push(flow)
+  } else {
+    // It gets its next quantum, and a place in the round that it's for.
+    share.credit = credit + @quantum
+    if share.until > @round { @next_round.push(flow) } else { @this_round.push(flow) }
+  }
+}
+
+// Whether a flow that isn't in line would be treated as one that has never sent anything.
+fn Scheduler.has_lapsed(self, share: Share) -> Bool { share.until < @round }
+
 // Returns the flow whose turn it is, or none if no flow has a packet.
-pub fn Scheduler.choose(edit self) -> u16? {
-  if not @sparse.is_empty { return @sparse.first }
-  if @this_round.is_empty {
-    if @next_round.is_empty { return none }
+pub inline fn Scheduler.choose(edit self) -> u16? {
+  if not @sparse.is_empty() { return @sparse.first() }
+  if @this_round.is_empty() {
+    if @next_round.is_empty() { return none }
     swap(edit @this_round, edit @next_round)
     @round += 1
   }
 
-  @this_round.first
+  @this_round.first()
 }
 
 // Records that the flow which was just chosen has sent a packet.
-pub fn Scheduler.charge(edit self, size: Size, has_more: Bool) {
-  edit line = if @sparse.is_empty { @this_round } else { @sparse }
-  flow = line.first
-  edit share = @shares[flow]
-  share.credit -= size
-  if has_more and share.credit > 0 { return }
+pub inline fn Scheduler.charge(
+  edit self,
+  flow: u16,
+  edit share: Share,
+  size: Size,
+  has_more: Bool,
+) {
+  credit = share.credit - size
+  share.credit = credit
+  if has_more and credit > 0 { return }
 
-  line.is_empty = flow == line.last
-  line.first = share.next
-  if has_more { @defer(flow) }
-}
-
-// Gives a flow that has spent its quantum the next one, and a place in the round that it's for.
-fn Scheduler.defer(edit self, flow: u16) {
-  edit share = @shares[flow]
-  share.round += 1
-  share.credit += @quantum
-  edit line = if share.round > @round { @next_round } else { @this_round }
-  line.push(edit @shares, flow)
-}
-
-fn Line.push(edit self, edit shares: [Share], flow: u16) {
-  if @is_empty { @first = flow } else { shares[@last].next = flow }
-  @last = flow
-  @is_empty = false
+  if @sparse.is_empty() { @this_round.pop() } else { @sparse.pop() }
+  if has_more {
+    share.credit = credit + @quantum
+    @next_round.push(flow)
+  } else {
+    share.until = @round + Int(credit <= 0)
+  }
 }

@@ -1,13 +1,25 @@
+// A scheduler, with the shares that its caller would keep.
+type FourFlows { scheduler: Scheduler = Scheduler(4, 1500), shares: [Share; 4] = [Share(); 4] }
+
+fn FourFlows.wake(edit self, flow: u16) {
+  is_alone = @scheduler.sparse.is_empty()
+    and @scheduler.this_round.is_empty()
+    and @scheduler.next_round.is_empty()
+  @scheduler.wake(flow, edit @shares[flow], is_alone)
+}
+
+fn FourFlows.choose(edit self) -> u16? { @scheduler.choose() }
+
 // Sends one packet, and returns its flow.
-fn Scheduler.send(edit self, size: Size, has_more: Bool = true) -> u16 {
+fn FourFlows.send(edit self, size: Size, has_more: Bool = true) -> u16 {
   flow = @choose() else panic("no flow is in line")
-  @charge(size, has_more)
+  @scheduler.charge(flow, edit @shares[flow], size, has_more)
   flow
 }
 
 // Flows 0 and 1 always have packets, and are at the start of a round.
-fn with_two_uploads() -> Scheduler {
-  var scheduler = Scheduler.new(4, 1500)
+fn with_two_uploads() -> FourFlows {
+  var scheduler = FourFlows {}
   scheduler.wake(0)
   scheduler.wake(1)
   for _ in 0..4 { _ = scheduler.send(1500) }
@@ -15,7 +27,7 @@ fn with_two_uploads() -> Scheduler {
 }
 
 test "nothing is chosen when no flow has a packet" {
-  var scheduler = Scheduler.new(4, 1500)
+  var scheduler = FourFlows {}
   expect scheduler.choose() is none
   scheduler.wake(3)
   expect scheduler.send(100, has_more: false) == 3
@@ -58,7 +70,7 @@ test "a flow that spent its last quantum doesn't go first, until it has sat out 
 }
 
 test "a game that had the line to itself still goes first when an upload starts" {
-  var scheduler = Scheduler.new(4, 1500)
+  var scheduler = FourFlows {}
   for _ in 0..each(1..40) {
     scheduler.wake(2)
     _ = scheduler.send(100, has_more: false)
@@ -82,7 +94,7 @@ test "no flow gets far ahead of a busy one, however it comes and goes" (turns: L
     for turn in turns {
       flow = scheduler.choose() else panic("no flow is in line")
       has_more = turn.has_more or flow < 2
-      scheduler.charge(turn.size, has_more)
+      _ = scheduler.send(turn.size, has_more)
       if not has_more { scheduler.wake(flow) }
       sent[flow] += turn.size
 
@@ -90,4 +102,17 @@ test "no flow gets far ahead of a busy one, however it comes and goes" (turns: L
       expect sent.all(bytes => bytes - min(sent[0], sent[1]) < 3 * 1500)
     }
   }
+}
+
+test "a full line keeps its order when its positions wrap around" {
+  flows = each(1, 3, 4, 5)
+  start = u32.max_value() - 1
+  var line = Line { ..Line(flows), head: start, tail: start }
+  for flow in 0..flows { line.push(u16(flow)) }
+  for flow in 0..flows {
+    expect not line.is_empty() and line.first() == flow
+    line.pop()
+  }
+
+  expect line.is_empty()
 }

@@ -8,7 +8,7 @@ pub module
 
 import ./acks
 import ./codel { Codel }
-import ./scheduler { Scheduler }
+import ./scheduler { Scheduler, Share }
 import ./wire { Header }
 
 // A time, counted from a start of your choice.
@@ -16,7 +16,7 @@ pub type Time = codel.Time
 
 pub type Period = codel.Period
 pub type Capacity = u32 where it >= 1
-pub type FlowCount = Size where 1 <= it <= 1 << 16
+pub type FlowCount = scheduler.FlowCount
 
 pub data Settings {
   // The wait that a flow's packets should get back under.
@@ -61,6 +61,7 @@ type Flow {
   last: u32 = 0,
   packets: u32 = 0,
   bytes: Size = 0,
+  share: Share = Share(),
   codel: Codel = Codel(),
 }
 
@@ -82,7 +83,7 @@ pub fn Uplink.new(settings: Settings = Settings {}) -> Uplink<T> {
     settings,
     slots: List.filled_by(settings.capacity, at => Slot<T> { item: none, next: u32(at + 1) }),
     flows: List.filled(settings.flows, Flow {}),
-    scheduler: Scheduler.new(settings.flows, settings.mtu),
+    scheduler: Scheduler.new(min(settings.flows, settings.capacity), settings.mtu),
   }
 }
 
@@ -125,7 +126,7 @@ pub fn Uplink.enqueue(edit self, now: Time, header: Header, take item: T) -> Arr
   @slots[at] = Slot.of(now, header, item)
   if flow.packets == 0 {
     flow.first = at
-    @scheduler.wake(header.flow)
+    @scheduler.wake(header.flow, edit flow.share, is_alone: @size == 0)
   } else {
     @slots[flow.last].next = at
   }
@@ -181,7 +182,8 @@ pub fn Uplink.dequeue(edit self, now: Time) -> Departure<T> {
   claim terminates
 
   @time = now
-  edit flow = @flows[@scheduler.choose() else return :empty]
+  id = @scheduler.choose() else return :empty
+  edit flow = @flows[id]
   at = flow.first
   edit slot = @slots[at]
   item = slot.item.take() else panic("a flow that's in line has a packet")
@@ -206,6 +208,6 @@ pub fn Uplink.dequeue(edit self, now: Time) -> Departure<T> {
   // A drop doesn't use the flow's turn. There's a backlog behind it, so the flow stays in line.
   if is_signaled and slot.kind is :droppable_data { return :drop(item, waited) }
 
-  @scheduler.charge(slot.size, flow.packets > 0)
+  @scheduler.charge(id, edit flow.share, slot.size, has_more: flow.packets > 0)
   if is_signaled { :mark(item, waited) } else { :send(item, waited) }
 }
