@@ -77,6 +77,9 @@ pub fn Codel.should_signal(edit self, limits: Limits, sample: Sample) -> Bool {
   true
 }
 
+// Takes note of a packet that's leaving with none behind it, as should_signal would.
+pub fn Codel.note_empty_queue(edit self) { @phase = :calm }
+
 fn is_slow(limits: Limits, sample: Sample) -> Bool {
   sample.waited > limits.target and sample.has_backlog
 }

@@ -9,6 +9,7 @@ pub module
 import ./acks
 import ./codel { Codel }
 import ./scheduler { Scheduler, Share }
+import ./slots { Slot }
 import ./wire { Header }
 
 // A time, counted from a start of your choice.
@@ -42,20 +43,7 @@ pub type Arrival<T: Owned> = queued | replaced(T) | refused(T, Refusal)
 // and then send it. After a `drop` the line is still free, so call dequeue again.
 pub type Departure<T: Owned> = empty | send(T, Duration) | mark(T, Duration) | drop(T, Duration)
 
-// Each slot is in one linked list, which is either a flow's queue or the free list.
-type Slot<T: Owned> {
-  item: T?,
-  next: u32,
-  size: Size = 0,
-  arrived: Time = 0s,
-  kind: wire.Kind = :droppable_data,
-}
-
-fn Slot.of(now: Time, header: Header, take item: T) -> Slot<T> {
-  Slot { item, next: 0, size: header.size, arrived: now, kind: header.kind }
-}
-
-// Its first and last slots mean nothing while it has no packets.
+// Its slots and bytes mean nothing while it has no packets.
 type Flow {
   first: u32 = 0,
   last: u32 = 0,
@@ -73,6 +61,9 @@ pub type Uplink<T: Owned> {
   pub readonly time: Time = 0s,
   slots: List<Slot<T>>,
   first_free: u32 = 0,
+  // By a flow number's low byte, the slot that such a flow last put an acknowledgment in. It's only
+  // a guess, which the slot itself confirms.
+  ack_slots: [u32; 256] = [0; 256],
   flows: List<Flow>,
   scheduler: Scheduler,
 }
@@ -81,24 +72,23 @@ pub type Uplink<T: Owned> {
 pub fn Uplink.new(settings: Settings = Settings {}) -> Uplink<T> {
   Uplink {
     settings,
-    slots: List.filled_by(settings.capacity, at => Slot<T> { item: none, next: u32(at + 1) }),
+    slots: List.filled_by(settings.capacity, at => Slot<T>.new(next: u32(at + 1))),
     flows: List.filled(settings.flows, Flow {}),
     scheduler: Scheduler.new(min(settings.flows, settings.capacity), settings.mtu),
   }
 }
 
-pub fn Uplink.enqueue(edit self, now: Time, header: Header, take item: T) -> Arrival<T> {
+pub inline fn Uplink.enqueue(edit self, now: Duration, header: Header, take item: T) -> Arrival<T> {
   require now >= @time
 
   // What's given back is an acknowledgment, and the one that takes its place says all that it said.
-  claim if result is :replaced(removed) {
-    (old self).newest_slot(header.flow) is some(before)
+  tested claim if result is :replaced(removed) {
+    (old @newest_slot(header.flow)) is some(before)
       and @newest_slot(header.flow) is some(after)
-      and identical(before.item, some(removed))
-      and identical(after.item, some(old item))
-      and after.kind == header.kind
-      and before.kind is :ack(older)
+      and before.kind() is :ack(older)
       and header.kind is :ack(newer)
+      and before.holds(removed, :ack(older))
+      and after.holds(old item, :ack(newer))
       and acks.tells_all_of(newer, older)
   }
 
@@ -106,40 +96,54 @@ pub fn Uplink.enqueue(edit self, now: Time, header: Header, take item: T) -> Arr
   claim terminates
 
   @time = now
+  :ack(ack) = header.kind else return @admit(now, header, item)
+
+  // Most acknowledgments replace one of their own size, and that needs nothing but its slot. The
+  // one before was admitted with the same flow and size, so the settings allow these.
+  edit slot = @slots[@ack_slots[header.flow & 255]]
+  if slot.size == header.size and slot.is_made_redundant(header.flow, ack) {
+    return :replaced(slot.renew(now, ack, item))
+  }
+
+  @admit(now, header, item)
+}
+
+// This deals with any packet.
+inline fn Uplink.admit(edit self, now: Time, header: Header, take item: T) -> Arrival<T> {
   if header.flow >= @flows.size { return :refused(item, :unknown_flow) }
   if header.size > @settings.mtu { return :refused(item, :over_mtu) }
 
-  edit flow = @flows[header.flow]
-
-  // Only the flow's last packet is replaced. To replace one that has data behind it would either
-  // reorder the flow, or send its news to the back again and again, so that it never left.
-  if flow.packets > 0 and makes_redundant(header.kind, @slots[flow.last].kind) {
-    older = replace(edit @slots[flow.last], Slot.of(now, header, item))
-    flow.bytes += header.size - older.size
-    return :replaced(take older.item else panic("a flow's last slot has a packet"))
+  id = header.flow
+  edit flow = @flows[id]
+  if header.kind is :ack(ack) and flow.packets > 0 {
+    edit last = @slots[flow.last]
+    if last.is_made_redundant(header.flow, ack) {
+      flow.bytes += header.size - last.size
+      last.resize(header.size)
+      @ack_slots[header.flow & 255] = flow.last
+      return :replaced(last.renew(now, ack, item))
+    }
   }
 
   if not has_room(flow.packets, @size, @settings.capacity) { return :refused(item, :no_room) }
 
   at = @first_free
-  @first_free = @slots[at].next
-  @slots[at] = Slot.of(now, header, item)
+  edit slot = @slots[at]
+  @first_free = slot.next
+  slot.fill(now, header, item)
+  if header.kind is :ack(_) { @ack_slots[header.flow & 255] = at }
   if flow.packets == 0 {
-    flow.first = at
-    @scheduler.wake(header.flow, edit flow.share, is_alone: @size == 0)
+    (flow.first, flow.last, flow.packets, flow.bytes) = (at, at, 1, header.size)
+    @scheduler.wake(id, edit flow.share, is_alone: @size == 0)
   } else {
-    @slots[flow.last].next = at
+    last = replace(edit flow.last, at)
+    flow.packets += 1
+    flow.bytes += header.size
+    @slots[last].link(at)
   }
 
-  flow.last = at
-  flow.packets += 1
-  flow.bytes += header.size
   @size += 1
   :queued
-}
-
-fn makes_redundant(arriving: wire.Kind, queued: wire.Kind) -> Bool {
-  arriving is :ack(newer) and queued is :ack(older) and newer.covers(older)
 }
 
 spec fn Uplink.newest_slot(self, number: u16) -> Slot<T>? {
@@ -148,7 +152,7 @@ spec fn Uplink.newest_slot(self, number: u16) -> Slot<T>? {
 }
 
 spec fn Uplink.holds(self, item: T, kind: wire.Kind) -> Bool {
-  any slot in @slots { identical(slot.item, some(item)) and slot.kind == kind }
+  any slot in @slots { slot.holds(item, kind) }
 }
 
 // A flow with fewer packets than this may use the last eighth of the slots.
@@ -168,7 +172,7 @@ fn has_room(flow_packets: u32, all_packets: u32, capacity: Capacity) -> Bool {
   flow_packets < Int(capacity) - Int(all_packets) - reserved
 }
 
-pub fn Uplink.dequeue(edit self, now: Time) -> Departure<T> {
+pub inline fn Uplink.dequeue(edit self, now: Duration) -> Departure<T> {
   require now >= @time
 
   claim if result is :drop(_, waited) | :mark(_, waited) { waited > @settings.target }
@@ -186,28 +190,36 @@ pub fn Uplink.dequeue(edit self, now: Time) -> Departure<T> {
   edit flow = @flows[id]
   at = flow.first
   edit slot = @slots[at]
-  item = slot.item.take() else panic("a flow that's in line has a packet")
-  flow.first = slot.next
-  flow.packets -= 1
-  flow.bytes -= slot.size
-  slot.next = @first_free
+  next = slot.next
+  item = slot.free(@first_free)
   @first_free = at
   @size -= 1
-
   waited = now - slot.arrived
+
+  // Most packets are their flow's only one, and without a backlog it can't be slow.
+  if flow.packets == 1 {
+    flow.packets = 0
+    flow.codel.note_empty_queue()
+    @scheduler.charge(id, edit flow.share, slot.size, has_more: false)
+    return :send(item, waited)
+  }
+
+  flow.first = next
+  flow.packets -= 1
+  flow.bytes -= slot.size
   is_signaled = flow.codel.should_signal(
     codel.Limits { target: @settings.target, interval: @settings.interval },
     codel.Sample {
       now,
       waited,
       has_backlog: flow.bytes > @settings.mtu,
-      can_signal: slot.kind is :droppable_data | :markable_data,
+      can_signal: slot.class is :droppable_data | :markable_data,
     },
   )
 
   // A drop doesn't use the flow's turn. There's a backlog behind it, so the flow stays in line.
-  if is_signaled and slot.kind is :droppable_data { return :drop(item, waited) }
+  if is_signaled and slot.class is :droppable_data { return :drop(item, waited) }
 
-  @scheduler.charge(id, edit flow.share, slot.size, has_more: flow.packets > 0)
+  @scheduler.charge(id, edit flow.share, slot.size, has_more: true)
   if is_signaled { :mark(item, waited) } else { :send(item, waited) }
 }

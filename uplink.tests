@@ -161,6 +161,23 @@ test "an acknowledgment stays if the next packet doesn't say all that it says" {
   expect drain(edit queue) == [0, 1]
 }
 
+test "flows whose numbers end in the same byte thin only their own acknowledgments" {
+  var queue = Uplink<Int>.new()
+  expect queue.enqueue(0s, ack(1, 10), 0) == :queued
+    and queue.enqueue(0s, ack(257, 11), 1) == :queued
+  expect queue.enqueue(0s, ack(1, 12), 2) == :replaced(0)
+  expect queue.enqueue(0s, ack(257, 13), 3) == :replaced(1)
+  expect drain(edit queue) == [2, 3]
+}
+
+test "a slot that an acknowledgment has left doesn't stand in for it" {
+  var queue = small(1)
+  _ = queue.enqueue(0s, ack(1, 10), 0)
+  expect drain(edit queue) == [0]
+  expect queue.enqueue(0s, Header { ..game(each(1, 2)), size: 28 }, 1) == :queued
+  expect queue.enqueue(0s, ack(1, 11), 2) == :refused(2, :no_room)
+}
+
 test "data and opaque acknowledgments are never replaced" {
   var queue = small()
   _ = queue.enqueue(0s, each(game(1), Header { ..ack(1, 10), kind: :opaque_ack }), 0)
