@@ -24,10 +24,10 @@ type Pace = u32 where it >= 1
 
 pub type Codel {
   phase: Phase = :calm,
-  // Signals are interval / sqrt(pace) apart, and each one adds 1 to it.
-  pace: Pace = 1,
+  // Signals are interval / sqrt(pace) apart, and each one adds 1 to it. It's 0 until the first.
+  pace: u32 = 0,
   // The pace at the first signal of the latest spell.
-  first_pace: Pace = 1,
+  first_pace: u32 = 0,
   slow_since: Time = 0s,
   next_signal: Time = 0s,
 }
@@ -77,17 +77,17 @@ pub fn Codel.should_signal(edit self, limits: Limits, sample: Sample) -> Bool {
   true
 }
 
-// Takes note of a packet that's leaving with none behind it, as should_signal would.
-pub fn Codel.note_empty_queue(edit self) { @phase = :calm }
-
 fn is_slow(limits: Limits, sample: Sample) -> Bool {
   sample.waited > limits.target and sample.has_backlog
 }
 
 // A queue that's slow again soon after a spell picks up at about the pace that cured it.
+pub fn Codel.would_relapse(self, interval: Period, now: Time) -> Bool {
+  @pace > @first_pace and (now - @next_signal) / 16 < interval
+}
+
 fn Codel.start_signaling(edit self, interval: Period, now: Time) {
-  is_relapse = @pace > @first_pace and (now - @next_signal) / 16 < interval
-  @pace = if is_relapse { @pace - @first_pace } else { 1 }
+  @pace = if @would_relapse(interval, now) { @pace - @first_pace } else { 1 }
   @first_pace = @pace
   @next_signal = now
   @phase = :signaling

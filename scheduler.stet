@@ -72,7 +72,7 @@ pub inline fn Scheduler.wake(edit self, flow: u16, edit share: Share, is_alone: 
 }
 
 // Whether a flow that isn't in line would be treated as one that has never sent anything.
-fn Scheduler.has_lapsed(self, share: Share) -> Bool { share.until < @round }
+pub fn Scheduler.has_lapsed(self, share: Share) -> Bool { share.until < @round }
 
 // Returns the flow whose turn it is, or none if no flow has a packet.
 pub inline fn Scheduler.choose(edit self) -> u16? {

@@ -8,6 +8,7 @@ pub module
 
 import ./acks
 import ./codel { Codel }
+import ./directory { Directory }
 import ./scheduler { Scheduler, Share }
 import ./slots { Slot }
 import ./wire { Header }
@@ -43,7 +44,8 @@ pub type Arrival<T: Owned> = queued | replaced(T) | refused(T, Refusal)
 // and then send it. After a `drop` the line is still free, so call dequeue again.
 pub type Departure<T: Owned> = empty | send(T, Duration) | mark(T, Duration) | drop(T, Duration)
 
-// Its slots and bytes mean nothing while it has no packets.
+// Its slots and bytes mean nothing while it has no packets. Every default has to be zero, here and
+// in Share and Codel, or the flows that are never used would take memory too.
 type Flow {
   first: u32 = 0,
   last: u32 = 0,
@@ -51,6 +53,11 @@ type Flow {
   bytes: Size = 0,
   share: Share = Share(),
   codel: Codel = Codel(),
+}
+
+// Whether a new Flow would do just the same as this one, now and at any later time.
+fn Flow.is_stale(self, scheduler: Scheduler, interval: Period, now: Time) -> Bool {
+  @packets == 0 and scheduler.has_lapsed(@share) and not @codel.would_relapse(interval, now)
 }
 
 pub type Uplink<T: Owned> {
@@ -64,6 +71,8 @@ pub type Uplink<T: Owned> {
   // By a flow number's low byte, the slot that such a flow last put an acknowledgment in. It's only
   // a guess, which the slot itself confirms.
   ack_slots: [u32; 256] = [0; 256],
+  directory: Directory,
+  // By the directory's ids.
   flows: List<Flow>,
   scheduler: Scheduler,
 }
@@ -73,6 +82,7 @@ pub fn Uplink.new(settings: Settings = Settings {}) -> Uplink<T> {
   Uplink {
     settings,
     slots: List.filled_by(settings.capacity, at => Slot<T>.new(next: u32(at + 1))),
+    directory: Directory(settings.flows),
     flows: List.filled(settings.flows, Flow {}),
     scheduler: Scheduler.new(min(settings.flows, settings.capacity), settings.mtu),
   }
@@ -110,10 +120,10 @@ pub inline fn Uplink.enqueue(edit self, now: Duration, header: Header, take item
 
 // This deals with any packet.
 inline fn Uplink.admit(edit self, now: Time, header: Header, take item: T) -> Arrival<T> {
-  if header.flow >= @flows.size { return :refused(item, :unknown_flow) }
+  if not @directory.is_in_range(header.flow) { return :refused(item, :unknown_flow) }
   if header.size > @settings.mtu { return :refused(item, :over_mtu) }
 
-  id = header.flow
+  id = @directory.find(header.flow) else @add_flow(header.flow)
   edit flow = @flows[id]
   if header.kind is :ack(ack) and flow.packets > 0 {
     edit last = @slots[flow.last]
@@ -146,8 +156,14 @@ inline fn Uplink.admit(edit self, now: Time, header: Header, take item: T) -> Ar
   :queued
 }
 
+// The id may come with another flow's state, which is stale and so as good as new.
+fn Uplink.add_flow(edit self, number: u16) -> u16 {
+  @directory.add(number, id => @flows[id].is_stale(@scheduler, @settings.interval, @time))
+}
+
 spec fn Uplink.newest_slot(self, number: u16) -> Slot<T>? {
-  flow = try @flows.get(number)
+  if not @directory.is_in_range(number) { return none }
+  flow = @flows[try @directory.find(number)]
   if flow.packets > 0 { @slots.get(flow.last) } else { none }
 }
 
@@ -196,10 +212,10 @@ pub inline fn Uplink.dequeue(edit self, now: Duration) -> Departure<T> {
   @size -= 1
   waited = now - slot.arrived
 
-  // Most packets are their flow's only one, and without a backlog it can't be slow.
+  // Most packets are their flow's only one, and without a backlog it can't be slow. Its delay
+  // control is calm already, since the packet before had no more than this one behind it.
   if flow.packets == 1 {
     flow.packets = 0
-    flow.codel.note_empty_queue()
     @scheduler.charge(id, edit flow.share, slot.size, has_more: false)
     return :send(item, waited)
   }

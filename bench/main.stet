@@ -73,6 +73,7 @@ fn main() {
   measure(Load { title: "16 flows, keeping up", flows: 16 })
   measure(Load { title: "16 flows, overloaded", flows: 16, arrivals: 6 })
   measure(Load { title: "4 flows of acks, overloaded", flows: 4, arrivals: 16, is_acks: true })
+  measure(Load { title: "1,000 flows, keeping up", flows: 1000 })
   measure(Load { title: "65,536 flows, keeping up", flows: 1 << 16 })
   measure(Load {
     title: "65,536 flows, a million slots",
