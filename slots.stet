@@ -23,6 +23,7 @@ pub type Slot<T: Owned> {
   // back again and again, so that it never left.
   open_to: u32 = no_flow,
 }
+  claim @open_to == no_flow or @class is :ack
 
 pub fn Slot.new(next: u32) -> Slot<T> { Slot { next } }
 
@@ -49,6 +50,7 @@ pub inline fn Slot.fill(edit self, now: Time, header: Header, take item: T) {
     @ack = ack
     @open_to = header.flow
   } else {
+    @open_to = no_flow
     @class = if header.kind is :markable_data {
       :markable_data
     } else if header.kind is :opaque_ack {

@@ -92,6 +92,19 @@ pub inline fn Uplink.enqueue(edit self, now: Duration, header: Header, take item
   require now >= @time
 
   // What's given back is an acknowledgment, and the one that takes its place says all that it said.
+  claim if result is :replaced(removed) {
+    header.kind is :ack(newer) and any at in 0..@slots.size {
+      (old self).slots[at].kind() is :ack(older)
+        and (old self).slots[at].holds(removed, :ack(older))
+        and @slots[at].holds(old item, :ack(newer))
+        and acks.tells_all_of(newer, older)
+    }
+  }
+
+  // A packet is stored as the kind that it is, which dequeue's claims rely on.
+  claim if result is :queued { @holds(old item, header.kind) }
+
+  // The one that was replaced was the last packet of the same flow.
   tested claim if result is :replaced(removed) {
     (old @newest_slot(header.flow)) is some(before)
       and @newest_slot(header.flow) is some(after)
@@ -111,7 +124,7 @@ pub inline fn Uplink.enqueue(edit self, now: Duration, header: Header, take item
   // Most acknowledgments replace one of their own size, and that needs nothing but its slot. The
   // one before was admitted with the same flow and size, so the settings allow these.
   edit slot = @slots[@ack_slots[header.flow & 255]]
-  if slot.size == header.size and slot.is_made_redundant(header.flow, ack) {
+  if slot.is_made_redundant(header.flow, ack) and slot.size == header.size {
     return :replaced(slot.renew(now, ack, item))
   }
 
