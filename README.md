@@ -54,8 +54,8 @@ You supply the time, as a Duration from any start, and you pace the line. The to
 |-|-|-|
 | `target` | 5ms | The wait that a flow should get back under |
 | `interval` | 100ms | How long waits may stay above it |
-| `capacity` | 1024 | The most packets that can wait. Each slot takes 64 bytes if the item is a u32 |
-| `flows` | 65536 | How many flow numbers there are. Each takes 80 bytes, so 5 MB by default |
+| `capacity` | 1024 | The most packets that can wait. Each slot takes 56 bytes if the item is a u32 |
+| `flows` | 65536 | How many flow numbers there are. Each reserves 73 bytes, but takes only 1 unless its flow is in use |
 | `mtu` | 1500 | The largest packet, and the bytes that a flow may send in each round |
 
 ## The demo
@@ -70,25 +70,31 @@ You supply the time, as a Duration from any start, and you pace the line. The to
 
 A game still waits for the packet that's on the line. If so many flows are busy that an equal share is less than the game sends, it queues as they do.
 
-## Speed
-`stet build bench/main.stet -o tmp/bench && tmp/bench` times 20 million packets under each of five loads. On one x86-64 core, a packet's whole trip took 20 to 50 ns with up to 16 flows, and 185 ns with 65,536 flows and a million slots, where it waits for memory. Neither `enqueue` nor `dequeue` has a loop.
+## Speed and memory
+`stet build bench/household/main.stet -o tmp/household && tmp/household` plays two hours of a busy household on a 20 Mbit/s line, which is 165 million packets. On one x86-64 core that took 2.1 s, or 13 ns a packet, including the caller's own work.
+
+`stet build bench/main.stet -o tmp/bench && tmp/bench` times 20 million packets under each of six other loads. A packet's whole trip took 9 to 33 ns, and 125 ns with 65,536 flows and a million slots, where it waits for memory. Neither `enqueue` nor `dequeue` has a loop. Both are inlined, so call each from few places if the size of your code matters.
+
+With the default settings, a household's queue uses about 150 KB. `Uplink.new` reserves 4.7 MB, which is enough for every flow at once, and Linux only supplies the pages that get used. Lower `flows` to reserve less.
 
 ## What's proved
 - A packet that `enqueue` gives back as replaced is an acknowledgment. The arriving one takes its slot, is of the same connection, and reports every arrival, permission to send and mark that it did. That holds along a chain of replacements too.
-- `dequeue` only drops or marks data, and only if it waited longer than the target. It marks only for senders that heed marks, and drops only for the others.
+- A packet that's queued is stored as the kind that its header says. `dequeue` only drops or marks one that's stored as data, and only if it waited longer than the target. It marks only for senders that heed marks, and drops only for the others.
 - For any run of packets, a flow's delay controller asks for a drop or a mark only after waits have stayed above the target for a full interval. That the queue gives each controller its own flow's waits is only tested.
 - The rule for room never lets one flow have more than half of the slots, rounded up, and admits a flow with nothing queued while any slot is free. The counts that it's given are only tested.
 - Reading a header never panics, and an acknowledgment reads back as it was written. One with flags or extra bytes is never read as the kind that can be thinned.
 - `enqueue` and `dequeue` always end, and the compiler checks that they never allocate.
 
-The queue's claims are proved for the item types that this package uses.
+The queue's claims are proved with Int as the item type.
 
 ## What's only tested
 - Each flow's packets keep their order, and every item comes back exactly once.
+- An acknowledgment only replaces the last queued packet of its own flow.
+- A flow's state is kept for as long as it could change an answer.
 - The pace of drops and marks rises as RFC 8289 says.
 - Sparse flows go first, and busy flows get equal shares.
 
-Random traffic is checked against the rules, and against a plain version made of lists (tests/).
+Random traffic is checked against the rules, and against a plain version made of lists (tests/). test/household.sh checks a digest of every answer in the household's two hours.
 
 ## What's checked at run time
 A call panics if its time is negative or earlier than the last call's, or if `wire.mark`, `wire.is_marked` or `wire.data_number` is given less than a header. The queue's own indexes and counts are checked too.
