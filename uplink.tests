@@ -218,3 +218,64 @@ test "the latest time and the longest interval don't bring a drop forward" {
   _ = offer(edit queue, full_size(1), 0, 9)
   expect queue.dequeue(1s) == :send(0, 1s) and queue.dequeue(end) == :send(1, end)
 }
+
+// Passes one packet for each of so many new flows that every id is looked at several times.
+fn pass_crowd(edit queue: Uplink<Int>, now: Duration) {
+  for flow in 1000..3000 {
+    expect queue.enqueue(now, game(u16(flow)), flow) == :queued
+    expect queue.dequeue(now) == :send(flow, 0s)
+  }
+}
+
+// Flow 1 has had five drops, and has nothing queued.
+fn after_a_slow_spell() -> Uplink<Int> {
+  var queue = Uplink<Int>.new()
+  _ = offer(edit queue, full_size(1), 0, 45)
+  expect signals(edit queue).size == 5
+  queue
+}
+
+test "a flow keeps its pace while other flows pass, for 16 intervals" {
+  // The sixth drop would have come at 433.2 ms, and a new spell's first comes after 110 ms.
+  (start, expected) = each(
+    (1923ms, "drop 10 at 2.033s, drop 16 at 2.083s, drop 22 at 2.133s"),
+    (1924ms, "drop 10 at 2.034s, drop 21 at 2.134s"),
+  )
+
+  var queue = after_a_slow_spell()
+  pass_crowd(edit queue, start)
+  _ = offer(edit queue, full_size(1), 0, 26)
+  expect signals(edit queue).join(", ") == expected
+}
+
+test "a new flow doesn't pick up the pace of one that had its id" {
+  var queue = after_a_slow_spell()
+  for flow in 2..600 {
+    start = queue.time
+    _ = offer(edit queue, full_size(u16(flow)), 0, 33)
+    expect signals(edit queue)
+      == ["drop 10 at {start + 110ms}", "drop 21 at {start + 210ms}", "drop 30 at {start + 290ms}"]
+  }
+
+  expect queue.directory.find(1) is none
+}
+
+test "a flow keeps its debt while other flows pass" {
+  var queue = Uplink<Int>.new()
+  _ = offer(edit queue, full_size(1), 10, 13)
+  _ = offer(edit queue, full_size(2), 20, 21)
+  expect [queue.dequeue(0s), queue.dequeue(0s)] == [:send(10, 0s), :send(20, 0s)]
+  pass_crowd(edit queue, 0s)
+  _ = offer(edit queue, full_size(2), 21, 22)
+  expect drain(edit queue) == [11, 21, 12]
+}
+
+test "a flow that empties in a slow spell gets a full interval again" {
+  var queue = small()
+  _ = offer(edit queue, full_size(1), 0, 4)
+  expect queue.dequeue(10ms) is :send(0, _) and queue.dequeue(110ms) is :drop(1, _)
+  expect drain(edit queue) == [2, 3]
+  _ = offer(edit queue, full_size(1), 4, 9)
+  expect queue.dequeue(1s) is :send(4, _) and queue.dequeue(1099ms) is :send(5, _)
+  expect queue.dequeue(1100ms) is :drop(6, _)
+}
