@@ -75,7 +75,7 @@ A game still waits for the packet that's on the line. If so many flows are busy 
 
 `stet build bench/main.stet -o tmp/bench && tmp/bench` times 20 million packets under each of six other loads. A packet's whole trip took 9 to 33 ns, and 125 ns with 65,536 flows and a million slots, where it waits for memory. Neither `enqueue` nor `dequeue` has a loop. Both are inlined, so call each from few places if the size of your code matters.
 
-With the default settings, a household's queue uses about 150 KB. `Uplink.new` reserves 4.7 MB, which is enough for every flow at once, and Linux only supplies the pages that get used. Lower `flows` to reserve less.
+With the default settings, a household's queue uses about 150 KB. `Uplink.new` reserves 4.7 MB, which is enough for every flow at once, and Linux only supplies the pages that get used. Where it has transparent huge pages, about one run in 200 gets one of those, and uses 2.2 MB. Lower `flows` to reserve less.
 
 ## What's proved
 - A packet that `enqueue` gives back as replaced is an acknowledgment. The arriving one takes its slot, is of the same connection, and reports every arrival, permission to send and mark that it did. That holds along a chain of replacements too.
