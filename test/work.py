@@ -1,0 +1,35 @@
+#!/usr/bin/env python3
+# Counts the instructions of every single call in bench/work, which has thousands of packets and
+# flows. A loop over either would go far over the limit, even if only one call ran it.
+import os
+import shutil
+import subprocess
+import sys
+import tempfile
+
+MOST_INSTRUCTIONS = 500
+CLOCK = "stet_v_Clock_micros"  # The symbol of Clock.monotonic, as nm lists it
+
+if not shutil.which("valgrind"):
+    with open(os.environ.get("SKIP_FILE", "/dev/stderr"), "w") as reason:
+        print("counting instructions takes valgrind", file=reason)
+    sys.exit()
+
+with tempfile.TemporaryDirectory() as folder:
+    program, report = f"{folder}/work", f"{folder}/counts"
+    subprocess.check_call(["stet", "build", "bench/work/main.stet", "-o", program])
+    calls = int(subprocess.check_output([
+        "valgrind", "--quiet", "--tool=callgrind", f"--callgrind-out-file={report}",
+        f"--dump-before={CLOCK}", "--combine-dumps=yes", program,
+    ]))
+    with open(report) as lines:
+        counts = [int(line.split()[1]) for line in lines if line.startswith("summary:")]
+
+# The other counts are of the program's start, the clock's setup, a bare reading and the end.
+counts = [count - counts[2] for count in counts[3:-1]]
+if len(counts) != calls:
+    sys.exit(f"{len(counts)} of {calls} calls were counted")
+
+print(f"{calls} calls took {sum(counts) // calls} instructions on average, and at most {max(counts)}")
+if max(counts) > MOST_INSTRUCTIONS:
+    sys.exit(f"a packet should take a small, fixed amount of work: {MOST_INSTRUCTIONS} at most")
