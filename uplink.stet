@@ -76,6 +76,7 @@ pub type Uplink<T: Owned> {
   flows: List<Flow>,
   scheduler: Scheduler,
 }
+  claim @flows.size == @settings.flows and @directory.ids.size == @settings.flows
 
 // This is the only call that allocates.
 pub fn Uplink.new(settings: Settings = Settings {}) -> Uplink<T> {
@@ -171,7 +172,9 @@ inline fn Uplink.admit(edit self, now: Time, header: Header, take item: T) -> Ar
 
 // The id may come with another flow's state, which is stale and so as good as new.
 fn Uplink.add_flow(edit self, number: u16) -> u16 {
-  @directory.add(number, id => @flows[id].is_stale(@scheduler, @settings.interval, @time))
+  proved require number < @flows.size and @directory.ids[number] is none
+
+  @directory.add(number, @flows, flow => flow.is_stale(@scheduler, @settings.interval, @time))
 }
 
 spec fn Uplink.newest_slot(self, number: u16) -> Slot<T>? {
