@@ -74,6 +74,12 @@ pub inline fn Scheduler.wake(edit self, flow: u16, edit share: Share, is_alone: 
 // Whether a flow that isn't in line would be treated as one that has never sent anything.
 pub fn Scheduler.has_lapsed(self, share: Share) -> Bool { share.until < @round }
 
+pub spec fn Scheduler.next(self) -> u16? {
+  if not @sparse.is_empty() { return @sparse.first() }
+  if not @this_round.is_empty() { return @this_round.first() }
+  if @next_round.is_empty() { none } else { @next_round.first() }
+}
+
 // Returns the flow whose turn it is, or none if no flow has a packet.
 pub inline fn Scheduler.choose(edit self) -> u16? {
   if not @sparse.is_empty() { return @sparse.first() }

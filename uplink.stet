@@ -10,8 +10,10 @@ import ./acks
 import ./codel { Codel }
 import ./directory { Directory }
 import ./scheduler { Scheduler, Share }
-import ./slots { Slot }
+import ./slots { Slots }
 import ./wire { Header }
+
+pub type Packet<T> = slots.Packet<T>
 
 // A time, counted from a start of your choice.
 pub type Time = codel.Time
@@ -66,8 +68,7 @@ pub type Uplink<T: Owned> {
   pub readonly size: u32 = 0,
   // The time of the latest call. The next one can't be earlier.
   pub readonly time: Time = 0s,
-  slots: List<Slot<T>>,
-  first_free: u32 = 0,
+  slots: Slots<T>,
   // By a flow number's low byte, the slot that such a flow last put an acknowledgment in. It's only
   // a guess, which the slot itself confirms.
   ack_slots: [u32; 256] = [0; 256],
@@ -77,12 +78,39 @@ pub type Uplink<T: Owned> {
   scheduler: Scheduler,
 }
   claim @flows.size == @settings.flows and @directory.ids.size == @settings.flows
+  claim @slots.capacity() == @settings.capacity and @slots.free.size + @size == @settings.capacity
+  claim every at in @ack_slots { at < @settings.capacity }
+  claim @size == @flows.sum(flow => flow.packets)
+  // A flow with packets has an id, under which its queue's ends and totals are kept.
+  claim @slots.queues.size == @settings.flows
+  claim every number, chain in @slots.chains {
+    if @directory.ids[number] is some(id) { @flows[id].has_ends_of(chain) } else { chain.size == 0 }
+  }
+  claim every queue in @slots.queues {
+    every packet in queue { packet.header.size <= @settings.mtu }
+  }
+  claim every id, flow in @flows {
+    if @directory.owner(id) is none { flow.packets == 0 }
+  }
+
+// A flow's packets that are waiting, oldest first.
+pub spec fn Uplink.waiting(self, flow: u16) -> [Packet<T>] {
+  if flow < @slots.queues.size { @slots.queues[flow] } else { [] }
+}
+
+// The flow that sends next, if any has a packet.
+pub spec fn Uplink.next_flow(self) -> u16 { @directory.owner(@scheduler.next() else 0) else 0 }
+
+spec fn Flow.has_ends_of(self, chain: [u32]) -> Bool {
+  @packets == chain.size
+    and if @packets > 0 { chain[0] == @first and slots.ends_with(chain, @last) }
+}
 
 // This is the only call that allocates.
 pub fn Uplink.new(settings: Settings = Settings {}) -> Uplink<T> {
   Uplink {
     settings,
-    slots: List.filled_by(settings.capacity, at => Slot<T>.new(next: u32(at + 1))),
+    slots: Slots<T>.new(settings.capacity, settings.flows),
     directory: Directory(settings.flows),
     flows: List.filled(settings.flows, Flow {}),
     scheduler: Scheduler.new(min(settings.flows, settings.capacity), settings.mtu),
@@ -90,31 +118,31 @@ pub fn Uplink.new(settings: Settings = Settings {}) -> Uplink<T> {
 }
 
 pub inline fn Uplink.enqueue(edit self, now: Duration, header: Header, take item: T) -> Arrival<T> {
+  spec before = (old self).waiting(header.flow)
+  spec packet = Packet { item: old item, header, arrived: now }
+
   require now >= @time
 
-  // What's given back is an acknowledgment, and the one that takes its place says all that it said.
-  claim if result is :replaced(removed) {
-    header.kind is :ack(newer) and any at in 0..@slots.size {
-      (old self).slots[at].kind() is :ack(older)
-        and (old self).slots[at].holds(removed, :ack(older))
-        and @slots[at].holds(old item, :ack(newer))
-        and acks.tells_all_of(newer, older)
-    }
+  // The packet goes to the back of its own flow, takes the place of the last one there, or comes
+  // straight back.
+  claim match result {
+    :queued => identical(@waiting(header.flow), before + [packet])
+    :replaced(removed) => before.size > 0
+      and identical(removed, before[before.size - 1].item)
+      and identical(@waiting(header.flow), before.with_item_at(before.size - 1, packet))
+    :refused(given_back, _) =>
+      identical(given_back, old item) and identical(@waiting(header.flow), before)
   }
 
-  // A packet is stored as the kind that it is, which dequeue's claims rely on.
-  claim if result is :queued { @holds(old item, header.kind) }
+  claim every other: u16 {
+    other == header.flow or identical(@waiting(other), (old self).waiting(other))
+  }
 
-  // The one that was replaced was the last packet of the same flow.
-  tested claim if result is :replaced(removed) {
-    (old @newest_slot(header.flow)) is some(before)
-      and @newest_slot(header.flow) is some(after)
-      and before.kind() is :ack(older)
+  // It replaces one exactly when both are acknowledgments, and it says all that the other said.
+  claim (result is :replaced(_))
+    == (header.size <= @settings.mtu
       and header.kind is :ack(newer)
-      and before.holds(removed, :ack(older))
-      and after.holds(old item, :ack(newer))
-      and acks.tells_all_of(newer, older)
-  }
+      and slots.ends_redundantly(before, newer))
 
   claim never allocates
   claim terminates
@@ -124,9 +152,9 @@ pub inline fn Uplink.enqueue(edit self, now: Duration, header: Header, take item
 
   // Most acknowledgments replace one of their own size, and that needs nothing but its slot. The
   // one before was admitted with the same flow and size, so the settings allow these.
-  edit slot = @slots[@ack_slots[header.flow & 255]]
-  if slot.is_made_redundant(header.flow, ack) and slot.size == header.size {
-    return :replaced(slot.renew(now, ack, item))
+  at = @ack_slots[header.flow & 255]
+  if @slots.is_made_redundant(at, header.flow, ack) and @slots.packet_size(at) == header.size {
+    return :replaced(@slots.renew(at, now, header, ack, item))
   }
 
   @admit(now, header, item)
@@ -139,33 +167,27 @@ inline fn Uplink.admit(edit self, now: Time, header: Header, take item: T) -> Ar
 
   id = @directory.find(header.flow) else @add_flow(header.flow)
   edit flow = @flows[id]
-  if header.kind is :ack(ack) and flow.packets > 0 {
-    edit last = @slots[flow.last]
-    if last.is_made_redundant(header.flow, ack) {
-      flow.bytes += header.size - last.size
-      last.resize(header.size)
-      @ack_slots[header.flow & 255] = flow.last
-      return :replaced(last.renew(now, ack, item))
-    }
+  if header.kind is :ack(ack)
+      and flow.packets > 0
+      and @slots.is_made_redundant(flow.last, header.flow, ack) {
+    flow.bytes += header.size - @slots.packet_size(flow.last)
+    @ack_slots[header.flow & 255] = flow.last
+    return :replaced(@slots.renew(flow.last, now, header, ack, item))
   }
 
   if not has_room(flow.packets, @size, @settings.capacity) { return :refused(item, :no_room) }
 
-  at = @first_free
-  edit slot = @slots[at]
-  @first_free = slot.next
-  slot.fill(now, header, item)
-  if header.kind is :ack(_) { @ack_slots[header.flow & 255] = at }
   if flow.packets == 0 {
+    at = @slots.push(none, now, header, item)
     (flow.first, flow.last, flow.packets, flow.bytes) = (at, at, 1, header.size)
     @scheduler.wake(id, edit flow.share, is_alone: @size == 0)
   } else {
-    last = replace(edit flow.last, at)
+    flow.last = @slots.push(flow.last, now, header, item)
     flow.packets += 1
     flow.bytes += header.size
-    @slots[last].link(at)
   }
 
+  if header.kind is :ack(_) { @ack_slots[header.flow & 255] = flow.last }
   @size += 1
   :queued
 }
@@ -175,16 +197,6 @@ fn Uplink.add_flow(edit self, number: u16) -> u16 {
   proved require number < @flows.size and @directory.ids[number] is none
 
   @directory.add(number, @flows, flow => flow.is_stale(@scheduler, @settings.interval, @time))
-}
-
-spec fn Uplink.newest_slot(self, number: u16) -> Slot<T>? {
-  if not @directory.is_in_range(number) { return none }
-  flow = @flows[try @directory.find(number)]
-  if flow.packets > 0 { @slots.get(flow.last) } else { none }
-}
-
-spec fn Uplink.holds(self, item: T, kind: wire.Kind) -> Bool {
-  any slot in @slots { slot.holds(item, kind) }
 }
 
 // A flow with fewer packets than this may use the last eighth of the slots.
@@ -205,14 +217,31 @@ fn has_room(flow_packets: u32, all_packets: u32, capacity: Capacity) -> Bool {
 }
 
 pub inline fn Uplink.dequeue(edit self, now: Duration) -> Departure<T> {
+  spec number = (old self).next_flow()
+  spec before = (old self).waiting(number)
+
   require now >= @time
 
-  claim if result is :drop(_, waited) | :mark(_, waited) { waited > @settings.target }
+  // The oldest packet of one flow leaves, and all the rest stay as they were.
+  claim if result is :send(item, waited) | :mark(item, waited) | :drop(item, waited) {
+    before.size > 0
+      and identical(item, before[0].item)
+      and waited == now - before[0].arrived
+      and identical(@waiting(number), before[1..])
+  } else {
+    identical(@waiting(number), before)
+  }
+
+  claim every other: u16 {
+    other == number or identical(@waiting(other), (old self).waiting(other))
+  }
 
   // An acknowledgment is never dropped or marked, and nor is a mark wasted on a sender that ignores
   // it.
-  claim if result is :drop(item, _) { (old self).holds(item, :droppable_data) }
-  claim if result is :mark(item, _) { (old self).holds(item, :markable_data) }
+  claim if result is :drop(_, _) { before[0].header.kind is :droppable_data }
+  claim if result is :mark(_, _) { before[0].header.kind is :markable_data }
+
+  claim if result is :drop(_, waited) | :mark(_, waited) { waited > @settings.target }
 
   claim never allocates
   claim terminates
@@ -220,38 +249,34 @@ pub inline fn Uplink.dequeue(edit self, now: Duration) -> Departure<T> {
   @time = now
   id = @scheduler.choose() else return :empty
   edit flow = @flows[id]
-  at = flow.first
-  edit slot = @slots[at]
-  next = slot.next
-  item = slot.free(@first_free)
-  @first_free = at
+  left = @slots.pop(flow.first, proof_only(@directory.owner(id) else 0))
   @size -= 1
-  waited = now - slot.arrived
+  waited = now - left.arrived
 
   // Most packets are their flow's only one, and without a backlog it can't be slow. Its delay
   // control is calm already, since the packet before had no more than this one behind it.
   if flow.packets == 1 {
     flow.packets = 0
-    @scheduler.charge(id, edit flow.share, slot.size, has_more: false)
-    return :send(item, waited)
+    @scheduler.charge(id, edit flow.share, left.size, has_more: false)
+    return :send(left.item, waited)
   }
 
-  flow.first = next
+  flow.first = left.next
   flow.packets -= 1
-  flow.bytes -= slot.size
+  flow.bytes -= left.size
   is_signaled = flow.codel.should_signal(
     codel.Limits { target: @settings.target, interval: @settings.interval },
     codel.Sample {
       now,
       waited,
       has_backlog: flow.bytes > @settings.mtu,
-      can_signal: slot.class is :droppable_data | :markable_data,
+      can_signal: left.class is :droppable_data | :markable_data,
     },
   )
 
   // A drop doesn't use the flow's turn. There's a backlog behind it, so the flow stays in line.
-  if is_signaled and slot.class is :droppable_data { return :drop(item, waited) }
+  if is_signaled and left.class is :droppable_data { return :drop(left.item, waited) }
 
-  @scheduler.charge(id, edit flow.share, slot.size, has_more: true)
-  if is_signaled { :mark(item, waited) } else { :send(item, waited) }
+  @scheduler.charge(id, edit flow.share, left.size, has_more: true)
+  if is_signaled { :mark(left.item, waited) } else { :send(left.item, waited) }
 }
