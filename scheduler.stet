@@ -17,35 +17,106 @@ pub type Share {
 pub fn Share.new() -> Share { Share {} }
 
 // A ring of flows. Its two positions only count up, and wrap around.
-type Line { flows: List<u16>, mask: u32, head: u32 = 0, tail: u32 = 0 } where mask < flows.size
+type Line {
+  flows: List<u16>,
+  mask: u32,
+  head: u32 = 0,
+  tail: u32 = 0,
+  // The flows from the head to the tail.
+  order: ProofOnly<List<u16>> = proof_only([]),
+} where mask < flows.size
+  claim @mask < 1 << 16 and (@mask & (@mask +% 1)) == 0
+  claim @order.size == @tail -% @head and @order.size <= @mask + 1
+  claim every i, flow in @order { @flows[ring_place(@head, i, @mask)] == flow }
+
+spec fn ring_place(head: u32, offset: Int, mask: u32) -> u32 {
+  opaque
+
+  claim result <= mask
+
+  (head +% u32.wrap(offset)) & mask
+}
 
 fn Line.new(most_flows: FlowCount) -> Line {
+  claim result.order.size == 0 and result.mask + 1 >= most_flows
+
   size = 1 << (most_flows - 1).bit_width()
   Line { flows: List.filled(size, u16(0)), mask: u32(size - 1) }
 }
 
-fn Line.is_empty(self) -> Bool { @head == @tail }
-fn Line.first(self) -> u16 { @flows[@head & @mask] }
-fn Line.pop(edit self) { @head +%= 1 }
+fn Line.is_empty(self) -> Bool {
+  claim result == (@order.size == 0)
+
+  @head == @tail
+}
+
+fn Line.first(self) -> u16 {
+  claim if @order.size > 0 { result == @order[0] }
+
+  @flows[@head & @mask]
+}
+
+fn Line.pop(edit self) {
+  proved require @order.size > 0
+
+  claim @order == (old @order)[1..] and @mask == old @mask
+
+  prove every i in 1..@order.size {
+    ring_place(@head +% 1, i - 1, @mask) == ring_place(@head, i, @mask)
+  }
+
+  @head +%= 1
+  @order = proof_only(@order[1..])
+}
 
 fn Line.push(edit self, flow: u16) {
+  proved require @order.size <= @mask
+
+  claim @order == old @order + [flow] and @mask == old @mask
+
   at = @tail & @mask
+  prove ring_place(@head, @order.size, @mask) == at
+  prove every i in 0..@order.size { ring_place(@head, i, @mask) != at } by {
+    places_differ(@head, u32(i), u32(@order.size), @mask)
+  }
+
   @tail +%= 1
   @flows[at] = flow
+  @order = proof_only(@order + [flow])
+}
+
+proof fn places_differ(head: u32, i: u32, j: u32, mask: u32) {
+  require i < j <= mask, (mask & (mask +% 1)) == 0
+
+  claim ((head +% i) & mask) != ((head +% j) & mask) by bits
 }
 
 pub type FlowCount = Size where 1 <= it <= 1 << 16
 
 pub type Scheduler {
-  quantum: Size,
+  pub readonly quantum: Size,
   round: Int = 0,
   sparse: Line,
   this_round: Line,
   next_round: Line,
 }
+  claim @this_round.mask == @sparse.mask and @next_round.mask == @sparse.mask
+  claim @sparse.order.size + @this_round.order.size + @next_round.order.size <= @sparse.mask + 1
+
+// The flows that are in line, in the order of their turns.
+pub spec fn Scheduler.order(self) -> [u16] { @sparse.order + @this_round.order + @next_round.order }
+
+// How many flows can be in line at once.
+pub spec fn Scheduler.room(self) -> Int { @sparse.mask + 1 }
+
+pub spec fn Scheduler.has_chosen(self, flow: u16) -> Bool {
+  @sparse.order.size + @this_round.order.size > 0 and @order()[0] == flow
+}
 
 // No more than `most_flows` may be in line at once, and no packet may be larger than the quantum.
 pub fn Scheduler.new(most_flows: FlowCount, quantum: Size) -> Scheduler {
+  claim result.order().size == 0 and result.room() >= most_flows and result.quantum == quantum
+
   Scheduler {
     quantum,
     sparse: Line(most_flows),
@@ -57,6 +128,13 @@ pub fn Scheduler.new(most_flows: FlowCount, quantum: Size) -> Scheduler {
 // Puts a flow in line. Call it when a packet arrives for a flow that had none, and say whether all
 // the others have none either.
 pub inline fn Scheduler.wake(edit self, flow: u16, edit share: Share, is_alone: Bool) {
+  proved require @order().size < @room()
+
+  claim @order().size == old @order().size + 1 and @room() == old @room()
+  claim every other: u16 {
+    @order().count_of(other) == (old @order()).count_of(other) + Int(other == flow)
+  }
+
   // Otherwise a game on a quiet line would wear down one quantum, and be caught without credit.
   if is_alone { @round += 1 }
 
@@ -74,14 +152,11 @@ pub inline fn Scheduler.wake(edit self, flow: u16, edit share: Share, is_alone: 
 // Whether a flow that isn't in line would be treated as one that has never sent anything.
 pub fn Scheduler.has_lapsed(self, share: Share) -> Bool { share.until < @round }
 
-pub spec fn Scheduler.next(self) -> u16? {
-  if not @sparse.is_empty() { return @sparse.first() }
-  if not @this_round.is_empty() { return @this_round.first() }
-  if @next_round.is_empty() { none } else { @next_round.first() }
-}
-
 // Returns the flow whose turn it is, or none if no flow has a packet.
 pub inline fn Scheduler.choose(edit self) -> u16? {
+  claim @order() == old @order() and @room() == old @room()
+  claim if result is some(flow) { @has_chosen(flow) } else { @order().size == 0 }
+
   if not @sparse.is_empty() { return @sparse.first() }
   if @this_round.is_empty() {
     if @next_round.is_empty() { return none }
@@ -100,6 +175,13 @@ pub inline fn Scheduler.charge(
   size: Size,
   has_more: Bool,
 ) {
+  proved require @has_chosen(flow)
+
+  claim @order().size == old @order().size - Int(not has_more) and @room() == old @room()
+  claim every other: u16 {
+    @order().count_of(other) == (old @order()).count_of(other) - Int(other == flow and not has_more)
+  }
+
   credit = share.credit - size
   share.credit = credit
   if has_more and credit > 0 { return }

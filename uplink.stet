@@ -92,6 +92,12 @@ pub type Uplink<T: Owned> {
   claim every id, flow in @flows {
     if @directory.owner(id) is none { flow.packets == 0 }
   }
+  // Each flow that has packets is in line once, and no other is.
+  claim every id: u16 {
+    @scheduler.order().count_of(id) == Int(id < @flows.size and @flows[id].packets > 0)
+  }
+  claim @scheduler.order().size == @flows.count(flow => flow.packets > 0)
+  claim @scheduler.room() >= min(@settings.flows, @settings.capacity)
 
 // A flow's packets that are waiting, oldest first.
 pub spec fn Uplink.waiting(self, flow: u16) -> [Packet<T>] {
@@ -99,7 +105,9 @@ pub spec fn Uplink.waiting(self, flow: u16) -> [Packet<T>] {
 }
 
 // The flow that sends next, if any has a packet.
-pub spec fn Uplink.next_flow(self) -> u16 { @directory.owner(@scheduler.next() else 0) else 0 }
+pub spec fn Uplink.next_flow(self) -> u16 {
+  @directory.owner(@scheduler.order().first() else 0) else 0
+}
 
 spec fn Flow.has_ends_of(self, chain: [u32]) -> Bool {
   @packets == chain.size
@@ -221,6 +229,8 @@ pub inline fn Uplink.dequeue(edit self, now: Duration) -> Departure<T> {
   spec before = (old self).waiting(number)
 
   require now >= @time
+
+  claim (result is :empty) == every flow: u16 { (old self).waiting(flow).size == 0 }
 
   // The oldest packet of one flow leaves, and all the rest stay as they were.
   claim if result is :send(item, waited) | :mark(item, waited) | :drop(item, waited) {
