@@ -14,6 +14,7 @@
 6. Memory is fixed once the queue is made, and a packet takes a small, fixed amount of work.
 
 ## Other rules
+- Rounds stop being counted after 2^63, which would take centuries. From then on flows still take turns, but a share never lapses.
 - All memory is reserved when the queue is made, but the system may only supply it as more flows are in use at once. What has been supplied isn't given back.
 - A flow may grow only while it holds fewer slots than are free. The last eighth of the slots is kept for flows with fewer than four packets. Past that, its arrivals are refused.
 - An acknowledgment that replaces another gets in even if the queue is full.

@@ -56,7 +56,7 @@ You supply the time, as a Duration from any start, and you pace the line. The to
 | `interval` | 100ms | How long waits may stay above it |
 | `capacity` | 1024 | The most packets that can wait. Each slot takes 56 bytes if the item is a u32 |
 | `flows` | 65536 | How many flow numbers there are. Each reserves 73 bytes, but takes only 1 unless its flow is in use |
-| `mtu` | 1500 | The largest packet, and the bytes that a flow may send in each round |
+| `mtu` | 1500 | The largest packet, and the bytes that a flow may send in each round. At most 2^31 |
 
 ## The demo
 `stet build demo/main.stet -o tmp/demo && tmp/demo` simulates a game, three uploads and a download on a 5 Mbit/s uplink. demo/gateway.stet is the part to copy.

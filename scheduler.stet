@@ -6,6 +6,8 @@
 // Here it remembers the round instead. So a game can go first with every packet until its quantum
 // is spent, and every flow in line has a packet and some credit, so that no call needs a loop.
 
+must not panic
+
 // What a flow may still send. The caller keeps it with the rest of the flow's state.
 pub type Share {
   // The bytes that are left of its quantum. A flow's last packet in a turn may overdraw it.
@@ -15,6 +17,11 @@ pub type Share {
 }
 
 pub fn Share.new() -> Share { Share {} }
+
+// A flow that's in line has some credit, and any other owes less than a quantum.
+pub spec fn Share.is_valid(self, quantum: Int, is_in_line: Bool) -> Bool {
+  (if is_in_line { 0 } else { -quantum }) < @credit <= quantum
+}
 
 // A ring of flows. Its two positions only count up, and wrap around.
 type Line {
@@ -93,9 +100,15 @@ proof fn places_differ(head: u32, i: u32, j: u32, mask: u32) {
 
 pub type FlowCount = Size where 1 <= it <= 1 << 16
 
+// Reaching this would take centuries. From then on flows still take turns, but shares don't lapse.
+const last_round = Int.max_value() - 1
+
+type Round = Int where 1 <= it <= last_round
+
 pub type Scheduler {
   pub readonly quantum: Size,
-  round: Int = 0,
+  // It starts at 1 so that a new Share has lapsed.
+  round: Round = 1,
   sparse: Line,
   this_round: Line,
   next_round: Line,
@@ -129,14 +142,16 @@ pub fn Scheduler.new(most_flows: FlowCount, quantum: Size) -> Scheduler {
 // the others have none either.
 pub inline fn Scheduler.wake(edit self, flow: u16, edit share: Share, is_alone: Bool) {
   proved require @order().size < @room()
+  proved require @quantum > 0 and share.is_valid(@quantum, is_in_line: false)
 
+  claim share.is_valid(@quantum, is_in_line: true)
   claim @order().size == old @order().size + 1 and @room() == old @room()
   claim every other: u16 {
     @order().count_of(other) == (old @order()).count_of(other) + Int(other == flow)
   }
 
   // Otherwise a game on a quiet line would wear down one quantum, and be caught without credit.
-  if is_alone { @round += 1 }
+  if is_alone { @start_round() }
 
   credit = if @has_lapsed(share) { @quantum } else { share.credit }
   if credit > 0 {
@@ -147,6 +162,10 @@ pub inline fn Scheduler.wake(edit self, flow: u16, edit share: Share, is_alone: 
     share.credit = credit + @quantum
     if share.until > @round { @next_round.push(flow) } else { @this_round.push(flow) }
   }
+}
+
+inline fn Scheduler.start_round(edit self) {
+  if @round < last_round { @round += 1 }
 }
 
 // Whether a flow that isn't in line would be treated as one that has never sent anything.
@@ -161,7 +180,7 @@ pub inline fn Scheduler.choose(edit self) -> u16? {
   if @this_round.is_empty() {
     if @next_round.is_empty() { return none }
     swap(edit @this_round, edit @next_round)
-    @round += 1
+    @start_round()
   }
 
   @this_round.first()
@@ -176,7 +195,9 @@ pub inline fn Scheduler.charge(
   has_more: Bool,
 ) {
   proved require @has_chosen(flow)
+  proved require size <= @quantum and share.is_valid(@quantum, is_in_line: true)
 
+  claim share.is_valid(@quantum, is_in_line: has_more)
   claim @order().size == old @order().size - Int(not has_more) and @room() == old @room()
   claim every other: u16 {
     @order().count_of(other) == (old @order()).count_of(other) - Int(other == flow and not has_more)

@@ -116,3 +116,12 @@ test "a full line keeps its order when its positions wrap around" {
 
   expect line.is_empty()
 }
+
+test "flows still take turns after the last round that's counted" {
+  var scheduler = with_two_uploads(), order = List<u16>()
+  scheduler.scheduler.round = last_round - 1
+  for _ in 0..8 { order.push(scheduler.send(1500)) }
+  scheduler.wake(2)
+  order.push(scheduler.send(1500, has_more: false))
+  expect order == [0, 1, 0, 1, 0, 1, 0, 1, 2]
+}

@@ -29,6 +29,10 @@ type Slot<T: Owned> {
 // A packet as it was handed in. Only claims use this.
 pub data Packet<T: Owned> { item: T, header: Header, arrived: Time }
 
+pub spec fn bytes_of<T: Owned>(queue: [Packet<T>]) -> Int {
+  queue.sum(packet => packet.header.size)
+}
+
 pub spec fn class_of(kind: wire.Kind) -> Class {
   match kind {
     :droppable_data => :droppable_data
@@ -232,6 +236,10 @@ pub inline fn Slots.is_made_redundant(self, at: u32, flow: u16, newer: Ack) -> B
 pub inline fn Slots.packet_size(self, at: u32) -> Size {
   proved require at < @capacity()
 
+  claim every flow, chain in @chains {
+    if ends_with(chain, at) { result == @queues[flow][chain.size - 1].header.size }
+  }
+
   @slots[at].size
 }
 
@@ -259,6 +267,8 @@ pub inline fn Slots.renew(
     })),
   )
   claim identical(result, queue[queue.size - 1].item)
+  claim bytes_of(@queues[header.flow])
+    == bytes_of(queue) + header.size - queue[queue.size - 1].header.size
 
   @queues = proof_only(
     @queues.with_item_at(header.flow, queue.with_item_at(queue.size - 1, Packet {

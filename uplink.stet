@@ -6,11 +6,13 @@
 
 pub module
 
+must not panic
+
 import ./acks
 import ./codel { Codel }
 import ./directory { Directory }
 import ./scheduler { Scheduler, Share }
-import ./slots { Slots }
+import ./slots { Slots, bytes_of }
 import ./wire { Header }
 
 pub type Packet<T> = slots.Packet<T>
@@ -21,6 +23,9 @@ pub type Time = codel.Time
 pub type Period = codel.Period
 pub type Capacity = u32 where it >= 1
 pub type FlowCount = scheduler.FlowCount
+
+// With this limit, the bytes of the longest possible queue fit in an Int.
+pub type Mtu = wire.PacketSize where it <= 1 << 31
 
 pub data Settings {
   // The wait that a flow's packets should get back under.
@@ -33,7 +38,7 @@ pub data Settings {
   // Flows are numbered from 0 up to this, and each has its own queue.
   flows: FlowCount = 1 << 16,
   // The largest packet. It's also how many bytes each flow may send in a round.
-  mtu: wire.PacketSize = 1500,
+  mtu: Mtu = 1500,
 }
 
 pub type Refusal = no_room | over_mtu | unknown_flow
@@ -52,7 +57,7 @@ type Flow {
   first: u32 = 0,
   last: u32 = 0,
   packets: u32 = 0,
-  bytes: Size = 0,
+  bytes: Int = 0,
   share: Share = Share(),
   codel: Codel = Codel(),
 }
@@ -84,7 +89,11 @@ pub type Uplink<T: Owned> {
   // A flow with packets has an id, under which its queue's ends and totals are kept.
   claim @slots.queues.size == @settings.flows
   claim every number, chain in @slots.chains {
-    if @directory.ids[number] is some(id) { @flows[id].has_ends_of(chain) } else { chain.size == 0 }
+    if @directory.ids[number] is some(id) {
+      @flows[id].describes(chain, @slots.queues[number])
+    } else {
+      chain.size == 0
+    }
   }
   claim every queue in @slots.queues {
     every packet in queue { packet.header.size <= @settings.mtu }
@@ -98,6 +107,10 @@ pub type Uplink<T: Owned> {
   }
   claim @scheduler.order().size == @flows.count(flow => flow.packets > 0)
   claim @scheduler.room() >= min(@settings.flows, @settings.capacity)
+  claim @scheduler.quantum == @settings.mtu
+  claim every flow in @flows {
+    flow.share.is_valid(@settings.mtu, is_in_line: flow.packets > 0)
+  }
 
 // A flow's packets that are waiting, oldest first.
 pub spec fn Uplink.waiting(self, flow: u16) -> [Packet<T>] {
@@ -109,9 +122,17 @@ pub spec fn Uplink.next_flow(self) -> u16 {
   @directory.owner(@scheduler.order().first() else 0) else 0
 }
 
-spec fn Flow.has_ends_of(self, chain: [u32]) -> Bool {
+proof fn bytes_fit<T: Owned>(queue: [Packet<T>]) {
+  require every packet in queue { packet.header.size <= 1 << 31 }
+
+  claim 0 <= bytes_of(queue) <= queue.size * (1 << 31)
+}
+
+spec fn Flow.describes<T: Owned>(self, chain: [u32], queue: [Packet<T>]) -> Bool {
   @packets == chain.size
-    and if @packets > 0 { chain[0] == @first and slots.ends_with(chain, @last) }
+    and if @packets > 0 {
+      chain[0] == @first and slots.ends_with(chain, @last) and @bytes == bytes_of(queue)
+    }
 }
 
 // This is the only call that allocates.
@@ -174,6 +195,7 @@ inline fn Uplink.admit(edit self, now: Time, header: Header, take item: T) -> Ar
   if header.size > @settings.mtu { return :refused(item, :over_mtu) }
 
   id = @directory.find(header.flow) else @add_flow(header.flow)
+  proof bytes_fit(@waiting(header.flow))
   edit flow = @flows[id]
   if header.kind is :ack(ack)
       and flow.packets > 0
@@ -203,6 +225,8 @@ inline fn Uplink.admit(edit self, now: Time, header: Header, take item: T) -> Ar
 // The id may come with another flow's state, which is stale and so as good as new.
 fn Uplink.add_flow(edit self, number: u16) -> u16 {
   proved require number < @flows.size and @directory.ids[number] is none
+
+  claim @directory.ids[number] == result
 
   @directory.add(number, @flows, flow => flow.is_stale(@scheduler, @settings.interval, @time))
 }
@@ -258,8 +282,17 @@ pub inline fn Uplink.dequeue(edit self, now: Duration) -> Departure<T> {
 
   @time = now
   id = @scheduler.choose() else return :empty
+
+  // An importer has no saved proofs, and needs these steps to rule out a panic.
+  proof {
+    prove @scheduler.order().count_of(id) > 0
+    prove id < @flows.size and @flows[id].packets > 0
+    prove @directory.owner(id) == number and @directory.ids[number] == id
+  }
+
+  proof bytes_fit(before)
   edit flow = @flows[id]
-  left = @slots.pop(flow.first, proof_only(@directory.owner(id) else 0))
+  left = @slots.pop(flow.first, proof_only(number))
   @size -= 1
   waited = now - left.arrived
 

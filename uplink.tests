@@ -279,3 +279,11 @@ test "a flow that empties in a slow spell gets a full interval again" {
   expect queue.dequeue(1s) is :send(4, _) and queue.dequeue(1099ms) is :send(5, _)
   expect queue.dequeue(1100ms) is :drop(6, _)
 }
+
+test "the largest packets that the settings allow can be queued together" {
+  mtu = 1 << 31
+  expect Mtu.of(mtu + 1) is none and Mtu.of(1 << 56) is none
+  var queue = Uplink<Int>.new(Settings { flows: 2, mtu })
+  expect offer(edit queue, Header { ..game(1), size: mtu }, 0, 3) == 3
+  expect drain(edit queue) == [0, 1, 2]
+}
