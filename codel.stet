@@ -102,6 +102,57 @@ fn gap(interval: Period, pace: Pace) -> Duration {
   (interval.micros().mul_div(1 << 15, root, :ceiling) else never) * 1us
 }
 
+// How long a packet waited, and when it left. Only claims use this.
+pub data Wait { length: Duration, until: Time }
+
+// Whether some packet left a full interval ago or more, and it and all those since were slow.
+pub spec fn has_stayed_slow(waits: [Wait], limits: Limits, now: Time) -> Bool {
+  any start in 0..waits.size {
+    now - waits[start].until >= limits.interval
+      and every i in start..waits.size { waits[i].length > limits.target }
+  }
+}
+
+// What should_signal answers, and what it leaves.
+pub spec fn Codel.step(self, limits: Limits, sample: Sample) -> (Bool, Codel) {
+  var codel = copy self
+  is_signaled = codel.should_signal(limits, sample)
+  (is_signaled, codel)
+}
+
+pub spec fn Codel.is_calm(self) -> Bool { @phase is :calm }
+
+// Whether a flow's waits bear out what its controller believes.
+pub spec fn Codel.agrees_with(self, waits: [Wait], limits: Limits) -> Bool {
+  opaque
+
+  claim if @is_calm() { result }
+
+  @is_calm()
+    or ((@phase is :watching or @next_signal - @slow_since >= limits.interval)
+      and any start in 0..waits.size {
+        waits[start].until == @slow_since
+          and every i in start..waits.size { waits[i].length > limits.target }
+      })
+}
+
+pub proof fn a_signal_follows_a_slow_interval(
+  codel: Codel,
+  limits: Limits,
+  earlier: [Wait],
+  sample: Sample,
+) {
+  spec waits = earlier + [Wait { length: sample.waited, until: sample.now }]
+  spec step = codel.step(limits, sample)
+
+  require codel.agrees_with(earlier, limits)
+
+  claim step.1.agrees_with(waits, limits)
+  claim if step.0 { has_stayed_slow(waits, limits, sample.now) }
+
+  prove waits[earlier.size].until == sample.now
+}
+
 // A law about every run of packets, which ends with `last`. That one is signaled only if all the
 // waits from some packet on were above the target, and that packet left a full interval earlier.
 pub fn is_last_signaled(limits: Limits, earlier: [Sample], last: Sample) -> Bool {

@@ -9,13 +9,11 @@ pub module
 must not panic
 
 import ./acks
-import ./codel { Codel }
+import ./codel { Codel, Limits, Sample }
 import ./directory { Directory }
 import ./scheduler { Scheduler, Share }
 import ./slots { Slots, bytes_of }
 import ./wire { Header }
-
-pub type Packet<T> = slots.Packet<T>
 
 // A time, counted from a start of your choice.
 pub type Time = codel.Time
@@ -40,6 +38,12 @@ pub data Settings {
   // The largest packet. It's also how many bytes each flow may send in a round.
   mtu: Mtu = 1500,
 }
+
+fn Settings.limits(self) -> Limits { Limits { target: @target, interval: @interval } }
+
+// Only claims use these.
+pub type Packet<T> = slots.Packet<T>
+pub type Wait = codel.Wait
 
 pub type Refusal = no_room | over_mtu | unknown_flow
 
@@ -81,6 +85,8 @@ pub type Uplink<T: Owned> {
   // By the directory's ids.
   flows: List<Flow>,
   scheduler: Scheduler,
+  // By flow number, the waits of all the packets that have left, in order.
+  history: ProofOnly<List<List<Wait>>>,
 }
   claim @flows.size == @settings.flows and @directory.ids.size == @settings.flows
   claim @slots.capacity() == @settings.capacity and @slots.free.size + @size == @settings.capacity
@@ -111,10 +117,23 @@ pub type Uplink<T: Owned> {
   claim every flow in @flows {
     flow.share.is_valid(@settings.mtu, is_in_line: flow.packets > 0)
   }
+  // A controller only goes by its own flow's waits, and is calm unless that flow has a backlog.
+  claim @history.size == @settings.flows
+  claim every number, waits in @history {
+    if @directory.ids[number] is some(id) {
+      @flows[id].codel.agrees_with(waits, @settings.limits())
+    }
+  }
+  claim every flow in @flows { flow.packets >= 2 or flow.codel.is_calm() }
 
 // A flow's packets that are waiting, oldest first.
 pub spec fn Uplink.waiting(self, flow: u16) -> [Packet<T>] {
   if flow < @slots.queues.size { @slots.queues[flow] } else { [] }
+}
+
+// The waits of all of a flow's packets that have left, in order.
+pub spec fn Uplink.waits(self, flow: u16) -> [Wait] {
+  if flow < @history.size { @history[flow] } else { [] }
 }
 
 // The flow that sends next, if any has a packet.
@@ -137,12 +156,18 @@ spec fn Flow.describes<T: Owned>(self, chain: [u32], queue: [Packet<T>]) -> Bool
 
 // This is the only call that allocates.
 pub fn Uplink.new(settings: Settings = Settings {}) -> Uplink<T> {
+  claim result.settings == settings and result.time == 0s
+  claim every flow: u16 {
+    result.waiting(flow).size == 0 and result.waits(flow).size == 0
+  }
+
   Uplink {
     settings,
     slots: Slots<T>.new(settings.capacity, settings.flows),
     directory: Directory(settings.flows),
     flows: List.filled(settings.flows, Flow {}),
     scheduler: Scheduler.new(min(settings.flows, settings.capacity), settings.mtu),
+    history: proof_only(range_list(0, settings.flows).map(_ => List<Wait>())),
   }
 }
 
@@ -173,6 +198,8 @@ pub inline fn Uplink.enqueue(edit self, now: Duration, header: Header, take item
       and header.kind is :ack(newer)
       and slots.ends_redundantly(before, newer))
 
+  claim every flow: u16 { @waits(flow) == (old self).waits(flow) }
+  claim @settings == old @settings and @time == now
   claim never allocates
   claim terminates
 
@@ -275,8 +302,26 @@ pub inline fn Uplink.dequeue(edit self, now: Duration) -> Departure<T> {
   claim if result is :drop(_, _) { before[0].header.kind is :droppable_data }
   claim if result is :mark(_, _) { before[0].header.kind is :markable_data }
 
+  // Nothing is dropped or marked until its own flow's waits have stayed long for a full interval.
   claim if result is :drop(_, waited) | :mark(_, waited) { waited > @settings.target }
+  claim if result is :drop(_, _) | :mark(_, _) {
+    codel.has_stayed_slow(
+      @waits(number),
+      Limits { target: @settings.target, interval: @settings.interval },
+      now,
+    )
+  }
 
+  claim every flow: u16 {
+    @waits(flow)
+      == if flow == number and before.size > 0 {
+        (old self).waits(flow) + [Wait { length: now - before[0].arrived, until: now }]
+      } else {
+        (old self).waits(flow)
+      }
+  }
+
+  claim @settings == old @settings and @time == now
   claim never allocates
   claim terminates
 
@@ -295,6 +340,9 @@ pub inline fn Uplink.dequeue(edit self, now: Duration) -> Departure<T> {
   left = @slots.pop(flow.first, proof_only(number))
   @size -= 1
   waited = now - left.arrived
+  spec earlier = @history[number]
+  @history =
+    proof_only(@history.with_item_at(number, earlier + [Wait { length: waited, until: now }]))
 
   // Most packets are their flow's only one, and without a backlog it can't be slow. Its delay
   // control is calm already, since the packet before had no more than this one behind it.
@@ -307,15 +355,15 @@ pub inline fn Uplink.dequeue(edit self, now: Duration) -> Departure<T> {
   flow.first = left.next
   flow.packets -= 1
   flow.bytes -= left.size
-  is_signaled = flow.codel.should_signal(
-    codel.Limits { target: @settings.target, interval: @settings.interval },
-    codel.Sample {
-      now,
-      waited,
-      has_backlog: flow.bytes > @settings.mtu,
-      can_signal: left.class is :droppable_data | :markable_data,
-    },
-  )
+  sample = Sample {
+    now,
+    waited,
+    has_backlog: flow.bytes > @settings.mtu,
+    can_signal: left.class is :droppable_data | :markable_data,
+  }
+
+  proof codel.a_signal_follows_a_slow_interval(flow.codel, @settings.limits(), earlier, sample)
+  is_signaled = flow.codel.should_signal(@settings.limits(), sample)
 
   // A drop doesn't use the flow's turn. There's a backlog behind it, so the flow stays in line.
   if is_signaled and left.class is :droppable_data { return :drop(left.item, waited) }
