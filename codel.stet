@@ -153,6 +153,32 @@ pub proof fn a_signal_follows_a_slow_interval(
   prove waits[earlier.size].until == sample.now
 }
 
+// A controller without what can't change an answer from `now` on.
+pub spec fn Codel.essence(self, interval: Period, now: Time) -> Codel {
+  kept = if @phase is :signaling or @would_relapse(interval, now) { self } else { Codel() }
+  Codel { ..kept, phase: @phase, slow_since: if @is_calm() { 0s } else { @slow_since } }
+}
+
+// Two controllers with the same essence give the same answer, and then still have the same essence.
+// So no run of packets can tell them apart.
+pub proof fn only_the_essence_matters(
+  a: Codel,
+  b: Codel,
+  limits: Limits,
+  now: Time,
+  later: Sample,
+) {
+  spec interval = limits.interval
+  spec step_a = a.step(limits, later)
+  spec step_b = b.step(limits, later)
+
+  require a.essence(interval, now) == b.essence(interval, now), later.now >= now
+
+  claim a.essence(interval, later.now) == b.essence(interval, later.now)
+  claim step_a.0 == step_b.0
+  claim step_a.1.essence(interval, later.now) == step_b.1.essence(interval, later.now)
+}
+
 // A law about every run of packets, which ends with `last`. That one is signaled only if all the
 // waits from some packet on were above the target, and that packet left a full interval earlier.
 pub fn is_last_signaled(limits: Limits, earlier: [Sample], last: Sample) -> Bool {

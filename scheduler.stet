@@ -115,6 +115,12 @@ pub type Scheduler {
 }
   claim @this_round.mask == @sparse.mask and @next_round.mask == @sparse.mask
   claim @sparse.order.size + @this_round.order.size + @next_round.order.size <= @sparse.mask + 1
+  // A share that has lapsed stays so.
+  claim every method {
+    every idle: Share {
+      if (old self).has_lapsed(idle) { @has_lapsed(idle) }
+    }
+  }
 
 // The flows that are in line, in the order of their turns.
 pub spec fn Scheduler.order(self) -> [u16] { @sparse.order + @this_round.order + @next_round.order }
@@ -148,6 +154,15 @@ pub inline fn Scheduler.wake(edit self, flow: u16, edit share: Share, is_alone: 
   claim @order().size == old @order().size + 1 and @room() == old @room()
   claim every other: u16 {
     @order().count_of(other) == (old @order()).count_of(other) + Int(other == flow)
+  }
+
+  // Whatever a lapsed share holds, its flow gets a whole quantum, ahead of all but the sparse
+  // flows.
+  claim if (old self).has_lapsed(old share) {
+    share.credit == @quantum
+      and @sparse.order == old @sparse.order + [flow]
+      and @this_round.order == old @this_round.order
+      and @next_round.order == old @next_round.order
   }
 
   // Otherwise a game on a quiet line would wear down one quantum, and be caught without credit.
@@ -198,6 +213,7 @@ pub inline fn Scheduler.charge(
   proved require size <= @quantum and share.is_valid(@quantum, is_in_line: true)
 
   claim share.is_valid(@quantum, is_in_line: has_more)
+  claim if not has_more { share.until == @round + Int(share.credit <= 0) }
   claim @order().size == old @order().size - Int(not has_more) and @room() == old @room()
   claim every other: u16 {
     @order().count_of(other) == (old @order()).count_of(other) - Int(other == flow and not has_more)

@@ -104,8 +104,11 @@ pub type Uplink<T: Owned> {
   claim every queue in @slots.queues {
     every packet in queue { packet.header.size <= @settings.mtu }
   }
+  // What a new flow may inherit is as good as new.
   claim every id, flow in @flows {
-    if @directory.owner(id) is none { flow.packets == 0 }
+    if @directory.owner(id) is none {
+      flow.acts_like(Flow {}, @scheduler, @settings.interval, @time)
+    }
   }
   // Each flow that has packets is in line once, and no other is.
   claim every id: u16 {
@@ -134,6 +137,28 @@ pub spec fn Uplink.waiting(self, flow: u16) -> [Packet<T>] {
 // The waits of all of a flow's packets that have left, in order.
 pub spec fn Uplink.waits(self, flow: u16) -> [Wait] {
   if flow < @history.size { @history[flow] } else { [] }
+}
+
+// A flow that has no id is taken to be new.
+spec fn Uplink.state(self, flow: u16) -> Flow {
+  if flow < @flows.size and @directory.ids[flow] is some(id) { @flows[id] } else { Flow {} }
+}
+
+// Whether one flow's state can stand in for another's, now and at any later time. See
+// codel.only_the_essence_matters, and the claims on Scheduler and its wake.
+spec fn Flow.acts_like(
+  self,
+  other: Flow,
+  scheduler: Scheduler,
+  interval: Period,
+  now: Time,
+) -> Bool {
+  self == other
+    or (@packets == 0
+      and other.packets == 0
+      and scheduler.has_lapsed(@share)
+      and scheduler.has_lapsed(other.share)
+      and @codel.essence(interval, now) == other.codel.essence(interval, now))
 }
 
 // The flow that sends next, if any has a packet.
@@ -198,6 +223,14 @@ pub inline fn Uplink.enqueue(edit self, now: Duration, header: Header, take item
       and header.kind is :ack(newer)
       and slots.ends_redundantly(before, newer))
 
+  // Whichever ids change hands, no flow gains or loses a pace, and no other flow a share.
+  claim @state(header.flow).codel.essence(@settings.interval, now)
+    == (old self).state(header.flow).codel.essence(@settings.interval, now)
+  claim every other: u16 {
+    other == header.flow
+      or @state(other).acts_like((old self).state(other), @scheduler, @settings.interval, now)
+  }
+
   claim every flow: u16 { @waits(flow) == (old self).waits(flow) }
   claim @settings == old @settings and @time == now
   claim never allocates
@@ -254,6 +287,9 @@ fn Uplink.add_flow(edit self, number: u16) -> u16 {
   proved require number < @flows.size and @directory.ids[number] is none
 
   claim @directory.ids[number] == result
+  claim every flow: u16 {
+    @state(flow).acts_like((old self).state(flow), @scheduler, @settings.interval, @time)
+  }
 
   @directory.add(number, @flows, flow => flow.is_stale(@scheduler, @settings.interval, @time))
 }
@@ -319,6 +355,22 @@ pub inline fn Uplink.dequeue(edit self, now: Duration) -> Departure<T> {
       } else {
         (old self).waits(flow)
       }
+  }
+
+  // It's as if the flow's controller were asked about every packet, even where that's skipped.
+  claim if before.size > 0 {
+    step = (old self).state(number).codel.step(@settings.limits(), Sample {
+      now,
+      waited: now - before[0].arrived,
+      has_backlog: bytes_of(before[1..]) > @settings.mtu,
+      can_signal: before[0].header.kind is :droppable_data | :markable_data,
+    })
+
+    step.0 == (result is :drop(_, _) | :mark(_, _)) and step.1 == @state(number).codel
+  }
+
+  claim every other: u16 {
+    (other == number and before.size > 0) or @state(other) == (old self).state(other)
   }
 
   claim @settings == old @settings and @time == now
