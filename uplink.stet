@@ -88,6 +88,9 @@ pub type Uplink<T: Owned> {
   // By flow number, the waits of all the packets that have left, in order.
   history: ProofOnly<List<List<Wait>>>,
 }
+  // The size is right, and no flow has more than half of the slots.
+  claim @size == @slots.queues.sum(queue => queue.size) and @size <= @settings.capacity
+  claim every queue in @slots.queues { queue.size <= (@settings.capacity + 1) / 2 }
   claim @flows.size == @settings.flows and @directory.ids.size == @settings.flows
   claim @slots.capacity() == @settings.capacity and @slots.free.size + @size == @settings.capacity
   claim every at in @ack_slots { at < @settings.capacity }
@@ -222,6 +225,17 @@ pub inline fn Uplink.enqueue(edit self, now: Duration, header: Header, take item
     == (header.size <= @settings.mtu
       and header.kind is :ack(newer)
       and slots.ends_redundantly(before, newer))
+
+  // It's only refused for a true reason, and only queued if there's none.
+  claim match result {
+    :refused(_, :unknown_flow) => header.flow >= @settings.flows
+    :refused(_, :over_mtu) => header.size > @settings.mtu
+    :refused(_, :no_room) => not has_room(u32(before.size), old @size, @settings.capacity)
+    :queued => header.flow < @settings.flows
+      and header.size <= @settings.mtu
+      and has_room(u32(before.size), old @size, @settings.capacity)
+    :replaced(_) => true
+  }
 
   // Whichever ids change hands, no flow gains or loses a pace, and no other flow a share.
   claim @state(header.flow).codel.essence(@settings.interval, now)
