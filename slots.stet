@@ -279,6 +279,8 @@ pub inline fn Slots.renew(
   )
 
   edit slot = @slots[last]
-  (slot.ack, slot.size, slot.arrived) = (newer, header.size, now)
+  if slot.size != header.size { slot.size = header.size }  // enqueue's fast path compiles this out.
+  slot.ack = newer
+  slot.arrived = now
   replace(edit slot.item, item) else never
 }
