@@ -6,7 +6,7 @@ A queue for a home gateway's narrow uplink. It keeps game packets prompt while t
 - **Acknowledgments are thinned.** One that says all that its flow's last queued packet says takes that packet's place.
 
 ## Using it
-Add this folder to your project with `stet add DIR home/uplink`.
+Add this folder to your project with `stet add DIR home/uplink`. That takes about a minute, since it proves that the package can't panic.
 
 ```stet
 import home/uplink { Uplink }
@@ -73,28 +73,35 @@ A game still waits for the packet that's on the line. If so many flows are busy 
 ## Speed and memory
 `stet build bench/household/main.stet -o tmp/household && tmp/household` plays two hours of a busy household on a 20 Mbit/s line, which is 165 million packets. On one x86-64 core that took 2.1 s, or 13 ns a packet, including the caller's own work.
 
-`stet build bench/main.stet -o tmp/bench && tmp/bench` times 20 million packets under each of six other loads. A packet's whole trip took 9 to 33 ns, and 125 ns with 65,536 flows and a million slots, where it waits for memory. Neither `enqueue` nor `dequeue` has a loop. Both are inlined, so call each from few places if the size of your code matters.
+`stet build bench/main.stet -o tmp/bench && tmp/bench` times 20 million packets under each of six other loads. A packet's whole trip took 9 to 33 ns, and 125 ns with 65,536 flows and a million slots, where it waits for memory. Neither `enqueue` nor `dequeue` has a loop, and the longest call that's been counted took about 300 instructions. Both are inlined, so call each from few places if the size of your code matters.
 
 With the default settings, a household's queue uses about 150 KB. `Uplink.new` reserves 4.7 MB, which is enough for every flow at once, and Linux only supplies the pages that get used. Where it has transparent huge pages, about one run in 200 gets one of those, and uses 2.2 MB. Lower `flows` to reserve less.
 
 ## What's proved
-- A packet that `enqueue` gives back as replaced is an acknowledgment. The arriving one takes its slot, is of the same connection, and reports every arrival, permission to send and mark that it did. That holds along a chain of replacements too.
-- A packet that's queued is stored as the kind that its header says. `dequeue` only drops or marks one that's stored as data, and only if it waited longer than the target. It marks only for senders that heed marks, and drops only for the others.
-- For any run of packets, a flow's delay controller asks for a drop or a mark only after waits have stayed above the target for a full interval. That the queue gives each controller its own flow's waits is only tested.
-- The rule for room never lets one flow have more than half of the slots, rounded up, and admits a flow with nothing queued while any slot is free. The counts that it's given are only tested.
-- Reading a header never panics, and an acknowledgment reads back as it was written. One with flags or extra bytes is never read as the kind that can be thinned.
-- `enqueue` and `dequeue` always end, and the compiler checks that they never allocate.
+These hold for any settings and any traffic.
 
-The queue's claims are proved with Int as the item type.
+- **Order.** No packet leaves ahead of an earlier one of its flow. `enqueue` changes only the back of the packet's own flow, and `dequeue` takes only the front of one flow. It says `empty` only when nothing is waiting.
+- **Each item once.** After any run of calls, every item has either come back exactly once, or is still waiting. A refusal gives back the arriving item, and `size` and each reported wait are right.
+- **Thinning.** An acknowledgment is removed only by an arriving one of the same flow and connection, which takes its place and reports every arrival, permission to send and mark that it did. That holds along a chain of replacements too. If a flow's last packet is covered in that way, it is replaced, unless the new one is over the `mtu`.
+- **The full interval.** `dequeue` drops or marks a packet only if one of the same flow left at least an interval earlier, and that one and all of the flow's since waited longer than the target. It marks only data whose sender heeds marks, and drops only other data.
+- **The shortcuts.** `dequeue` drops and marks just as if the flow's delay controller saw every packet. A flow only loses its state, or inherits another's, when that's as good as new: the share has lapsed, and no later packet could tell the controller from a new one.
+- **Room.** No flow ever has more than half of the slots, rounded up. A packet within the settings gets in if its flow has nothing queued and any slot is free.
+- **Headers.** An acknowledgment reads back as it was written. One with flags or extra bytes is never read as the kind that can be thinned.
+- **No panics,** apart from the caller's mistakes that are listed below. `enqueue` and `dequeue` always end, and the compiler checks that they never allocate.
+
+The claims are on `enqueue` and `dequeue`, and proved.stet has those about whole runs. They start from the `Header` and the time that you pass, and are proved for the item types that this project uses: Int, u32 and `List<u8>`. To have panics ruled out for your own type, write `must not panic` in the code that calls the queue.
 
 ## What's only tested
-- Each flow's packets keep their order, and every item comes back exactly once.
-- An acknowledgment only replaces the last queued packet of its own flow.
-- A flow's state is kept for as long as it could change an answer.
-- The pace of drops and marks rises as RFC 8289 says.
-- Sparse flows go first, and busy flows get equal shares.
+- A queue that stays slow does get drops or marks, at the rising pace of RFC 8289, and a flow's pace is remembered for 16 intervals.
+- Sparse flows go first, and busy flows get equal shares, so that no packet waits for ever.
+- Just how much room a flow gets once it has packets queued.
+- A call's work is small and fixed. test/work.py counts the instructions of each of 42,000 calls on a large queue, and allows none more than 500. It needs valgrind.
+- The figures for memory. test/memory.py measures them on Linux, with huge pages turned off.
 
 Random traffic is checked against the rules, and against a plain version made of lists (tests/). test/household.sh checks a digest of every answer in the household's two hours.
 
 ## What's checked at run time
-A call panics if its time is negative or earlier than the last call's, or if `wire.mark`, `wire.is_marked` or `wire.data_number` is given less than a header. The queue's own indexes and counts are checked too.
+These are a caller's mistakes, and panic unless the compiler rules them out in your program:
+- A time that's negative, or earlier than the last call's.
+- A setting, or the size in a `Header` that you make yourself, that's outside its type's range.
+- Giving less than a header to `wire.mark`, `wire.is_marked` or `wire.data_number`. Any packet that `wire.read_header` accepts is long enough.

@@ -91,12 +91,13 @@ pub type Uplink<T: Owned> {
   // The size is right, and no flow has more than half of the slots.
   claim @size == @slots.queues.sum(queue => queue.size) and @size <= @settings.capacity
   claim every queue in @slots.queues { queue.size <= (@settings.capacity + 1) / 2 }
+  // The parts agree on how many flows and slots there are.
   claim @flows.size == @settings.flows and @directory.ids.size == @settings.flows
+  claim @slots.queues.size == @settings.flows and @history.size == @settings.flows
   claim @slots.capacity() == @settings.capacity and @slots.free.size + @size == @settings.capacity
   claim every at in @ack_slots { at < @settings.capacity }
   claim @size == @flows.sum(flow => flow.packets)
   // A flow with packets has an id, under which its queue's ends and totals are kept.
-  claim @slots.queues.size == @settings.flows
   claim every number, chain in @slots.chains {
     if @directory.ids[number] is some(id) {
       @flows[id].describes(chain, @slots.queues[number])
@@ -124,63 +125,12 @@ pub type Uplink<T: Owned> {
     flow.share.is_valid(@settings.mtu, is_in_line: flow.packets > 0)
   }
   // A controller only goes by its own flow's waits, and is calm unless that flow has a backlog.
-  claim @history.size == @settings.flows
   claim every number, waits in @history {
     if @directory.ids[number] is some(id) {
       @flows[id].codel.agrees_with(waits, @settings.limits())
     }
   }
   claim every flow in @flows { flow.packets >= 2 or flow.codel.is_calm() }
-
-// A flow's packets that are waiting, oldest first.
-pub spec fn Uplink.waiting(self, flow: u16) -> [Packet<T>] {
-  if flow < @slots.queues.size { @slots.queues[flow] } else { [] }
-}
-
-// The waits of all of a flow's packets that have left, in order.
-pub spec fn Uplink.waits(self, flow: u16) -> [Wait] {
-  if flow < @history.size { @history[flow] } else { [] }
-}
-
-// A flow that has no id is taken to be new.
-spec fn Uplink.state(self, flow: u16) -> Flow {
-  if flow < @flows.size and @directory.ids[flow] is some(id) { @flows[id] } else { Flow {} }
-}
-
-// Whether one flow's state can stand in for another's, now and at any later time. See
-// codel.only_the_essence_matters, and the claims on Scheduler and its wake.
-spec fn Flow.acts_like(
-  self,
-  other: Flow,
-  scheduler: Scheduler,
-  interval: Period,
-  now: Time,
-) -> Bool {
-  self == other
-    or (@packets == 0
-      and other.packets == 0
-      and scheduler.has_lapsed(@share)
-      and scheduler.has_lapsed(other.share)
-      and @codel.essence(interval, now) == other.codel.essence(interval, now))
-}
-
-// The flow that sends next, if any has a packet.
-pub spec fn Uplink.next_flow(self) -> u16 {
-  @directory.owner(@scheduler.order().first() else 0) else 0
-}
-
-proof fn bytes_fit<T: Owned>(queue: [Packet<T>]) {
-  require every packet in queue { packet.header.size <= 1 << 31 }
-
-  claim 0 <= bytes_of(queue) <= queue.size * (1 << 31)
-}
-
-spec fn Flow.describes<T: Owned>(self, chain: [u32], queue: [Packet<T>]) -> Bool {
-  @packets == chain.size
-    and if @packets > 0 {
-      chain[0] == @first and slots.ends_with(chain, @last) and @bytes == bytes_of(queue)
-    }
-}
 
 // This is the only call that allocates.
 pub fn Uplink.new(settings: Settings = Settings {}) -> Uplink<T> {
@@ -355,13 +305,11 @@ pub inline fn Uplink.dequeue(edit self, now: Duration) -> Departure<T> {
   // Nothing is dropped or marked until its own flow's waits have stayed long for a full interval.
   claim if result is :drop(_, waited) | :mark(_, waited) { waited > @settings.target }
   claim if result is :drop(_, _) | :mark(_, _) {
-    codel.has_stayed_slow(
-      @waits(number),
-      Limits { target: @settings.target, interval: @settings.interval },
-      now,
-    )
+    limits = Limits { target: @settings.target, interval: @settings.interval }
+    codel.has_stayed_slow(@waits(number), limits, now)
   }
 
+  // Those waits are the real ones, and none is left out.
   claim every flow: u16 {
     @waits(flow)
       == if flow == number and before.size > 0 {
@@ -436,4 +384,54 @@ pub inline fn Uplink.dequeue(edit self, now: Duration) -> Departure<T> {
 
   @scheduler.charge(id, edit flow.share, left.size, has_more: true)
   if is_signaled { :mark(left.item, waited) } else { :send(left.item, waited) }
+}
+
+// A flow's packets that are waiting, oldest first.
+pub spec fn Uplink.waiting(self, flow: u16) -> [Packet<T>] {
+  if flow < @slots.queues.size { @slots.queues[flow] } else { [] }
+}
+
+// The waits of all of a flow's packets that have left, in order.
+pub spec fn Uplink.waits(self, flow: u16) -> [Wait] {
+  if flow < @history.size { @history[flow] } else { [] }
+}
+
+// A flow that has no id is taken to be new.
+spec fn Uplink.state(self, flow: u16) -> Flow {
+  if flow < @flows.size and @directory.ids[flow] is some(id) { @flows[id] } else { Flow {} }
+}
+
+// Whether one flow's state can stand in for another's, now and at any later time. See
+// codel.only_the_essence_matters, and the claims on Scheduler and its wake.
+spec fn Flow.acts_like(
+  self,
+  other: Flow,
+  scheduler: Scheduler,
+  interval: Period,
+  now: Time,
+) -> Bool {
+  self == other
+    or (@packets == 0
+      and other.packets == 0
+      and scheduler.has_lapsed(@share)
+      and scheduler.has_lapsed(other.share)
+      and @codel.essence(interval, now) == other.codel.essence(interval, now))
+}
+
+// The flow that sends next, if any has a packet.
+pub spec fn Uplink.next_flow(self) -> u16 {
+  @directory.owner(@scheduler.order().first() else 0) else 0
+}
+
+proof fn bytes_fit<T: Owned>(queue: [Packet<T>]) {
+  require every packet in queue { packet.header.size <= 1 << 31 }
+
+  claim 0 <= bytes_of(queue) <= queue.size * (1 << 31)
+}
+
+spec fn Flow.describes<T: Owned>(self, chain: [u32], queue: [Packet<T>]) -> Bool {
+  @packets == chain.size
+    and if @packets > 0 {
+      chain[0] == @first and slots.ends_with(chain, @last) and @bytes == bytes_of(queue)
+    }
 }
