@@ -149,8 +149,6 @@ pub proof fn a_signal_follows_a_slow_interval(
 
   claim step.1.agrees_with(waits, limits)
   claim if step.0 { has_stayed_slow(waits, limits, sample.now) }
-
-  prove waits[earlier.size].until == sample.now
 }
 
 // A controller without what can't change an answer from `now` on.

@@ -68,10 +68,6 @@ fn Line.pop(edit self) {
 
   claim @order == (old @order)[1..] and @mask == old @mask
 
-  prove every i in 1..@order.size {
-    ring_place(@head +% 1, i - 1, @mask) == ring_place(@head, i, @mask)
-  }
-
   @head +%= 1
   @order = proof_only(@order[1..])
 }
@@ -82,20 +78,9 @@ fn Line.push(edit self, flow: u16) {
   claim @order == old @order + [flow] and @mask == old @mask
 
   at = @tail & @mask
-  prove ring_place(@head, @order.size, @mask) == at
-  prove every i in 0..@order.size { ring_place(@head, i, @mask) != at } by {
-    places_differ(@head, u32(i), u32(@order.size), @mask)
-  }
-
   @tail +%= 1
   @flows[at] = flow
   @order = proof_only(@order + [flow])
-}
-
-proof fn places_differ(head: u32, i: u32, j: u32, mask: u32) {
-  require i < j <= mask, (mask & (mask +% 1)) == 0
-
-  claim ((head +% i) & mask) != ((head +% j) & mask) by bits
 }
 
 pub type FlowCount = Size where 1 <= it <= 1 << 16
