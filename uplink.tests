@@ -40,6 +40,33 @@ test "uploads take turns, each in order, and a game goes ahead of them" {
   expect drain(edit queue) == [30, 31, 11, 21, 12, 22]
 }
 
+test "short flows that follow one another don't shut out a game and an upload" {
+  (game_item, upload_item, short_item) = (0, 1, 2)
+  var queue = Uplink<Int>.new(), now = 0s, game_waits = List<Duration>(), uploaded = 0
+  _ = queue.enqueue(now, full_size(1), upload_item)
+  _ = queue.enqueue(now, full_size(2), short_item)
+
+  // The line sends 5 Mbit/s, and each packet that leaves is followed by its sender's next. One
+  // sender uses a new flow every time, and the game sends about 60 packets a second.
+  for step in 0..1000 {
+    if step % 8 == 0 { _ = queue.enqueue(now, game(0), game_item) }
+    :send(item, waited) = queue.dequeue(now) else panic("no flow has a standing queue")
+    if item == game_item {
+      game_waits.push(waited)
+    } else if item == upload_item {
+      uploaded += 1
+      _ = queue.enqueue(now, full_size(1), upload_item)
+    } else {
+      _ = queue.enqueue(now, full_size(u16(3 + step)), short_item)
+    }
+
+    now += if item == game_item { 160us } else { 2400us }
+  }
+
+  expect game_waits.size == 125 and game_waits.all(wait => wait < 25ms)
+  expect uploaded >= 75
+}
+
 test "a packet that the settings rule out is given back" {
   var queue = small()
   expect queue.enqueue(0s, game(64), 1) == :refused(1, :unknown_flow)
