@@ -5,6 +5,10 @@
 // RFC 8290 leaves an emptied flow in line, so that it can't jump ahead again in the same round.
 // Here it remembers the round instead. So a game can go first with every packet until its quantum
 // is spent, and every flow in line has a packet and some credit, so that no call needs a loop.
+//
+// A stream of new flows could keep a round from ever ending, and then nobody else would get another
+// quantum. So once sparse flows have sent enough, the round is full, and newcomers wait for the
+// next.
 
 must not panic
 
@@ -57,6 +61,8 @@ fn Line.is_empty(self) -> Bool {
   @head == @tail
 }
 
+fn Line.size(self) -> u32 { @tail -% @head }
+
 fn Line.first(self) -> u16 {
   claim if @order.size > 0 { result == @order[0] }
 
@@ -84,22 +90,32 @@ fn Line.push(edit self, flow: u16) {
 }
 
 pub type FlowCount = Size where 1 <= it <= 1 << 16
+pub type Quantum = Size where it <= 1 << 31
 
 // Reaching this would take centuries. From then on flows still take turns, but shares don't lapse.
 const last_round = Int.max_value() - 1
 
 type Round = Int where 1 <= it <= last_round
 
+// A round is full when sparse flows have sent a quantum for each flow that has been in line at
+// once, and this many more. With fewer, a game is put off when the queue is short. With more, the
+// rounds on a slow line outlast a game's quantum.
+const spare_quanta = 3
+
 pub type Scheduler {
-  pub readonly quantum: Size,
+  pub readonly quantum: Quantum,
   // It starts at 1 so that a new Share has lapsed.
   round: Round = 1,
+  // In this round, the most flows that have been in line at once, and what sparse flows have sent.
+  most_in_line: u32 = 0,
+  sparse_bytes: Int = 0,
   sparse: Line,
   this_round: Line,
   next_round: Line,
 }
   claim @this_round.mask == @sparse.mask and @next_round.mask == @sparse.mask
   claim @sparse.order.size + @this_round.order.size + @next_round.order.size <= @sparse.mask + 1
+  claim @most_in_line <= @sparse.mask + 1
   // A share that has lapsed stays so.
   claim every method {
     every idle: Share {
@@ -118,7 +134,7 @@ pub spec fn Scheduler.has_chosen(self, flow: u16) -> Bool {
 }
 
 // No more than `most_flows` may be in line at once, and no packet may be larger than the quantum.
-pub fn Scheduler.new(most_flows: FlowCount, quantum: Size) -> Scheduler {
+pub fn Scheduler.new(most_flows: FlowCount, quantum: Quantum) -> Scheduler {
   claim result.order().size == 0 and result.room() >= most_flows and result.quantum == quantum
 
   Scheduler {
@@ -141,31 +157,44 @@ pub inline fn Scheduler.wake(edit self, flow: u16, edit share: Share, is_alone: 
     @order().count_of(other) == (old @order()).count_of(other) + Int(other == flow)
   }
 
-  // Whatever a lapsed share holds, its flow gets a whole quantum, ahead of all but the sparse
-  // flows.
+  // Whatever a lapsed share holds, its flow gets a whole quantum. It goes ahead of all but the
+  // sparse flows, or last of all if the round is full.
   claim if (old self).has_lapsed(old share) {
     share.credit == @quantum
-      and @sparse.order == old @sparse.order + [flow]
       and @this_round.order == old @this_round.order
-      and @next_round.order == old @next_round.order
+      and if @is_round_full() {
+        @sparse.order == old @sparse.order and @next_round.order == old @next_round.order + [flow]
+      } else {
+        @sparse.order == old @sparse.order + [flow] and @next_round.order == old @next_round.order
+      }
   }
 
   // Otherwise a game on a quiet line would wear down one quantum, and be caught without credit.
   if is_alone { @start_round() }
 
-  credit = if @has_lapsed(share) { @quantum } else { share.credit }
-  if credit > 0 {
-    share.credit = credit
+  in_line = @sparse.size() + @this_round.size() + @next_round.size() + 1
+  @most_in_line = max(@most_in_line, in_line)
+
+  if @has_lapsed(share) {
+    share.credit = @quantum
+    if @is_round_full() { @next_round.push(flow) } else { @sparse.push(flow) }
+  } else if share.credit > 0 {
     @sparse.push(flow)
   } else {
     // It gets its next quantum, and a place in the round that it's for.
-    share.credit = credit + @quantum
+    share.credit += @quantum
     if share.until > @round { @next_round.push(flow) } else { @this_round.push(flow) }
   }
 }
 
 inline fn Scheduler.start_round(edit self) {
   if @round < last_round { @round += 1 }
+  @most_in_line = @this_round.size()
+  @sparse_bytes = 0
+}
+
+inline fn Scheduler.is_round_full(self) -> Bool {
+  @sparse_bytes >= (Int(@most_in_line) + spare_quanta) * @quantum
 }
 
 // Whether a flow that isn't in line would be treated as one that has never sent anything.
@@ -203,6 +232,9 @@ pub inline fn Scheduler.charge(
   claim every other: u16 {
     @order().count_of(other) == (old @order()).count_of(other) - Int(other == flow and not has_more)
   }
+
+  // A round is full long before this count would reach its limit.
+  if not @sparse.is_empty() { @sparse_bytes = @sparse_bytes.saturating_add(size) }
 
   credit = share.credit - size
   share.credit = credit

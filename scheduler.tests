@@ -82,6 +82,30 @@ test "a game that had the line to itself still goes first when an upload starts"
   expect scheduler.choose() == 2
 }
 
+test "a full round puts off new flows, but not a game that has credit in it" {
+  var scheduler = with_two_uploads()
+  expect scheduler.send(1500) == 0
+  scheduler.wake(2)
+  expect scheduler.send(100, has_more: false) == 2
+
+  // Three flows are in line at most, so sparse flows may send six quanta.
+  for _ in 0..6 {
+    scheduler.shares[3] = Share()
+    scheduler.wake(3)
+    expect scheduler.send(1500, has_more: false) == 3
+  }
+
+  scheduler.wake(2)
+  expect scheduler.send(100, has_more: false) == 2
+  scheduler.shares[3] = Share()
+  scheduler.wake(3)
+  expect [scheduler.send(1500), scheduler.send(1500), scheduler.send(1500)] == [1, 0, 3]
+
+  // The next round has room again.
+  scheduler.wake(2)
+  expect scheduler.choose() == 2
+}
+
 type Bytes = Size where 1 <= it <= 1500
 data Turn { size: Bytes, has_more: Bool }
 

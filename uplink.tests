@@ -288,12 +288,13 @@ test "a new flow doesn't pick up the pace of one that had its id" {
 }
 
 test "a flow keeps its debt while other flows pass" {
-  var queue = Uplink<Int>.new()
-  _ = offer(edit queue, full_size(1), 10, 13)
-  _ = offer(edit queue, full_size(2), 20, 21)
+  mtu = 100_000  // With this, the whole crowd fits in one round.
+  var queue = Uplink<Int>.new(Settings { mtu })
+  _ = offer(edit queue, Header { ..game(1), size: mtu }, 10, 13)
+  _ = offer(edit queue, Header { ..game(2), size: mtu }, 20, 21)
   expect [queue.dequeue(0s), queue.dequeue(0s)] == [:send(10, 0s), :send(20, 0s)]
   pass_crowd(edit queue, 0s)
-  _ = offer(edit queue, full_size(2), 21, 22)
+  _ = offer(edit queue, Header { ..game(2), size: mtu }, 21, 22)
   expect drain(edit queue) == [11, 21, 12]
 }
 

@@ -23,6 +23,9 @@ pub type Plain {
   sparse: List<u16> = [],
   others: List<u16> = [],
   round: Int = 0,
+  // By round, the most flows that had packets at once, and the bytes that sparse flows sent.
+  crowds: Map<Int, Int> = Map(),
+  sparse_bytes: Map<Int, Int> = Map(),
 }
 
 pub fn Plain.new(settings: Settings) -> Plain {
@@ -71,9 +74,16 @@ pub fn Plain.enqueue(edit self, now: Duration, header: Header, item: Int) -> Arr
 }
 
 fn Plain.line_up(edit self, number: u16) {
+  crowd = max(@crowds.get(@round) else 0, @sparse.size + @others.size + 1)
+  @crowds[@round] = crowd
+  is_full = (@sparse_bytes.get(@round) else 0) >= (crowd + 3) * @settings.mtu
+
   edit flow = @flows[number]
   if flow.credit <= 0 and flow.round >= @round - 1 {
     flow = Flow { ..flow, round: flow.round + 1, credit: flow.credit + @settings.mtu }
+    @others.push(number)
+  } else if flow.round != @round and is_full {
+    flow = Flow { ..flow, round: @round + 1, credit: @settings.mtu }
     @others.push(number)
   } else {
     if flow.round != @round { flow = Flow { ..flow, round: @round, credit: @settings.mtu } }
@@ -84,6 +94,7 @@ fn Plain.line_up(edit self, number: u16) {
 pub fn Plain.dequeue(edit self, now: Duration) -> Departure<Int> {
   number = @sparse.first() else @others.min_by(other => @flows[other].round) else return :empty
   @round = @flows[number].round
+  @crowds[@round] = max(@crowds.get(@round) else 0, @sparse.size + @others.size)
   at = @waiting.find_where(other => other.header.flow == number) else panic("it has no packet")
   packet = @waiting.remove(at)
   waited = now - packet.arrived
@@ -93,6 +104,7 @@ pub fn Plain.dequeue(edit self, now: Duration) -> Departure<Int> {
   is_signaled = @flows[number].control(now, @settings.interval, is_above, is_data)
   if is_signaled and packet.header.kind is :droppable_data { return :drop(packet.item, waited) }
 
+  if @sparse.has(number) { @sparse_bytes.get_or_insert(@round, 0) += packet.header.size }
   @flows[number].credit -= packet.header.size
   if backlog == 0 or @flows[number].credit <= 0 {
     @sparse.retain(other => other != number)

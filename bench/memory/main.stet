@@ -30,10 +30,12 @@ fn household() -> Uplink<u32> {
   queue
 }
 
-// An upload keeps the round from ending, so that every flow's share has to be kept.
+// An upload keeps the round from ending, so that every flow's share has to be kept. With this mtu
+// they all fit in that round.
 fn every_flow() -> Uplink<u32> {
-  var queue = Uplink<u32>.new()
-  for _ in 0..2 { _ = queue.enqueue(0s, upload(0), 0) }
+  mtu = 1 << 23
+  var queue = Uplink<u32>.new(Settings { mtu })
+  for _ in 0..2 { _ = queue.enqueue(0s, Header { ..upload(0), size: mtu }, 0) }
   _ = queue.dequeue(0s)
   for flow in 1..1 << 16 {
     _ = queue.enqueue(0s, short(u16(flow)), 0)
