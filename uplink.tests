@@ -67,6 +67,23 @@ test "short flows that follow one another don't shut out a game and an upload" {
   expect uploaded >= 75
 }
 
+test "a sender that cycles through many flows doesn't keep an upload waiting for them all" {
+  var queue = Uplink<Int>.new(), ahead = 0
+  for flow in 100..600 { _ = queue.enqueue(0s, full_size(u16(flow)), flow) }
+  _ = drain(edit queue)
+
+  // The upload has had its turn, and the other sender has one packet waiting at a time.
+  _ = offer(edit queue, full_size(1), 0, 2)
+  expect queue.dequeue(0s) == :send(0, 0s)
+  for flow in 100..600 {
+    _ = queue.enqueue(0s, full_size(u16(flow)), flow)
+    if queue.dequeue(0s) == :send(1, 0s) { break }
+    ahead += 1
+  }
+
+  expect ahead < 10
+}
+
 test "a packet that the settings rule out is given back" {
   var queue = small()
   expect queue.enqueue(0s, game(64), 1) == :refused(1, :unknown_flow)
