@@ -6,9 +6,9 @@
 // Here it remembers the round instead. So a game can go first with every packet until its quantum
 // is spent, and every flow in line has a packet and some credit, so that no call needs a loop.
 //
-// A stream of new flows could keep a round from ever ending, and then nobody else would get another
-// quantum. So once sparse flows have sent enough, the round is full, and newcomers wait for the
-// next.
+// Flows that keep joining a round could stop it from ending, and then nobody else would get another
+// quantum. So there's an allowance for new flows, and one for those that come back in debt. Once
+// it's used, they wait for the next round.
 
 must not panic
 
@@ -97,18 +97,20 @@ const last_round = Int.max_value() - 1
 
 type Round = Int where 1 <= it <= last_round
 
-// A round is full when sparse flows have sent a quantum for each flow that has been in line at
-// once, and this many more. With fewer, a game is put off when the queue is short. With more, the
-// rounds on a slow line outlast a game's quantum.
+// An allowance is a quantum for each flow that has been in line at once, and this many more. With
+// fewer, a game is put off when the queue is short. With more, the rounds on a slow line outlast a
+// game's quantum.
 const spare_quanta = 3
 
 pub type Scheduler {
   pub readonly quantum: Quantum,
   // It starts at 1 so that a new Share has lapsed.
   round: Round = 1,
-  // In this round, the most flows that have been in line at once, and what sparse flows have sent.
+  // In this round: the most flows that have been in line at once, what sparse flows have sent, and
+  // how many flows have come back for a turn after spending their quantum in the last one.
   most_in_line: u32 = 0,
   sparse_bytes: Int = 0,
+  late_turns: Size = 0,
   sparse: Line,
   this_round: Line,
   next_round: Line,
@@ -181,9 +183,14 @@ pub inline fn Scheduler.wake(edit self, flow: u16, edit share: Share, is_alone: 
   } else if share.credit > 0 {
     @sparse.push(flow)
   } else {
-    // It gets its next quantum, and a place in the round that it's for.
+    // It gets its next quantum, and a place in the round that it's for, if that has one left.
     share.credit += @quantum
-    if share.until > @round { @next_round.push(flow) } else { @this_round.push(flow) }
+    if share.until > @round or @late_turns >= @allowance() {
+      @next_round.push(flow)
+    } else {
+      @late_turns += 1
+      @this_round.push(flow)
+    }
   }
 }
 
@@ -191,11 +198,14 @@ inline fn Scheduler.start_round(edit self) {
   if @round < last_round { @round += 1 }
   @most_in_line = @this_round.size()
   @sparse_bytes = 0
+  @late_turns = 0
 }
 
-inline fn Scheduler.is_round_full(self) -> Bool {
-  @sparse_bytes >= (Int(@most_in_line) + spare_quanta) * @quantum
-}
+// In quanta.
+inline fn Scheduler.allowance(self) -> Int { Int(@most_in_line) + spare_quanta }
+
+// Whether sparse flows have used their allowance.
+inline fn Scheduler.is_round_full(self) -> Bool { @sparse_bytes >= @allowance() * @quantum }
 
 // Whether a flow that isn't in line would be treated as one that has never sent anything.
 pub fn Scheduler.has_lapsed(self, share: Share) -> Bool { share.until < @round }

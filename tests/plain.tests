@@ -23,9 +23,11 @@ pub type Plain {
   sparse: List<u16> = [],
   others: List<u16> = [],
   round: Int = 0,
-  // By round, the most flows that had packets at once, and the bytes that sparse flows sent.
+  // By round: the most flows that had packets at once, the bytes that sparse flows sent, and the
+  // flows that came back with the last round's debt.
   crowds: Map<Int, Int> = Map(),
   sparse_bytes: Map<Int, Int> = Map(),
+  debtors: Map<Int, Int> = Map(),
 }
 
 pub fn Plain.new(settings: Settings) -> Plain {
@@ -80,7 +82,10 @@ fn Plain.line_up(edit self, number: u16) {
 
   edit flow = @flows[number]
   if flow.credit <= 0 and flow.round >= @round - 1 {
-    flow = Flow { ..flow, round: flow.round + 1, credit: flow.credit + @settings.mtu }
+    is_in_time = flow.round < @round and (@debtors.get(@round) else 0) < crowd + 3
+    if is_in_time { @debtors.increment(@round) }
+    flow.round = if is_in_time { @round } else { @round + 1 }
+    flow.credit += @settings.mtu
     @others.push(number)
   } else if flow.round != @round and is_full {
     flow = Flow { ..flow, round: @round + 1, credit: @settings.mtu }
