@@ -107,9 +107,11 @@ fn Trial.finish(edit self) {
   }
 }
 
-// Flow 0 mostly has acknowledgments, and flow 1 data. The last flow's number is out of range.
+// Flow 0 mostly has acknowledgments, and flow 1 data. The last flow's number is out of range, if
+// the settings leave any such number.
 fn random_header(edit rng: random.Rng, settings: Settings, progress: u32) -> Header {
-  flow = u16(if rng.chance(0.7) { rng.below(2) } else { rng.below(settings.flows + 1) })
+  numbers = if rng.chance(0.7) { 2 } else { min(settings.flows + 1, 1 << 16) }
+  flow = u16(rng.below(numbers))
   kind: Kind = if rng.chance(if flow == 0 { 0.8 } else { 0.15 }) {
     if rng.chance(0.1) { :opaque_ack } else { :ack(random_ack(edit rng, progress)) }
   } else if rng.chance(0.5) {
