@@ -1,7 +1,7 @@
 # uplink
 A queue for a home gateway's narrow uplink. It keeps game packets prompt while the rest of the household uploads and downloads.
 
-- **Sparse flows go first.** Each flow has its own queue and an equal share of bytes. One that uses less than its share, such as a game, goes ahead of the rest.
+- **Sparse flows go first.** Each flow has its own queue and an equal share of bytes. One that uses well under its share, such as a game, goes ahead of the rest. A stream of new flows can't keep the others from their turns.
 - **Standing delay is controlled** (CoDel, RFC 8289). When a flow's waits stay above a target for a full interval, its packets are marked or dropped at a rising pace.
 - **Acknowledgments are thinned.** One that says all that its flow's last queued packet says takes that packet's place.
 
@@ -68,12 +68,12 @@ You supply the time, as a Duration from any start, and you pace the line. The to
 | The uploads' typical wait | 201 ms | 20 ms |
 | The uploads' total speed | 4.1 Mbit/s | 4.8 Mbit/s |
 
-A game still waits for the packet that's on the line. If so many flows are busy that an equal share is less than the game sends, it queues as they do.
+A game still waits for the packet that's on the line, and for sparse flows that came before it, such as uploads that have just started. If so many flows are busy that an equal share is less than the game sends, it queues as they do. That takes about 100 uploads on this line, or fewer senders if they keep changing flows.
 
 ## Speed and memory
 `stet build bench/household/main.stet -o tmp/household && tmp/household` plays two hours of a busy household on a 20 Mbit/s line, which is 165 million packets. On one x86-64 core that took 2.1 s, or 13 ns a packet, including the caller's own work.
 
-`stet build bench/main.stet -o tmp/bench && tmp/bench` times 20 million packets under each of six other loads. A packet's whole trip took 9 to 33 ns, and 125 ns with 65,536 flows and a million slots, where it waits for memory. Neither `enqueue` nor `dequeue` has a loop, and the longest call that's been counted took about 300 instructions. Both are inlined, so call each from few places if the size of your code matters.
+`stet build bench/main.stet -o tmp/bench && tmp/bench` times 20 million packets under each of six other loads. A packet's whole trip took 9 to 33 ns, and 125 ns with 65,536 flows and a million slots, where it waits for memory. Neither `enqueue` nor `dequeue` has a loop, and the longest call that's been counted took about 330 instructions. Both are inlined, so call each from few places if the size of your code matters.
 
 With the default settings, a household's queue uses about 150 KB. `Uplink.new` reserves 4.7 MB, which is enough for every flow at once, and Linux only supplies the pages that get used. Where it has transparent huge pages, about one run in 200 gets one of those, and uses 2.2 MB. Lower `flows` to reserve less.
 
@@ -87,13 +87,13 @@ These hold for any settings and any traffic.
 - **The shortcuts.** `dequeue` drops and marks just as if the flow's delay controller saw every packet. A flow only loses its state, or inherits another's, when that's as good as new: the share has lapsed, and no later packet could tell the controller from a new one.
 - **Room.** No flow ever has more than half of the slots, rounded up. A packet within the settings gets in if its flow has nothing queued and any slot is free.
 - **Headers.** An acknowledgment reads back as it was written. One with flags or extra bytes is never read as the kind that can be thinned.
-- **No panics,** apart from the caller's mistakes that are listed below. `enqueue` and `dequeue` always end, and the compiler checks that they never allocate.
+- **No panics,** apart from the caller's mistakes that are listed below. `Uplink.new` can still run out of memory. `enqueue` and `dequeue` always end, and the compiler checks that they never allocate.
 
 The claims are on `enqueue` and `dequeue`, and proved.stet has those about whole runs. They start from the `Header` and the time that you pass, and are proved for the item types that this project uses: Int, u32 and `List<u8>`. To have panics ruled out for your own type, write `must not panic` in the code that calls the queue.
 
 ## What's only tested
 - A queue that stays slow does get drops or marks, at the rising pace of RFC 8289, and a flow's pace is remembered for 16 intervals.
-- Sparse flows go first, and busy flows get equal shares, so that no packet waits for ever.
+- Sparse flows go first, and busy flows get equal shares, so that no packet waits for ever. Nothing is proved about which flow sends next. Where other senders keep changing flows, shares are only roughly equal, and tests/shares.tests checks that they stay within a fixed factor.
 - Just how much room a flow gets once it has packets queued.
 - A call's work is small and fixed. test/work.py counts the instructions of each of 42,000 calls on a large queue, and allows none more than 500. It needs valgrind.
 - The figures for memory. test/memory.py measures them on Linux, with huge pages turned off.
