@@ -1,26 +1,33 @@
 # Notes
 
 ## Open questions
-- **May an acknowledgment be dropped for delay, or pushed out of a full queue?** SPEC.md says that one is removed only if a later one carries all its information, and this package takes that literally. A queued acknowledgment is never dropped, and nothing queued is pushed out. A full queue refuses arrivals, and those can be acknowledgments.
-- **Whose waits have to stay above target?** Each flow's own. One flow's standing queue never costs another flow a packet for delay.
-- **Does a repeated acknowledgment mean anything?** Not in the header invented here, which reports loss by a bitmap. So an exact repeat replaces the one before it. That would be wrong for TCP.
-- **Should shares go by device?** They go by flow, since the header names no device, so a device with more flows gets more. With 300 uploads on a 5 Mbit/s line, a game loses two thirds of its packets, and some wait 0.7 s. Sharing by device would need the caller to say whose each packet is.
-- **Should a queue that's slow as a whole be controlled?** Only each flow's own backlog counts. So a flood of one-packet flows fills every slot, waits for seconds with nothing dropped for delay, and gets a game's packets refused. The other way is to count the whole queue's backlog, and to push data out of a full one.
-- **Should a stalled line save up drops?** It does, as in RFC 8289. If the line stops for 2 s while a flow is being dropped from, that flow then loses about 110 packets at once. The other way is to keep just one drop due.
-- **Should acknowledgments be thinned past data?** One with another packet of its flow behind it is kept, so that data can't hold its news back for ever. So a flow that alternates data and acknowledgments is never thinned.
+- **May two devices use the same flow number at once?** Then it's one flow, and both devices' packets count for whichever queued first. So a device that sends on my game's number can spend my share and my room, or pull the game into its own queue. Rules 5 and 7 go by the device that a packet counts for, and README.md tells the caller to keep devices' numbers apart. The other way is to tell flows apart by device too, but then one that moves could be reordered.
 
 ## Rules that must always hold
 1. An acknowledgment is removed only if a later queued one carries all its information.
 2. Nothing is dropped or marked for delay until waits have stayed above target for a full interval. From then on the pace rises for as long as they stay there.
 3. Surviving packets of each flow keep their order.
 4. Every packet that I hand in comes back exactly once: sent, marked, dropped, replaced or refused.
-5. My game's packets go ahead of other people's uploads, and no upload is starved for it.
+5. My game's packets go ahead of other people's uploads, and no upload is starved for it. If its own device is uploading, it may wait for that device's turn, and then goes ahead of those uploads.
 6. Memory is fixed once the queue is made, and a packet takes a small, fixed amount of work.
+7. Whatever another device sends, on however many flows, my device gets its turn and its equal share.
+8. When `devices` is above 1, no device holds more than half of the slots, rounded up. A packet within the settings that counts for a device with nothing queued gets in if any slot is free.
+9. When `devices` is 1, devices change no answer: shares and room go by flow alone.
 
 ## Other rules
+The owner has settled these:
+- A queued acknowledgment is never dropped, and nothing queued is pushed out. A full queue refuses arrivals, and those can be acknowledgments.
+- Waits are each flow's own, and the whole queue's delay doesn't count.
+- An exact repeat of an acknowledgment is redundant, and replaces the one before it.
+- A stalled line saves up drops, as in RFC 8289. If it stops for 2 s while a flow is being dropped from, that flow then loses about 110 packets at once.
+- Acknowledgments aren't thinned past data, so a flow that alternates the two is never thinned.
+
+And the rest:
 - Rounds stop being counted after 2^63, which would take centuries. From then on flows still take turns, but a share never lapses.
 - All memory is reserved when the queue is made, but the system may only supply it as more flows are in use at once. What has been supplied isn't given back.
-- A flow may grow only while it holds fewer slots than are free. The last eighth of the slots is kept for flows with fewer than four packets. Past that, its arrivals are refused.
+- A flow may grow only while it holds fewer slots than are free. The last eighth of the slots is kept for flows with fewer than four packets. Past that, its arrivals are refused. When `devices` is above 1, the slots that count as free are the free ones less those that the packet's device holds.
+- A device out of range, which includes a negative one, is refused as `unknown_device` ahead of any other reason, and replaces nothing.
+- While a flow has packets waiting, its arrivals count for the same device as those, whichever valid one they name. Once it's empty, the next packet that's queued may move it, and one that's refused doesn't. It starts with a new flow's share there, even if it has been there before, and keeps its pace of drops.
 - An acknowledgment that replaces another gets in even if the queue is full.
 - An acknowledgment's wait starts when it arrives, and not when the one that it replaced did.
 - A flow with no more than one `mtu` of bytes behind a packet isn't slow, however long that packet waited. A wait of exactly the target isn't slow either.
@@ -29,3 +36,4 @@
 - A flow whose drops or marks start again, within 16 intervals of when the next was due, picks up at the pace that its last spell added, as in RFC 8289. After a spell of only one or two, that's the slowest pace.
 - In each round, sparse flows may send an `mtu` for each flow that has been in line at once, and three more. After that, a flow that's new to the round waits for the next one, however little it sends. One that has sent in this round still goes first with the rest of its share.
 - A flow that spent its share in the last round and then emptied gets a turn in this one when it comes back. Only as many flows as have been in line at once, and three more, may do so, and the others wait for the next round.
+- Each device has its own rounds for its flows. Devices take turns by the same rules as flows do, including the two above, and a drop uses neither's share.
