@@ -3,8 +3,8 @@
 import ./uplink { Settings, Uplink }
 import ./wire { Header }
 
-// After a pause, either a packet arrives, or the line is free.
-pub data Event { pause: uplink.Time, arrival: Header? }
+// After a pause, either a packet arrives from a device, or the line is free.
+pub data Event { pause: uplink.Time, arrival: Header?, device: Int = 0 }
 
 // The items that came back, in that order.
 pub data Outcome { departed: List<Int> = [], given_back: List<Int> = [], queue: Uplink<Int> }
@@ -74,7 +74,8 @@ fn Outcome.play_one(edit self, events: [Event], item: Size) {
 
   now = @queue.time + events[item].pause
   if events[item].arrival is some(header) {
-    if @queue.enqueue(now, header, item) is :replaced(back) | :refused(back, _) {
+    if @queue.enqueue(now, header, item, events[item].device) is :replaced(back)
+        | :refused(back, _) {
       @given_back.push(back)
     }
   } else if @queue.dequeue(now) is :send(left, _) | :mark(left, _) | :drop(left, _) {

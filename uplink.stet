@@ -21,6 +21,7 @@ pub type Time = codel.Time
 pub type Period = codel.Period
 pub type Capacity = u32 where it >= 1
 pub type FlowCount = scheduler.FlowCount
+pub type DeviceCount = Size where 1 <= it <= 256
 
 // With this limit, the bytes of the longest possible queue fit in an Int.
 pub type Mtu = wire.PacketSize where it <= 1 << 31
@@ -37,6 +38,8 @@ pub data Settings {
   flows: FlowCount = 1 << 16,
   // The largest packet. It's also how many bytes each flow may send in a round.
   mtu: Mtu = 1500,
+  // Devices are numbered from 0 up to this.
+  devices: DeviceCount = 1,
 }
 
 fn Settings.limits(self) -> Limits { Limits { target: @target, interval: @interval } }
@@ -45,7 +48,7 @@ fn Settings.limits(self) -> Limits { Limits { target: @target, interval: @interv
 pub type Packet<T> = slots.Packet<T>
 pub type Wait = codel.Wait
 
-pub type Refusal = no_room | over_mtu | unknown_flow
+pub type Refusal = no_room | over_mtu | unknown_flow | unknown_device
 
 // What became of a packet that arrived. With `replaced` it was queued too, and the item is that of
 // an older acknowledgment that it made redundant.
@@ -149,7 +152,14 @@ pub fn Uplink.new(settings: Settings = Settings {}) -> Uplink<T> {
   }
 }
 
-pub inline fn Uplink.enqueue(edit self, now: Duration, header: Header, take item: T) -> Arrival<T> {
+// `device` is the one that the packet came from.
+pub inline fn Uplink.enqueue(
+  edit self,
+  now: Duration,
+  header: Header,
+  take item: T,
+  device: Int = 0,
+) -> Arrival<T> {
   spec before = (old self).waiting(header.flow)
   spec packet = Packet { item: old item, header, arrived: now }
 
@@ -172,11 +182,13 @@ pub inline fn Uplink.enqueue(edit self, now: Duration, header: Header, take item
 
   // It replaces one exactly when both are acknowledgments, and it says all that the other said.
   claim (result is :replaced(_))
-    == (header.size <= @settings.mtu
+    == (0 <= device < @settings.devices
+      and header.size <= @settings.mtu
       and header.kind is :ack(newer)
       and slots.ends_redundantly(before, newer))
 
   // It's only refused for a true reason, and only queued if there's none.
+  claim (result is :refused(_, :unknown_device)) == not (0 <= device < @settings.devices)
   claim match result {
     :refused(_, :unknown_flow) => header.flow >= @settings.flows
     :refused(_, :over_mtu) => header.size > @settings.mtu
@@ -184,7 +196,7 @@ pub inline fn Uplink.enqueue(edit self, now: Duration, header: Header, take item
     :queued => header.flow < @settings.flows
       and header.size <= @settings.mtu
       and has_room(u32(before.size), old @size, @settings.capacity)
-    :replaced(_) => true
+    :replaced(_) | :refused(_, :unknown_device) => true
   }
 
   // Whichever ids change hands, no flow gains or loses a pace, and no other flow a share.
@@ -201,6 +213,7 @@ pub inline fn Uplink.enqueue(edit self, now: Duration, header: Header, take item
   claim terminates
 
   @time = now
+  if not (0 <= device < @settings.devices) { return :refused(item, :unknown_device) }
   :ack(ack) = header.kind else return @admit(now, header, item)
 
   // Most acknowledgments replace one of their own size, and that needs nothing but its slot. The

@@ -332,3 +332,29 @@ test "the largest packets that the settings allow can be queued together" {
   expect offer(edit queue, Header { ..game(1), size: mtu }, 0, 3) == 3
   expect drain(edit queue) == [0, 1, 2]
 }
+
+fn four_devices(capacity: Capacity = 1024) -> Uplink<Int> {
+  Uplink<Int>.new(Settings { capacity, flows: 4096, devices: 4 })
+}
+
+test "devices count from 0, and there may be up to 256" {
+  expect DeviceCount.of(0) is none and DeviceCount.of(257) is none
+  count = each(1, 4, 256)
+  var queue = Uplink<Int>.new(Settings { flows: 2, devices: count })
+  unknown = each(-1, count, 256, Int.min_value(), Int.max_value())
+  expect queue.enqueue(0s, game(0), 0, device: unknown) == :refused(0, :unknown_device)
+  expect queue.enqueue(0s, game(0), 1, device: count - 1) == :queued
+  expect queue.enqueue(0s, game(1), 2) == :queued
+  expect drain(edit queue) == [1, 2]
+}
+
+test "an unknown device is refused ahead of any other reason, and replaces nothing" {
+  var queue = four_devices(each(1, 1024))
+  expect queue.enqueue(0s, ack(7, 10), 0, device: 1) == :queued
+  for header in [ack(7, 11), Header { ..game(8), size: 1501 }, game(4096), game(8)] {
+    expect queue.enqueue(0s, header, 1, device: 4) == :refused(1, :unknown_device)
+  }
+
+  expect queue.enqueue(0s, ack(7, 11), 2, device: 2) == :replaced(0)
+  expect drain(edit queue) == [2]
+}
