@@ -1,4 +1,5 @@
 // What each device gets of the line and of the slots, whatever the others send.
+import random
 import uplink { Settings, Uplink }
 import uplink/wire { Header }
 
@@ -56,4 +57,86 @@ test "another device's many uploads don't hold up a game" {
   game = Sender { device: 0, size: 250, period: 8ms }
   uploads = Sender { device: 1, size: 1500, period: 2ms, flows: each(30, 600) }
   play([game, uploads])[0].expect_prompt(game, longest_wait: 2400us)
+}
+
+const mtu = 200
+const flows_each = 500
+
+type DeviceCount = Size where 2 <= it <= 8
+
+// How a device sends: how often, on how many of its own flows, and from what size up.
+data Habit { load: F64, flows: Size, least_size: Size }
+
+fn draw_habits(edit rng: random.Rng, devices: Size) -> List<Habit> {
+  List.filled_by(devices, _ => Habit {
+    load: rng.float() * 2.5 / F64(devices),
+    flows: [1, 2, 30, flows_each][rng.below(4)],
+    least_size: [12, mtu - 1, mtu][rng.below(3)],
+  })
+}
+
+fn Habit.draw_header(self, edit rng: random.Rng, device: Size) -> Header {
+  flow = u16(device * flows_each + rng.below(@flows))
+  Header { flow, size: rng.between(@least_size, mtu), kind: :droppable_data }
+}
+
+test "while my device has packets, no other gets four mtus more, whatever it sends" (
+  seed: Int,
+  devices: DeviceCount,
+) {
+  settings = Settings { interval: 20ms, flows: devices * flows_each, mtu, devices }
+  var queue = Uplink<(Size, Size)>.new(settings), rng = random.new(seed)
+  var habits = draw_habits(edit rng, devices), held = List.filled(devices, 0)
+
+  // The most that each other device has gained on mine, in any stretch that ends now.
+  var gains = List.filled(devices, List.filled(devices, 0))
+  for step in 0..600 {
+    if rng.chance(0.01) { habits = draw_habits(edit rng, devices) }
+    for device, habit in habits {
+      if not rng.chance(habit.load) { continue }
+      header = habit.draw_header(edit rng, device)
+      if queue.enqueue(step * 1ms, header, (device, header.size), device) is :queued {
+        held[device] += 1
+      }
+    }
+
+    departure = queue.dequeue(step * 1ms)
+    expect (departure is :empty) == (held.sum() == 0)
+    if departure is :drop((device, _), _) { held[device] -= 1 }
+    :send((sender, size), _) = departure else continue
+    held[sender] -= 1
+    for other in 0..devices {
+      gains[sender][other] = if held[sender] > 0 { max(gains[sender][other] - size, 0) } else { 0 }
+      if other != sender and held[other] > 0 { gains[other][sender] += size }
+      expect gains[other][sender] < 4 * mtu
+    }
+  }
+}
+
+test "a quiet device goes ahead of busy ones, whatever they send" (
+  seed: Int,
+  devices: DeviceCount,
+) {
+  var queue = Uplink<Size>.new(Settings { flows: devices * flows_each, mtu, devices })
+  var rng = random.new(seed)
+  habits = draw_habits(edit rng, devices)
+  for device in 1..devices {
+    for _ in 0..10 {
+      expect queue.enqueue(0s, habits[device].draw_header(edit rng, device), device, device)
+        == :queued
+    }
+  }
+
+  // Device 0 starts once the others have each sent an mtu, so that they're no longer sparse. It
+  // sends 12 bytes while they send a packet each.
+  for step in 0..40 * devices {
+    if step >= 20 * devices and step % devices == 0 {
+      expect queue.enqueue(0s, Header { flow: 0, size: 12, kind: :droppable_data }, 0) == :queued
+      expect queue.dequeue(0s) == :send(0, 0s)
+    }
+
+    :send(device, _) = queue.dequeue(0s) else panic("the busy devices always have packets")
+    expect queue.enqueue(0s, habits[device].draw_header(edit rng, device), device, device)
+      == :queued
+  }
 }
