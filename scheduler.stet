@@ -9,6 +9,8 @@
 // Flows that keep joining a round could stop it from ending, and then nobody else would get another
 // quantum. So there's an allowance for new flows, and one for those that come back in debt. Once
 // it's used, they wait for the next round.
+//
+// Each device has a Scheduler for its flows. In devices.stet, the devices are the flows of another.
 
 must not panic
 

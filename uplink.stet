@@ -10,6 +10,7 @@ must not panic
 
 import ./acks
 import ./codel { Codel, Limits, Sample }
+import ./devices { Devices }
 import ./directory { Directory }
 import ./scheduler { Scheduler, Share }
 import ./slots { Slots, bytes_of }
@@ -21,7 +22,7 @@ pub type Time = codel.Time
 pub type Period = codel.Period
 pub type Capacity = u32 where it >= 1
 pub type FlowCount = scheduler.FlowCount
-pub type DeviceCount = Size where 1 <= it <= 256
+pub type DeviceCount = devices.DeviceCount
 
 // With this limit, the bytes of the longest possible queue fit in an Int.
 pub type Mtu = wire.PacketSize where it <= 1 << 31
@@ -36,9 +37,9 @@ pub data Settings {
   capacity: Capacity = 1024,
   // Flows are numbered from 0 up to this, and each has its own queue.
   flows: FlowCount = 1 << 16,
-  // The largest packet. It's also how many bytes each flow may send in a round.
+  // The largest packet. It's also how many bytes each flow or device may send in a round.
   mtu: Mtu = 1500,
-  // Devices are numbered from 0 up to this.
+  // Devices are numbered from 0 up to this, and each has an equal share of the line.
   devices: DeviceCount = 1,
 }
 
@@ -64,14 +65,18 @@ type Flow {
   first: u32 = 0,
   last: u32 = 0,
   packets: u32 = 0,
+  // The device that its packets count for, and in whose rounds its share is counted.
+  device: u8 = 0,
   bytes: Int = 0,
   share: Share = Share(),
   codel: Codel = Codel(),
 }
 
 // Whether a new Flow would do just the same as this one, now and at any later time.
-fn Flow.is_stale(self, scheduler: Scheduler, interval: Period, now: Time) -> Bool {
-  @packets == 0 and scheduler.has_lapsed(@share) and not @codel.would_relapse(interval, now)
+fn Flow.is_stale(self, schedulers: [Scheduler], interval: Period, now: Time) -> Bool {
+  @packets == 0
+    and schedulers[@device].has_lapsed(@share)
+    and not @codel.would_relapse(interval, now)
 }
 
 pub type Uplink<T: Owned> {
@@ -87,14 +92,18 @@ pub type Uplink<T: Owned> {
   directory: Directory,
   // By the directory's ids.
   flows: List<Flow>,
-  scheduler: Scheduler,
+  devices: Devices,
+  // By device, the turns of its flows.
+  schedulers: List<Scheduler>,
   // By flow number, the waits of all the packets that have left, in order.
   history: ProofOnly<List<List<Wait>>>,
 }
   // The size is right, and no flow has more than half of the slots.
   claim @size == @slots.queues.sum(queue => queue.size) and @size <= @settings.capacity
   claim every queue in @slots.queues { queue.size <= (@settings.capacity + 1) / 2 }
-  // The parts agree on how many flows and slots there are.
+  // The parts agree on how many devices, flows and slots there are.
+  claim @devices.held.size == @settings.devices and @schedulers.size == @settings.devices
+  claim every flow in @flows { flow.device < @settings.devices }
   claim @flows.size == @settings.flows and @directory.ids.size == @settings.flows
   claim @slots.queues.size == @settings.flows and @history.size == @settings.flows
   claim @slots.capacity() == @settings.capacity and @slots.free.size + @size == @settings.capacity
@@ -114,16 +123,27 @@ pub type Uplink<T: Owned> {
   // What a new flow may inherit is as good as new.
   claim every id, flow in @flows {
     if @directory.owner(id) is none {
-      flow.acts_like(Flow {}, @scheduler, @settings.interval, @time)
+      flow.acts_like(Flow {}, @schedulers, @settings.interval, @time)
     }
   }
-  // Each flow that has packets is in line once, and no other is.
-  claim every id: u16 {
-    @scheduler.order().count_of(id) == Int(id < @flows.size and @flows[id].packets > 0)
+  // A device holds just what its flows do.
+  claim every device, packets in @devices.held {
+    packets == @flows.sum(flow => flow.packets_on(device))
   }
-  claim @scheduler.order().size == @flows.count(flow => flow.packets > 0)
-  claim @scheduler.room() >= min(@settings.flows, @settings.capacity)
-  claim @scheduler.quantum == @settings.mtu
+  // Each flow that has packets is in its device's line once, and no other is.
+  claim every device, scheduler in @schedulers {
+    every id: u16 {
+      scheduler.order().count_of(id) == Int(id < @flows.size and @flows[id].packets_on(device) > 0)
+    }
+  }
+  claim every device, scheduler in @schedulers {
+    scheduler.order().size == @flows.count(flow => flow.packets_on(device) > 0)
+  }
+  claim every scheduler in @schedulers {
+    scheduler.room() >= min(@settings.flows, @settings.capacity)
+      and scheduler.quantum == @settings.mtu
+  }
+  claim @devices.quantum() == @settings.mtu
   claim every flow in @flows {
     flow.share.is_valid(@settings.mtu, is_in_line: flow.packets > 0)
   }
@@ -147,7 +167,11 @@ pub fn Uplink.new(settings: Settings = Settings {}) -> Uplink<T> {
     slots: Slots<T>.new(settings.capacity, settings.flows),
     directory: Directory(settings.flows),
     flows: List.filled(settings.flows, Flow {}),
-    scheduler: Scheduler.new(min(settings.flows, settings.capacity), settings.mtu),
+    devices: Devices(settings.devices, settings.mtu),
+    schedulers: List.filled_by(
+      settings.devices,
+      _ => Scheduler(min(settings.flows, settings.capacity), settings.mtu),
+    ),
     history: proof_only(range_list(0, settings.flows).map(_ => List<Wait>())),
   }
 }
@@ -204,7 +228,7 @@ pub inline fn Uplink.enqueue(
     == (old self).state(header.flow).codel.essence(@settings.interval, now)
   claim every other: u16 {
     other == header.flow
-      or @state(other).acts_like((old self).state(other), @scheduler, @settings.interval, now)
+      or @state(other).acts_like((old self).state(other), @schedulers, @settings.interval, now)
   }
 
   claim every flow: u16 { @waits(flow) == (old self).waits(flow) }
@@ -214,7 +238,7 @@ pub inline fn Uplink.enqueue(
 
   @time = now
   if not (0 <= device < @settings.devices) { return :refused(item, :unknown_device) }
-  :ack(ack) = header.kind else return @admit(now, header, item)
+  :ack(ack) = header.kind else return @admit(now, header, item, u8(device))
 
   // Most acknowledgments replace one of their own size, and that needs nothing but its slot. The
   // one before was admitted with the same flow and size, so the settings allow these.
@@ -223,11 +247,17 @@ pub inline fn Uplink.enqueue(
     return :replaced(@slots.renew(at, now, header, ack, item))
   }
 
-  @admit(now, header, item)
+  @admit(now, header, item, u8(device))
 }
 
 // This deals with any packet.
-inline fn Uplink.admit(edit self, now: Time, header: Header, take item: T) -> Arrival<T> {
+inline fn Uplink.admit(
+  edit self,
+  now: Time,
+  header: Header,
+  take item: T,
+  named: u8,
+) -> Arrival<T> {
   if not @directory.is_in_range(header.flow) { return :refused(item, :unknown_flow) }
   if header.size > @settings.mtu { return :refused(item, :over_mtu) }
 
@@ -242,12 +272,15 @@ inline fn Uplink.admit(edit self, now: Time, header: Header, take item: T) -> Ar
     return :replaced(@slots.renew(flow.last, now, header, ack, item))
   }
 
+  // A flow only moves when it's empty, so that all its packets are in one device's line.
+  device = if flow.packets > 0 { flow.device } else { named }
   if not has_room(flow.packets, @size, @settings.capacity) { return :refused(item, :no_room) }
 
   if flow.packets == 0 {
     at = @slots.push(none, now, header, item)
     (flow.first, flow.last, flow.packets, flow.bytes) = (at, at, 1, header.size)
-    @scheduler.wake(id, edit flow.share, is_alone: @size == 0)
+    if device != flow.device { (flow.device, flow.share) = (device, Share()) }
+    @schedulers[device].wake(id, edit flow.share, is_alone: @devices.held[device] == 0)
   } else {
     flow.last = @slots.push(flow.last, now, header, item)
     flow.packets += 1
@@ -255,6 +288,7 @@ inline fn Uplink.admit(edit self, now: Time, header: Header, take item: T) -> Ar
   }
 
   if header.kind is :ack(_) { @ack_slots[header.flow & 255] = flow.last }
+  @devices.add_packet(device, is_alone: @size == 0)
   @size += 1
   :queued
 }
@@ -265,10 +299,10 @@ fn Uplink.add_flow(edit self, number: u16) -> u16 {
 
   claim @directory.ids[number] == result
   claim every flow: u16 {
-    @state(flow).acts_like((old self).state(flow), @scheduler, @settings.interval, @time)
+    @state(flow).acts_like((old self).state(flow), @schedulers, @settings.interval, @time)
   }
 
-  @directory.add(number, @flows, flow => flow.is_stale(@scheduler, @settings.interval, @time))
+  @directory.add(number, @flows, flow => flow.is_stale(@schedulers, @settings.interval, @time))
 }
 
 // A flow with fewer packets than this may use the last eighth of the slots.
@@ -353,11 +387,13 @@ pub inline fn Uplink.dequeue(edit self, now: Duration) -> Departure<T> {
   claim terminates
 
   @time = now
-  id = @scheduler.choose() else return :empty
+  device = @devices.choose() else return :empty
+  edit scheduler = @schedulers[device]
+  id = scheduler.choose() else never
 
   // An importer has no saved proofs, and needs these steps to rule out a panic.
   proof {
-    prove @scheduler.order().count_of(id) > 0
+    prove scheduler.order().count_of(id) > 0
     prove id < @flows.size and @flows[id].packets > 0
     prove @directory.owner(id) == number and @directory.ids[number] == id
   }
@@ -375,7 +411,8 @@ pub inline fn Uplink.dequeue(edit self, now: Duration) -> Departure<T> {
   // control is calm already, since the packet before had no more than this one behind it.
   if flow.packets == 1 {
     flow.packets = 0
-    @scheduler.charge(id, edit flow.share, left.size, has_more: false)
+    scheduler.charge(id, edit flow.share, left.size, has_more: false)
+    @devices.charge(device, left.size)
     return :send(left.item, waited)
   }
 
@@ -393,9 +430,13 @@ pub inline fn Uplink.dequeue(edit self, now: Duration) -> Departure<T> {
   is_signaled = flow.codel.should_signal(@settings.limits(), sample)
 
   // A drop doesn't use the flow's turn. There's a backlog behind it, so the flow stays in line.
-  if is_signaled and left.class is :droppable_data { return :drop(left.item, waited) }
+  if is_signaled and left.class is :droppable_data {
+    @devices.drop_packet(device)
+    return :drop(left.item, waited)
+  }
 
-  @scheduler.charge(id, edit flow.share, left.size, has_more: true)
+  scheduler.charge(id, edit flow.share, left.size, has_more: true)
+  @devices.charge(device, left.size)
   if is_signaled { :mark(left.item, waited) } else { :send(left.item, waited) }
 }
 
@@ -419,21 +460,30 @@ spec fn Uplink.state(self, flow: u16) -> Flow {
 spec fn Flow.acts_like(
   self,
   other: Flow,
-  scheduler: Scheduler,
+  schedulers: [Scheduler],
   interval: Period,
   now: Time,
 ) -> Bool {
   self == other
     or (@packets == 0
       and other.packets == 0
-      and scheduler.has_lapsed(@share)
-      and scheduler.has_lapsed(other.share)
+      and @has_lapsed(schedulers)
+      and other.has_lapsed(schedulers)
       and @codel.essence(interval, now) == other.codel.essence(interval, now))
+}
+
+spec fn Flow.has_lapsed(self, schedulers: [Scheduler]) -> Bool {
+  @device < schedulers.size and schedulers[@device].has_lapsed(@share)
+}
+
+spec fn Flow.packets_on(self, device: Int) -> Int {
+  if @device == device { @packets } else { 0 }
 }
 
 // The flow that sends next, if any has a packet.
 pub spec fn Uplink.next_flow(self) -> u16 {
-  @directory.owner(@scheduler.order().first() else 0) else 0
+  scheduler = @schedulers.get(@devices.next()) else return 0
+  @directory.owner(scheduler.order().first() else 0) else 0
 }
 
 proof fn bytes_fit<T: Owned>(queue: [Packet<T>]) {

@@ -6,10 +6,10 @@ fn full_size(flow: u16) -> Header { Header { flow, size: 1500, kind: :droppable_
 fn game(flow: u16) -> Header { Header { flow, size: 100, kind: :droppable_data } }
 
 // Offers a flow's packets, numbered by a range, and returns how many were queued.
-fn offer(edit queue: Uplink<Int>, header: Header, from: Int, to: Int) -> Int {
+fn offer(edit queue: Uplink<Int>, header: Header, from: Int, to: Int, device: Int = 0) -> Int {
   var queued = 0
   for item in from..to {
-    if queue.enqueue(queue.time, header, item) is :queued { queued += 1 }
+    if queue.enqueue(queue.time, header, item, device) is :queued { queued += 1 }
   }
 
   queued
@@ -357,4 +357,36 @@ test "an unknown device is refused ahead of any other reason, and replaces nothi
 
   expect queue.enqueue(0s, ack(7, 11), 2, device: 2) == :replaced(0)
   expect drain(edit queue) == [2]
+}
+
+test "devices take turns, and a game goes ahead of its own device's uploads" {
+  var queue = four_devices()
+  _ = offer(edit queue, full_size(1), 10, 14, device: 1)
+  _ = offer(edit queue, full_size(2), 20, 22, device: 2)
+  _ = offer(edit queue, full_size(3), 30, 32, device: 2)
+  expect [queue.dequeue(0s), queue.dequeue(0s)] == [:send(10, 0s), :send(20, 0s)]
+  expect [queue.dequeue(0s), queue.dequeue(0s)] == [:send(11, 0s), :send(30, 0s)]
+  _ = offer(edit queue, game(4), 40, 41, device: 2)
+  _ = offer(edit queue, game(5), 50, 51, device: 3)
+  expect drain(edit queue) == [50, 12, 40, 21, 13, 31]
+}
+
+test "a flow that moves leaves its debt behind" {
+  (device, expected) = each((1, [20, 11, 21]), (2, [20, 21, 11]))
+  var queue = four_devices()
+  _ = offer(edit queue, full_size(1), 10, 11, device)
+  expect drain(edit queue) == [10]
+  _ = offer(edit queue, full_size(2), 20, 21, device: 2)
+  _ = offer(edit queue, full_size(1), 11, 12, device: 2)
+  _ = offer(edit queue, full_size(3), 21, 22, device: 2)
+  expect drain(edit queue) == expected
+}
+
+test "a flow that moves keeps its pace of drops" {
+  var queue = four_devices()
+  _ = offer(edit queue, full_size(1), 0, 45, device: 1)
+  expect signals(edit queue).size == 5
+  pass_crowd(edit queue, 1923ms)
+  _ = offer(edit queue, full_size(1), 0, 26, device: 2)
+  expect signals(edit queue) == ["drop 10 at 2.033s", "drop 16 at 2.083s", "drop 22 at 2.133s"]
 }

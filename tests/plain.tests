@@ -2,12 +2,11 @@
 import uplink { Arrival, Departure, Settings }
 import uplink/wire { Ack, Header }
 
-data Waiting { item: Int, header: Header, arrived: Duration }
+data Waiting { item: Int, header: Header, arrived: Duration, device: u16 }
 
 // The delay fields have their names from RFC 8289.
 data Flow {
-  credit: Int = 1,
-  round: Int = 0,
+  device: u16 = 0,
   first_above_time: Duration? = none,
   dropping: Bool = false,
   drop_next: Duration = 0s,
@@ -15,10 +14,12 @@ data Flow {
   last_count: Int = 0,
 }
 
-pub type Plain {
-  settings: Settings,
-  waiting: List<Waiting> = [],
-  flows: List<Flow>,
+data Share { credit: Int = 1, round: Int = 0 }
+
+// The turns of one device's flows, or of the devices as if each were a flow.
+type Turns {
+  mtu: Int,
+  shares: Map<u16, Share> = Map(),
   // The flows that have packets, by the order in which they got in line.
   sparse: List<u16> = [],
   others: List<u16> = [],
@@ -30,8 +31,22 @@ pub type Plain {
   debtors: Map<Int, Int> = Map(),
 }
 
+pub type Plain {
+  settings: Settings,
+  waiting: List<Waiting> = [],
+  flows: List<Flow>,
+  device_turns: Turns,
+  flow_turns: List<Turns>,
+}
+
 pub fn Plain.new(settings: Settings) -> Plain {
-  Plain { settings, flows: List.filled(settings.flows, Flow {}) }
+  turns = Turns { mtu: settings.mtu }
+  Plain {
+    settings,
+    flows: List.filled(settings.flows, Flow {}),
+    device_turns: turns,
+    flow_turns: List.filled(settings.devices, turns),
+  }
 }
 
 fn reports(ack: Ack, number: Int) -> Bool {
@@ -52,11 +67,19 @@ pub fn says_all_of(later: Header, earlier: Header) -> Bool {
     and newer.marks_seen >= older.marks_seen
 }
 
-pub fn Plain.enqueue(edit self, now: Duration, header: Header, item: Int) -> Arrival<Int> {
+pub fn Plain.enqueue(
+  edit self,
+  now: Duration,
+  header: Header,
+  item: Int,
+  named: Int,
+) -> Arrival<Int> {
+  if named < 0 or named >= @settings.devices { return :refused(item, :unknown_device) }
   if header.flow >= @settings.flows { return :refused(item, :unknown_flow) }
   if header.size > @settings.mtu { return :refused(item, :over_mtu) }
 
-  packet = Waiting { item, header, arrived: now }
+  device = @waiting.first_where(other => other.header.flow == header.flow)?.device else u16(named)
+  packet = Waiting { item, header, arrived: now, device }
   if @waiting.find_last_where(other => other.header.flow == header.flow) is some(at)
       and says_all_of(header, @waiting[at].header) {
     @waiting.push(packet)
@@ -69,37 +92,63 @@ pub fn Plain.enqueue(edit self, now: Duration, header: Header, item: Int) -> Arr
     return :refused(item, :no_room)
   }
 
-  if @waiting.is_empty() { @round += 1 }
-  if held == 0 { @line_up(header.flow) }
+  if @flows[header.flow].device != device { @flow_turns[device].shares[header.flow] = Share {} }
+  @flows[header.flow].device = device
+  @device_turns.arrive(device)
+  @flow_turns[device].arrive(header.flow)
   @waiting.push(packet)
   :queued
 }
 
-fn Plain.line_up(edit self, number: u16) {
+fn Turns.arrive(edit self, number: u16) {
+  if @sparse.is_empty() and @others.is_empty() { @round += 1 }
+  if not @sparse.has(number) and not @others.has(number) { @line_up(number) }
+}
+
+fn Turns.line_up(edit self, number: u16) {
   crowd = max(@crowds.get(@round) else 0, @sparse.size + @others.size + 1)
   @crowds[@round] = crowd
-  is_full = (@sparse_bytes.get(@round) else 0) >= (crowd + 3) * @settings.mtu
+  is_full = (@sparse_bytes.get(@round) else 0) >= (crowd + 3) * @mtu
 
-  edit flow = @flows[number]
+  edit flow = @shares.get_or_insert(number, Share {})
   if flow.credit <= 0 and flow.round >= @round - 1 {
     is_in_time = flow.round < @round and (@debtors.get(@round) else 0) < crowd + 3
     if is_in_time { @debtors.increment(@round) }
     flow.round = if is_in_time { @round } else { @round + 1 }
-    flow.credit += @settings.mtu
+    flow.credit += @mtu
     @others.push(number)
   } else if flow.round != @round and is_full {
-    flow = Flow { ..flow, round: @round + 1, credit: @settings.mtu }
+    flow = Share { round: @round + 1, credit: @mtu }
     @others.push(number)
   } else {
-    if flow.round != @round { flow = Flow { ..flow, round: @round, credit: @settings.mtu } }
+    if flow.round != @round { flow = Share { round: @round, credit: @mtu } }
     @sparse.push(number)
   }
 }
 
-pub fn Plain.dequeue(edit self, now: Duration) -> Departure<Int> {
-  number = @sparse.first() else @others.min_by(other => @flows[other].round) else return :empty
-  @round = @flows[number].round
+fn Turns.choose(edit self) -> u16 {
+  number =
+    @sparse.first() else @others.min_by(other => @shares[other].round) else panic("none is in line")
+  @round = @shares[number].round
   @crowds[@round] = max(@crowds.get(@round) else 0, @sparse.size + @others.size)
+  number
+}
+
+fn Turns.charge(edit self, number: u16, size: Int, has_more: Bool) {
+  if @sparse.has(number) { @sparse_bytes.get_or_insert(@round, 0) += size }
+  @shares[number].credit -= size
+  if not has_more or @shares[number].credit <= 0 {
+    @sparse.retain(other => other != number)
+    @others.retain(other => other != number)
+    if has_more { @line_up(number) }
+  }
+}
+
+pub fn Plain.dequeue(edit self, now: Duration) -> Departure<Int> {
+  if @waiting.is_empty() { return :empty }
+
+  device = @device_turns.choose()
+  number = @flow_turns[device].choose()
   at = @waiting.find_where(other => other.header.flow == number) else panic("it has no packet")
   packet = @waiting.remove(at)
   waited = now - packet.arrived
@@ -109,14 +158,8 @@ pub fn Plain.dequeue(edit self, now: Duration) -> Departure<Int> {
   is_signaled = @flows[number].control(now, @settings.interval, is_above, is_data)
   if is_signaled and packet.header.kind is :droppable_data { return :drop(packet.item, waited) }
 
-  if @sparse.has(number) { @sparse_bytes.get_or_insert(@round, 0) += packet.header.size }
-  @flows[number].credit -= packet.header.size
-  if backlog == 0 or @flows[number].credit <= 0 {
-    @sparse.retain(other => other != number)
-    @others.retain(other => other != number)
-    if backlog > 0 { @line_up(number) }
-  }
-
+  @flow_turns[device].charge(number, packet.header.size, has_more: backlog > 0)
+  @device_turns.charge(device, packet.header.size, @waiting.any(other => other.device == device))
   if is_signaled { :mark(packet.item, waited) } else { :send(packet.item, waited) }
 }
 

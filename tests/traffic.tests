@@ -27,10 +27,10 @@ fn Trial.new(settings: Settings) -> Trial {
   Trial { settings, queue: Uplink<Int>.new(settings), plain: Plain(settings) }
 }
 
-fn Trial.arrive(edit self, header: Header) {
+fn Trial.arrive(edit self, header: Header, device: Int = 0) {
   item = @packets.size
-  arrival = @queue.enqueue(@now, header, item)
-  expect arrival == @plain.enqueue(@now, header, item)
+  arrival = @queue.enqueue(@now, header, item, device)
+  expect arrival == @plain.enqueue(@now, header, item, device)
   @outcomes.increment(arrival.name)
   @packets.push(Packet { header, arrived: @now, fate: :waiting })
   match arrival {
@@ -129,6 +129,12 @@ fn random_header(edit rng: random.Rng, settings: Settings, progress: u32) -> Hea
   Header { flow, size, kind }
 }
 
+// A flow mostly keeps to one device, but may name any other, or one that's out of range.
+fn random_device(edit rng: random.Rng, settings: Settings, flow: u16) -> Int {
+  if rng.chance(0.01) { return [-1, Int(settings.devices)][rng.below(2)] }
+  if rng.chance(0.2) { rng.below(settings.devices) } else { Int(flow) % settings.devices }
+}
+
 // Acknowledgments mostly move forward, but any part of one may go back.
 fn random_ack(edit rng: random.Rng, progress: u32) -> Ack {
   Ack {
@@ -141,14 +147,15 @@ fn random_ack(edit rng: random.Rng, progress: u32) -> Ack {
 }
 
 // The load changes every so often, so that queues build up, stand and drain.
-fn run(seed: Int, capacity: u32, steps: Int) -> Trial {
-  settings = Settings { target: 2ms, interval: 10ms, capacity, flows: 6, mtu: 200 }
+fn run(seed: Int, capacity: u32, devices: Size, steps: Int) -> Trial {
+  settings = Settings { target: 2ms, interval: 10ms, capacity, flows: 6, mtu: 200, devices }
   var trial = Trial(settings), rng = random.new(seed), load = 0.7
   for step in 0..steps {
     if rng.chance(0.01) { load = 0.3 + 0.5 * rng.float() }
     trial.now += if rng.chance(0.002) { 200ms } else { rng.below(3) * 500us }
     if rng.chance(load) {
-      trial.arrive(random_header(edit rng, settings, u32(step)))
+      header = random_header(edit rng, settings, u32(step))
+      trial.arrive(header, random_device(edit rng, settings, header.flow))
     } else {
       trial.depart()
     }
@@ -161,11 +168,11 @@ fn run(seed: Int, capacity: u32, steps: Int) -> Trial {
 type SmallCapacity = u32 where 1 <= it <= 80
 
 test "any traffic keeps the rules" (seed: Int, capacity: SmallCapacity) {
-  expect run(seed, capacity, 600).queue.size == 0
+  for devices in [1, 3] { expect run(seed, capacity, devices, 600).queue.size == 0 }
 }
 
 test "a long run keeps the rules, and has every outcome many times" {
-  outcomes = run(each(1, 2, 3), 64, 20_000).outcomes
+  outcomes = run(each(1, 2, 3), 64, devices: each(1, 2), steps: 20_000).outcomes
   for name in ["queued", "replaced", "refused", "empty", "send", "mark", "drop"] {
     expect (outcomes.get(name) else 0) >= 50
   }
@@ -173,8 +180,8 @@ test "a long run keeps the rules, and has every outcome many times" {
 
 // Three regular flows, whose numbers end in the same byte, fall silent now and then. Meanwhile a
 // crowd of others comes and goes, so a flow often returns to a share or a pace that it left behind.
-fn run_with_crowd(seed: Int, crowd: Size, steps: Int) -> Trial {
-  settings = Settings { target: 1ms, interval: 4ms, capacity: 500, mtu: 200 }
+fn run_with_crowd(seed: Int, crowd: Size, devices: Size, steps: Int) -> Trial {
+  settings = Settings { target: 1ms, interval: 4ms, capacity: 500, mtu: 200, devices }
   var trial = Trial(settings), rng = random.new(seed), load = 0.6, crowd_share = 0.0
   numbers = List.filled_by(crowd, _ => u16(rng.below(1 << 16)))
   for step in 0..steps {
@@ -190,7 +197,8 @@ fn run_with_crowd(seed: Int, crowd: Size, steps: Int) -> Trial {
     }
 
     flow = if rng.chance(crowd_share) { numbers[rng.below(crowd)] } else { u16(256 * rng.below(3)) }
-    trial.arrive(Header { ..random_header(edit rng, settings, u32(step)), flow })
+    header = Header { ..random_header(edit rng, settings, u32(step)), flow }
+    trial.arrive(header, random_device(edit rng, settings, flow))
   }
 
   trial.finish()
@@ -200,11 +208,13 @@ fn run_with_crowd(seed: Int, crowd: Size, steps: Int) -> Trial {
 type Crowd = Size where 1 <= it <= 2000
 
 test "any traffic with a crowd of flows keeps the rules" (seed: Int, crowd: Crowd) {
-  expect run_with_crowd(seed, crowd, 800).queue.size == 0
+  for devices in [1, 3] {
+    expect run_with_crowd(seed, crowd, devices, 800).queue.size == 0
+  }
 }
 
 test "a long run with a crowd keeps the rules, and has every outcome many times" {
-  outcomes = run_with_crowd(1, each(20, 2000), 20_000).outcomes
+  outcomes = run_with_crowd(1, each(20, 2000), devices: each(1, 3, 256), steps: 20_000).outcomes
   for name in ["queued", "replaced", "refused", "empty", "send", "mark", "drop"] {
     expect (outcomes.get(name) else 0) >= 50
   }

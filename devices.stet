@@ -1,0 +1,91 @@
+// Counts each device's packets, and chooses the device that sends next. Devices take turns just as
+// a Scheduler's flows do. Nothing here knows about flows, so a device gains nothing by having many.
+
+must not panic
+
+import ./scheduler { Quantum, Scheduler, Share }
+
+pub type DeviceCount = Size where 1 <= it <= 256
+
+pub type Devices {
+  // By device, how many packets it has waiting.
+  pub readonly held: List<u32>,
+  shares: List<Share>,
+  scheduler: Scheduler,
+}
+  claim 1 <= @held.size <= 256 and @shares.size == @held.size
+  claim @scheduler.room() >= @held.size and @scheduler.quantum > 0
+  // Each device that has packets is in line once, and no other is.
+  claim every device: u16 {
+    @scheduler.order().count_of(device) == Int(device < @held.size and @held[device] > 0)
+  }
+  claim @scheduler.order().size == @held.count(packets => packets > 0)
+  claim every device, share in @shares {
+    share.is_valid(@scheduler.quantum, is_in_line: @held[device] > 0)
+  }
+
+pub spec fn Devices.quantum(self) -> Int { @scheduler.quantum }
+
+pub fn Devices.new(count: DeviceCount, quantum: Quantum) -> Devices {
+  require quantum > 0
+
+  claim result.quantum() == quantum and result.held.size == count
+  claim every packets in result.held { packets == 0 }
+
+  Devices {
+    held: List.filled(count, u32(0)),
+    shares: List.filled(count, Share()),
+    scheduler: Scheduler(count, quantum),
+  }
+}
+
+// Records that a packet was queued, and whether it's the only one of any device.
+pub inline fn Devices.add_packet(edit self, device: u8, is_alone: Bool) {
+  proved require device < @held.size and @held[device] < u32.max_value()
+
+  claim @held == (old @held).with_item_at(device, (old @held)[device] + 1)
+  claim @quantum() == old @quantum()
+
+  if @held[device] == 0 { @scheduler.wake(device, edit @shares[device], is_alone) }
+  @held[device] += 1
+}
+
+// Returns the device whose turn it is, or none if no device has a packet.
+pub inline fn Devices.choose(edit self) -> u8? {
+  claim @held == old @held and @quantum() == old @quantum()
+  claim if result is some(device) {
+    device == (old self).next() and @has_chosen(device)
+  } else {
+    every packets in @held { packets == 0 }
+  }
+
+  u8(try @scheduler.choose())
+}
+
+// Records that the device which was just chosen has sent a packet.
+pub inline fn Devices.charge(edit self, device: u8, size: Size) {
+  proved require @has_chosen(device) and size <= @quantum()
+
+  claim @held == (old @held).with_item_at(device, (old @held)[device] - 1)
+  claim @quantum() == old @quantum()
+
+  @held[device] -= 1
+  @scheduler.charge(device, edit @shares[device], size, has_more: @held[device] > 0)
+}
+
+// Records that a packet was dropped, which doesn't use its device's turn.
+pub inline fn Devices.drop_packet(edit self, device: u8) {
+  proved require device < @held.size and @held[device] >= 2
+
+  claim @held == (old @held).with_item_at(device, (old @held)[device] - 1)
+  claim @quantum() == old @quantum()
+
+  @held[device] -= 1
+}
+
+// The device that sends next, if any has a packet.
+pub spec fn Devices.next(self) -> Int { @scheduler.order().first() else 0 }
+
+pub spec fn Devices.has_chosen(self, device: u8) -> Bool {
+  device < @held.size and @held[device] > 0 and @scheduler.has_chosen(device)
+}
