@@ -59,6 +59,38 @@ test "another device's many uploads don't hold up a game" {
   play([game, uploads])[0].expect_prompt(game, longest_wait: 2400us)
 }
 
+const slow_game = Sender { device: 0, size: 100, period: 16_667us }
+
+// A number is only taken again long after its packet has left, so each packet is on a new flow.
+fn flood(device: Int, size: Size, period: Duration) -> Sender {
+  Sender { device, size, period, flows: 65_000 }
+}
+
+test "another device's flood of new flows doesn't shut out a game" {
+  other = each(flood(1, 1500, 1200us), flood(1, 1500, 2ms), flood(1, 200, 160us))
+  play([slow_game, other])[0].expect_prompt(slow_game, longest_wait: 2400us)
+}
+
+const three_busy_devices: List<Sender> = [
+  Sender { device: 1, size: 500, period: 800us },
+  Sender { device: 2, size: 1500, period: 2ms, flows: 30 },
+  flood(3, 1500, 1200us),
+]
+
+fn is_within_a_percent(bytes: Int, share: Int) -> Bool { (bytes - share).abs() * 100 <= share }
+
+test "one flow, 30 flows and a flood each get a third of the line" {
+  for report in play(three_busy_devices) { expect is_within_a_percent(report.bytes, 4_167_000) }
+}
+
+test "a game whose own device is uploading only waits for that device's turn" {
+  upload = Sender { device: 0, size: 1500, period: 2ms }
+  reports = play([slow_game, upload] + three_busy_devices)
+  reports[0].expect_prompt(slow_game, longest_wait: 12ms)
+  expect is_within_a_percent(reports[0].bytes + reports[1].bytes, 3_125_000)
+  for report in reports[2..] { expect is_within_a_percent(report.bytes, 3_125_000) }
+}
+
 const mtu = 200
 const flows_each = 500
 
