@@ -172,3 +172,40 @@ test "a quiet device goes ahead of busy ones, whatever they send" (
       == :queued
   }
 }
+
+type SmallCapacity = u32 where 1 <= it <= 80
+
+data Waiting { flow: u16, device: Size }
+
+// Any device may use any flow here, so a packet doesn't always count for the one that it names.
+test "no device gets over half of the slots, and one with none gets any that's free" (
+  seed: Int,
+  devices: DeviceCount,
+  capacity: SmallCapacity,
+) {
+  var queue = Uplink<u16>.new(Settings { interval: 5ms, capacity, flows: flows_each, mtu, devices })
+  var rng = random.new(seed), waiting = List<Waiting>()
+  var habits = draw_habits(edit rng, devices)
+  for step in 0..400 {
+    if rng.chance(0.01) { habits = draw_habits(edit rng, devices) }
+    for named, habit in habits {
+      if not rng.chance(habit.load) { continue }
+
+      header = habit.draw_header(edit rng, 0)
+      device = waiting.first_where(other => other.flow == header.flow)?.device else named
+      held = waiting.count(other => other.device == device)
+      if queue.enqueue(step * 1ms, header, header.flow, named) is :queued {
+        expect held < (capacity + 1) / 2
+        waiting.push(Waiting { flow: header.flow, device })
+      } else {
+        expect held > 0 or waiting.size == capacity
+      }
+    }
+
+    if step % 2 == 0 and queue.dequeue(step * 1ms) is :send(flow, _) | :drop(flow, _) {
+      _ = waiting.remove(
+        waiting.find_where(other => other.flow == flow) else panic("it was queued")
+      )
+    }
+  }
+}
