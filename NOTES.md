@@ -2,6 +2,7 @@
 
 ## Open questions
 - **May two devices use the same flow number at once?** Then it's one flow, and both devices' packets count for whichever queued first. So a device that sends on my game's number can spend my share and my room, or pull the game into its own queue. Rules 5 and 7 go by the device that a packet counts for, and README.md tells the caller to keep devices' numbers apart. The other way is to tell flows apart by device too, but then one that moves could be reordered.
+- **Should a game pass an upload that has only just started on its own device?** It doesn't, since both flows are sparse, and the upload came first. That one game packet may then wait for two of its device's turns. With four busy devices on a 5 Mbit/s line that all start at once, that's 16.8 ms, where every later one waits under 9.6 ms. The other way changes how flows take turns.
 
 ## Rules that must always hold
 1. An acknowledgment is removed only if a later queued one carries all its information.

@@ -98,9 +98,12 @@ pub type Uplink<T: Owned> {
   // By flow number, the waits of all the packets that have left, in order.
   history: ProofOnly<List<List<Wait>>>,
 }
-  // The size is right, and no flow has more than half of the slots.
+  // The size is right. No flow has more than half of the slots, and nor has one of several devices.
   claim @size == @slots.queues.sum(queue => queue.size) and @size <= @settings.capacity
   claim every queue in @slots.queues { queue.size <= (@settings.capacity + 1) / 2 }
+  claim every packets in @devices.held {
+    @settings.devices == 1 or packets <= (@settings.capacity + 1) / 2
+  }
   // The parts agree on how many devices, flows and slots there are.
   claim @devices.held.size == @settings.devices and @schedulers.size == @settings.devices
   claim every flow in @flows { flow.device < @settings.devices }
@@ -186,6 +189,8 @@ pub inline fn Uplink.enqueue(
 ) -> Arrival<T> {
   spec before = (old self).waiting(header.flow)
   spec packet = Packet { item: old item, header, arrived: now }
+  spec counts_for = if before.size > 0 { (old self).device_of(header.flow) } else { device }
+  spec held = (old self).held_by(counts_for)
 
   require now >= @time
 
@@ -216,11 +221,20 @@ pub inline fn Uplink.enqueue(
   claim match result {
     :refused(_, :unknown_flow) => header.flow >= @settings.flows
     :refused(_, :over_mtu) => header.size > @settings.mtu
-    :refused(_, :no_room) => not has_room(u32(before.size), old @size, @settings.capacity)
+    :refused(_, :no_room) => not has_room(u32(before.size), held, old @size, @settings)
     :queued => header.flow < @settings.flows
       and header.size <= @settings.mtu
-      and has_room(u32(before.size), old @size, @settings.capacity)
+      and has_room(u32(before.size), held, old @size, @settings)
     :replaced(_) | :refused(_, :unknown_device) => true
+  }
+
+  // Whatever the others hold, a device with nothing queued gets any slot that's free.
+  claim if held == 0 and old @size < @settings.capacity { result is not :refused(_, :no_room) }
+
+  // It counts for the device that it names, unless its flow has packets that count for another.
+  claim if @waiting(header.flow).size > 0 { @device_of(header.flow) == counts_for }
+  claim every other: u8 {
+    @held_by(other) == (old self).held_by(other) + Int(other == counts_for and result is :queued)
   }
 
   // Whichever ids change hands, no flow gains or loses a pace, and no other flow a share.
@@ -274,7 +288,9 @@ inline fn Uplink.admit(
 
   // A flow only moves when it's empty, so that all its packets are in one device's line.
   device = if flow.packets > 0 { flow.device } else { named }
-  if not has_room(flow.packets, @size, @settings.capacity) { return :refused(item, :no_room) }
+  if not has_room(flow.packets, @devices.held[device], @size, @settings) {
+    return :refused(item, :no_room)
+  }
 
   if flow.packets == 0 {
     at = @slots.push(none, now, header, item)
@@ -309,17 +325,28 @@ fn Uplink.add_flow(edit self, number: u16) -> u16 {
 const short_queue = 4
 
 // Nothing that's queued is ever pushed out, so long queues have to leave room for short ones. A
-// flow may grow only while it holds fewer slots than are still free for it.
-fn has_room(flow_packets: u32, all_packets: u32, capacity: Capacity) -> Bool {
-  // The queue never overflows, and a flow with nothing queued gets in unless it's completely full.
-  claim if result { all_packets < capacity }
-  claim if flow_packets == 0 and all_packets < capacity { result }
+// flow may grow only while it holds fewer slots than are still free for it. Where there are several
+// devices, as many free slots as its own device holds are kept for the others.
+fn has_room(flow_packets: u32, device_packets: u32, all_packets: u32, settings: Settings) -> Bool {
+  spec capacity = settings.capacity
 
-  // However much one flow sends, it leaves half of the slots to the others.
+  // The queue never overflows. Unless it's completely full, a device with nothing queued gets in,
+  // and so does any such flow of an only device.
+  claim if result { all_packets < capacity }
+  claim if flow_packets == 0 and (device_packets == 0 or settings.devices == 1) {
+    result == (all_packets < capacity)
+  }
+
+  // However much one flow or device sends, it leaves half of the slots to the others.
+  claim if result and settings.devices > 1 and device_packets <= all_packets {
+    device_packets + 1 <= (capacity + 1) / 2
+  }
+
   claim if result and flow_packets <= all_packets { flow_packets + 1 <= (capacity + 1) / 2 }
 
-  reserved = if flow_packets < short_queue { 0 } else { Int(capacity) / 8 }
-  flow_packets < Int(capacity) - Int(all_packets) - reserved
+  reserved = if flow_packets < short_queue { 0 } else { Int(settings.capacity) / 8 }
+  kept_for_others = if settings.devices > 1 { Int(device_packets) } else { 0 }
+  flow_packets < Int(settings.capacity) - Int(all_packets) - kept_for_others - reserved
 }
 
 pub inline fn Uplink.dequeue(edit self, now: Duration) -> Departure<T> {
@@ -449,6 +476,12 @@ pub spec fn Uplink.waiting(self, flow: u16) -> [Packet<T>] {
 pub spec fn Uplink.waits(self, flow: u16) -> [Wait] {
   if flow < @history.size { @history[flow] } else { [] }
 }
+
+// The device that a flow's waiting packets count for, if it has any.
+pub spec fn Uplink.device_of(self, flow: u16) -> Int { @state(flow).device }
+
+// How many of the waiting packets count for a device.
+pub spec fn Uplink.held_by(self, device: Int) -> u32 { @devices.held.get(device) else 0 }
 
 // A flow that has no id is taken to be new.
 spec fn Uplink.state(self, flow: u16) -> Flow {

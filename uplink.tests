@@ -390,3 +390,38 @@ test "a flow that moves keeps its pace of drops" {
   _ = offer(edit queue, full_size(1), 0, 26, device: 2)
   expect signals(edit queue) == ["drop 10 at 2.033s", "drop 16 at 2.083s", "drop 22 at 2.133s"]
 }
+
+// Offers 20 packets, each on a flow of its own from `first` on, and returns how many were queued.
+fn offer_flows(edit queue: Uplink<Int>, first: Int, device: Int) -> Int {
+  var queued = 0
+  for flow in first..first + 20 {
+    queued += offer(edit queue, game(u16(flow)), flow, flow + 1, device)
+  }
+
+  queued
+}
+
+test "each device in turn may take half of the slots that are left" {
+  var queue = four_devices(16)
+  for device, expected in [8, 4, 2, 1] {
+    expect offer_flows(edit queue, 20 * device, device) == expected
+    expect queue.enqueue(0s, game(99), 99, device) == :refused(99, :no_room)
+  }
+}
+
+test "a flow leaves room for its own device's other flows" {
+  (count, expected) = each((4, 299), (1, 448))
+  var queue = Uplink<Int>.new(Settings { devices: count })
+  expect offer(edit queue, full_size(1), 0, 1000) == expected
+  expect queue.enqueue(0s, game(2), 1000) == :queued
+}
+
+test "a flow's packets count for one device until it's empty" {
+  var queue = four_devices(16)
+  expect offer(edit queue, game(7), 0, 2, device: 1) == 2
+  expect offer(edit queue, game(7), 2, 3, device: 2) == 1
+  expect offer_flows(edit queue, 100, device: 1) == 5
+  expect drain(edit queue).filter(item => item < 100) == [0, 1, 2]
+  expect offer(edit queue, game(7), 3, 4, device: 2) == 1
+  expect offer_flows(edit queue, 200, device: 2) == 7
+}

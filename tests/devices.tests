@@ -85,8 +85,14 @@ test "one flow, 30 flows and a flood each get a third of the line" {
 
 test "a game whose own device is uploading only waits for that device's turn" {
   upload = Sender { device: 0, size: 1500, period: 2ms }
-  reports = play([slow_game, upload] + three_busy_devices)
-  reports[0].expect_prompt(slow_game, longest_wait: 12ms)
+
+  // Every flow starts out sparse. So if the upload starts just ahead of the game, it takes their
+  // device's first turn, and the game's first packet waits for the second.
+  (game_at, longest_wait) = each((1, 12ms), (0, 16_800us))
+  var senders = [upload] + three_busy_devices
+  senders.insert(game_at, slow_game)
+  reports = play(senders)
+  reports[game_at].expect_prompt(slow_game, longest_wait)
   expect is_within_a_percent(reports[0].bytes + reports[1].bytes, 3_125_000)
   for report in reports[2..] { expect is_within_a_percent(report.bytes, 3_125_000) }
 }

@@ -87,7 +87,8 @@ pub fn Plain.enqueue(
   }
 
   held = @waiting.count(other => other.header.flow == header.flow)
-  free = Int(@settings.capacity) - @waiting.size
+  var free = Int(@settings.capacity) - @waiting.size
+  if @settings.devices > 1 { free -= @waiting.count(other => other.device == device) }
   if held >= free or (held >= 4 and held >= free - @settings.capacity / 8) {
     return :refused(item, :no_room)
   }
