@@ -44,6 +44,7 @@ pub data Settings {
 }
 
 fn Settings.limits(self) -> Limits { Limits { target: @target, interval: @interval } }
+fn Settings.is_shared(self) -> Bool { @devices > 1 }
 
 // Only claims use these.
 pub type Packet<T> = slots.Packet<T>
@@ -92,6 +93,7 @@ pub type Uplink<T: Owned> {
   directory: Directory,
   // By the directory's ids.
   flows: List<Flow>,
+  // This isn't used for an only device, which always has the turn and holds every packet.
   devices: Devices,
   // By device, the turns of its flows.
   schedulers: List<Scheduler>,
@@ -101,9 +103,7 @@ pub type Uplink<T: Owned> {
   // The size is right. No flow has more than half of the slots, and nor has one of several devices.
   claim @size == @slots.queues.sum(queue => queue.size) and @size <= @settings.capacity
   claim every queue in @slots.queues { queue.size <= (@settings.capacity + 1) / 2 }
-  claim every packets in @devices.held {
-    @settings.devices == 1 or packets <= (@settings.capacity + 1) / 2
-  }
+  claim every packets in @devices.held { packets <= (@settings.capacity + 1) / 2 }
   // The parts agree on how many devices, flows and slots there are.
   claim @devices.held.size == @settings.devices and @schedulers.size == @settings.devices
   claim every flow in @flows { flow.device < @settings.devices }
@@ -131,7 +131,7 @@ pub type Uplink<T: Owned> {
   }
   // A device holds just what its flows do.
   claim every device, packets in @devices.held {
-    packets == @flows.sum(flow => flow.packets_on(device))
+    if @settings.is_shared() { packets == @flows.sum(flow => flow.packets_on(device)) }
   }
   // Each flow that has packets is in its device's line once, and no other is.
   claim every device, scheduler in @schedulers {
@@ -251,7 +251,10 @@ pub inline fn Uplink.enqueue(
   claim terminates
 
   @time = now
-  if not (0 <= device < @settings.devices) { return :refused(item, :unknown_device) }
+
+  // There's always a device 0, so this test is compiled out where none is named.
+  if device != 0 and not (0 < device < @settings.devices) { return :refused(item, :unknown_device) }
+
   :ack(ack) = header.kind else return @admit(now, header, item, u8(device))
 
   // Most acknowledgments replace one of their own size, and that needs nothing but its slot. The
@@ -288,15 +291,14 @@ inline fn Uplink.admit(
 
   // A flow only moves when it's empty, so that all its packets are in one device's line.
   device = if flow.packets > 0 { flow.device } else { named }
-  if not has_room(flow.packets, @devices.held[device], @size, @settings) {
-    return :refused(item, :no_room)
-  }
+  held = if @settings.is_shared() { @devices.held[device] } else { @size }
+  if not has_room(flow.packets, held, @size, @settings) { return :refused(item, :no_room) }
 
   if flow.packets == 0 {
     at = @slots.push(none, now, header, item)
     (flow.first, flow.last, flow.packets, flow.bytes) = (at, at, 1, header.size)
     if device != flow.device { (flow.device, flow.share) = (device, Share()) }
-    @schedulers[device].wake(id, edit flow.share, is_alone: @devices.held[device] == 0)
+    @schedulers[device].wake(id, edit flow.share, is_alone: held == 0)
   } else {
     flow.last = @slots.push(flow.last, now, header, item)
     flow.packets += 1
@@ -304,7 +306,7 @@ inline fn Uplink.admit(
   }
 
   if header.kind is :ack(_) { @ack_slots[header.flow & 255] = flow.last }
-  @devices.add_packet(device, is_alone: @size == 0)
+  if @settings.is_shared() { @devices.add_packet(device, is_alone: @size == 0) }
   @size += 1
   :queued
 }
@@ -345,7 +347,7 @@ fn has_room(flow_packets: u32, device_packets: u32, all_packets: u32, settings: 
   claim if result and flow_packets <= all_packets { flow_packets + 1 <= (capacity + 1) / 2 }
 
   reserved = if flow_packets < short_queue { 0 } else { Int(settings.capacity) / 8 }
-  kept_for_others = if settings.devices > 1 { Int(device_packets) } else { 0 }
+  kept_for_others = if settings.is_shared() { Int(device_packets) } else { 0 }
   flow_packets < Int(settings.capacity) - Int(all_packets) - kept_for_others - reserved
 }
 
@@ -414,9 +416,9 @@ pub inline fn Uplink.dequeue(edit self, now: Duration) -> Departure<T> {
   claim terminates
 
   @time = now
-  device = @devices.choose() else return :empty
+  device = if @settings.is_shared() { @devices.choose() else return :empty } else { 0 }
   edit scheduler = @schedulers[device]
-  id = scheduler.choose() else never
+  id = scheduler.choose() else return :empty
 
   // An importer has no saved proofs, and needs these steps to rule out a panic.
   proof {
@@ -439,7 +441,7 @@ pub inline fn Uplink.dequeue(edit self, now: Duration) -> Departure<T> {
   if flow.packets == 1 {
     flow.packets = 0
     scheduler.charge(id, edit flow.share, left.size, has_more: false)
-    @devices.charge(device, left.size)
+    if @settings.is_shared() { @devices.charge(device, left.size) }
     return :send(left.item, waited)
   }
 
@@ -458,12 +460,12 @@ pub inline fn Uplink.dequeue(edit self, now: Duration) -> Departure<T> {
 
   // A drop doesn't use the flow's turn. There's a backlog behind it, so the flow stays in line.
   if is_signaled and left.class is :droppable_data {
-    @devices.drop_packet(device)
+    if @settings.is_shared() { @devices.drop_packet(device) }
     return :drop(left.item, waited)
   }
 
   scheduler.charge(id, edit flow.share, left.size, has_more: true)
-  @devices.charge(device, left.size)
+  if @settings.is_shared() { @devices.charge(device, left.size) }
   if is_signaled { :mark(left.item, waited) } else { :send(left.item, waited) }
 }
 
@@ -481,7 +483,15 @@ pub spec fn Uplink.waits(self, flow: u16) -> [Wait] {
 pub spec fn Uplink.device_of(self, flow: u16) -> Int { @state(flow).device }
 
 // How many of the waiting packets count for a device.
-pub spec fn Uplink.held_by(self, device: Int) -> u32 { @devices.held.get(device) else 0 }
+pub spec fn Uplink.held_by(self, device: Int) -> u32 {
+  if @settings.is_shared() {
+    @devices.held.get(device) else 0
+  } else if device == 0 {
+    @size
+  } else {
+    0
+  }
+}
 
 // A flow that has no id is taken to be new.
 spec fn Uplink.state(self, flow: u16) -> Flow {
