@@ -1,5 +1,5 @@
 // The two gateways that the demo compares. The managed one shows how to use the package.
-import uplink { Uplink }
+import uplink { DeviceCount, Settings, Uplink }
 import uplink/wire
 
 const first_come_capacity = 1024  // The same as the package's default.
@@ -17,16 +17,21 @@ pub type Gateway {
 pub data Sent { packet: List<u8>, waited: Duration }
 
 pub fn Gateway.first_come() -> Gateway { Gateway { queue: :first_come(Deque()) } }
-pub fn Gateway.managed() -> Gateway { Gateway { queue: :managed(Uplink<List<u8>>.new()) } }
 
-pub fn Gateway.receive(edit self, now: Duration, take packet: List<u8>) {
+pub fn Gateway.managed(devices: DeviceCount) -> Gateway {
+  Gateway { queue: :managed(Uplink<List<u8>>.new(Settings { devices })) }
+}
+
+// `device` is the one that the packet came from, counting from 0. A real gateway would number its
+// ports, or the addresses that it has given out.
+pub fn Gateway.receive(edit self, now: Duration, device: Int, take packet: List<u8>) {
   match edit @queue {
     :first_come(line) => if line.size < first_come_capacity {
       line.push_back(Waiting { packet, arrived: now })
     } else {
       @dropped += 1
     }
-    :managed(queue) => match queue.enqueue(now, wire.read_header(packet), packet) {
+    :managed(queue) => match queue.enqueue(now, wire.read_header(packet), packet, device) {
       :queued => {}
       :replaced(_) => @thinned += 1
       :refused(_, _) => @dropped += 1

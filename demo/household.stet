@@ -6,6 +6,12 @@ const game_flow = 0
 const download_flow = 1
 const first_upload_flow = 2
 
+// The game has a console to itself, and all the uploads come from one laptop.
+const console = 0
+const television = 1
+const laptop = 2
+pub const devices = 3
+
 const tick = 50us
 const game_period = 16_650us  // 60 packets a second.
 const ack_period = 250us      // A download of 48 Mbit/s.
@@ -67,7 +73,7 @@ fn Upload.send(edit self, edit gateway: Gateway, now: Duration) {
   }
 
   while F64(@next - @first_unanswered) + 1.0 <= @window {
-    gateway.receive(now, data_packet(@flow, @next, @heeds_marks, 1500))
+    gateway.receive(now, laptop, data_packet(@flow, @next, @heeds_marks, 1500))
     @next += 1
   }
 }
@@ -99,9 +105,12 @@ pub fn Household.simulate(self, edit gateway: Gateway) -> Report {
     }
 
     for edit upload in uploads { upload.send(edit gateway, now) }
-    if now % ack_period == 0s { gateway.receive(now, download_ack(u32(now / ack_period))) }
+    if now % ack_period == 0s {
+      gateway.receive(now, television, download_ack(u32(now / ack_period)))
+    }
+
     if now % game_period == 0s {
-      gateway.receive(now, data_packet(game_flow, u32(now / game_period), false, 100))
+      gateway.receive(now, console, data_packet(game_flow, u32(now / game_period), false, 100))
     }
 
     while line_free_at <= now and gateway.next(now) is some(sent) {

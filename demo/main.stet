@@ -31,5 +31,5 @@ fn main() {
     "A game, {home.uploads} uploads and a download share an uplink of {home.bits_per_second / 1_000_000} Mbit/s."
   )
   show("First come, first served", Gateway.first_come())
-  show("With this package", Gateway.managed())
+  show("With this package", Gateway.managed(household.devices))
 }

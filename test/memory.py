@@ -11,6 +11,7 @@ LIMITS = {
     "household": (120, 180),  # This rests on the unused flows being all zeros.
     "every_flow": (4700, 4790),  # 73 bytes a flow, and the slots
     "million_slots": (57300, 57400),  # 56 bytes a slot
+    "every_device": (1600, 1800),  # 6 KB a device, and the slots
 }
 
 # The runtime asks for huge pages, and in about one run of 200 the first flows land in one, which

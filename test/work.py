@@ -1,6 +1,6 @@
 #!/usr/bin/env python3
 # Counts the instructions of every single call in bench/work, which has thousands of packets and
-# flows. A loop over either would go far over the limit, even if only one call ran it.
+# flows. A loop over those or the devices would go far over the limit, even if only one call ran it.
 import os
 import shutil
 import subprocess
@@ -15,21 +15,29 @@ if not shutil.which("valgrind"):
         print("counting instructions takes valgrind", file=reason)
     sys.exit()
 
-with tempfile.TemporaryDirectory() as folder:
-    program, report = f"{folder}/work", f"{folder}/counts"
-    subprocess.check_call(["stet", "build", "bench/work/main.stet", "-o", program])
+
+def count_calls(program, devices):
+    report = f"{program}.{devices}"
     calls = int(subprocess.check_output([
         "valgrind", "--quiet", "--tool=callgrind", f"--callgrind-out-file={report}",
-        f"--dump-before={CLOCK}", "--combine-dumps=yes", program,
+        f"--dump-before={CLOCK}", "--combine-dumps=yes", program, str(devices),
     ]))
     with open(report) as lines:
         counts = [int(line.split()[1]) for line in lines if line.startswith("summary:")]
 
-# The other counts are of the program's start, the clock's setup, a bare reading and the end.
-counts = [count - counts[2] for count in counts[3:-1]]
-if len(counts) != calls:
-    sys.exit(f"{len(counts)} of {calls} calls were counted")
+    # The other counts are of the program's start, the clock's setup, a bare reading and the end.
+    counts = [count - counts[2] for count in counts[3:-1]]
+    if len(counts) != calls:
+        sys.exit(f"{len(counts)} of {calls} calls were counted")
+    return counts
 
-print(f"{calls} calls took {sum(counts) // calls} instructions on average, and at most {max(counts)}")
-if max(counts) > MOST_INSTRUCTIONS:
-    sys.exit(f"a packet should take a small, fixed amount of work: {MOST_INSTRUCTIONS} at most")
+
+with tempfile.TemporaryDirectory() as folder:
+    program = f"{folder}/work"
+    subprocess.check_call(["stet", "build", "bench/work/main.stet", "-o", program])
+    for devices in (1, 4, 256):
+        counts = count_calls(program, devices)
+        print(f"devices = {devices}: {len(counts)} calls took {sum(counts) // len(counts)}",
+              f"instructions on average, and at most {max(counts)}")
+        if max(counts) > MOST_INSTRUCTIONS:
+            sys.exit(f"a packet should take a small, fixed amount of work: {MOST_INSTRUCTIONS} at most")

@@ -52,7 +52,8 @@ fn main() {
     ["household"] => household()
     ["every_flow"] => every_flow()
     ["million_slots"] => Uplink<u32>.new(Settings { capacity: 1 << 20, flows: 1 })
-    else => panic("the argument is household, every_flow or million_slots")
+    ["every_device"] => Uplink<u32>.new(Settings { devices: 256 })
+    else => panic("the argument is household, every_flow, million_slots or every_device")
   }
 
   used = supplied_kb() - before

@@ -1,5 +1,5 @@
-// Fills and drains a large queue, for test/work.py to count each call's instructions. It prints how
-// many calls it made.
+// Fills and drains a large queue, for test/work.py to count each call's instructions. The argument
+// is the number of devices. It prints how many calls it made.
 import random
 import uplink { Settings, Uplink }
 import uplink/wire { Ack, Header, Kind }
@@ -7,9 +7,9 @@ import uplink/wire { Ack, Header, Kind }
 type Answer = queued | replaced | refused | empty | send | mark | drop
 
 // Enqueues the packet, or dequeues if there's none.
-fn call(edit queue: Uplink<u32>, now: Duration, packet: Header?) -> Answer {
+fn call(edit queue: Uplink<u32>, now: Duration, packet: Header?, device: Int) -> Answer {
   if packet is some(header) {
-    match queue.enqueue(now, header, 0) {
+    match queue.enqueue(now, header, 0, device) {
       :queued => :queued
       :replaced(_) => :replaced
       :refused(_, _) => :refused
@@ -51,14 +51,16 @@ fn main() {
     }
   }
 
-  var queue = Uplink<u32>.new(Settings { capacity: 4096 }), counts = List.filled(Answer.all.size, 0)
+  devices = Env.args()[0].to_int() else panic("the argument is a number of devices")
+  var queue = Uplink<u32>.new(Settings { capacity: 4096, devices })
+  var counts = List.filled(Answer.all.size, 0)
 
   // The script counts from each reading of the clock to the next. The first one sets the clock up,
   // and the second shows what a reading costs.
   for _ in 0..2 { _ = Clock.monotonic() }
   for step, packet in packets {
     _ = Clock.monotonic()
-    counts[Int(call(edit queue, step * 1ms, packet))] += 1
+    counts[Int(call(edit queue, step * 1ms, packet, step % devices))] += 1
   }
 
   _ = Clock.monotonic()
