@@ -75,6 +75,8 @@ type Flow {
 
 // Whether a new Flow would do just the same as this one, now and at any later time.
 fn Flow.is_stale(self, schedulers: [Scheduler], interval: Period, now: Time) -> Bool {
+  proved require @device < schedulers.size
+
   @packets == 0
     and schedulers[@device].has_lapsed(@share)
     and not @codel.would_relapse(interval, now)
@@ -130,6 +132,7 @@ pub type Uplink<T: Owned> {
     }
   }
   // A device holds just what its flows do.
+  claim if @settings.is_shared() { @size == @devices.held.sum() }
   claim every device, packets in @devices.held {
     if @settings.is_shared() { packets == @flows.sum(flow => flow.packets_on(device)) }
   }
@@ -189,7 +192,7 @@ pub inline fn Uplink.enqueue(
 ) -> Arrival<T> {
   spec before = (old self).waiting(header.flow)
   spec packet = Packet { item: old item, header, arrived: now }
-  spec counts_for = if before.size > 0 { (old self).device_of(header.flow) } else { device }
+  spec counts_for = (old self).counts_for(header.flow, device)
   spec held = (old self).held_by(counts_for)
 
   require now >= @time
@@ -275,11 +278,14 @@ inline fn Uplink.admit(
   take item: T,
   named: u8,
 ) -> Arrival<T> {
+  proved require named < @settings.devices
+
   if not @directory.is_in_range(header.flow) { return :refused(item, :unknown_flow) }
   if header.size > @settings.mtu { return :refused(item, :over_mtu) }
 
   id = @directory.find(header.flow) else @add_flow(header.flow)
   proof bytes_fit(@waiting(header.flow))
+  prove @flows[id].device < @settings.devices and named < @settings.devices
   edit flow = @flows[id]
   if header.kind is :ack(ack)
       and flow.packets > 0
@@ -294,11 +300,50 @@ inline fn Uplink.admit(
   held = if @settings.is_shared() { @devices.held[device] } else { @size }
   if not has_room(flow.packets, held, @size, @settings) { return :refused(item, :no_room) }
 
+  @append(now, header, item, id, device, is_alone: held == 0)
+  :queued
+}
+
+// Puts a packet at the back of its flow. `is_alone` says that its device has no other.
+inline fn Uplink.append(
+  edit self,
+  now: Time,
+  header: Header,
+  take item: T,
+  id: u16,
+  device: u8,
+  is_alone: Bool,
+) {
+  spec before = (old self).waiting(header.flow)
+
+  proved require header.flow < @settings.flows and @directory.ids[header.flow] == id
+  proved require header.size <= @settings.mtu and device < @settings.devices
+  proved require device == @counts_for(header.flow, device)
+  proved require has_room(@flows[id].packets, @held_by(device), @size, @settings)
+
+  claim identical(@waiting(header.flow), before + [Packet { item: old item, header, arrived: now }])
+  claim @device_of(header.flow) == device
+    and @state(header.flow).codel == (old self).state(header.flow).codel
+  claim every other: u16 {
+    other == header.flow
+      or (identical(@waiting(other), (old self).waiting(other))
+        and @state(other) == (old self).state(other))
+  }
+
+  claim every other: u8 {
+    @held_by(other) == (old self).held_by(other) + Int(other == device)
+  }
+
+  claim every idle: Flow {
+    if idle.has_lapsed(old @schedulers) { idle.has_lapsed(@schedulers) }
+  }
+
+  edit flow = @flows[id]
   if flow.packets == 0 {
     at = @slots.push(none, now, header, item)
     (flow.first, flow.last, flow.packets, flow.bytes) = (at, at, 1, header.size)
     if device != flow.device { (flow.device, flow.share) = (device, Share()) }
-    @schedulers[device].wake(id, edit flow.share, is_alone: held == 0)
+    @schedulers[device].wake(id, edit flow.share, is_alone)
   } else {
     flow.last = @slots.push(flow.last, now, header, item)
     flow.packets += 1
@@ -308,14 +353,13 @@ inline fn Uplink.admit(
   if header.kind is :ack(_) { @ack_slots[header.flow & 255] = flow.last }
   if @settings.is_shared() { @devices.add_packet(device, is_alone: @size == 0) }
   @size += 1
-  :queued
 }
 
 // The id may come with another flow's state, which is stale and so as good as new.
 fn Uplink.add_flow(edit self, number: u16) -> u16 {
   proved require number < @flows.size and @directory.ids[number] is none
 
-  claim @directory.ids[number] == result
+  claim @directory.ids[number] == result and result < @flows.size
   claim every flow: u16 {
     @state(flow).acts_like((old self).state(flow), @schedulers, @settings.interval, @time)
   }
@@ -424,6 +468,7 @@ pub inline fn Uplink.dequeue(edit self, now: Duration) -> Departure<T> {
   proof {
     prove scheduler.order().count_of(id) > 0
     prove id < @flows.size and @flows[id].packets > 0
+    prove @size > 0
     prove @directory.owner(id) == number and @directory.ids[number] == id
   }
 
@@ -482,6 +527,11 @@ pub spec fn Uplink.waits(self, flow: u16) -> [Wait] {
 // The device that a flow's waiting packets count for, if it has any.
 pub spec fn Uplink.device_of(self, flow: u16) -> Int { @state(flow).device }
 
+// The device that an arriving packet counts for.
+pub spec fn Uplink.counts_for(self, flow: u16, named: Int) -> Int {
+  if @waiting(flow).size > 0 { @device_of(flow) } else { named }
+}
+
 // How many of the waiting packets count for a device.
 pub spec fn Uplink.held_by(self, device: Int) -> u32 {
   if @settings.is_shared() {
@@ -525,7 +575,7 @@ spec fn Flow.packets_on(self, device: Int) -> Int {
 
 // The flow that sends next, if any has a packet.
 pub spec fn Uplink.next_flow(self) -> u16 {
-  scheduler = @schedulers.get(@devices.next()) else return 0
+  scheduler = @schedulers.get(if @settings.is_shared() { @devices.next() } else { 0 }) else return 0
   @directory.owner(scheduler.order().first() else 0) else 0
 }
 
