@@ -45,6 +45,7 @@ pub inline fn Devices.add_packet(edit self, device: u8, is_alone: Bool) {
 
   claim @held == (old @held).with_item_at(device, (old @held)[device] + 1)
   claim @quantum() == old @quantum()
+  claim is_alone or @is_fair_since(old self)
 
   if @held[device] == 0 { @scheduler.wake(device, edit @shares[device], is_alone) }
   @held[device] += 1
@@ -53,6 +54,7 @@ pub inline fn Devices.add_packet(edit self, device: u8, is_alone: Bool) {
 // Returns the device whose turn it is, or none if no device has a packet.
 pub inline fn Devices.choose(edit self) -> u8? {
   claim @held == old @held and @quantum() == old @quantum()
+  claim @is_fair_since(old self)
   claim if result is some(device) {
     device == (old self).next() and @has_chosen(device)
   } else {
@@ -68,6 +70,9 @@ pub inline fn Devices.charge(edit self, device: u8, size: Size) {
 
   claim @held == (old @held).with_item_at(device, (old @held)[device] - 1)
   claim @quantum() == old @quantum()
+  claim every other: u8 {
+    @used(other) == (old self).used(other) + if other == device { size } else { 0 }
+  }
 
   @held[device] -= 1
   @scheduler.charge(device, edit @shares[device], size, has_more: @held[device] > 0)
@@ -79,6 +84,7 @@ pub inline fn Devices.drop_packet(edit self, device: u8) {
 
   claim @held == (old @held).with_item_at(device, (old @held)[device] - 1)
   claim @quantum() == old @quantum()
+  claim every other: u8 { @used(other) == (old self).used(other) }
 
   @held[device] -= 1
 }
@@ -88,4 +94,25 @@ pub spec fn Devices.next(self) -> Int { @scheduler.order().first() else 0 }
 
 pub spec fn Devices.has_chosen(self, device: u8) -> Bool {
   device < @held.size and @held[device] > 0 and @scheduler.has_chosen(device)
+}
+
+// See Scheduler.used.
+pub spec fn Devices.used(self, device: u8) -> Int {
+  opaque
+
+  claim 0 <= result < 2 * @quantum()
+
+  share = @shares.get(device) else return 0
+  @scheduler.used(device, share)
+}
+
+// Whether every device's lead over one that had packets still counts against it.
+pub spec fn Devices.is_fair_since(self, before: Devices) -> Bool {
+  every mine: u8 {
+    every other: u8 {
+      if mine < before.held.size and before.held[mine] > 0 {
+        @used(other) - @used(mine) >= before.used(other) - before.used(mine)
+      }
+    }
+  }
 }

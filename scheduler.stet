@@ -137,6 +137,21 @@ pub spec fn Scheduler.has_chosen(self, flow: u16) -> Bool {
   @sparse.order.size + @this_round.order.size > 0 and @order()[0] == flow
 }
 
+// How much a flow has spent or let go of its quanta for this round and the next. Sending adds to
+// this, and a new round takes the same from every flow in line, so none can get far ahead of those.
+pub spec fn Scheduler.used(self, flow: u16, share: Share) -> Int {
+  opaque
+
+  claim if share.is_valid(@quantum, is_in_line: @order().count_of(flow) > 0) {
+    0 <= result < 2 * @quantum
+  }
+
+  if @next_round.order.count_of(flow) > 0 { return 2 * @quantum - share.credit }
+  if @order().count_of(flow) > 0 { return @quantum - share.credit }
+  if @has_lapsed(share) { return 0 }
+  if share.credit > 0 or share.until > @round { @quantum - share.credit } else { -share.credit }
+}
+
 // No more than `most_flows` may be in line at once, and no packet may be larger than the quantum.
 pub fn Scheduler.new(most_flows: FlowCount, quantum: Quantum) -> Scheduler {
   claim result.order().size == 0 and result.room() >= most_flows and result.quantum == quantum
@@ -171,6 +186,17 @@ pub inline fn Scheduler.wake(edit self, flow: u16, edit share: Share, is_alone: 
       } else {
         @sparse.order == old @sparse.order + [flow] and @next_round.order == old @next_round.order
       }
+  }
+
+  // A flow gains nothing on the others by leaving the line and coming back.
+  claim if not is_alone and (old @order()).count_of(flow) == 0 {
+    @used(flow, share) >= (old self).used(flow, old share)
+  }
+
+  claim every other: u16 {
+    every its: Share {
+      is_alone or other == flow or @used(other, its) == (old self).used(other, its)
+    }
   }
 
   // Otherwise a game on a quiet line would wear down one quantum, and be caught without credit.
@@ -214,8 +240,27 @@ pub fn Scheduler.has_lapsed(self, share: Share) -> Bool { share.until < @round }
 
 // Returns the flow whose turn it is, or none if no flow has a packet.
 pub inline fn Scheduler.choose(edit self) -> u16? {
+  spec granted = if old (@sparse.order.size + @this_round.order.size) == 0
+      and old @order().size > 0 {
+    old @quantum
+  } else {
+    0
+  }
+
   claim @order() == old @order() and @room() == old @room()
   claim if result is some(flow) { @has_chosen(flow) } else { @order().size == 0 }
+
+  // A new round gives a quantum to every flow that's in line, and no more to any other.
+  claim every flow: u16 {
+    every share: Share {
+      regained = (old self).used(flow, share) - @used(flow, share)
+      if @order().count_of(flow) > 0 {
+        regained == granted
+      } else if share.is_valid(@quantum, is_in_line: false) {
+        regained <= granted
+      }
+    }
+  }
 
   if not @sparse.is_empty() { return @sparse.first() }
   if @this_round.is_empty() {
@@ -243,6 +288,16 @@ pub inline fn Scheduler.charge(
   claim @order().size == old @order().size - Int(not has_more) and @room() == old @room()
   claim every other: u16 {
     @order().count_of(other) == (old @order()).count_of(other) - Int(other == flow and not has_more)
+  }
+
+  claim if (old @order()).count_of(flow) == 1 {
+    @used(flow, share) == (old self).used(flow, old share) + size
+  }
+
+  claim every other: u16 {
+    every its: Share {
+      other == flow or @used(other, its) == (old self).used(other, its)
+    }
   }
 
   // A round is full long before this count would reach its limit.

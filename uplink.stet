@@ -240,6 +240,9 @@ pub inline fn Uplink.enqueue(
     @held_by(other) == (old self).held_by(other) + Int(other == counts_for and result is :queued)
   }
 
+  // No arrival, on any flow, wipes out a device's lead over one that's waiting.
+  claim if @settings.is_shared() { @devices.is_fair_since(old @devices) }
+
   // Whichever ids change hands, no flow gains or loses a pace, and no other flow a share.
   claim @state(header.flow).codel.essence(@settings.interval, now)
     == (old self).state(header.flow).codel.essence(@settings.interval, now)
@@ -318,7 +321,7 @@ inline fn Uplink.append(
 
   proved require header.flow < @settings.flows and @directory.ids[header.flow] == id
   proved require header.size <= @settings.mtu and device < @settings.devices
-  proved require device == @counts_for(header.flow, device)
+  proved require device == @counts_for(header.flow, device) and is_alone == (@held_by(device) == 0)
   proved require has_room(@flows[id].packets, @held_by(device), @size, @settings)
 
   claim identical(@waiting(header.flow), before + [Packet { item: old item, header, arrived: now }])
@@ -334,6 +337,7 @@ inline fn Uplink.append(
     @held_by(other) == (old self).held_by(other) + Int(other == device)
   }
 
+  claim if @settings.is_shared() { @devices.is_fair_since(old @devices) }
   claim every idle: Flow {
     if idle.has_lapsed(old @schedulers) { idle.has_lapsed(@schedulers) }
   }
@@ -398,6 +402,7 @@ fn has_room(flow_packets: u32, device_packets: u32, all_packets: u32, settings: 
 pub inline fn Uplink.dequeue(edit self, now: Duration) -> Departure<T> {
   spec number = (old self).next_flow()
   spec before = (old self).waiting(number)
+  spec sender = (old self).device_of(number)
 
   require now >= @time
 
@@ -415,6 +420,24 @@ pub inline fn Uplink.dequeue(edit self, now: Duration) -> Departure<T> {
 
   claim every other: u16 {
     other == number or identical(@waiting(other), (old self).waiting(other))
+  }
+
+  // The packet's device gets its slot back, and keeps the rest of that flow.
+  claim @device_of(number) == sender
+  claim every other: u8 {
+    @held_by(other) == (old self).held_by(other) - Int(other == sender and result is not :empty)
+  }
+
+  // Every byte that's sent adds to its device's lead over one that's waiting, and comes off the
+  // others' leads over it.
+  claim every mine: u8 {
+    every other: u8 {
+      if @settings.is_shared() and (old self).held_by(mine) > 0 {
+        sent = if result is :send(_, _) | :mark(_, _) { Int(before[0].header.size) } else { 0 }
+        gain = (if other == sender { sent } else { 0 }) - (if mine == sender { sent } else { 0 })
+        @lead(other, mine) >= (old self).lead(other, mine) + gain
+      }
+    }
   }
 
   // An acknowledgment is never dropped or marked, and nor is a mark wasted on a sender that ignores
@@ -541,6 +564,13 @@ pub spec fn Uplink.held_by(self, device: Int) -> u32 {
   } else {
     0
   }
+}
+
+// How many more bytes of its share one device has used than another. proved.gain builds on this.
+pub spec fn Uplink.lead(self, other: u8, mine: u8) -> Int {
+  claim -2 * @settings.mtu < result < 2 * @settings.mtu
+
+  @devices.used(other) - @devices.used(mine)
 }
 
 // A flow that has no id is taken to be new.
