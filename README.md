@@ -1,7 +1,8 @@
 # uplink
 A queue for a home gateway's narrow uplink. It keeps game packets prompt while the rest of the household uploads and downloads.
 
-- **Sparse flows go first.** Each flow has its own queue and an equal share of bytes. One that uses well under its share, such as a game, goes ahead of the rest. A stream of new flows can't keep the others from their turns.
+- **Devices share the line and the room.** Busy devices get equal shares of bytes, however many flows each has, and one that uses well under its share goes first. None can take more than half of the slots.
+- **Sparse flows go first.** Each flow has its own queue and an equal share of its device's bytes. One that uses well under its share, such as a game, goes ahead of the rest. A stream of new flows can't keep the others from their turns.
 - **Standing delay is controlled** (CoDel, RFC 8289). When a flow's waits stay above a target for a full interval, its packets are marked or dropped at a rising pace.
 - **Acknowledgments are thinned.** One that says all that its flow's last queued packet says takes that packet's place.
 
@@ -9,17 +10,19 @@ A queue for a home gateway's narrow uplink. It keeps game packets prompt while t
 Add this folder to your project with `stet add DIR home/uplink`. That takes about a minute, since it proves that the package can't panic.
 
 ```stet
-import home/uplink { Uplink }
+import home/uplink { Settings, Uplink }
 import home/uplink/wire
 
 fn main() {
   // The queue holds an item of your choice for each packet. Here that's its bytes.
-  var queue = Uplink<List<u8>>.new()
+  var queue = Uplink<List<u8>>.new(Settings { devices: 4 })
 
+  // Say which device each packet came from, counting from 0.
+  laptop = 2
   for received in 1..=3 {
     ack = wire.Ack { connection: 1, first_missing: u32(received), send_limit: 100 }
     packet = copy wire.ack_packet(7, ack)[..]
-    match queue.enqueue(received * 1ms, wire.read_header(packet), packet) {
+    match queue.enqueue(received * 1ms, wire.read_header(packet), packet, device: laptop) {
       :queued => Console.print("queued")
       :replaced(_) => Console.print("queued in place of an older acknowledgment")
       :refused(_, reason) => Console.print("refused: {reason}")
@@ -56,10 +59,18 @@ You supply the time, as a Duration from any start, and you pace the line. The to
 | `interval` | 100ms | How long waits may stay above it |
 | `capacity` | 1024 | The most packets that can wait. Each slot takes 56 bytes if the item is a u32 |
 | `flows` | 65536 | How many flow numbers there are. Each reserves 73 bytes, but takes only 1 unless its flow is in use |
-| `mtu` | 1500 | The largest packet, and the bytes that a flow may send in each round. At most 2^31 |
+| `mtu` | 1500 | The largest packet, and the bytes that a flow or a device may send in each round. At most 2^31 |
+| `devices` | 1 | How many devices there are, up to 256. Each takes 6 KB with the default `capacity`, and more in step with that, up to 384 KB |
+
+### Naming devices
+Number the devices from 0, such as by port or by address, and pass each packet's to `enqueue`. If you leave it out, that's device 0. One that's out of range is refused as `unknown_device`.
+
+- **A flood of one-packet flows still hurts its own device, which is everyone if no devices are named.** Waits are each flow's own, so nothing in such a flood is dropped for delay. It fills its device's room, waits for seconds, and gets that device's other packets refused.
+- **Keep different devices' flow numbers apart.** While a flow has packets waiting, its arrivals count for the same device as those, whichever valid one they name. So two devices that use one number at once can spend each other's share and room. Once a flow is empty it can move, and then starts with a new flow's share and keeps its pace of drops.
+- **Have many more slots than devices.** Each device can take half of the slots that the others leave, so 11 that flood one after another can fill 1,024 if nothing leaves.
 
 ## The demo
-`stet build demo/main.stet -o tmp/demo && tmp/demo` simulates a game, three uploads and a download on a 5 Mbit/s uplink. demo/gateway.stet is the part to copy.
+`stet build demo/main.stet -o tmp/demo && tmp/demo` simulates a console's game, a laptop's three uploads and a television's download on a 5 Mbit/s uplink. demo/gateway.stet is the part to copy.
 
 | | First come, first served | This package |
 |-|-|-|
@@ -68,34 +79,40 @@ You supply the time, as a Duration from any start, and you pace the line. The to
 | The uploads' typical wait | 201 ms | 20 ms |
 | The uploads' total speed | 4.1 Mbit/s | 4.8 Mbit/s |
 
-A game still waits for the packet that's on the line, and for sparse flows that came before it, such as uploads that have just started. If so many flows are busy that an equal share is less than the game sends, it queues as they do. That takes about 100 uploads on this line, or fewer senders if they keep changing flows.
+A game still waits for the packet that's on the line, and for sparse devices and flows that came before it, such as uploads that have just started. If its own device is uploading, it may also wait for that device's turn. If so many of that device's flows are busy that an equal share is less than the game sends, it queues as they do. For a device that has this line to itself, that takes about 100 uploads, or fewer senders if they keep changing flows.
 
 ## Speed and memory
 `stet build bench/household/main.stet -o tmp/household && tmp/household` plays two hours of a busy household on a 20 Mbit/s line, which is 165 million packets. On one x86-64 core that took 2.1 s, or 13 ns a packet, including the caller's own work.
 
-`stet build bench/main.stet -o tmp/bench && tmp/bench` times 20 million packets under each of six other loads. A packet's whole trip took 9 to 33 ns, and 125 ns with 65,536 flows and a million slots, where it waits for memory. Neither `enqueue` nor `dequeue` has a loop, and the longest call that's been counted took about 330 instructions. Both are inlined, so call each from few places if the size of your code matters.
+`stet build bench/main.stet -o tmp/bench && tmp/bench` times 20 million packets under each of six other loads. A packet's whole trip took 9 to 33 ns, and 125 ns with 65,536 flows and a million slots, where it waits for memory. Neither `enqueue` nor `dequeue` has a loop, and the longest call that's been counted took about 400 instructions with one device, and 480 with several. Both are inlined, so call each from few places if the size of your code matters.
 
-With the default settings, a household's queue uses about 150 KB. `Uplink.new` reserves 4.7 MB, which is enough for every flow at once, and Linux only supplies the pages that get used. Where it has transparent huge pages, about one run in 200 gets one of those, and uses 2.2 MB. Lower `flows` to reserve less.
+Those times are for one device, and were taken without the code for several. That adds under 5% to the household's, and about 15% to the other loads'.
+
+With the default settings, a household's queue uses about 160 KB. `Uplink.new` reserves 4.7 MB, which is enough for every flow at once, and Linux only supplies the pages that get used. Where it has transparent huge pages, about one run in 200 gets one of those, and uses 2.2 MB. Lower `flows` to reserve less.
 
 ## What's proved
 These hold for any settings and any traffic.
 
 - **Order.** No packet leaves ahead of an earlier one of its flow. `enqueue` changes only the back of the packet's own flow, and `dequeue` takes only the front of one flow. It says `empty` only when nothing is waiting.
 - **Each item once.** After any run of calls, every item has either come back exactly once, or is still waiting. A refusal gives back the arriving item, and `size` and each reported wait are right.
-- **Thinning.** An acknowledgment is removed only by an arriving one of the same flow and connection, which takes its place and reports every arrival, permission to send and mark that it did. That holds along a chain of replacements too. If a flow's last packet is covered in that way, it is replaced, unless the new one is over the `mtu`.
+- **Thinning.** An acknowledgment is removed only by an arriving one of the same flow and connection, which takes its place and reports every arrival, permission to send and mark that it did. That holds along a chain of replacements too. If a flow's last packet is covered in that way, it is replaced, unless the new one is over the `mtu` or names an unknown device.
 - **The full interval.** `dequeue` drops or marks a packet only if one of the same flow left at least an interval earlier, and that one and all of the flow's since waited longer than the target. It marks only data whose sender heeds marks, and drops only other data.
-- **The shortcuts.** `dequeue` drops and marks just as if the flow's delay controller saw every packet. A flow only loses its state, or inherits another's, when that's as good as new: the share has lapsed, and no later packet could tell the controller from a new one.
-- **Room.** No flow ever has more than half of the slots, rounded up. A packet within the settings gets in if its flow has nothing queued and any slot is free.
+- **The shortcuts.** `dequeue` drops and marks just as if the flow's delay controller saw every packet. Apart from the share that it leaves behind when it moves, a flow only loses its state, or inherits another's, when that's as good as new: the share has lapsed, and no later packet could tell the controller from a new one.
+- **Devices' shares.** Over any stretch in which a device has packets waiting, no other device gets four `mtu`s more sent than it does, whatever that one sends and on however many flows. So its turn always comes. Dropped packets don't count as sent.
+- **Room.** No flow ever has more than half of the slots, rounded up, and nor has any device when there are several. A packet within the settings gets in if any slot is free and the device that it counts for has nothing queued. With one device, it's enough that its flow has nothing queued.
+- **Whose packet it is.** A packet counts for the device that it names, unless its flow has packets waiting that count for another. It's refused as `unknown_device` exactly when the one that it names is out of range.
 - **Headers.** An acknowledgment reads back as it was written. One with flags or extra bytes is never read as the kind that can be thinned.
 - **No panics,** apart from the caller's mistakes that are listed below. `Uplink.new` can still run out of memory. `enqueue` and `dequeue` always end, and the compiler checks that they never allocate.
 
-The claims are on `enqueue` and `dequeue`, and proved.stet has those about whole runs. They start from the `Header` and the time that you pass, and are proved for the item types that this project uses: Int, u32 and `List<u8>`. To have panics ruled out for your own type, write `must not panic` in the code that calls the queue.
+The claims are on `enqueue` and `dequeue`, and proved.stet has those about whole runs. They start from the `Header`, the device and the time that you pass, and are proved for the item types that this project uses: Int, u32 and `List<u8>`. To have panics ruled out for your own type, write `must not panic` in the code that calls the queue.
 
 ## What's only tested
 - A queue that stays slow does get drops or marks, at the rising pace of RFC 8289, and a flow's pace is remembered for 16 intervals.
-- Sparse flows go first, and busy flows get equal shares, so that no packet waits for ever. Nothing is proved about which flow sends next. Where other senders keep changing flows, shares are only roughly equal, and tests/shares.tests checks that they stay within a fixed factor.
-- Just how much room a flow gets once it has packets queued.
-- A call's work is small and fixed. test/work.py counts the instructions of each of 42,000 calls on a large queue, and allows none more than 500. It needs valgrind.
+- A device that uses well under its share goes first, and a flow that moves starts with a new share. tests/devices.tests has a game's waits beside other devices' floods and uploads.
+- With one device, every answer is what it would be if there were no devices.
+- Within a device, sparse flows go first, and busy flows get equal shares, so that no packet waits for ever. Nothing is proved about which of a device's flows sends next. Where other senders keep changing flows, shares are only roughly equal, and tests/shares.tests checks that they stay within a fixed factor.
+- Just how much room a flow gets once it or its device has packets queued.
+- A call's work is small and fixed. test/work.py counts the instructions of each of 42,000 calls on a large queue, with 1, 4 and 256 devices, and allows none more than 500. It needs valgrind.
 - The figures for memory. test/memory.py measures them on Linux, with huge pages turned off.
 
 Random traffic is checked against the rules, and against a plain version made of lists (tests/). test/household.sh checks a digest of every answer in the household's two hours.
