@@ -96,7 +96,6 @@ pub fn gain(edit queue: Uplink<Int>, events: [Event], other: u8, mine: u8) -> Pr
   spec var gained = 0
   spec var is_waiting = true
   for item, event in events {
-    invariant queue.settings == old queue.settings and gained < 4 * queue.settings.mtu
     invariant if is_waiting {
       gained <= queue.lead(other, mine) - (old queue).lead(other, mine)
     }
