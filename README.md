@@ -7,7 +7,7 @@ A queue for a home gateway's narrow uplink. It keeps game packets prompt while t
 - **Acknowledgments are thinned.** One that says all that its flow's last queued packet says takes that packet's place.
 
 ## Using it
-Add this folder to your project with `stet add DIR home/uplink`. That takes about a minute, since it proves that the package can't panic.
+Add this folder to your project with `stet add DIR home/uplink`. That takes a minute or two, since it proves that the package can't panic.
 
 ```stet
 import home/uplink { Settings, Uplink }
@@ -104,7 +104,7 @@ These hold for any settings and any traffic.
 - **Headers.** An acknowledgment reads back as it was written. One with flags or extra bytes is never read as the kind that can be thinned.
 - **No panics,** apart from the caller's mistakes that are listed below. `Uplink.new` can still run out of memory. `enqueue` and `dequeue` always end, and the compiler checks that they never allocate.
 
-The claims are on `enqueue` and `dequeue`, and proved.stet has those about whole runs. They start from the `Header`, the device and the time that you pass, and are proved for the item types that this project uses: Int, u32 and `List<u8>`. To have panics ruled out for your own type, write `must not panic` in the code that calls the queue.
+The claims are on `enqueue` and `dequeue`, and proved.stet has those about whole runs. They start from the `Header`, the device and the time that you pass, and are proved for the item types that this project uses: Int, u32 and `List<u8>`. To have panics ruled out for your own type, write `must not panic` in the code that calls the queue. slow/import.sh checks that this and `stet add` work, so run it after changing a claim.
 
 ## What's only tested
 - A queue that stays slow does get drops or marks, at the rising pace of RFC 8289, and a flow's pace is remembered for 16 intervals.

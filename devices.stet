@@ -41,11 +41,12 @@ pub fn Devices.new(count: DeviceCount, quantum: Quantum) -> Devices {
 
 // Records that a packet was queued, and whether it's the only one of any device.
 pub inline fn Devices.add_packet(edit self, device: u8, is_alone: Bool) {
-  proved require device < @held.size and @held[device] < u32.max_value()
+  proved require device < @held.size and @held[device] + 1 < 1 << 32
+  proved require is_alone == (@held.sum() == 0)
 
   claim @held == (old @held).with_item_at(device, (old @held)[device] + 1)
   claim @quantum() == old @quantum()
-  claim is_alone or @is_fair_since(old self)
+  claim @is_fair_since(old self)
 
   if @held[device] == 0 { @scheduler.wake(device, edit @shares[device], is_alone) }
   @held[device] += 1

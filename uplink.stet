@@ -75,10 +75,9 @@ type Flow {
 
 // Whether a new Flow would do just the same as this one, now and at any later time.
 fn Flow.is_stale(self, schedulers: [Scheduler], interval: Period, now: Time) -> Bool {
-  proved require @device < schedulers.size
-
   @packets == 0
-    and schedulers[@device].has_lapsed(@share)
+    and schedulers.get(@device) is some(scheduler)
+    and scheduler.has_lapsed(@share)
     and not @codel.would_relapse(interval, now)
 }
 
@@ -132,9 +131,9 @@ pub type Uplink<T: Owned> {
     }
   }
   // A device holds just what its flows do.
-  claim if @settings.is_shared() { @size == @devices.held.sum() }
+  claim if @settings.devices > 1 { @size == @devices.held.sum() }
   claim every device, packets in @devices.held {
-    if @settings.is_shared() { packets == @flows.sum(flow => flow.packets_on(device)) }
+    if @settings.devices > 1 { packets == @flows.sum(flow => flow.packets_on(device)) }
   }
   // Each flow that has packets is in its device's line once, and no other is.
   claim every device, scheduler in @schedulers {
@@ -241,7 +240,7 @@ pub inline fn Uplink.enqueue(
   }
 
   // No arrival, on any flow, wipes out a device's lead over one that's waiting.
-  claim if @settings.is_shared() { @devices.is_fair_since(old @devices) }
+  claim if @settings.devices > 1 { @devices.is_fair_since(old @devices) }
 
   // Whichever ids change hands, no flow gains or loses a pace, and no other flow a share.
   claim @state(header.flow).codel.essence(@settings.interval, now)
@@ -281,7 +280,56 @@ inline fn Uplink.admit(
   take item: T,
   named: u8,
 ) -> Arrival<T> {
-  proved require named < @settings.devices
+  spec before = (old self).waiting(header.flow)
+  spec packet = Packet { item: old item, header, arrived: now }
+  spec counts_for = (old self).counts_for(header.flow, named)
+  spec held = (old self).held_by(counts_for)
+
+  proved require named < @settings.devices and now == @time
+
+  // These are enqueue's claims. Without them here, its proof is too long for an importer to find.
+  claim match result {
+    :queued => identical(@waiting(header.flow), before + [packet])
+    :replaced(removed) => before.size > 0
+      and identical(removed, before[before.size - 1].item)
+      and identical(@waiting(header.flow), before.with_item_at(before.size - 1, packet))
+    :refused(given_back, _) =>
+      identical(given_back, old item) and identical(@waiting(header.flow), before)
+  }
+
+  claim every other: u16 {
+    other == header.flow or identical(@waiting(other), (old self).waiting(other))
+  }
+
+  claim (result is :replaced(_))
+    == (header.size <= @settings.mtu
+      and header.kind is :ack(newer)
+      and slots.ends_redundantly(before, newer))
+
+  claim match result {
+    :refused(_, :unknown_flow) => header.flow >= @settings.flows
+    :refused(_, :over_mtu) => header.size > @settings.mtu
+    :refused(_, :no_room) => not has_room(u32(before.size), held, old @size, @settings)
+    :queued => header.flow < @settings.flows
+      and header.size <= @settings.mtu
+      and has_room(u32(before.size), held, old @size, @settings)
+    :replaced(_) => true
+    :refused(_, :unknown_device) => false
+  }
+
+  claim if @waiting(header.flow).size > 0 { @device_of(header.flow) == counts_for }
+  claim every other: u8 {
+    @held_by(other) == (old self).held_by(other) + Int(other == counts_for and result is :queued)
+  }
+
+  claim if @settings.devices > 1 { @devices.is_fair_since(old @devices) }
+
+  claim @state(header.flow).codel.essence(@settings.interval, now)
+    == (old self).state(header.flow).codel.essence(@settings.interval, now)
+  claim every other: u16 {
+    other == header.flow
+      or @state(other).acts_like((old self).state(other), @schedulers, @settings.interval, now)
+  }
 
   if not @directory.is_in_range(header.flow) { return :refused(item, :unknown_flow) }
   if header.size > @settings.mtu { return :refused(item, :over_mtu) }
@@ -303,51 +351,11 @@ inline fn Uplink.admit(
   held = if @settings.is_shared() { @devices.held[device] } else { @size }
   if not has_room(flow.packets, held, @size, @settings) { return :refused(item, :no_room) }
 
-  @append(now, header, item, id, device, is_alone: held == 0)
-  :queued
-}
-
-// Puts a packet at the back of its flow. `is_alone` says that its device has no other.
-inline fn Uplink.append(
-  edit self,
-  now: Time,
-  header: Header,
-  take item: T,
-  id: u16,
-  device: u8,
-  is_alone: Bool,
-) {
-  spec before = (old self).waiting(header.flow)
-
-  proved require header.flow < @settings.flows and @directory.ids[header.flow] == id
-  proved require header.size <= @settings.mtu and device < @settings.devices
-  proved require device == @counts_for(header.flow, device) and is_alone == (@held_by(device) == 0)
-  proved require has_room(@flows[id].packets, @held_by(device), @size, @settings)
-
-  claim identical(@waiting(header.flow), before + [Packet { item: old item, header, arrived: now }])
-  claim @device_of(header.flow) == device
-    and @state(header.flow).codel == (old self).state(header.flow).codel
-  claim every other: u16 {
-    other == header.flow
-      or (identical(@waiting(other), (old self).waiting(other))
-        and @state(other) == (old self).state(other))
-  }
-
-  claim every other: u8 {
-    @held_by(other) == (old self).held_by(other) + Int(other == device)
-  }
-
-  claim if @settings.is_shared() { @devices.is_fair_since(old @devices) }
-  claim every idle: Flow {
-    if idle.has_lapsed(old @schedulers) { idle.has_lapsed(@schedulers) }
-  }
-
-  edit flow = @flows[id]
   if flow.packets == 0 {
     at = @slots.push(none, now, header, item)
     (flow.first, flow.last, flow.packets, flow.bytes) = (at, at, 1, header.size)
     if device != flow.device { (flow.device, flow.share) = (device, Share()) }
-    @schedulers[device].wake(id, edit flow.share, is_alone)
+    @schedulers[device].wake(id, edit flow.share, is_alone: held == 0)
   } else {
     flow.last = @slots.push(flow.last, now, header, item)
     flow.packets += 1
@@ -357,6 +365,7 @@ inline fn Uplink.append(
   if header.kind is :ack(_) { @ack_slots[header.flow & 255] = flow.last }
   if @settings.is_shared() { @devices.add_packet(device, is_alone: @size == 0) }
   @size += 1
+  :queued
 }
 
 // The id may come with another flow's state, which is stale and so as good as new.
@@ -432,7 +441,7 @@ pub inline fn Uplink.dequeue(edit self, now: Duration) -> Departure<T> {
   // others' leads over it.
   claim every mine: u8 {
     every other: u8 {
-      if @settings.is_shared() and (old self).held_by(mine) > 0 {
+      if @settings.devices > 1 and (old self).held_by(mine) > 0 {
         sent = if result is :send(_, _) | :mark(_, _) { Int(before[0].header.size) } else { 0 }
         gain = (if other == sender { sent } else { 0 }) - (if mine == sender { sent } else { 0 })
         @lead(other, mine) >= (old self).lead(other, mine) + gain
@@ -482,6 +491,7 @@ pub inline fn Uplink.dequeue(edit self, now: Duration) -> Departure<T> {
   claim never allocates
   claim terminates
 
+  proof counts_agree(self)  // An importer needs this, like the steps below.
   @time = now
   device = if @settings.is_shared() { @devices.choose() else return :empty } else { 0 }
   edit scheduler = @schedulers[device]
@@ -491,7 +501,7 @@ pub inline fn Uplink.dequeue(edit self, now: Duration) -> Departure<T> {
   proof {
     prove scheduler.order().count_of(id) > 0
     prove id < @flows.size and @flows[id].packets > 0
-    prove @size > 0
+    prove @flows[id].device == device and @flows[id].packets <= (old self).held_by(device) <= @size
     prove @directory.owner(id) == number and @directory.ids[number] == id
   }
 
@@ -557,7 +567,7 @@ pub spec fn Uplink.counts_for(self, flow: u16, named: Int) -> Int {
 
 // How many of the waiting packets count for a device.
 pub spec fn Uplink.held_by(self, device: Int) -> u32 {
-  if @settings.is_shared() {
+  if @settings.devices > 1 {
     @devices.held.get(device) else 0
   } else if device == 0 {
     @size
@@ -605,8 +615,17 @@ spec fn Flow.packets_on(self, device: Int) -> Int {
 
 // The flow that sends next, if any has a packet.
 pub spec fn Uplink.next_flow(self) -> u16 {
-  scheduler = @schedulers.get(if @settings.is_shared() { @devices.next() } else { 0 }) else return 0
+  scheduler = @schedulers.get(if @settings.devices > 1 { @devices.next() } else { 0 }) else return 0
   @directory.owner(scheduler.order().first() else 0) else 0
+}
+
+proof fn counts_agree<T: Owned>(queue: Uplink<T>) {
+  claim every flow in queue.flows { flow.packets <= queue.held_by(flow.device) <= queue.size }
+  claim every device, scheduler in queue.schedulers {
+    scheduler.order().size > 0 or queue.held_by(device) == 0
+  }
+
+  claim every flow: u16 { queue.waiting(flow).size <= queue.size }
 }
 
 proof fn bytes_fit<T: Owned>(queue: [Packet<T>]) {
