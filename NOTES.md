@@ -1,8 +1,7 @@
 # Notes
 
 ## Open questions
-- **May two devices use the same flow number at once?** Then it's one flow, and both devices' packets count for whichever queued first. So a device that sends on my game's number can spend my share and my room, or pull the game into its own queue. Rules 5 and 7 go by the device that a packet counts for, and README.md tells the caller to keep devices' numbers apart. The other way is to tell flows apart by device too, but then one that moves could be reordered.
-- **Should a game pass an upload that has only just started on its own device?** It doesn't, since both flows are sparse, and the upload came first. That one game packet may then wait for two of its device's turns. With four busy devices on a 5 Mbit/s line that all start at once, that's 16.8 ms, where every later one waits under 9.6 ms. The other way changes how flows take turns.
+- **Should setting the rate that's already set change nothing?** It rounds the last packet's end up to a whole microsecond, as any other setting of the rate does. So each such call can cost the line up to a microsecond, which only matters to a caller that sets it about as often as it sends.
 
 ## Rules that must always hold
 1. An acknowledgment is removed only if a later queued one carries all its information.
@@ -11,9 +10,12 @@
 4. Every packet that I hand in comes back exactly once: sent, marked, dropped, replaced or refused.
 5. My game's packets go ahead of other people's uploads, and no upload is starved for it. If its own device is uploading, it may wait for that device's turn, and then goes ahead of those uploads.
 6. Memory is fixed once the queue is made, and a packet takes a small, fixed amount of work.
-7. Whatever another device sends, on however many flows, my device gets its turn and its equal share.
+7. Whatever another device sends, on however many flows, my device gets its turn and its equal share, which goes by cost.
 8. When `devices` is above 1, no device holds more than half of the slots, rounded up. A packet within the settings that counts for a device with nothing queued gets in if any slot is free.
 9. When `devices` is 1, devices change no answer: shares and room go by flow alone.
+10. Over any stretch at one rate, the packets sent or marked, apart from the last, cost no more than the rate allows in that stretch plus `catch_up`.
+11. Asking early changes no later answer, and asking at the time given always gets a packet.
+12. With `rate`, `catch_up`, `overhead`, `min_frame` and `cells` left alone, pacing and costs change no answer.
 
 ## Other rules
 The owner has settled these:
@@ -22,19 +24,25 @@ The owner has settled these:
 - An exact repeat of an acknowledgment is redundant, and replaces the one before it.
 - A stalled line saves up drops, as in RFC 8289. If it stops for 2 s while a flow is being dropped from, that flow then loses about 110 packets at once.
 - Acknowledgments aren't thinned past data, so a flow that alternates the two is never thinned.
+- One flow number is one flow, whichever devices use it. Rules 5 and 7 go by the device that a packet counts for.
+- A game doesn't pass an upload that has just started on its own device, since both are sparse. That one packet may wait for two of its device's turns.
 
 And the rest:
 - Rounds stop being counted after 2^63, which would take centuries. From then on flows still take turns, but a share never lapses.
+- The line is never busy past the latest time that a Duration holds, which is 36,000 years on. At that one instant rules 10 and 11 clash, and 11 wins.
+- The packet that I get at the time given may be a drop. The line is still free then, and another packet is waiting.
+- Asking early is still a call, so the next call's time can't be earlier.
+- An arrival that's refused, or that replaces an acknowledgment, doesn't end a late caller's catching up. A new rate doesn't either, and the rest is caught up at that rate.
 - All memory is reserved when the queue is made, but the system may only supply it as more flows are in use at once. What has been supplied isn't given back.
 - A flow may grow only while it holds fewer slots than are free. The last eighth of the slots is kept for flows with fewer than four packets. Past that, its arrivals are refused. When `devices` is above 1, the slots that count as free are the free ones less those that the packet's device holds.
 - A device out of range, which includes a negative one, is refused as `unknown_device` ahead of any other reason, and replaces nothing.
 - While a flow has packets waiting, its arrivals count for the same device as those, whichever valid one they name. Once it's empty, the next packet that's queued may move it, and one that's refused doesn't. It starts with a new flow's share there, even if it has been there before, and keeps its pace of drops.
 - An acknowledgment that replaces another gets in even if the queue is full.
 - An acknowledgment's wait starts when it arrives, and not when the one that it replaced did.
-- A flow with no more than one `mtu` of bytes behind a packet isn't slow, however long that packet waited. A wait of exactly the target isn't slow either.
+- A flow with no more than one `mtu` of bytes behind a packet, by size and not by cost, isn't slow, however long that packet waited. A wait of exactly the target isn't slow either.
 - A sender that heeds marks is never dropped for delay. If it doesn't slow down, it only meets the limit on room.
 - If a drop or a mark is due when an acknowledgment leaves, it falls on the flow's next data packet, provided that the queue is still slow.
 - A flow whose drops or marks start again, within 16 intervals of when the next was due, picks up at the pace that its last spell added, as in RFC 8289. After a spell of only one or two, that's the slowest pace.
-- In each round, sparse flows may send an `mtu` for each flow that has been in line at once, and three more. After that, a flow that's new to the round waits for the next one, however little it sends. One that has sent in this round still goes first with the rest of its share.
+- In each round, sparse flows may send the cost of an `mtu` for each flow that has been in line at once, and three more. After that, a flow that's new to the round waits for the next one, however little it sends. One that has sent in this round still goes first with the rest of its share.
 - A flow that spent its share in the last round and then emptied gets a turn in this one when it comes back. Only as many flows as have been in line at once, and three more, may do so, and the others wait for the next round.
 - Each device has its own rounds for its flows. Devices take turns by the same rules as flows do, including the two above, and a drop uses neither's share.
