@@ -83,15 +83,21 @@ fn Outcome.play_one(edit self, events: [Event], item: Size) {
   }
 }
 
+// The cost of the packet that leaves next, if any is waiting.
+spec fn next_cost(queue: Uplink<Int>) -> Int {
+  packet = queue.waiting(queue.next_flow()).first() else return 0
+  queue.settings.cost(packet.header.size)
+}
+
 pub spec data Gain { bytes: Int }
 
-// Plays events on a queue that's in any state. The result is how many more bytes `other` gets sent
-// than `mine` does, up to the first time that `mine` has nothing waiting.
+// Plays events on a queue that's in any state. The result is how much more `other` gets sent
+// than `mine` does, by cost, up to the first time that `mine` has nothing waiting.
 pub fn gain(edit queue: Uplink<Int>, events: [Event], other: u8, mine: u8) -> ProofOnly<Gain> {
   require queue.settings.devices > 1
 
   // Whatever another device sends, on however many flows, mine gets its turn and its equal share.
-  claim result.bytes < 4 * queue.settings.mtu
+  claim result.bytes < 4 * queue.settings.cost(queue.settings.mtu)
 
   spec var gained = 0
   spec var is_waiting = true
@@ -102,13 +108,13 @@ pub fn gain(edit queue: Uplink<Int>, events: [Event], other: u8, mine: u8) -> Pr
 
     spec is_waiting = is_waiting and queue.held_by(mine) > 0
     spec sender = queue.device_of(queue.next_flow())
-    spec size = queue.waiting(queue.next_flow()).first()?.header.size else 0
+    spec cost = next_cost(queue)
     now = queue.time + event.pause
     if event.arrival is some(header) {
       _ = queue.enqueue(now, header, item, event.device)
     } else if queue.dequeue(now) is :send(_, _) | :mark(_, _) {
-      spec gained += if is_waiting and sender == other { size } else { 0 }
-      spec gained -= if is_waiting and sender == mine { size } else { 0 }
+      spec gained += if is_waiting and sender == other { cost } else { 0 }
+      spec gained -= if is_waiting and sender == mine { cost } else { 0 }
     }
   }
 

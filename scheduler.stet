@@ -1,6 +1,7 @@
 // Chooses the flow that sends next. It's a deficit round robin: each flow may send one quantum of
 // bytes in a round. A sparse flow, which had nothing queued and hasn't been using up its quantum,
-// spends it ahead of the others.
+// spends it ahead of the others. A packet's size here is its cost, which includes the line's
+// framing.
 //
 // RFC 8290 leaves an emptied flow in line, so that it can't jump ahead again in the same round.
 // Here it remembers the round instead. So a game can go first with every packet until its quantum
@@ -92,7 +93,9 @@ fn Line.push(edit self, flow: u16) {
 }
 
 pub type FlowCount = Size where 1 <= it <= 1 << 16
-pub type Quantum = Size where it <= 1 << 31
+
+// This has room for the cost of the largest packet.
+pub type Quantum = Size where it <= 1 << 32
 
 // Reaching this would take centuries. From then on flows still take turns, but shares don't lapse.
 const last_round = Int.max_value() - 1

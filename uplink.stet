@@ -27,6 +27,12 @@ pub type DeviceCount = devices.DeviceCount
 // With this limit, the bytes of the longest possible queue fit in an Int.
 pub type Mtu = wire.PacketSize where it <= 1 << 31
 
+// Bytes of the line's framing.
+pub type Framing = Size where it <= 256
+
+// The bytes that a packet takes on the line.
+pub type Cost = scheduler.Quantum
+
 pub data Settings {
   // The wait that a flow's packets should get back under.
   target: Period = 5ms,
@@ -37,13 +43,29 @@ pub data Settings {
   capacity: Capacity = 1024,
   // Flows are numbered from 0 up to this, and each has its own queue.
   flows: FlowCount = 1 << 16,
-  // The largest packet. It's also how many bytes each flow or device may send in a round.
+  // The largest packet. Its cost is what each flow or device may send in a round.
   mtu: Mtu = 1500,
   // Devices are numbered from 0 up to this, and each has an equal share of the line.
   devices: DeviceCount = 1,
+  // The bytes that the line adds to each packet.
+  overhead: Framing = 0,
+  // The least that a packet takes on the line, with its overhead.
+  min_frame: Framing = 0,
+  // Whether the line carries packets in cells, as ATM does.
+  cells: Bool = false,
+}
+
+const cell_payload = 48
+const cell_size = 53
+
+// Shares go by this, and not by the packet's size.
+pub inline fn Settings.cost(self, size: Mtu) -> Cost {
+  frame = max(size + @overhead, @min_frame)
+  if @cells { frame.ceil_div(cell_payload) * cell_size } else { frame }
 }
 
 fn Settings.limits(self) -> Limits { Limits { target: @target, interval: @interval } }
+fn Settings.quantum(self) -> Cost { @cost(@mtu) }
 fn Settings.is_shared(self) -> Bool { @devices > 1 }
 
 // Only claims use these.
@@ -146,11 +168,11 @@ pub type Uplink<T: Owned> {
   }
   claim every scheduler in @schedulers {
     scheduler.room() >= min(@settings.flows, @settings.capacity)
-      and scheduler.quantum == @settings.mtu
+      and scheduler.quantum == @settings.quantum()
   }
-  claim @devices.quantum() == @settings.mtu
+  claim @devices.quantum() == @settings.quantum()
   claim every flow in @flows {
-    flow.share.is_valid(@settings.mtu, is_in_line: flow.packets > 0)
+    flow.share.is_valid(@settings.quantum(), is_in_line: flow.packets > 0)
   }
   // A controller only goes by its own flow's waits, and is calm unless that flow has a backlog.
   claim every number, waits in @history {
@@ -172,10 +194,10 @@ pub fn Uplink.new(settings: Settings = Settings {}) -> Uplink<T> {
     slots: Slots<T>.new(settings.capacity, settings.flows),
     directory: Directory(settings.flows),
     flows: List.filled(settings.flows, Flow {}),
-    devices: Devices(settings.devices, settings.mtu),
+    devices: Devices(settings.devices, settings.quantum()),
     schedulers: List.filled_by(
       settings.devices,
-      _ => Scheduler(min(settings.flows, settings.capacity), settings.mtu),
+      _ => Scheduler(min(settings.flows, settings.capacity), settings.quantum()),
     ),
     history: proof_only(range_list(0, settings.flows).map(_ => List<Wait>())),
   }
@@ -437,12 +459,17 @@ pub inline fn Uplink.dequeue(edit self, now: Duration) -> Departure<T> {
     @held_by(other) == (old self).held_by(other) - Int(other == sender and result is not :empty)
   }
 
-  // Every byte that's sent adds to its device's lead over one that's waiting, and comes off the
+  // The cost of what's sent adds to its device's lead over one that's waiting, and comes off the
   // others' leads over it.
   claim every mine: u8 {
     every other: u8 {
       if @settings.devices > 1 and (old self).held_by(mine) > 0 {
-        sent = if result is :send(_, _) | :mark(_, _) { Int(before[0].header.size) } else { 0 }
+        sent = if result is :send(_, _) | :mark(_, _) {
+          Int(@settings.cost(before[0].header.size))
+        } else {
+          0
+        }
+
         gain = (if other == sender { sent } else { 0 }) - (if mine == sender { sent } else { 0 })
         @lead(other, mine) >= (old self).lead(other, mine) + gain
       }
@@ -510,6 +537,7 @@ pub inline fn Uplink.dequeue(edit self, now: Duration) -> Departure<T> {
   left = @slots.pop(flow.first, proof_only(number))
   @size -= 1
   waited = now - left.arrived
+  cost = @settings.cost(left.size)
   spec earlier = @history[number]
   @history =
     proof_only(@history.with_item_at(number, earlier + [Wait { length: waited, until: now }]))
@@ -518,8 +546,8 @@ pub inline fn Uplink.dequeue(edit self, now: Duration) -> Departure<T> {
   // control is calm already, since the packet before had no more than this one behind it.
   if flow.packets == 1 {
     flow.packets = 0
-    scheduler.charge(id, edit flow.share, left.size, has_more: false)
-    if @settings.is_shared() { @devices.charge(device, left.size) }
+    scheduler.charge(id, edit flow.share, cost, has_more: false)
+    if @settings.is_shared() { @devices.charge(device, cost) }
     return :send(left.item, waited)
   }
 
@@ -542,8 +570,8 @@ pub inline fn Uplink.dequeue(edit self, now: Duration) -> Departure<T> {
     return :drop(left.item, waited)
   }
 
-  scheduler.charge(id, edit flow.share, left.size, has_more: true)
-  if @settings.is_shared() { @devices.charge(device, left.size) }
+  scheduler.charge(id, edit flow.share, cost, has_more: true)
+  if @settings.is_shared() { @devices.charge(device, cost) }
   if is_signaled { :mark(left.item, waited) } else { :send(left.item, waited) }
 }
 
@@ -578,7 +606,7 @@ pub spec fn Uplink.held_by(self, device: Int) -> u32 {
 
 // How many more bytes of its share one device has used than another. proved.gain builds on this.
 pub spec fn Uplink.lead(self, other: u8, mine: u8) -> Int {
-  claim -2 * @settings.mtu < result < 2 * @settings.mtu
+  claim -2 * @settings.quantum() < result < 2 * @settings.quantum()
 
   @devices.used(other) - @devices.used(mine)
 }

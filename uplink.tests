@@ -425,3 +425,44 @@ test "a flow's packets count for one device until it's empty" {
   expect offer(edit queue, game(7), 3, 4, device: 2) == 1
   expect offer_flows(edit queue, 200, device: 2) == 7
 }
+
+test "a packet costs its size and overhead, at least a frame, in whole cells" {
+  sizes = [28, 39, 46, 47, 1500]
+  ethernet = Settings { overhead: 18, min_frame: 64 }
+  expect sizes.map(size => Settings {}.cost(size)) == [28, 39, 46, 47, 1500]
+  expect sizes.map(size => ethernet.cost(size)) == [64, 64, 64, 65, 1518]
+  expect sizes.map(size => Settings { ..ethernet, cells: true }.cost(size))
+    == [106, 106, 106, 106, 1696]
+  expect [38, 39].map(size => Settings { overhead: 10, cells: true }.cost(size)) == [53, 106]
+  expect Framing.of(-1) is none and Framing.of(256) == 256 and Framing.of(257) is none
+}
+
+test "flows and devices take turns by cost, even without a rate" {
+  devices = each(1, 2)
+  var queue = Uplink<Int>.new(Settings { mtu: 200, overhead: 100, devices })
+  _ = offer(edit queue, Header { ..game(1), size: 200 }, 10, 13)
+  _ = offer(edit queue, Header { ..game(2), size: 20 }, 20, 26, device: devices - 1)
+
+  // A turn is 300, and each small packet costs 120.
+  expect drain(edit queue) == [10, 20, 21, 22, 11, 23, 24, 12, 25]
+}
+
+test "the largest packet, and the backlog that makes a flow slow, go by size" {
+  var queue = Uplink<Int>.new(Settings { overhead: 256, cells: true })
+  expect queue.enqueue(0s, Header { ..game(2), size: 1501 }, 0) == :refused(0, :over_mtu)
+
+  // The second packet has 1,500 or 1,600 bytes behind it.
+  (count, second) = each((17, Departure<Int>.send(1, 1s)), (18, Departure<Int>.drop(1, 1s)))
+  _ = offer(edit queue, game(1), 0, count)
+  expect queue.dequeue(10ms) == :send(0, 10ms) and queue.dequeue(1s) == second
+}
+
+test "the costliest packets that the settings allow take turns" {
+  mtu = 1 << 31
+  var queue = Uplink<Int>.new(Settings { flows: 2, mtu, overhead: 256, cells: true })
+  for flow in 0..2 {
+    _ = offer(edit queue, Header { ..game(u16(flow)), size: mtu }, 10 * flow, 10 * flow + 2)
+  }
+
+  expect drain(edit queue) == [0, 10, 1, 11]
+}

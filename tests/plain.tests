@@ -18,7 +18,7 @@ data Share { credit: Int = 1, round: Int = 0 }
 
 // The turns of one device's flows, or of the devices as if each were a flow.
 type Turns {
-  mtu: Int,
+  quantum: Int,
   shares: Map<u16, Share> = Map(),
   // The flows that have packets, by the order in which they got in line.
   sparse: List<u16> = [],
@@ -40,13 +40,20 @@ pub type Plain {
 }
 
 pub fn Plain.new(settings: Settings) -> Plain {
-  turns = Turns { mtu: settings.mtu }
+  turns = Turns { quantum: cost_of(settings, settings.mtu) }
   Plain {
     settings,
     flows: List.filled(settings.flows, Flow {}),
     device_turns: turns,
     flow_turns: List.filled(settings.devices, turns),
   }
+}
+
+pub fn cost_of(settings: Settings, size: Int) -> Int {
+  var bytes = size + settings.overhead
+  if bytes < settings.min_frame { bytes = settings.min_frame }
+  if not settings.cells { return bytes }
+  53 * (bytes / 48) + if bytes % 48 > 0 { 53 } else { 0 }
 }
 
 fn reports(ack: Ack, number: Int) -> Bool {
@@ -109,20 +116,20 @@ fn Turns.arrive(edit self, number: u16) {
 fn Turns.line_up(edit self, number: u16) {
   crowd = max(@crowds.get(@round) else 0, @sparse.size + @others.size + 1)
   @crowds[@round] = crowd
-  is_full = (@sparse_bytes.get(@round) else 0) >= (crowd + 3) * @mtu
+  is_full = (@sparse_bytes.get(@round) else 0) >= (crowd + 3) * @quantum
 
   edit flow = @shares.get_or_insert(number, Share {})
   if flow.credit <= 0 and flow.round >= @round - 1 {
     is_in_time = flow.round < @round and (@debtors.get(@round) else 0) < crowd + 3
     if is_in_time { @debtors.increment(@round) }
     flow.round = if is_in_time { @round } else { @round + 1 }
-    flow.credit += @mtu
+    flow.credit += @quantum
     @others.push(number)
   } else if flow.round != @round and is_full {
-    flow = Share { round: @round + 1, credit: @mtu }
+    flow = Share { round: @round + 1, credit: @quantum }
     @others.push(number)
   } else {
-    if flow.round != @round { flow = Share { round: @round, credit: @mtu } }
+    if flow.round != @round { flow = Share { round: @round, credit: @quantum } }
     @sparse.push(number)
   }
 }
@@ -135,9 +142,9 @@ fn Turns.choose(edit self) -> u16 {
   number
 }
 
-fn Turns.charge(edit self, number: u16, size: Int, has_more: Bool) {
-  if @sparse.has(number) { @sparse_bytes.get_or_insert(@round, 0) += size }
-  @shares[number].credit -= size
+fn Turns.charge(edit self, number: u16, cost: Int, has_more: Bool) {
+  if @sparse.has(number) { @sparse_bytes.get_or_insert(@round, 0) += cost }
+  @shares[number].credit -= cost
   if not has_more or @shares[number].credit <= 0 {
     @sparse.retain(other => other != number)
     @others.retain(other => other != number)
@@ -159,8 +166,9 @@ pub fn Plain.dequeue(edit self, now: Duration) -> Departure<Int> {
   is_signaled = @flows[number].control(now, @settings.interval, is_above, is_data)
   if is_signaled and packet.header.kind is :droppable_data { return :drop(packet.item, waited) }
 
-  @flow_turns[device].charge(number, packet.header.size, has_more: backlog > 0)
-  @device_turns.charge(device, packet.header.size, @waiting.any(other => other.device == device))
+  cost = cost_of(@settings, packet.header.size)
+  @flow_turns[device].charge(number, cost, has_more: backlog > 0)
+  @device_turns.charge(device, cost, @waiting.any(other => other.device == device))
   if is_signaled { :mark(packet.item, waited) } else { :send(packet.item, waited) }
 }
 

@@ -146,9 +146,12 @@ fn random_ack(edit rng: random.Rng, progress: u32) -> Ack {
   }
 }
 
+fn small_settings(capacity: u32, devices: Size) -> Settings {
+  Settings { target: 2ms, interval: 10ms, capacity, flows: 6, mtu: 200, devices }
+}
+
 // The load changes every so often, so that queues build up, stand and drain.
-fn run(seed: Int, capacity: u32, devices: Size, steps: Int) -> Trial {
-  settings = Settings { target: 2ms, interval: 10ms, capacity, flows: 6, mtu: 200, devices }
+fn run(seed: Int, settings: Settings, steps: Int) -> Trial {
   var trial = Trial(settings), rng = random.new(seed), load = 0.7
   for step in 0..steps {
     if rng.chance(0.01) { load = 0.3 + 0.5 * rng.float() }
@@ -168,11 +171,30 @@ fn run(seed: Int, capacity: u32, devices: Size, steps: Int) -> Trial {
 type SmallCapacity = u32 where 1 <= it <= 80
 
 test "any traffic keeps the rules" (seed: Int, capacity: SmallCapacity) {
-  for devices in [1, 3] { expect run(seed, capacity, devices, 600).queue.size == 0 }
+  for devices in [1, 3] {
+    expect run(seed, small_settings(capacity, devices), 600).queue.size == 0
+  }
+}
+
+data Frames { overhead: uplink.Framing, min_frame: uplink.Framing, cells: Bool }
+
+fn Frames.settings(self, devices: Size) -> Settings {
+  Settings {
+    ..small_settings(64, devices),
+    overhead: @overhead,
+    min_frame: @min_frame,
+    cells: @cells,
+  }
+}
+
+test "any traffic keeps the rules, however the line frames it" (seed: Int, frames: Frames) {
+  for devices in [1, 3] {
+    expect run(seed, frames.settings(devices), 600).queue.size == 0
+  }
 }
 
 test "a long run keeps the rules, and has every outcome many times" {
-  outcomes = run(each(1, 2, 3), 64, devices: each(1, 2), steps: 20_000).outcomes
+  outcomes = run(each(1, 2, 3), small_settings(64, devices: each(1, 2)), steps: 20_000).outcomes
   for name in ["queued", "replaced", "refused", "empty", "send", "mark", "drop"] {
     expect (outcomes.get(name) else 0) >= 50
   }
