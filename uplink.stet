@@ -1,8 +1,8 @@
 // A queue for a home gateway's uplink, which keeps games prompt while others fill the line.
 //
-// Call enqueue for each packet that arrives, and dequeue whenever the line is free. The queue holds
-// an item of your choice for each packet, such as its bytes or a buffer's number, and gives each
-// item back exactly once.
+// Call enqueue for each packet that arrives, and dequeue whenever the line is free. If you set a
+// rate, dequeue tells you when that is. The queue holds an item of your choice for each packet,
+// such as its bytes or a buffer's number, and gives each item back exactly once.
 
 pub module
 
@@ -12,6 +12,7 @@ import ./acks
 import ./codel { Codel, Limits, Sample }
 import ./devices { Devices }
 import ./directory { Directory }
+import ./pacer { Pacer }
 import ./scheduler { Scheduler, Share }
 import ./slots { Slots, bytes_of }
 import ./wire { Header }
@@ -23,6 +24,7 @@ pub type Period = codel.Period
 pub type Capacity = u32 where it >= 1
 pub type FlowCount = scheduler.FlowCount
 pub type DeviceCount = devices.DeviceCount
+pub type Rate = pacer.Rate
 
 // With this limit, the bytes of the longest possible queue fit in an Int.
 pub type Mtu = wire.PacketSize where it <= 1 << 31
@@ -53,6 +55,10 @@ pub data Settings {
   min_frame: Framing = 0,
   // Whether the line carries packets in cells, as ATM does.
   cells: Bool = false,
+  // The bits a second that packets may cost. With none, the caller paces the line.
+  rate: Rate? = none,
+  // How much of the line's time a caller that asks late may make up.
+  catch_up: Period = 1ms,
 }
 
 const cell_payload = 48
@@ -79,8 +85,14 @@ pub type Refusal = no_room | over_mtu | unknown_flow | unknown_device
 pub type Arrival<T: Owned> = queued | replaced(T) | refused(T, Refusal)
 
 // What to do with the next packet, and how long it waited. For `mark`, pass its bytes to wire.mark
-// and then send it. After a `drop` the line is still free, so call dequeue again.
-pub type Departure<T: Owned> = empty | send(T, Duration) | mark(T, Duration) | drop(T, Duration)
+// and then send it. After a `drop` the line is still free, so call dequeue again. With `not_until`,
+// packets are waiting, but the line is busy until that time.
+pub type Departure<T: Owned> =
+  | empty
+  | send(T, Duration)
+  | mark(T, Duration)
+  | drop(T, Duration)
+  | not_until(Duration)
 
 // Its slots and bytes mean nothing while it has no packets. Every default has to be zero, here and
 // in Share and Codel, or the flows that are never used would take memory too.
@@ -120,6 +132,7 @@ pub type Uplink<T: Owned> {
   devices: Devices,
   // By device, the turns of its flows.
   schedulers: List<Scheduler>,
+  pacer: Pacer,
   // By flow number, the waits of all the packets that have left, in order.
   history: ProofOnly<List<List<Wait>>>,
 }
@@ -199,6 +212,7 @@ pub fn Uplink.new(settings: Settings = Settings {}) -> Uplink<T> {
       settings.devices,
       _ => Scheduler(min(settings.flows, settings.capacity), settings.quantum()),
     ),
+    pacer: Pacer(settings.rate),
     history: proof_only(range_list(0, settings.flows).map(_ => List<Wait>())),
   }
 }
@@ -378,6 +392,7 @@ inline fn Uplink.admit(
     (flow.first, flow.last, flow.packets, flow.bytes) = (at, at, 1, header.size)
     if device != flow.device { (flow.device, flow.share) = (device, Share()) }
     @schedulers[device].wake(id, edit flow.share, is_alone: held == 0)
+    if @size == 0 { @pacer.skip_to(now) }  // An idle line saves up nothing.
   } else {
     flow.last = @slots.push(flow.last, now, header, item)
     flow.packets += 1
@@ -434,10 +449,15 @@ pub inline fn Uplink.dequeue(edit self, now: Duration) -> Departure<T> {
   spec number = (old self).next_flow()
   spec before = (old self).waiting(number)
   spec sender = (old self).device_of(number)
+  spec is_leaving = before.size > 0 and now >= (old self).free_at()
 
   require now >= @time
 
   claim (result is :empty) == every flow: u16 { (old self).waiting(flow).size == 0 }
+
+  // Otherwise a packet leaves exactly if the line is free, and if not, the answer says when it is.
+  claim (result is :send(_, _) | :mark(_, _) | :drop(_, _)) == is_leaving
+  claim if result is :not_until(time) { time == (old self).free_at() and time > now }
 
   // The oldest packet of one flow leaves, and all the rest stay as they were.
   claim if result is :send(item, waited) | :mark(item, waited) | :drop(item, waited) {
@@ -456,7 +476,7 @@ pub inline fn Uplink.dequeue(edit self, now: Duration) -> Departure<T> {
   // The packet's device gets its slot back, and keeps the rest of that flow.
   claim @device_of(number) == sender
   claim every other: u8 {
-    @held_by(other) == (old self).held_by(other) - Int(other == sender and result is not :empty)
+    @held_by(other) == (old self).held_by(other) - Int(other == sender and is_leaving)
   }
 
   // The cost of what's sent adds to its device's lead over one that's waiting, and comes off the
@@ -491,7 +511,7 @@ pub inline fn Uplink.dequeue(edit self, now: Duration) -> Departure<T> {
   // Those waits are the real ones, and none is left out.
   claim every flow: u16 {
     @waits(flow)
-      == if flow == number and before.size > 0 {
+      == if flow == number and is_leaving {
         (old self).waits(flow) + [Wait { length: now - before[0].arrived, until: now }]
       } else {
         (old self).waits(flow)
@@ -499,7 +519,7 @@ pub inline fn Uplink.dequeue(edit self, now: Duration) -> Departure<T> {
   }
 
   // It's as if the flow's controller were asked about every packet, even where that's skipped.
-  claim if before.size > 0 {
+  claim if is_leaving {
     step = (old self).state(number).codel.step(@settings.limits(), Sample {
       now,
       waited: now - before[0].arrived,
@@ -511,7 +531,7 @@ pub inline fn Uplink.dequeue(edit self, now: Duration) -> Departure<T> {
   }
 
   claim every other: u16 {
-    (other == number and before.size > 0) or @state(other) == (old self).state(other)
+    (other == number and is_leaving) or @state(other) == (old self).state(other)
   }
 
   claim @settings == old @settings and @time == now
@@ -520,6 +540,10 @@ pub inline fn Uplink.dequeue(edit self, now: Duration) -> Departure<T> {
 
   proof counts_agree(self)  // An importer needs this, like the steps below.
   @time = now
+
+  // This comes before any choice, since choosing can start a round.
+  if now < @pacer.free_at and @size > 0 { return :not_until(@pacer.free_at) }
+
   device = if @settings.is_shared() { @devices.choose() else return :empty } else { 0 }
   edit scheduler = @schedulers[device]
   id = scheduler.choose() else return :empty
@@ -548,6 +572,7 @@ pub inline fn Uplink.dequeue(edit self, now: Duration) -> Departure<T> {
     flow.packets = 0
     scheduler.charge(id, edit flow.share, cost, has_more: false)
     if @settings.is_shared() { @devices.charge(device, cost) }
+    @pacer.charge(now, @settings.catch_up, cost)
     return :send(left.item, waited)
   }
 
@@ -572,6 +597,7 @@ pub inline fn Uplink.dequeue(edit self, now: Duration) -> Departure<T> {
 
   scheduler.charge(id, edit flow.share, cost, has_more: true)
   if @settings.is_shared() { @devices.charge(device, cost) }
+  @pacer.charge(now, @settings.catch_up, cost)
   if is_signaled { :mark(left.item, waited) } else { :send(left.item, waited) }
 }
 
@@ -584,6 +610,9 @@ pub spec fn Uplink.waiting(self, flow: u16) -> [Packet<T>] {
 pub spec fn Uplink.waits(self, flow: u16) -> [Wait] {
   if flow < @history.size { @history[flow] } else { [] }
 }
+
+// The first whole microsecond at which the line is free.
+pub spec fn Uplink.free_at(self) -> Time { @pacer.free_at }
 
 // The device that a flow's waiting packets count for, if it has any.
 pub spec fn Uplink.device_of(self, flow: u16) -> Int { @state(flow).device }

@@ -119,6 +119,7 @@ fn signals(edit queue: Uplink<Int>) -> List<Text> {
   loop {
     match queue.dequeue(now) {
       :empty => return found
+      :not_until(_) => panic("there's no rate")
       :send(_, _) => {}
       :mark(item, _) => found.push("mark {item} at {now}")
       :drop(item, _) => {

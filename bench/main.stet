@@ -51,6 +51,7 @@ fn measure(load: Load) {
     while now < until {
       match queue.dequeue(now) {
         :empty => {}
+        :not_until(_) => panic("there's no rate")
         :send(_, _) | :mark(_, _) => sent += 1
         :drop(_, _) => {
           dropped += 1

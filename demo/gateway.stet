@@ -48,7 +48,7 @@ pub fn Gateway.next(edit self, now: Duration) -> Sent? {
     }
     :managed(queue) => loop {
       match queue.dequeue(now) {
-        :empty => return none
+        :empty | :not_until(_) => return none
         :send(packet, waited) => return Sent { packet, waited }
         :mark(packet, waited) => {
           var sent = Sent { packet, waited }

@@ -32,6 +32,7 @@ fn play(senders: [Sender]) -> List<Report> {
     while line_free_at == now {
       match queue.dequeue(now) {
         :empty => line_free_at = next_arrival
+        :not_until(_) => panic("there's no rate")
         :drop(n, _) => reports[n].lost += 1
         :send(n, waited) | :mark(n, waited) => {
           reports[n].bytes += senders[n].size

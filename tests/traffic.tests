@@ -251,6 +251,7 @@ test "the benchmark's household keeps the rules" {
       trial.now = line_free_at
       line_free_at = match trial.depart() {
         :empty => now
+        :not_until(_) => panic("there's no rate")
         :send(item, _) | :mark(item, _) => {
           line_free_at + 8s * traffic.packets[item].size / household.line_bits_per_second
         }

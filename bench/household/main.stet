@@ -51,6 +51,7 @@ fn Gateway.send_until(edit self, now: Duration, traffic: Traffic) {
   while @line_free_at < now {
     match @queue.dequeue(@line_free_at) {
       :empty => @line_free_at = now
+      :not_until(_) => panic("there's no rate")
       :send(item, waited) => @send(traffic, item, waited)
       :mark(item, waited) => {
         @tally.marked += 1

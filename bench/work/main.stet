@@ -17,6 +17,7 @@ fn call(edit queue: Uplink<u32>, now: Duration, packet: Header?, device: Int) ->
   } else {
     match queue.dequeue(now) {
       :empty => :empty
+      :not_until(_) => panic("there's no rate")
       :send(_, _) => :send
       :mark(_, _) => :mark
       :drop(_, _) => :drop

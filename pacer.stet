@@ -1,0 +1,39 @@
+// Works out when the line is free, from its rate and the cost of what's been sent.
+
+must not panic
+
+import ./codel { Period, Time }
+import ./scheduler { Quantum }
+
+// In bits a second.
+pub type Rate = Int where 1000 <= it <= 100_000_000_000
+
+// Fractions of a microsecond are counted in ticks, of which a microsecond has as many as the rate.
+// So a byte takes this many at any rate, and nothing is ever rounded.
+const ticks_per_byte = 8 * 1_000_000
+
+pub type Pacer {
+  pub readonly rate: Rate?,
+  // The first whole microsecond at which the next packet may start.
+  pub readonly free_at: Time = 0s,
+  // How many ticks before that it may really start.
+  spare_ticks: Size = 0,
+}
+  claim @spare_ticks < (@rate else 1)
+
+pub fn Pacer.new(rate: Rate?) -> Pacer { Pacer { rate } }
+
+// Gives up any of the line's time before `time` that hasn't been used.
+pub inline fn Pacer.skip_to(edit self, time: Duration) {
+  if time >= @free_at { (@free_at, @spare_ticks) = (time, 0) }
+}
+
+// Records that a packet was sent, while the line was free.
+pub inline fn Pacer.charge(edit self, now: Time, catch_up: Period, cost: Quantum) {
+  rate = @rate else return
+  @skip_to(now - catch_up)
+  ticks = cost * ticks_per_byte - @spare_ticks
+  micros = ticks.ceil_div(rate)
+  @free_at += micros * 1us
+  @spare_ticks = micros * rate - ticks
+}

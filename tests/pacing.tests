@@ -1,0 +1,214 @@
+// When packets leave a queue that paces the line.
+import uplink { Departure, Rate, Settings, Uplink }
+import uplink/wire { Ack, Header }
+
+fn data_of(size: Size, flow: u16 = 0) -> Header { Header { flow, size, kind: :droppable_data } }
+
+// Each packet's item is its position in `sizes`.
+fn offer(edit queue: Uplink<Int>, now: Duration, sizes: [Size]) {
+  for item, size in sizes { expect queue.enqueue(now, data_of(size), item) == :queued }
+}
+
+// In microseconds.
+data Times { sent: List<Int> = [], dropped: List<Int> = [] }
+
+// Asks at once, after each packet and at each time given, until the queue is empty.
+fn drain_on_time(edit queue: Uplink<Int>) -> Times {
+  var times = Times {}, now = queue.time
+  loop {
+    match queue.dequeue(now) {
+      :empty => return times
+      :not_until(time) => now = time
+      :send(_, _) | :mark(_, _) => times.sent.push(now.micros())
+      :drop(_, _) => times.dropped.push(now.micros())
+    }
+  }
+}
+
+// The packets all arrive at 0.
+fn times_of(settings: Settings, sizes: [Size]) -> Times {
+  var queue = Uplink<Int>.new(settings)
+  offer(edit queue, 0s, sizes)
+  drain_on_time(edit queue)
+}
+
+// Returns how many packets were sent, and the answer after them.
+fn burst(edit queue: Uplink<Int>, now: Duration) -> (Int, Departure<Int>) {
+  var sent = 0
+  loop {
+    departure = queue.dequeue(now)
+    if departure is not :send(_, _) { return (sent, departure) }
+    sent += 1
+  }
+}
+
+test "a packet waits until the line is free, and an empty queue says so even while it's busy" {
+  var queue = Uplink<Int>.new(Settings { rate: 5_000_000 })
+  offer(edit queue, 0s, [1500, 1500])
+  expect queue.dequeue(0s) == :send(0, 0s)
+  for now in [0s, 2399us] { expect queue.dequeue(now) == :not_until(2400us) }
+  expect queue.dequeue(2400us) == :send(1, 2400us) and queue.dequeue(2400us) == :empty
+  offer(edit queue, 3000us, [100])
+  expect queue.dequeue(3000us) == :not_until(4800us)
+  expect queue.dequeue(4800us) == :send(0, 1800us)
+}
+
+test "fractions of a microsecond carry over" {
+  sent = times_of(Settings { rate: 3_000_000, target: 1s }, List.filled(301, 100)).sent
+  expect sent[..7] == [0, 267, 534, 800, 1067, 1334, 1600]
+  expect sent.size == 301 and sent[300] == 80_000
+
+  fast = times_of(Settings { rate: 1_000_000_000 }, List.filled(12, 28))
+  expect fast.sent == [0, 1, 1, 1, 1, 2, 2, 2, 2, 3, 3, 3]
+}
+
+test "a packet keeps the line busy for its cost" {
+  line = Settings { rate: 1_000_000 }
+  (settings, expected) = each(
+    (Settings { ..line, overhead: 18, min_frame: 64 }, [0, 512, 1024, 13_168]),
+    (Settings { ..line, overhead: 18, min_frame: 64, cells: true }, [0, 848, 1696, 15_264]),
+    (Settings { ..line, overhead: 10, cells: true }, [0, 424, 1272, 14_840]),
+  )
+
+  expect times_of(settings, [28, 39, 1500, 28]).sent == expected[..]
+}
+
+test "a late caller catches up a little, but an idle line saves up nothing" {
+  var queue = Uplink<Int>.new(Settings { rate: 5_000_000 })
+  offer(edit queue, 0s, List.filled(20, 125))
+  expect burst(edit queue, 0s) == (1, :not_until(200us))
+  expect burst(edit queue, 700us) == (3, :not_until(800us))
+  expect burst(edit queue, 10_000us) == (6, :not_until(10_200us))
+  expect drain_on_time(edit queue).sent.last() == 12_000
+  offer(edit queue, 50_000us, List.filled(20, 125))
+  expect burst(edit queue, 50_000us) == (1, :not_until(50_200us))
+}
+
+fn ack(first_missing: u32) -> Header {
+  Header { flow: 1, size: 28, kind: :ack(Ack { connection: 1, first_missing, send_limit: 100 }) }
+}
+
+test "acknowledgments are thinned while the line is busy" {
+  var queue = Uplink<Int>.new(Settings { rate: 1_000_000 })
+  offer(edit queue, 0s, [1500])
+  expect queue.dequeue(0s) == :send(0, 0s)
+  expect queue.enqueue(1ms, ack(1), 1) == :queued and queue.dequeue(1ms) == :not_until(12ms)
+  expect queue.enqueue(2ms, ack(2), 2) == :replaced(1)
+  expect queue.dequeue(12ms) == :send(2, 10ms)
+}
+
+test "waiting for the line counts as delay, and a drop takes none of its time" {
+  times = times_of(Settings { rate: 1_000_000 }, List.filled(30, 1500))
+  expect times.sent == List.filled_by(27, n => n * 12_000)
+  expect times.dropped == [120_000, 228_000, 300_000]
+}
+
+test "a marked packet takes its time like any other" {
+  var queue = Uplink<Int>.new(Settings { rate: 1_000_000 })
+  for item in 0..30 {
+    _ = queue.enqueue(0s, Header { ..data_of(1500), kind: :markable_data }, item)
+  }
+
+  for n in 0..10 {
+    expect burst(edit queue, n * 12ms) == (1, :not_until((n + 1) * 12ms))
+  }
+
+  expect queue.dequeue(120ms) == :mark(10, 120ms) and queue.dequeue(120ms) == :not_until(132ms)
+}
+
+test "the costliest packets are paced exactly at the slowest rate and the fastest" {
+  expect Rate.of(999) is none and Rate.of(100_000_000_001) is none
+  mtu = 1 << 31
+  (rate, expected) = each(
+    (1000, [0, 18_969_441_152_000, 37_938_882_304_000]),
+    (100_000_000_000, [0, 189_695, 379_389]),
+  )
+
+  settings = Settings { mtu, overhead: 256, cells: true, rate }
+  expect times_of(settings, [mtu, mtu, mtu]).sent == expected[..]
+}
+
+const latest_time = (1 << 60) * 1us
+
+test "the longest catch_up reaches back only to when the queue was last empty" {
+  var queue = Uplink<Int>.new(Settings { rate: 1_000_000, catch_up: latest_time, target: 1h })
+  offer(edit queue, 1s, List.filled(20, 125))
+  expect burst(edit queue, 1010ms) == (11, :not_until(1011ms))
+}
+
+test "the time given gets a packet, even if it's the latest there is" {
+  var queue = Uplink<Int>.new(Settings { rate: 1000 })
+  offer(edit queue, latest_time - 1s, [1500, 1500])
+  expect burst(edit queue, latest_time - 1s) == (1, :not_until(latest_time))
+  expect queue.dequeue(latest_time) == :send(1, 1s)
+}
+
+// It sends at a steady pace, on a flow of its own.
+data Sender { device: Int, size: Size, period: Duration }
+
+data Report { offered: Int = 0, lost: Int = 0, sent: Int = 0, longest_wait: Duration = 0s }
+
+// Plays 20 s on a DSL line of 5 Mbit/s, and reports on each sender. The caller asks on time, or
+// else only at each tick.
+fn play(devices: Size, senders: [Sender], tick: Duration? = none) -> List<Report> {
+  var queue = Uplink<Int>.new(Settings { rate: 5_000_000, overhead: 10, cells: true, devices })
+  var reports = List.filled(senders.size, Report {}), now = 0s
+  while now < 20s {
+    var next = if tick is some(period) { now.round_down(period) + period } else { 20s }
+    for n, sender in senders {
+      edit report = reports[n]
+      if sender.period * report.offered == now {
+        if queue.enqueue(now, data_of(sender.size, u16(n)), n, sender.device) != :queued {
+          report.lost += 1
+        }
+
+        report.offered += 1
+      }
+
+      next = min(next, sender.period * report.offered)
+    }
+
+    while now % (tick else 1us) == 0s {
+      match queue.dequeue(now) {
+        :empty => break
+        :not_until(time) => {
+          if tick is none { next = min(next, time) }
+          break
+        }
+        :drop(n, _) => reports[n].lost += 1
+        :send(n, waited) | :mark(n, waited) => {
+          reports[n].sent += 1
+          reports[n].longest_wait = max(reports[n].longest_wait, waited)
+        }
+      }
+    }
+
+    now = next
+  }
+
+  reports
+}
+
+fn is_within_a_percent(cost: Int, share: Int) -> Bool { (cost - share).abs() * 100 <= share }
+
+test "tiny packets and large ones get equal shares of the line" {
+  devices = each(2, 1)
+  reports = play(devices, [
+    Sender { device: 0, size: 40, period: 200us },
+    Sender { device: devices - 1, size: 1500, period: 2ms },
+  ])
+
+  expect is_within_a_percent(reports[0].sent * 106, 6_250_000)
+  expect is_within_a_percent(reports[1].sent * 1696, 6_250_000)
+}
+
+test "a game waits for about one packet of an upload, even with a coarse timer" {
+  (tick, longest_wait) = each<(Duration?, Duration)>((none, 2714us), (1ms, 4ms))
+  game_at = each(0, 1)  // This decides who comes first in a tie.
+  var senders: List<Sender> = [Sender { device: 1, size: 1500, period: 2ms }]
+  senders.insert(game_at, Sender { device: 0, size: 100, period: 16_667us })
+  reports = play(2, senders, tick)
+  game = reports[game_at]
+  expect game.lost == 0 and game.sent == 1200 and game.longest_wait <= longest_wait
+  expect is_within_a_percent(game.sent * 159 + reports[1 - game_at].sent * 1696, 12_500_000)
+}
