@@ -23,6 +23,9 @@ pub type Pacer {
 
 pub fn Pacer.new(rate: Rate?) -> Pacer { Pacer { rate } }
 
+// Ticks change their length with the rate, so the last packet's end is rounded up.
+pub fn Pacer.set_rate(edit self, rate: Rate?) { (@rate, @spare_ticks) = (rate, 0) }
+
 // Gives up any of the line's time before `time` that hasn't been used.
 pub inline fn Pacer.skip_to(edit self, time: Duration) {
   if time >= @free_at { (@free_at, @spare_ticks) = (time, 0) }

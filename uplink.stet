@@ -116,6 +116,7 @@ fn Flow.is_stale(self, schedulers: [Scheduler], interval: Period, now: Time) -> 
 }
 
 pub type Uplink<T: Owned> {
+  // Only the rate can change.
   pub readonly settings: Settings,
   // How many packets are waiting.
   pub readonly size: u32 = 0,
@@ -215,6 +216,13 @@ pub fn Uplink.new(settings: Settings = Settings {}) -> Uplink<T> {
     pacer: Pacer(settings.rate),
     history: proof_only(range_list(0, settings.flows).map(_ => List<Wait>())),
   }
+}
+
+// Sets, changes or removes the rate, which `settings.rate` reads back. The last packet sent keeps
+// its time, with its end rounded up to a whole microsecond.
+pub fn Uplink.set_rate(edit self, rate: Rate?) {
+  @settings.rate = rate
+  @pacer.set_rate(rate)
 }
 
 // `device` is the one that the packet came from.

@@ -84,6 +84,35 @@ test "a late caller catches up a little, but an idle line saves up nothing" {
   expect burst(edit queue, 50_000us) == (1, :not_until(50_200us))
 }
 
+test "the last packet keeps its time when the rate is changed or removed" {
+  var queue = Uplink<Int>.new(Settings { rate: 3_000_000 })
+  offer(edit queue, 0s, List.filled(5, 100))
+  expect queue.settings.rate == 3_000_000 and queue.dequeue(0s) == :send(0, 0s)
+  queue.set_rate(1_000_000)
+  expect queue.settings.rate == 1_000_000 and queue.dequeue(0s) == :not_until(267us)
+  expect burst(edit queue, 267us) == (1, :not_until(1067us))
+  queue.set_rate(none)
+  expect queue.settings.rate is none and queue.dequeue(267us) == :not_until(1067us)
+  expect burst(edit queue, 1067us) == (3, :empty)
+}
+
+test "a rate that's set later only catches up to when the waiting packets came" {
+  var queue = Uplink<Int>.new()
+  offer(edit queue, 10ms, List.filled(20, 125))
+  expect queue.dequeue(10_100us) == :send(0, 100us)
+  queue.set_rate(5_000_000)
+  expect burst(edit queue, 10_300us) == (2, :not_until(10_400us))
+}
+
+test "setting the same rate again rounds up too" {
+  var queue = Uplink<Int>.new(Settings { rate: 3_000_000 })
+  offer(edit queue, 0s, List.filled(4, 100))
+  for (now, next) in [(0us, 267us), (267us, 534us), (534us, 801us)] {
+    expect burst(edit queue, now) == (1, :not_until(next))
+    queue.set_rate(3_000_000)
+  }
+}
+
 fn ack(first_missing: u32) -> Header {
   Header { flow: 1, size: 28, kind: :ack(Ack { connection: 1, first_missing, send_limit: 100 }) }
 }
