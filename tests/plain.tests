@@ -37,6 +37,10 @@ pub type Plain {
   flows: List<Flow>,
   device_turns: Turns,
   flow_turns: List<Turns>,
+  // When the last packet's time on the line ends, in microseconds times `scale`.
+  line_end: i128 = 0,
+  // When a packet was last queued while none was waiting.
+  woken_at: Duration = 0s,
 }
 
 pub fn Plain.new(settings: Settings) -> Plain {
@@ -104,6 +108,7 @@ pub fn Plain.enqueue(
   @flows[header.flow].device = device
   @device_turns.arrive(device)
   @flow_turns[device].arrive(header.flow)
+  if @waiting.is_empty() { @woken_at = now }
   @waiting.push(packet)
   :queued
 }
@@ -152,8 +157,19 @@ fn Turns.charge(edit self, number: u16, cost: Int, has_more: Bool) {
   }
 }
 
+fn Plain.scale(self) -> i128 { i128(@settings.rate else 1) }
+fn Plain.scaled(self, time: Duration) -> i128 { @scale() * time.micros() }
+fn Plain.free_at(self) -> Duration { Int((@line_end + @scale() - 1) / @scale()) * 1us }
+
+pub fn Plain.set_rate(edit self, rate: uplink.Rate?) {
+  end = @free_at()
+  @settings.rate = rate
+  @line_end = @scaled(end)
+}
+
 pub fn Plain.dequeue(edit self, now: Duration) -> Departure<Int> {
   if @waiting.is_empty() { return :empty }
+  if @scaled(now) < @line_end { return :not_until(@free_at()) }
 
   device = @device_turns.choose()
   number = @flow_turns[device].choose()
@@ -167,6 +183,8 @@ pub fn Plain.dequeue(edit self, now: Duration) -> Departure<Int> {
   if is_signaled and packet.header.kind is :droppable_data { return :drop(packet.item, waited) }
 
   cost = cost_of(@settings, packet.header.size)
+  start = max(@line_end, max(@scaled(@woken_at), @scaled(now - @settings.catch_up)))
+  @line_end = start + if @settings.rate is none { 0 } else { cost * 8 * 1_000_000 }
   @flow_turns[device].charge(number, cost, has_more: backlog > 0)
   @device_turns.charge(device, cost, @waiting.any(other => other.device == device))
   if is_signaled { :mark(packet.item, waited) } else { :send(packet.item, waited) }

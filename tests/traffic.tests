@@ -4,11 +4,12 @@ import random
 import uplink { Departure, Settings, Uplink }
 import uplink/wire { Ack, Header, Kind }
 import ../bench/household/traffic as household
-import ./plain { Plain, says_all_of }
+import ./plain { Plain, cost_of, says_all_of }
 
 type Fate = waiting | refused | replaced(Int) | left
 data Packet { header: Header, arrived: Duration, fate: Fate }
 data Wait { until: Duration, length: Duration }
+data Sent { at: Duration, cost: Int }
 
 type Trial {
   settings: Settings,
@@ -21,6 +22,10 @@ type Trial {
   latest: Map<u16, Int> = Map(),
   waits: Map<u16, List<Wait>> = Map(),
   outcomes: Map<Text, Int> = Map(),
+  // What's been sent or marked since the rate last changed.
+  sent: List<Sent> = [],
+  // The time that the queue gave, if no packet has been sent since.
+  promised: Duration? = none,
 }
 
 fn Trial.new(settings: Settings) -> Trial {
@@ -52,6 +57,12 @@ fn Trial.depart(edit self) -> ignorable Departure<Int> {
   departure = @queue.dequeue(@now)
   expect departure == @plain.dequeue(@now)
   @outcomes.increment(departure.name)
+  if departure is :not_until(time) {
+    expect @queue.size > 0 and time > @now and time == (@promised else time)
+    @promised = time
+    return departure
+  }
+
   :send(item, waited) | :mark(item, waited) | :drop(item, waited) = departure else {
     expect @queue.size == 0
     return departure
@@ -64,6 +75,11 @@ fn Trial.depart(edit self) -> ignorable Departure<Int> {
   @latest[header.flow] = item
   @waits.get_or_insert(header.flow, []).push(Wait { until: @now, length: waited })
 
+  if departure is :send(_, _) | :mark(_, _) {
+    expect @now >= (@promised.take() else @now)
+    @sent.push(Sent { at: @now, cost: cost_of(@settings, header.size) })
+  }
+
   if departure is :mark(_, _) {
     expect header.kind == :markable_data and @has_stayed_slow(header.flow)
   }
@@ -73,6 +89,30 @@ fn Trial.depart(edit self) -> ignorable Departure<Int> {
   }
 
   departure
+}
+
+fn Trial.set_rate(edit self, rate: uplink.Rate?) {
+  if rate != @settings.rate {
+    @expect_pace()
+    @sent.clear()
+  }
+
+  @settings.rate = rate
+  @queue.set_rate(rate)
+  @plain.set_rate(rate)
+  expect @queue.settings == @settings
+}
+
+// From any packet up to any later one, the rate allows for all but that last.
+fn Trial.expect_pace(self) {
+  rate = @settings.rate else return
+  for last, end in @sent {
+    var bits = 0
+    for start in reverse @sent[..last] {
+      bits += 8 * start.cost
+      expect bits * 1_000_000 <= rate * (end.at - start.at + @settings.catch_up).micros()
+    }
+  }
 }
 
 // No packet comes back twice.
@@ -94,9 +134,10 @@ fn Trial.has_stayed_slow(self, flow: u16) -> Bool {
 fn Trial.finish(edit self) {
   while @queue.size > 0 {
     @now += 1ms
-    @depart()
+    if @depart() is :not_until(time) { @now = time }
   }
 
+  @expect_pace()
   for packet in @packets {
     var heir = packet
     while heir.fate is :replaced(item) { heir = @packets[item] }
@@ -196,6 +237,71 @@ test "any traffic keeps the rules, however the line frames it" (seed: Int, frame
 test "a long run keeps the rules, and has every outcome many times" {
   outcomes = run(each(1, 2, 3), small_settings(64, devices: each(1, 2)), steps: 20_000).outcomes
   for name in ["queued", "replaced", "refused", "empty", "send", "mark", "drop"] {
+    expect (outcomes.get(name) else 0) >= 50
+  }
+}
+
+// With most of these, a packet takes about as long as the pauses between calls.
+fn random_rate(edit rng: random.Rng) -> uplink.Rate? {
+  match rng.below(10) {
+    0 => none
+    1 => rng.between(1000, 100_000_000_000)
+    2 => rng.between(1000, 100_000)
+    else => rng.between(500_000, 8_000_000)
+  }
+}
+
+// The caller asks early, on time and late, and changes the rate now and then. A twin gets the same
+// calls, but is never asked early.
+fn run_paced(seed: Int, unpaced: Settings, steps: Int) -> Trial {
+  var rng = random.new(seed), load = 0.5
+  catch_up = [1us, 300us, 1ms, 50ms][rng.below(4)]
+  settings = Settings { ..unpaced, rate: random_rate(edit rng), catch_up }
+  var trial = Trial(settings), twin = Trial(settings)
+  for step in 0..steps {
+    if rng.chance(0.02) { load = 0.1 + 0.6 * rng.float() }
+    if rng.chance(0.01) {
+      rate = if rng.chance(0.2) { trial.settings.rate } else { random_rate(edit rng) }
+      trial.set_rate(rate)
+      twin.set_rate(rate)
+    }
+
+    if rng.chance(0.2) and trial.promised is some(time) {
+      trial.now = max(trial.now, time - rng.below(2) * 1us)
+    } else if rng.chance(0.5) {
+      trial.now += rng.below(if rng.chance(0.02) { 20_000 } else { 800 }) * 1us
+    }
+
+    twin.now = trial.now
+    if rng.chance(load) {
+      header = random_header(edit rng, settings, u32(step))
+      device = random_device(edit rng, settings, header.flow)
+      trial.arrive(header, device)
+      twin.arrive(header, device)
+    } else {
+      departure = trial.depart()
+      if departure is not :not_until(_) { expect twin.depart() == departure }
+    }
+  }
+
+  expect twin.packets == trial.packets
+  trial.finish()
+  trial
+}
+
+test "any traffic keeps the rules at any rates, whenever the caller asks" (
+  seed: Int,
+  frames: Frames,
+) {
+  for devices in [1, 3] {
+    expect run_paced(seed, frames.settings(devices), 600).queue.size == 0
+  }
+}
+
+test "a long paced run keeps the rules, and has every outcome many times" {
+  frames = Frames { overhead: 10, min_frame: 64, cells: each(false, true) }
+  outcomes = run_paced(each(1, 2), frames.settings(devices: each(1, 2)), steps: 20_000).outcomes
+  for name in ["queued", "replaced", "refused", "empty", "send", "mark", "drop", "not_until"] {
     expect (outcomes.get(name) else 0) >= 50
   }
 }
