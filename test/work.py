@@ -1,6 +1,7 @@
 #!/usr/bin/env python3
 # Counts the instructions of every single call in bench/work, which has thousands of packets and
 # flows. A loop over those or the devices would go far over the limit, even if only one call ran it.
+import itertools
 import os
 import shutil
 import subprocess
@@ -16,11 +17,11 @@ if not shutil.which("valgrind"):
     sys.exit()
 
 
-def count_calls(program, devices):
-    report = f"{program}.{devices}"
+def count_calls(program, arguments):
+    report = ".".join([program, *arguments])
     calls = int(subprocess.check_output([
         "valgrind", "--quiet", "--tool=callgrind", f"--callgrind-out-file={report}",
-        f"--dump-before={CLOCK}", "--combine-dumps=yes", program, str(devices),
+        f"--dump-before={CLOCK}", "--combine-dumps=yes", program, *arguments,
     ]))
     with open(report) as lines:
         counts = [int(line.split()[1]) for line in lines if line.startswith("summary:")]
@@ -35,9 +36,9 @@ def count_calls(program, devices):
 with tempfile.TemporaryDirectory() as folder:
     program = f"{folder}/work"
     subprocess.check_call(["stet", "build", "bench/work/main.stet", "-o", program])
-    for devices in (1, 4, 256):
-        counts = count_calls(program, devices)
-        print(f"devices = {devices}: {len(counts)} calls took {sum(counts) // len(counts)}",
+    for devices, rate in itertools.product(("1", "4", "256"), (None, "11000001")):
+        counts = count_calls(program, [devices, rate] if rate else [devices])
+        print(f"devices = {devices}, rate = {rate}: {len(counts)} calls took {sum(counts) // len(counts)}",
               f"instructions on average, and at most {max(counts)}")
         if max(counts) > MOST_INSTRUCTIONS:
             sys.exit(f"a packet should take a small, fixed amount of work: {MOST_INSTRUCTIONS} at most")

@@ -1,10 +1,10 @@
-// Fills and drains a large queue, for test/work.py to count each call's instructions. The argument
-// is the number of devices. It prints how many calls it made.
+// Fills and drains a large queue, for test/work.py to count each call's instructions. The arguments
+// are the number of devices, and any rate. It prints how many calls it made.
 import random
 import uplink { Settings, Uplink }
 import uplink/wire { Ack, Header, Kind }
 
-type Answer = queued | replaced | refused | empty | send | mark | drop
+type Answer = queued | replaced | refused | empty | send | mark | drop | not_until
 
 // Enqueues the packet, or dequeues if there's none.
 fn call(edit queue: Uplink<u32>, now: Duration, packet: Header?, device: Int) -> Answer {
@@ -17,7 +17,7 @@ fn call(edit queue: Uplink<u32>, now: Duration, packet: Header?, device: Int) ->
   } else {
     match queue.dequeue(now) {
       :empty => :empty
-      :not_until(_) => panic("there's no rate")
+      :not_until(_) => :not_until
       :send(_, _) => :send
       :mark(_, _) => :mark
       :drop(_, _) => :drop
@@ -52,8 +52,14 @@ fn main() {
     }
   }
 
-  devices = Env.args()[0].to_int() else panic("the argument is a number of devices")
-  var queue = Uplink<u32>.new(Settings { capacity: 4096, devices })
+  devices = Env.args()[0].to_int() else panic("the first argument is a number of devices")
+  var settings = Settings { capacity: 4096, devices }
+  if Env.args() is [_, text] {
+    rate = text.to_int() else panic("the second argument is a rate")
+    settings = Settings { ..settings, rate, overhead: 10, min_frame: 64, cells: true }
+  }
+
+  var queue = Uplink<u32>.new(settings)
   var counts = List.filled(Answer.all.size, 0)
 
   // The script counts from each reading of the clock to the next. The first one sets the clock up,
@@ -68,6 +74,10 @@ fn main() {
 
   // This also keeps the queue from being freed as part of the last call.
   if queue.dequeue(queue.time) is :empty and queue.size > 0 { panic("a packet went missing") }
-  if counts.any(count => count < 50) { panic("every answer is given many times") }
+  for answer in Answer.all {
+    is_possible = answer != :not_until or settings.rate is not none
+    if is_possible and counts[Int(answer)] < 50 { panic("every answer is given many times") }
+  }
+
   Console.print("{packets.size}")
 }
