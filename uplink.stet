@@ -569,7 +569,6 @@ pub inline fn Uplink.dequeue(edit self, now: Duration) -> Departure<T> {
   left = @slots.pop(flow.first, proof_only(number))
   @size -= 1
   waited = now - left.arrived
-  cost = @settings.cost(left.size)
   spec earlier = @history[number]
   @history =
     proof_only(@history.with_item_at(number, earlier + [Wait { length: waited, until: now }]))
@@ -578,6 +577,7 @@ pub inline fn Uplink.dequeue(edit self, now: Duration) -> Departure<T> {
   // control is calm already, since the packet before had no more than this one behind it.
   if flow.packets == 1 {
     flow.packets = 0
+    cost = @settings.cost(left.size)
     scheduler.charge(id, edit flow.share, cost, has_more: false)
     if @settings.is_shared() { @devices.charge(device, cost) }
     @pacer.charge(now, @settings.catch_up, cost)
@@ -603,6 +603,7 @@ pub inline fn Uplink.dequeue(edit self, now: Duration) -> Departure<T> {
     return :drop(left.item, waited)
   }
 
+  cost = @settings.cost(left.size)
   scheduler.charge(id, edit flow.share, cost, has_more: true)
   if @settings.is_shared() { @devices.charge(device, cost) }
   @pacer.charge(now, @settings.catch_up, cost)
