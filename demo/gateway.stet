@@ -1,14 +1,9 @@
-// The two gateways that the demo compares. The managed one shows how to use the package.
-import uplink { DeviceCount, Settings, Uplink }
+// A gateway that feeds its modem over a fast cable. It shows how to use the package.
+import uplink { DeviceCount, Rate, Settings, Uplink }
 import uplink/wire
 
-const first_come_capacity = 1024  // The same as the package's default.
-
-data Waiting { packet: List<u8>, arrived: Duration }
-type Queue = first_come(Deque<Waiting>) | managed(Uplink<List<u8>>)
-
 pub type Gateway {
-  queue: Queue,
+  queue: Uplink<List<u8>>,
   pub readonly dropped: Int = 0,
   pub readonly marked: Int = 0,
   pub readonly thinned: Int = 0,
@@ -16,48 +11,35 @@ pub type Gateway {
 
 pub data Sent { packet: List<u8>, waited: Duration }
 
-pub fn Gateway.first_come() -> Gateway { Gateway { queue: :first_come(Deque()) } }
-
-pub fn Gateway.managed(devices: DeviceCount) -> Gateway {
-  Gateway { queue: :managed(Uplink<List<u8>>.new(Settings { devices })) }
+// The rate should be a little under the line's. With none, every packet goes straight to the modem.
+pub fn Gateway.new(devices: DeviceCount, rate: Rate?) -> Gateway {
+  Gateway { queue: Uplink<List<u8>>.new(Settings { devices, rate }) }
 }
 
 // `device` is the one that the packet came from, counting from 0. A real gateway would number its
 // ports, or the addresses that it has given out.
 pub fn Gateway.receive(edit self, now: Duration, device: Int, take packet: List<u8>) {
-  match edit @queue {
-    :first_come(line) => if line.size < first_come_capacity {
-      line.push_back(Waiting { packet, arrived: now })
-    } else {
-      @dropped += 1
-    }
-    :managed(queue) => match queue.enqueue(now, wire.read_header(packet), packet, device) {
-      :queued => {}
-      :replaced(_) => @thinned += 1
-      :refused(_, _) => @dropped += 1
-    }
+  match @queue.enqueue(now, wire.read_header(packet), packet, device) {
+    :queued => {}
+    :replaced(_) => @thinned += 1
+    :refused(_, _) => @dropped += 1
   }
 }
 
-// Call this when the line is free.
+// Returns a packet for the modem, if one is due. The demo asks at every tick, which is well within
+// `catch_up`. README.md has a loop that sleeps until the time given instead.
 pub fn Gateway.next(edit self, now: Duration) -> Sent? {
-  match edit @queue {
-    :first_come(line) => {
-      Waiting { packet, arrived } = try line.pop_front()
-      return Sent { packet, waited: now - arrived }
-    }
-    :managed(queue) => loop {
-      match queue.dequeue(now) {
-        :empty | :not_until(_) => return none
-        :send(packet, waited) => return Sent { packet, waited }
-        :mark(packet, waited) => {
-          var sent = Sent { packet, waited }
-          wire.mark(edit sent.packet)
-          @marked += 1
-          return sent
-        }
-        :drop(_, _) => @dropped += 1
+  loop {
+    match @queue.dequeue(now) {
+      :empty | :not_until(_) => return none
+      :send(packet, waited) => return Sent { packet, waited }
+      :mark(packet, waited) => {
+        var sent = Sent { packet, waited }
+        wire.mark(edit sent.packet)
+        @marked += 1
+        return sent
       }
+      :drop(_, _) => @dropped += 1
     }
   }
 }

@@ -1,6 +1,7 @@
 // Simulates a household: a game, some uploads and the acknowledgments of one download.
 import uplink/wire
 import ./gateway { Gateway }
+import ./modem { Modem }
 
 const game_flow = 0
 const download_flow = 1
@@ -28,6 +29,8 @@ pub data Report {
   ack_waits: List<Duration> = [],
   upload_waits: List<Duration> = [],
   game_packets_lost: Int = 0,
+  longest_modem_wait: Duration = 0s,
+  modem_drops: Int = 0,
   // How many bytes each upload got through.
   uploaded: List<Int>,
 }
@@ -96,7 +99,7 @@ pub fn Household.simulate(self, edit gateway: Gateway) -> Report {
   })
 
   var report = Report { uploaded: List.filled(@uploads, 0) }
-  var answers = Deque<Answer>(), line_free_at = 0s, next_game_packet = 0
+  var modem = Modem(), answers = Deque<Answer>(), line_free_at = 0s, next_game_packet = 0
   for step in 0..@duration / tick {
     now = tick * step
     while answers.first() is some(answer) and answer.due <= now {
@@ -113,7 +116,8 @@ pub fn Household.simulate(self, edit gateway: Gateway) -> Report {
       gateway.receive(now, console, data_packet(game_flow, u32(now / game_period), false, 100))
     }
 
-    while line_free_at <= now and gateway.next(now) is some(sent) {
+    while gateway.next(now) is some(sent) { modem.receive(now, sent) }
+    while line_free_at <= now and modem.next(now) is some(sent) {
       line_free_at = max(line_free_at, now - tick) + 8s * sent.packet.size / @bits_per_second
       flow = wire.read_header(sent.packet).flow
       number = wire.data_number(sent.packet)
@@ -130,7 +134,7 @@ pub fn Household.simulate(self, edit gateway: Gateway) -> Report {
     }
   }
 
-  report
+  Report { ..report, longest_modem_wait: modem.longest_wait, modem_drops: modem.dropped }
 }
 
 fn Report.record(edit self, flow: u16, waited: Duration) {

@@ -1,8 +1,9 @@
-// Plays the same half minute in a busy household through two gateways, and compares them.
+// Plays the same half minute in a busy household with and without pacing, and compares them.
 import ./gateway { Gateway }
 import ./household { Household, percentile }
 
 const home = Household { bits_per_second: 5_000_000, uploads: 3, duration: 30s }
+const rate = home.bits_per_second * 98 / 100
 
 fn describe(waits: [Duration]) -> Text {
   "{milliseconds(percentile(waits, 50))} typical, {milliseconds(percentile(waits, 100))} at worst"
@@ -22,7 +23,10 @@ fn show(title: Str, take gateway: Gateway) {
   Console.print("  upload waits  {describe(report.upload_waits)}")
   Console.print("  uploads get   {report.uploaded.map(megabits).join(" + ")} Mbit/s")
   Console.print(
-    "  packets       {gateway.dropped} dropped, {gateway.marked} marked, {gateway.thinned} thinned"
+    "  in the modem  {milliseconds(report.longest_modem_wait)} at worst, {report.modem_drops} dropped"
+  )
+  Console.print(
+    "  in the queue  {gateway.dropped} dropped, {gateway.marked} marked, {gateway.thinned} thinned"
   )
 }
 
@@ -30,6 +34,6 @@ fn main() {
   Console.print(
     "A game, {home.uploads} uploads and a download share an uplink of {home.bits_per_second / 1_000_000} Mbit/s."
   )
-  show("First come, first served", Gateway.first_come())
-  show("With this package", Gateway.managed(household.devices))
+  show("Without a rate, so the modem's buffer fills", Gateway(household.devices, rate: none))
+  show("Paced at {F64(rate) / 1e6} Mbit/s", Gateway(household.devices, rate))
 }
