@@ -21,6 +21,46 @@ pub type Pacer {
 }
   claim @spare_ticks < (@rate else 1)
 
+// Adding to a Duration stops here, so the line is never busy for longer.
+pub const latest_time = (1 << 60) * 1us
+
+pub spec fn Pacer.ticks(self, time: Duration) -> Int { time.micros() * (@rate else 1) }
+
+// Exactly when the next packet may start, in ticks.
+pub spec fn Pacer.end(self) -> Int {
+  claim @ticks(@free_at - 1us) < result <= @ticks(@free_at)
+
+  @ticks(@free_at) - @spare_ticks
+}
+
+// What skip_to leaves.
+pub spec fn Pacer.skipped_to(self, time: Duration) -> Pacer {
+  opaque
+
+  claim result.rate == @rate and result.free_at == max(@free_at, time)
+  claim result.end() == max(@end(), @ticks(time))
+
+  var pacer = copy self
+  pacer.skip_to(time)
+  pacer
+}
+
+// What charge leaves.
+pub spec fn Pacer.charged(self, now: Time, catch_up: Period, cost: Quantum) -> Pacer {
+  opaque
+
+  claim result.rate == @rate and result.free_at >= @free_at
+  claim if @rate is none {
+    result == self
+  } else if result.free_at < latest_time {
+    result.end() == max(@end(), @ticks(now - catch_up)) + cost * 8_000_000
+  }
+
+  var pacer = copy self
+  pacer.charge(now, catch_up, cost)
+  pacer
+}
+
 pub fn Pacer.new(rate: Rate?) -> Pacer { Pacer { rate } }
 
 // Ticks change their length with the rate, so the last packet's end is rounded up.

@@ -66,6 +66,15 @@ const cell_size = 53
 
 // Shares go by this, and not by the packet's size.
 pub inline fn Settings.cost(self, size: Mtu) -> Cost {
+  spec bytes = if size + @overhead < @min_frame { @min_frame } else { size + @overhead }
+
+  // With cells, it's the fewest that hold those bytes.
+  claim if @cells {
+    result % 53 == 0 and 0 <= result / 53 * 48 - bytes < 48
+  } else {
+    result == bytes
+  }
+
   frame = max(size + @overhead, @min_frame)
   if @cells { frame.ceil_div(cell_payload) * cell_size } else { frame }
 }
@@ -184,7 +193,7 @@ pub type Uplink<T: Owned> {
     scheduler.room() >= min(@settings.flows, @settings.capacity)
       and scheduler.quantum == @settings.quantum()
   }
-  claim @devices.quantum() == @settings.quantum()
+  claim @devices.quantum() == @settings.quantum() and @pacer.rate == @settings.rate
   claim every flow in @flows {
     flow.share.is_valid(@settings.quantum(), is_in_line: flow.packets > 0)
   }
@@ -198,7 +207,7 @@ pub type Uplink<T: Owned> {
 
 // This is the only call that allocates.
 pub fn Uplink.new(settings: Settings = Settings {}) -> Uplink<T> {
-  claim result.settings == settings and result.time == 0s
+  claim result.settings == settings and result.time == 0s and result.free_at() == 0s
   claim every flow: u16 {
     result.waiting(flow).size == 0 and result.waits(flow).size == 0
   }
@@ -221,6 +230,14 @@ pub fn Uplink.new(settings: Settings = Settings {}) -> Uplink<T> {
 // Sets, changes or removes the rate, which `settings.rate` reads back. The last packet sent keeps
 // its time, with its end rounded up to a whole microsecond.
 pub fn Uplink.set_rate(edit self, rate: Rate?) {
+  claim @settings == Settings { ..old @settings, rate }
+  claim @free_at() == (old self).free_at() and @pacer.end() == @pacer.ticks(@free_at())
+
+  // Waiting packets, shares and paces of drops are untouched.
+  claim identical(self, Uplink { ..old self, settings: @settings, pacer: @pacer })
+  claim never allocates
+  claim terminates
+
   @settings.rate = rate
   @pacer.set_rate(rate)
 }
@@ -293,6 +310,10 @@ pub inline fn Uplink.enqueue(
     other == header.flow
       or @state(other).acts_like((old self).state(other), @schedulers, @settings.interval, now)
   }
+
+  // An idle line saves up nothing, and no other arrival changes when it's free.
+  claim @pacer
+    == if result is :queued and old @size == 0 { (old @pacer).skipped_to(now) } else { old @pacer }
 
   claim every flow: u16 { @waits(flow) == (old self).waits(flow) }
   claim @settings == old @settings and @time == now
@@ -374,6 +395,9 @@ inline fn Uplink.admit(
     other == header.flow
       or @state(other).acts_like((old self).state(other), @schedulers, @settings.interval, now)
   }
+
+  claim @pacer
+    == if result is :queued and old @size == 0 { (old @pacer).skipped_to(now) } else { old @pacer }
 
   if not @directory.is_in_range(header.flow) { return :refused(item, :unknown_flow) }
   if header.size > @settings.mtu { return :refused(item, :over_mtu) }
@@ -466,6 +490,17 @@ pub inline fn Uplink.dequeue(edit self, now: Duration) -> Departure<T> {
   // Otherwise a packet leaves exactly if the line is free, and if not, the answer says when it is.
   claim (result is :send(_, _) | :mark(_, _) | :drop(_, _)) == is_leaving
   claim if result is :not_until(time) { time == (old self).free_at() and time > now }
+
+  // Asking early changes nothing but the time of the latest call.
+  claim if result is :not_until(_) { identical(self, Uplink { ..old self, time: now }) }
+
+  // Only a packet that's sent or marked takes the line's time, and that goes by its cost.
+  claim @pacer
+    == if result is :send(_, _) | :mark(_, _) {
+      (old @pacer).charged(now, @settings.catch_up, @settings.cost(before[0].header.size))
+    } else {
+      old @pacer
+    }
 
   // The oldest packet of one flow leaves, and all the rest stay as they were.
   claim if result is :send(item, waited) | :mark(item, waited) | :drop(item, waited) {
