@@ -6,7 +6,9 @@ test "a run tells what departed from what was given back" {
   }
 
   game = Header { flow: 1, size: 100, kind: :droppable_data }
-  arrivals: List<Header?> = [ack, game, ack, Header { ..game, flow: 2 }, game, none, none]
-  outcome = play(Settings { flows: 2 }, arrivals.map(arrival => Event { pause: 1ms, arrival }))
+  arrivals =
+    [ack, game, ack, Header { ..game, flow: 2 }, game].map(header => Call.arrive(header, 0))
+  calls = arrivals + [:ask, :ask]
+  outcome = play(Settings { flows: 2 }, calls.map(call => Event { pause: 1ms, call }))
   expect outcome.departed == [2, 1] and outcome.given_back == [0, 3] and outcome.queue.size == 1
 }

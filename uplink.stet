@@ -486,6 +486,7 @@ pub inline fn Uplink.dequeue(edit self, now: Duration) -> Departure<T> {
   require now >= @time
 
   claim (result is :empty) == every flow: u16 { (old self).waiting(flow).size == 0 }
+  claim (result is :empty) == (old @size == 0)
 
   // Otherwise a packet leaves exactly if the line is free, and if not, the answer says when it is.
   claim (result is :send(_, _) | :mark(_, _) | :drop(_, _)) == is_leaving
@@ -657,6 +658,9 @@ pub spec fn Uplink.waits(self, flow: u16) -> [Wait] {
 
 // The first whole microsecond at which the line is free.
 pub spec fn Uplink.free_at(self) -> Time { @pacer.free_at }
+
+// Exactly when that is, in microseconds times the rate.
+pub spec fn Uplink.line_end(self) -> Int { @pacer.end() }
 
 // The device that a flow's waiting packets count for, if it has any.
 pub spec fn Uplink.device_of(self, flow: u16) -> Int { @state(flow).device }
