@@ -173,6 +173,8 @@ pub fn spend(
     spec (free_at, line_end) = (queue.free_at(), queue.line_end())
     now = max(start, queue.time) + event.pause
     if make_call(edit queue, now, event.call, item) is some(:send(_, _) | :mark(_, _)) {
+      // The line was free, so its time for the earlier packets is over. This one's comes after
+      // that, and starts no more than catch_up before the stretch.
       prove free_at <= now and cost >= 0
       prove line_end <= rate * now.micros()
       prove queue.free_at() == latest_time
