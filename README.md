@@ -1,8 +1,9 @@
 # uplink
 A queue for a home gateway's narrow uplink. It keeps game packets prompt while the rest of the household uploads and downloads.
 
-- **Devices share the line and the room.** Busy devices get equal shares of bytes, however many flows each has, and one that uses well under its share goes first. None can take more than half of the slots.
-- **Sparse flows go first.** Each flow has its own queue and an equal share of its device's bytes. One that uses well under its share, such as a game, goes ahead of the rest. A stream of new flows can't keep the others from their turns.
+- **It paces the line,** so that packets wait here and not in the modem. You give the line's rate and framing, and it tells you when to ask for the next packet.
+- **Devices share the line and the room.** Busy devices get equal shares, by what their packets cost on the line, however many flows each has, and one that uses well under its share goes first. None can take more than half of the slots.
+- **Sparse flows go first.** Each flow has its own queue and an equal share of its device's part. One that uses well under its share, such as a game, goes ahead of the rest. A stream of new flows can't keep the others from their turns.
 - **Standing delay is controlled** (CoDel, RFC 8289). When a flow's waits stay above a target for a full interval, its packets are marked or dropped at a rising pace.
 - **Acknowledgments are thinned.** One that says all that its flow's last queued packet says takes that packet's place.
 
@@ -29,10 +30,10 @@ fn main() {
     }
   }
 
-  // Ask for a packet whenever the line is free. After a drop, it still is.
+  // Without a rate, ask for a packet whenever the line is free. After a drop, it still is.
   loop {
     match queue.dequeue(5ms) {
-      :empty => break
+      :empty | :not_until(_) => break
       :send(packet, waited) => Console.print("send {packet.size} bytes, which waited {waited}")
       :mark(packet, _) => {
         var marked = packet
@@ -51,7 +52,7 @@ queued in place of an older acknowledgment
 send 28 bytes, which waited 2ms
 ```
 
-You supply the time, as a Duration from any start, and you pace the line. The top of wire.stet gives the header's layout. `Uplink.new` takes `Settings`:
+You supply the time, as a Duration from any start. The top of wire.stet gives the header's layout. `Uplink.new` takes `Settings`:
 
 | Setting | Default | Meaning |
 |-|-|-|
@@ -59,8 +60,58 @@ You supply the time, as a Duration from any start, and you pace the line. The to
 | `interval` | 100ms | How long waits may stay above it |
 | `capacity` | 1024 | The most packets that can wait. Each slot takes 56 bytes if the item is a u32 |
 | `flows` | 65536 | How many flow numbers there are. Each reserves 73 bytes, but takes only 1 unless its flow is in use |
-| `mtu` | 1500 | The largest packet, and the bytes that a flow or a device may send in each round. At most 2^31 |
+| `mtu` | 1500 | The largest packet's size, at most 2^31. Its cost is what a flow or a device may send in each round |
 | `devices` | 1 | How many devices there are, up to 256. Each takes 6 KB with the default `capacity`, and more in step with that, up to 384 KB |
+| `rate` | none | The bits a second that packets may cost, from 1,000 to 100,000,000,000. With none, you pace the line |
+| `catch_up` | 1ms | How much of the line's time you may make up if you ask late. It's above zero |
+| `overhead` | 0 | The bytes that the line adds to each packet, up to 256 |
+| `min_frame` | 0 | The least that a packet costs with its overhead, up to 256 |
+| `cells` | false | Whether every 48 bytes of that, or part of 48, cost 53, as on ATM |
+
+### Pacing the line
+**Set `rate` a little under your line's,** such as by 2%. If it's over, or you leave out some of the line's framing, the modem's buffer fills and games wait there.
+
+While packets are waiting and the line is busy, `dequeue` answers `not_until`, with the first whole microsecond at which it's free. Sleep until then or until the next arrival:
+
+```stet
+import home/uplink { Settings, Uplink }
+import home/uplink/wire
+
+data Received { packet: List<u8>, device: Int }
+
+// `receive` sleeps until a packet arrives, or returns none after the time that it's given.
+fn run(receive: fn(Duration) -> Received?, send: fn([u8])) {
+  // This is for DSL that connects at 5 Mbit/s.
+  settings = Settings { devices: 4, rate: 4_900_000, overhead: 10, cells: true }
+  var queue = Uplink<List<u8>>.new(settings)
+  start = Clock.monotonic()
+  loop {
+    sleep = match queue.dequeue(Clock.monotonic() - start) {
+      :empty => forever
+      :not_until(time) => max(time - (Clock.monotonic() - start), 0s)
+      :send(packet, _) => {
+        send(packet)
+        0s
+      }
+      :mark(packet, _) => {
+        var marked = packet
+        wire.mark(edit marked)
+        send(marked)
+        0s
+      }
+      :drop(_, _) => 0s
+    }
+
+    Received { packet, device } = receive(sleep) else continue
+    header = wire.read_header(packet) catch _ { continue }  // It's malformed.
+    _ = queue.enqueue(Clock.monotonic() - start, header, packet, device)
+  }
+}
+```
+
+- **A packet's cost** is its size with the line's framing, which `settings.cost(size)` gives. One that's sent or marked keeps the line busy for that at the rate, and a drop takes no time. Shares go by cost even without a rate.
+- **A late timer loses nothing within `catch_up`,** since you then get several packets at once, and the modem holds them for up to that long. An idle line saves up nothing. Time spent waiting for the line counts in a packet's wait.
+- **If the line changes speed,** call `queue.set_rate(4_000_000)`, or pass `none` to stop pacing. `queue.settings.rate` reads it back. The last packet sent keeps its time, with its end rounded up to a whole microsecond.
 
 ### Naming devices
 Number the devices from 0, such as by port or by address, and pass each packet's to `enqueue`. If you leave it out, that's device 0. One that's out of range is refused as `unknown_device`.
@@ -70,23 +121,23 @@ Number the devices from 0, such as by port or by address, and pass each packet's
 - **Have many more slots than devices.** Each device can take half of the slots that the others leave, so 11 that flood one after another can fill 1,024 if nothing leaves.
 
 ## The demo
-`stet build demo/main.stet -o tmp/demo && tmp/demo` simulates a console's game, a laptop's three uploads and a television's download on a 5 Mbit/s uplink. demo/gateway.stet is the part to copy.
+`stet build demo/main.stet -o tmp/demo && tmp/demo` simulates a console's game, a laptop's three uploads and a television's download on a 5 Mbit/s uplink, behind a modem whose buffer is first come, first served. The waits include the modem's. demo/gateway.stet is the part to copy.
 
-| | First come, first served | This package |
+| | Without a rate | Paced at 4.9 Mbit/s |
 |-|-|-|
-| The game's typical and worst wait | 201 ms, 242 ms | 1.3 ms, 2.4 ms |
+| The game's typical and worst wait | 204 ms, 242 ms | 1.2 ms, 2.4 ms |
 | Game packets lost | 42 | 0 |
-| The uploads' typical wait | 201 ms | 20 ms |
-| The uploads' total speed | 4.1 Mbit/s | 4.8 Mbit/s |
+| The uploads' typical wait | 204 ms | 21 ms |
+| The uploads' total speed | 4.1 Mbit/s | 4.7 Mbit/s |
 
 A game still waits for the packet that's on the line, and for sparse devices and flows that came before it, such as uploads that have just started. If its own device is uploading, it may also wait for that device's turn. If so many of that device's flows are busy that an equal share is less than the game sends, it queues as they do. For a device that has this line to itself, that takes about 100 uploads, or fewer senders if they keep changing flows.
 
 ## Speed and memory
 `stet build bench/household/main.stet -o tmp/household && tmp/household` plays two hours of a busy household on a 20 Mbit/s line, which is 165 million packets. On one x86-64 core that took 2.1 s, or 13 ns a packet, including the caller's own work.
 
-`stet build bench/main.stet -o tmp/bench && tmp/bench` times 20 million packets under each of six other loads. A packet's whole trip took 9 to 33 ns, and 125 ns with 65,536 flows and a million slots, where it waits for memory. Neither `enqueue` nor `dequeue` has a loop, and the longest call that's been counted took about 400 instructions with one device, and 480 with several. Both are inlined, so call each from few places if the size of your code matters.
+`stet build bench/main.stet -o tmp/bench && tmp/bench` times 20 million packets under each of six other loads. A packet's whole trip took 9 to 33 ns, and 125 ns with 65,536 flows and a million slots, where it waits for memory. Neither `enqueue` nor `dequeue` has a loop, and the longest call that's been counted took 415 instructions with one device, and 497 with several, with or without a rate. Both are inlined, so call each from few places if the size of your code matters.
 
-Those times are for one device, and were taken without the code for several. That adds under 5% to the household's, and about 15% to the other loads'.
+Those times are for one device, and were taken without the code for several. That adds under 5% to the household's, and about 15% to the other loads'. They were also taken without the code for pacing and costs. With no rate, that adds 3% to the household's instructions, and 8% to the other loads'. A rate and cells add about 20 instructions to the average call.
 
 With the default settings, a household's queue uses about 160 KB. `Uplink.new` reserves 4.7 MB, which is enough for every flow at once, and Linux only supplies the pages that get used. Where it has transparent huge pages, about one run in 200 gets one of those, and uses 2.2 MB. Lower `flows` to reserve less.
 
@@ -98,21 +149,28 @@ These hold for any settings and any traffic.
 - **Thinning.** An acknowledgment is removed only by an arriving one of the same flow and connection, which takes its place and reports every arrival, permission to send and mark that it did. That holds along a chain of replacements too. If a flow's last packet is covered in that way, it is replaced, unless the new one is over the `mtu` or names an unknown device.
 - **The full interval.** `dequeue` drops or marks a packet only if one of the same flow left at least an interval earlier, and that one and all of the flow's since waited longer than the target. It marks only data whose sender heeds marks, and drops only other data.
 - **The shortcuts.** `dequeue` drops and marks just as if the flow's delay controller saw every packet. Apart from the share that it leaves behind when it moves, a flow only loses its state, or inherits another's, when that's as good as new: the share has lapsed, and no later packet could tell the controller from a new one.
-- **Devices' shares.** Over any stretch in which a device has packets waiting, no other device gets four `mtu`s more sent than it does, whatever that one sends and on however many flows. So its turn always comes. Dropped packets don't count as sent.
+- **Cost.** A packet's cost is its size and `overhead`, or `min_frame` if that's more, in the fewest cells that hold it if `cells` is on.
+- **The pace.** Over any stretch at one rate, the packets sent or marked, apart from the last, cost no more than the rate allows in that stretch plus `catch_up`. Each takes exactly its cost at that rate, from when the line came free, when a packet was last queued while none was waiting, or `catch_up` before the call, whichever is latest. Both stop at the last microsecond that a Duration holds, 36,000 years on.
+- **Asking.** If packets are waiting, one leaves exactly when the line is free. Otherwise `not_until` gives the first whole microsecond at which it is, and changes nothing but the queue's `time`. Asking at that time gets a packet, which may be a drop, whatever calls came before it.
+- **A new rate.** `set_rate` changes the rate, rounds the last packet's end up to a whole microsecond, and changes nothing else.
+- **Devices' shares.** Over any stretch in which a device has packets waiting, what another device gets sent never costs four `mtu`-sized packets more than what it does, whatever that one sends and on however many flows. So its turn always comes. Dropped packets don't count as sent.
 - **Room.** No flow ever has more than half of the slots, rounded up, and nor has any device when there are several. A packet within the settings gets in if any slot is free and the device that it counts for has nothing queued. With one device, it's enough that its flow has nothing queued.
 - **Whose packet it is.** A packet counts for the device that it names, unless its flow has packets waiting that count for another. It's refused as `unknown_device` exactly when the one that it names is out of range.
 - **Headers.** An acknowledgment reads back as it was written. One with flags or extra bytes is never read as the kind that can be thinned.
-- **No panics,** apart from the caller's mistakes that are listed below. `Uplink.new` can still run out of memory. `enqueue` and `dequeue` always end, and the compiler checks that they never allocate.
+- **No panics,** apart from the caller's mistakes that are listed below. `Uplink.new` can still run out of memory. `enqueue`, `dequeue` and `set_rate` always end, and the compiler checks that they never allocate.
 
-The claims are on `enqueue` and `dequeue`, and proved.stet has those about whole runs. They start from the `Header`, the device and the time that you pass, and are proved for the item types that this project uses: Int, u32 and `List<u8>`. To have panics ruled out for your own type, write `must not panic` in the code that calls the queue. slow/import.sh checks that this and `stet add` work, so run it after changing a claim.
+The claims are on `enqueue`, `dequeue` and `set_rate`, and proved.stet has those about whole runs. They start from the `Header`, the device and the time that you pass, and are proved for the item types that this project uses: Int, u32 and `List<u8>`. To have panics ruled out for your own type, write `must not panic` in the code that calls the queue. slow/import.sh checks that this and `stet add` work, so run it after changing a claim.
 
 ## What's only tested
 - A queue that stays slow does get drops or marks, at the rising pace of RFC 8289, and a flow's pace is remembered for 16 intervals.
 - A device that uses well under its share goes first, and a flow that moves starts with a new share. tests/devices.tests has a game's waits beside other devices' floods and uploads.
+- A queue that's asked early gives the same later answers as one that isn't.
+- With the settings for pacing and cost left alone, every answer is what it would be without them.
+- A paced line is kept full, and a game's waits on it are short. tests/pacing.tests has those, with an exact timer and a coarse one.
 - With one device, every answer is what it would be if there were no devices.
 - Within a device, sparse flows go first, and busy flows get equal shares, so that no packet waits for ever. Nothing is proved about which of a device's flows sends next. Where other senders keep changing flows, shares are only roughly equal, and tests/shares.tests checks that they stay within a fixed factor.
 - Just how much room a flow gets once it or its device has packets queued.
-- A call's work is small and fixed. test/work.py counts the instructions of each of 42,000 calls on a large queue, with 1, 4 and 256 devices, and allows none more than 500. It needs valgrind.
+- A call's work is small and fixed. test/work.py counts the instructions of each of 42,000 calls on a large queue, with 1, 4 and 256 devices, with a rate and without, and allows none more than 500. It needs valgrind.
 - The figures for memory. test/memory.py measures them on Linux, with huge pages turned off.
 
 Random traffic is checked against the rules, and against a plain version made of lists (tests/). test/household.sh checks a digest of every answer in the household's two hours.
@@ -120,5 +178,5 @@ Random traffic is checked against the rules, and against a plain version made of
 ## What's checked at run time
 These are a caller's mistakes, and panic unless the compiler rules them out in your program:
 - A time that's negative, or earlier than the last call's.
-- A setting, or the size in a `Header` that you make yourself, that's outside its type's range.
+- A setting, a rate for `set_rate`, a size for `cost`, or the size in a `Header` that you make yourself, that's outside its type's range.
 - Giving less than a header to `wire.mark`, `wire.is_marked` or `wire.data_number`. Any packet that `wire.read_header` accepts is long enough.
