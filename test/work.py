@@ -1,12 +1,12 @@
 #!/usr/bin/env python3
 # Counts the instructions of every single call in bench/work, which has thousands of packets and
 # flows. A loop over those or the devices would go far over the limit, even if only one call ran it.
-import itertools
 import os
 import shutil
 import subprocess
 import sys
 import tempfile
+from concurrent.futures import ThreadPoolExecutor
 
 MOST_INSTRUCTIONS = 500
 CLOCK = "stet_v_Clock_micros"  # The symbol of Clock.monotonic, as nm lists it
@@ -36,9 +36,12 @@ def count_calls(program, arguments):
 with tempfile.TemporaryDirectory() as folder:
     program = f"{folder}/work"
     subprocess.check_call(["stet", "build", "bench/work/main.stet", "-o", program])
-    for devices, rate in itertools.product(("1", "4", "256"), (None, "11000001")):
-        counts = count_calls(program, [devices, rate] if rate else [devices])
-        print(f"devices = {devices}, rate = {rate}: {len(counts)} calls took {sum(counts) // len(counts)}",
-              f"instructions on average, and at most {max(counts)}")
+    # Each run has a number of devices, and perhaps a rate.
+    runs = [[devices, *rate] for devices in ("1", "4", "256") for rate in ([], ["11000001"])]
+    with ThreadPoolExecutor() as pool:
+        results = list(pool.map(lambda run: count_calls(program, run), runs))
+    for run, counts in zip(runs, results):
+        print(f"devices = {', rate = '.join(run)}: {len(counts)} calls took",
+              f"{sum(counts) // len(counts)} instructions on average, and at most {max(counts)}")
         if max(counts) > MOST_INSTRUCTIONS:
             sys.exit(f"a packet should take a small, fixed amount of work: {MOST_INSTRUCTIONS} at most")
