@@ -1,17 +1,27 @@
 // Counts each device's packets, and chooses the device that sends next. Devices take turns just as
 // a Scheduler's flows do. Nothing here knows about flows, so a device gains nothing by having many.
+//
+// The favorite stands outside the line, but has the same quantum in each round. Any device's last
+// packet in a turn may overdraw that by almost another, so the favorite can go first with just
+// under two quanta and get no further ahead than the others can. If it wants more, it's busy, and
+// takes its turn at the end of each round.
 
 must not panic
 
 import ./scheduler { Quantum, Scheduler, Share }
 
 pub type DeviceCount = Size where 1 <= it <= 256
+pub type DeviceNumber = Size where it <= 255
 
 pub type Devices {
   // By device, how many packets it has waiting.
   pub readonly held: List<u32>,
   shares: List<Share>,
   scheduler: Scheduler,
+  pub readonly favorite: u8?,
+  // What the favorite has sent, less a quantum for each round that has ended.
+  favorite_used: Size = 0,
+  is_favorite_busy: Bool = false,
 }
   claim 1 <= @held.size <= 256 and @shares.size == @held.size
   claim @scheduler.room() >= @held.size and @scheduler.quantum > 0
@@ -26,7 +36,8 @@ pub type Devices {
 
 pub spec fn Devices.quantum(self) -> Int { @scheduler.quantum }
 
-pub fn Devices.new(count: DeviceCount, quantum: Quantum) -> Devices {
+// A number that isn't one of the devices favors nobody.
+pub fn Devices.new(count: DeviceCount, quantum: Quantum, favorite: DeviceNumber?) -> Devices {
   require quantum > 0
 
   claim result.quantum() == quantum and result.held.size == count
@@ -36,6 +47,7 @@ pub fn Devices.new(count: DeviceCount, quantum: Quantum) -> Devices {
     held: List.filled(count, u32(0)),
     shares: List.filled(count, Share()),
     scheduler: Scheduler(count, quantum),
+    favorite: if favorite is some(device) and device < count { u8(device) } else { none },
   }
 }
 
@@ -48,12 +60,19 @@ pub inline fn Devices.add_packet(edit self, device: u8, is_alone: Bool) {
   claim @quantum() == old @quantum()
   claim @is_fair_since(old self)
 
-  if @held[device] == 0 { @scheduler.wake(device, edit @shares[device], is_alone) }
+  if is_alone { (@favorite_used, @is_favorite_busy) = (0, false) }
+  if device == @favorite {
+    if is_alone { @scheduler.end_round() }  // `wake` does this for any other device.
+  } else if @held[device] == 0 {
+    @scheduler.wake(device, edit @shares[device], is_alone)
+  }
+
   @held[device] += 1
 }
 
-// Returns the device whose turn it is, or none if no device has a packet.
-pub inline fn Devices.choose(edit self) -> u8? {
+// Returns the device whose turn it is, or none if no device has a packet. `favored` is the cost of
+// the favorite's next packet, if it has one.
+pub inline fn Devices.choose(edit self, favored: Quantum?) -> u8? {
   claim @held == old @held and @quantum() == old @quantum()
   claim @is_fair_since(old self)
   claim if result is some(device) {
@@ -62,7 +81,32 @@ pub inline fn Devices.choose(edit self) -> u8? {
     every packets in @held { packets == 0 }
   }
 
+  if favored is some(cost) {
+    if @favorite_used + cost >= 2 * @scheduler.quantum { @is_favorite_busy = true }
+    if @has_favorite_ended_round() { @end_round() }
+    if not @is_favorite_busy or @scheduler.is_round_over() { return @favorite }
+  } else if @scheduler.is_round_over() {
+    if @scheduler.peek() is none { return none }
+    @end_round()
+  }
+
   u8(try @scheduler.choose())
+}
+
+// Whether the others have had their turns, and so has a busy favorite.
+inline fn Devices.has_favorite_ended_round(self) -> Bool {
+  @is_favorite_busy and @favorite_used >= @scheduler.quantum and @scheduler.is_round_over()
+}
+
+inline fn Devices.end_round(edit self) {
+  proved require @scheduler.is_round_over()
+
+  @scheduler.end_round()
+  if @favorite_used >= @scheduler.quantum {
+    @favorite_used -= @scheduler.quantum
+  } else {
+    (@favorite_used, @is_favorite_busy) = (0, false)
+  }
 }
 
 // Records that the device which was just chosen has sent a packet.
@@ -76,7 +120,11 @@ pub inline fn Devices.charge(edit self, device: u8, size: Size) {
   }
 
   @held[device] -= 1
-  @scheduler.charge(device, edit @shares[device], size, has_more: @held[device] > 0)
+  if device == @favorite {
+    @favorite_used += size
+  } else {
+    @scheduler.charge(device, edit @shares[device], size, has_more: @held[device] > 0)
+  }
 }
 
 // Records that a packet was dropped, which doesn't use its device's turn.

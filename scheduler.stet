@@ -241,6 +241,28 @@ inline fn Scheduler.is_round_full(self) -> Bool { @sparse_bytes >= @allowance() 
 // Whether a flow that isn't in line would be treated as one that has never sent anything.
 pub fn Scheduler.has_lapsed(self, share: Share) -> Bool { share.until < @round }
 
+// Whether every flow in line is waiting for the next round.
+pub inline fn Scheduler.is_round_over(self) -> Bool {
+  @sparse.is_empty() and @this_round.is_empty()
+}
+
+// `choose` does this by itself, if any flow is in line.
+pub inline fn Scheduler.end_round(edit self) {
+  proved require @is_round_over()
+
+  swap(edit @this_round, edit @next_round)
+  @start_round()
+}
+
+// The flow that `choose` would return. Unlike that, this never starts a round.
+pub inline fn Scheduler.peek(self) -> u16? {
+  claim result == @order().first()
+
+  if not @sparse.is_empty() { return @sparse.first() }
+  if not @this_round.is_empty() { return @this_round.first() }
+  if @next_round.is_empty() { none } else { @next_round.first() }
+}
+
 // Returns the flow whose turn it is, or none if no flow has a packet.
 pub inline fn Scheduler.choose(edit self) -> u16? {
   spec granted = if old (@sparse.order.size + @this_round.order.size) == 0
@@ -268,8 +290,7 @@ pub inline fn Scheduler.choose(edit self) -> u16? {
   if not @sparse.is_empty() { return @sparse.first() }
   if @this_round.is_empty() {
     if @next_round.is_empty() { return none }
-    swap(edit @this_round, edit @next_round)
-    @start_round()
+    @end_round()
   }
 
   @this_round.first()

@@ -24,6 +24,7 @@ pub type Period = codel.Period
 pub type Capacity = u32 where it >= 1
 pub type FlowCount = scheduler.FlowCount
 pub type DeviceCount = devices.DeviceCount
+pub type DeviceNumber = devices.DeviceNumber
 pub type Rate = pacer.Rate
 
 // With this limit, the bytes of the longest possible queue fit in an Int.
@@ -59,6 +60,8 @@ pub data Settings {
   rate: Rate? = none,
   // How much of the line's time a caller that asks late may make up.
   catch_up: Period = 1ms,
+  // The device whose light traffic goes ahead of all the others', such as a console.
+  favorite: DeviceNumber? = none,
 }
 
 const cell_payload = 48
@@ -217,7 +220,7 @@ pub fn Uplink.new(settings: Settings = Settings {}) -> Uplink<T> {
     slots: Slots<T>.new(settings.capacity, settings.flows),
     directory: Directory(settings.flows),
     flows: List.filled(settings.flows, Flow {}),
-    devices: Devices(settings.devices, settings.quantum()),
+    devices: Devices(settings.devices, settings.quantum(), settings.favorite),
     schedulers: List.filled_by(
       settings.devices,
       _ => Scheduler(min(settings.flows, settings.capacity), settings.quantum()),
@@ -588,7 +591,7 @@ pub inline fn Uplink.dequeue(edit self, now: Duration) -> Departure<T> {
   // This comes before any choice, since choosing can start a round.
   if now < @pacer.free_at and @size > 0 { return :not_until(@pacer.free_at) }
 
-  device = if @settings.is_shared() { @devices.choose() else return :empty } else { 0 }
+  device = if @settings.is_shared() { @devices.choose(@favored()) else return :empty } else { 0 }
   edit scheduler = @schedulers[device]
   id = scheduler.choose() else return :empty
 
@@ -644,6 +647,12 @@ pub inline fn Uplink.dequeue(edit self, now: Duration) -> Departure<T> {
   if @settings.is_shared() { @devices.charge(device, cost) }
   @pacer.charge(now, @settings.catch_up, cost)
   if is_signaled { :mark(left.item, waited) } else { :send(left.item, waited) }
+}
+
+// The cost of the packet that the favorite would send next, if it has one.
+inline fn Uplink.favored(self) -> Cost? {
+  id = try @schedulers[try @devices.favorite].peek()
+  @settings.cost(@slots.packet_size(@flows[id].first))
 }
 
 // A flow's packets that are waiting, oldest first.

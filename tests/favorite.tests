@@ -1,0 +1,246 @@
+// When the favorite goes first, and what the other devices still get.
+import uplink { DeviceNumber, Settings, Uplink }
+import uplink/wire { Ack, Header }
+
+const home = Settings { devices: 4, favorite: 0 }
+
+fn data_of(flow: Int, size: Size) -> Header {
+  Header { flow: u16(flow), size, kind: :droppable_data }
+}
+
+// Each packet's flow and item are its device's number.
+fn offer(edit queue: Uplink<Int>, device: Int, sizes: [Size]) {
+  for size in sizes {
+    expect queue.enqueue(queue.time, data_of(device, size), device, device) == :queued
+  }
+}
+
+// Empties the queue without letting any time pass.
+fn drain(edit queue: Uplink<Int>) -> List<Int> {
+  var items = List<Int>()
+  while queue.dequeue(queue.time) is :send(item, _) { items.push(item) }
+  expect queue.size == 0
+  items
+}
+
+test "the favorite passes light devices that came before it, if it's one of the devices" {
+  (favorite, expected) = each<(DeviceNumber?, [Int; 4])>(
+    (0, [0, 1, 2, 3]),
+    (none, [1, 2, 3, 0]),
+    (4, [1, 2, 3, 0]),
+    (7, [1, 2, 3, 0]),
+  )
+
+  var queue = Uplink<Int>.new(Settings { ..home, favorite })
+  for device in 1..=3 { offer(edit queue, device, [1500]) }
+  offer(edit queue, 0, [100])
+  expect drain(edit queue) == expected[..] and queue.settings.favorite == favorite
+}
+
+test "there's no favorite by default, and it may be any of 256 devices" {
+  expect Settings {}.favorite is none
+  expect DeviceNumber.of(-1) is none and DeviceNumber.of(256) is none
+  var queue = Uplink<Int>.new(Settings { devices: 256, favorite: 255 })
+  for device in [0, 254, 255] { offer(edit queue, device, [100]) }
+  expect drain(edit queue) == [255, 0, 254]
+}
+
+test "the favorite waits until the line is free" {
+  (favorite, expected) = each<(DeviceNumber?, [(Int, Duration); 3])>(
+    (0, [(0, 12_000us), (2, 12_800us), (3, 24_800us)]),
+    (none, [(2, 12_000us), (3, 24_000us), (0, 36_000us)]),
+  )
+
+  var queue = Uplink<Int>.new(Settings { ..home, favorite, rate: 1_000_000 })
+  for device in 1..=3 { offer(edit queue, device, [1500]) }
+  expect queue.dequeue(0s) == :send(1, 0s) and queue.dequeue(0s) == :not_until(12ms)
+  expect queue.enqueue(1ms, data_of(0, 100), 0) == :queued
+  for (device, time) in expected {
+    expect queue.dequeue(queue.time) == :not_until(time)
+    expect queue.dequeue(time) == :send(device, if device == 0 { time - 1ms } else { time })
+  }
+}
+
+test "the favorite interrupts another device's turn" {
+  var queue = Uplink<Int>.new(home)
+  offer(edit queue, 1, [100; 5])
+  expect queue.dequeue(0s) == :send(1, 0s)
+  offer(edit queue, 0, [100])
+  expect drain(edit queue) == [0, 1, 1, 1, 1]
+}
+
+fn ack(first_missing: u32) -> Header {
+  Header { flow: 12, size: 28, kind: :ack(Ack { connection: 1, first_missing, send_limit: 100 }) }
+}
+
+test "the favorite's flows take turns, and its acknowledgments are thinned" {
+  var queue = Uplink<Int>.new(home)
+  offer(edit queue, 1, [1500])
+  expect queue.enqueue(0s, data_of(10, 100), 10) == :queued
+  expect queue.enqueue(0s, data_of(11, 200), 11) == :queued
+  expect queue.enqueue(0s, ack(1), 12) == :queued and queue.enqueue(0s, ack(2), 13) == :replaced(12)
+  expect drain(edit queue) == [10, 11, 13, 1]
+}
+
+test "with one device, the setting changes nothing" {
+  var queue = Uplink<Int>.new(Settings { favorite: 0 })
+  expect queue.enqueue(0s, data_of(1, 1500), 1) == :queued
+  expect queue.enqueue(0s, data_of(2, 100), 2) == :queued
+  expect drain(edit queue) == [1, 2] and queue.settings.favorite == 0
+}
+
+test "a packet is favored by the device that it counts for, and not the one that it names" {
+  var queue = Uplink<Int>.new(home)
+  offer(edit queue, 1, [100])
+  offer(edit queue, 0, [100])
+  expect queue.enqueue(0s, data_of(1, 100), 11, device: 0) == :queued
+  expect queue.enqueue(0s, data_of(0, 100), 10, device: 1) == :queued
+  expect drain(edit queue) == [0, 10, 1, 11]
+}
+
+test "the favorite goes first in a round that's too full for any other device" {
+  var queue = Uplink<Int>.new(Settings { ..home, devices: 16 })
+  offer(edit queue, 1, [1500; 3])
+  expect queue.dequeue(0s) == :send(1, 0s)
+  for device in 2..6 {
+    offer(edit queue, device, [1500])
+    expect queue.dequeue(0s) == :send(device, 0s)
+  }
+
+  offer(edit queue, 6, [100])
+  offer(edit queue, 0, [100])
+  expect drain(edit queue) == [0, 1, 6, 1]
+}
+
+test "a game still goes first after a packet of its own that's a whole share" {
+  var queue = Uplink<Int>.new(home)
+  for device in 1..=3 { offer(edit queue, device, [1500]) }
+  for size in [1500, 100, 100] {
+    offer(edit queue, 0, [size])
+    expect queue.dequeue(0s) == :send(0, 0s)
+  }
+}
+
+test "the favorite goes first with less than two mtus, and then takes turns" {
+  var queue = Uplink<Int>.new(home)
+  offer(edit queue, 1, [1500; 3])
+  offer(edit queue, 0, [500; 10])
+  expect drain(edit queue) == [0, 0, 0, 0, 0, 1, 1, 0, 1, 0, 0, 0, 0]
+}
+
+test "a favorite that was busy goes first again after a quiet round, or once the queue is empty" {
+  var queue = Uplink<Int>.new(home)
+  offer(edit queue, 1, [1500; 9])
+  offer(edit queue, 0, [1500; 2])
+  for device in [0, 1, 1, 0] { expect queue.dequeue(0s) == :send(device, 0s) }
+  match each("rest", "empty") {
+    "rest" => for _ in 0..2 { expect queue.dequeue(0s) == :send(1, 0s) }
+    else => _ = drain(edit queue)
+  }
+
+  offer(edit queue, 2, [100])
+  offer(edit queue, 0, [1500])
+  expect queue.dequeue(0s) == :send(0, 0s)
+}
+
+// It sends at a steady pace, and goes round its own flows.
+data Sender { device: Int, size: Size, period: Duration, flows: Size = 1 }
+
+data Report { offered: Int = 0, lost: Int = 0, bytes: Int = 0, longest_wait: Duration = 0s }
+
+// Plays 20 s, asking on time, and reports on each sender. In a tie the first sender goes last.
+fn play(settings: Settings, senders: [Sender]) -> List<Report> {
+  var queue = Uplink<Int>.new(settings)
+  var reports = List.filled(senders.size, Report {}), now = 0s
+  while now < 20s {
+    var first_flow = 0, next = 20s
+    for n, sender in reverse senders {
+      edit report = reports[n]
+      if sender.period * report.offered == now {
+        header = data_of(first_flow + report.offered % sender.flows, sender.size)
+        if queue.enqueue(now, header, n, sender.device) != :queued { report.lost += 1 }
+        report.offered += 1
+      }
+
+      first_flow += sender.flows
+      next = min(next, sender.period * report.offered)
+    }
+
+    loop {
+      match queue.dequeue(now) {
+        :empty => break
+        :not_until(time) => {
+          next = min(next, time)
+          break
+        }
+        :drop(n, _) => reports[n].lost += 1
+        :send(n, waited) | :mark(n, waited) => {
+          reports[n].bytes += senders[n].size
+          reports[n].longest_wait = max(reports[n].longest_wait, waited)
+        }
+      }
+    }
+
+    now = next
+  }
+
+  reports
+}
+
+const paced = Settings { devices: 8, favorite: 0, rate: 5_000_000 }
+
+fn game(device: Int) -> Sender { Sender { device, size: 100, period: 16_667us } }
+fn upload(device: Int) -> Sender { Sender { device, size: 1500, period: 2ms } }
+fn camera(device: Int) -> Sender { Sender { device, size: 1200, period: 20ms } }
+
+fn is_within_a_percent(bytes: Int, share: Int) -> Bool { (bytes - share).abs() * 100 <= share }
+
+// At most its last packet is still waiting.
+fn Report.expect_prompt_game(self, longest_wait: Duration) {
+  expect @lost == 0 and @bytes >= 119_900 and @longest_wait <= longest_wait
+}
+
+test "beside six cameras and an upload, a game waits only for the packet on the line" {
+  senders = [game(0)] + List.filled_by(6, n => camera(n + 1)) + [upload(7)]
+  reports = play(paced, senders)
+  reports[0].expect_prompt_game(longest_wait: 2400us)
+  expect reports[..7].all(report => report.lost == 0)
+  expect is_within_a_percent(reports.sum(report => report.bytes), 12_500_000)
+  expect play(Settings { ..paced, favorite: none }, senders)[0].longest_wait > 10ms
+}
+
+test "at 1 Mbit/s, a game goes first until an equal share is less than it sends" {
+  slow = Settings { ..paced, devices: 32, rate: 1_000_000 }
+  others = List.filled_by(30, n => Sender { ..upload(n + 1), period: 100ms })
+  play(slow, [game(0)] + others[..19])[0].expect_prompt_game(longest_wait: 12ms)
+
+  // Now it gets a share like the rest, to within four packets.
+  for report in play(slow, [game(0)] + others) {
+    expect (report.bytes - 2_500_000 / 31).abs() < 4 * 1500
+  }
+}
+
+// One upload, 30 of them, and floods of large and small packets that are each on a new flow.
+const heavy_favorites: List<Sender> = [
+  upload(0),
+  Sender { ..upload(0), flows: 30 },
+  Sender { device: 0, size: 1500, period: 1200us, flows: 65_000 },
+  Sender { device: 0, size: 200, period: 160us, flows: 65_000 },
+]
+
+test "whatever the favorite sends, it gets an equal share" {
+  for report in play(paced, [heavy_favorites[each(0..4)], upload(1), upload(2)]) {
+    expect is_within_a_percent(report.bytes, 4_167_000)
+  }
+}
+
+test "another device's game goes ahead of the favorite's uploads" {
+  heavy = heavy_favorites[each(0..4)]
+
+  // The game starts first, since it never passes uploads that have only just started.
+  senders = [heavy] + List.filled_by(each(0, 2), n => upload(n + 2)) + [game(1)]
+
+  // Until the favorite is busy, it goes first with up to 14 small packets.
+  longest_wait = if heavy.size == 200 { 14 * 320us } else { 2400us }
+  play(paced, senders)[senders.size - 1].expect_prompt_game(longest_wait)
+}
