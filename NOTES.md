@@ -2,7 +2,7 @@
 
 ## Open questions
 - **May the favorite take more than an equal share?** It may not, since rule 7 outranks the ticket. So a game on it does wait for other devices where an equal share is less than the game sends. For 100 bytes 60 times a second, that takes about 20 busy devices at 1 Mbit/s, or 100 at 5 Mbit/s.
-- **Should the favorite's uploads go ahead of another device's game?** They don't, by rule 5, once it has gone over its share. Then only its light packets go first, and a game that's behind one of its own new uploads waits for the favorite's turn.
+- **Should the favorite's uploads go ahead of another device's game?** They don't, by rule 5, once it has gone over its share. Then only its light packets go first, so a game may wait for the favorite's turn if it's behind an upload that has just started there, or beside so many of them that they could be a flood.
 
 ## Rules that must always hold
 1. An acknowledgment is removed only if a later queued one carries all its information.
@@ -52,4 +52,4 @@ And the rest:
 - Each device has its own rounds for its flows. Devices other than the favorite take turns by the same rules as flows do, including the two above, and a drop uses neither's share.
 - The favorite has the same share of each round as any device, and may draw on the next round's. Its packets go first while it has used less than the cost of two `mtu`s, counting the packet. Each round takes one off, and an empty queue clears it all.
 - Once a packet doesn't fit in that, the favorite is busy, until a round ends with some of its share unused or the queue empties. A busy favorite's turn comes last in each round, and only its light packets go first.
-- A packet of the favorite's is light if its flow is sparse, and one like it from each of the favorite's sparse flows that are waiting would cost less than an `mtu` does.
+- A packet of the favorite's is light if its flow is sparse, and one like it from each of the favorite's flows that are waiting would cost less than an `mtu` does.

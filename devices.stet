@@ -4,7 +4,8 @@
 // The favorite stands outside the line, but has the same quantum in each round. Any device's last
 // packet in a turn may overdraw that by almost another, so the favorite can go first with just
 // under two quanta and get no further ahead than the others can. If it wants more, it's busy, and
-// takes its turn at the end of each round.
+// takes its turn at the end of each round. That way its overdraft is paid off at once, and there's
+// always a quantum left for its light packets, which still go first.
 
 must not panic
 
@@ -12,6 +13,9 @@ import ./scheduler { Quantum, Scheduler, Share }
 
 pub type DeviceCount = Size where 1 <= it <= 256
 pub type DeviceNumber = Size where it <= 255
+
+// The packet that the favorite would send next.
+pub data Favored { cost: Quantum, is_light: Bool }
 
 pub type Devices {
   // By device, how many packets it has waiting.
@@ -70,9 +74,9 @@ pub inline fn Devices.add_packet(edit self, device: u8, is_alone: Bool) {
   @held[device] += 1
 }
 
-// Returns the device whose turn it is, or none if no device has a packet. `favored` is the cost of
-// the favorite's next packet, if it has one.
-pub inline fn Devices.choose(edit self, favored: Quantum?) -> u8? {
+// Returns the device whose turn it is, or none if no device has a packet. `favored` is none
+// unless the favorite has one.
+pub inline fn Devices.choose(edit self, favored: Favored?) -> u8? {
   claim @held == old @held and @quantum() == old @quantum()
   claim @is_fair_since(old self)
   claim if result is some(device) {
@@ -81,21 +85,28 @@ pub inline fn Devices.choose(edit self, favored: Quantum?) -> u8? {
     every packets in @held { packets == 0 }
   }
 
-  if favored is some(cost) {
-    if @favorite_used + cost >= 2 * @scheduler.quantum { @is_favorite_busy = true }
-    if @has_favorite_ended_round() { @end_round() }
+  if favored is some(packet) {
+    if not @can_afford(packet) { @is_favorite_busy = true }
+    @end_busy_round()
     if not @is_favorite_busy or @scheduler.is_round_over() { return @favorite }
+    if packet.is_light and @can_afford(packet) { return @favorite }
   } else if @scheduler.is_round_over() {
-    if @scheduler.peek() is none { return none }
+    if @scheduler.size() == 0 { return none }
     @end_round()
   }
 
   u8(try @scheduler.choose())
 }
 
-// Whether the others have had their turns, and so has a busy favorite.
-inline fn Devices.has_favorite_ended_round(self) -> Bool {
-  @is_favorite_busy and @favorite_used >= @scheduler.quantum and @scheduler.is_round_over()
+inline fn Devices.can_afford(self, packet: Favored) -> Bool {
+  @favorite_used + packet.cost < 2 * @scheduler.quantum
+}
+
+// Ends the round if the others have had their turns, and so has a busy favorite.
+inline fn Devices.end_busy_round(edit self) {
+  if @is_favorite_busy and @favorite_used >= @scheduler.quantum and @scheduler.is_round_over() {
+    @end_round()
+  }
 }
 
 inline fn Devices.end_round(edit self) {
@@ -122,6 +133,7 @@ pub inline fn Devices.charge(edit self, device: u8, size: Size) {
   @held[device] -= 1
   if device == @favorite {
     @favorite_used += size
+    @end_busy_round()  // If this waited for `choose`, arrivals could prolong the overdraft.
   } else {
     @scheduler.charge(device, edit @shares[device], size, has_more: @held[device] > 0)
   }

@@ -205,8 +205,7 @@ pub inline fn Scheduler.wake(edit self, flow: u16, edit share: Share, is_alone: 
   // Otherwise a game on a quiet line would wear down one quantum, and be caught without credit.
   if is_alone { @start_round() }
 
-  in_line = @sparse.size() + @this_round.size() + @next_round.size() + 1
-  @most_in_line = max(@most_in_line, in_line)
+  @most_in_line = max(@most_in_line, @size() + 1)
 
   if @has_lapsed(share) {
     share.credit = @quantum
@@ -240,6 +239,14 @@ inline fn Scheduler.is_round_full(self) -> Bool { @sparse_bytes >= @allowance() 
 
 // Whether a flow that isn't in line would be treated as one that has never sent anything.
 pub fn Scheduler.has_lapsed(self, share: Share) -> Bool { share.until < @round }
+
+// How many flows are in line.
+pub inline fn Scheduler.size(self) -> u32 {
+  @sparse.size() + @this_round.size() + @next_round.size()
+}
+
+// Whether the flow that's first in line is sparse.
+pub inline fn Scheduler.has_sparse(self) -> Bool { not @sparse.is_empty() }
 
 // Whether every flow in line is waiting for the next round.
 pub inline fn Scheduler.is_round_over(self) -> Bool {

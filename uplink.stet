@@ -10,7 +10,7 @@ must not panic
 
 import ./acks
 import ./codel { Codel, Limits, Sample }
-import ./devices { Devices }
+import ./devices { Devices, Favored }
 import ./directory { Directory }
 import ./pacer { Pacer }
 import ./scheduler { Scheduler, Share }
@@ -649,10 +649,14 @@ pub inline fn Uplink.dequeue(edit self, now: Duration) -> Departure<T> {
   if is_signaled { :mark(left.item, waited) } else { :send(left.item, waited) }
 }
 
-// The cost of the packet that the favorite would send next, if it has one.
-inline fn Uplink.favored(self) -> Cost? {
-  id = try @schedulers[try @devices.favorite].peek()
-  @settings.cost(@slots.packet_size(@flows[id].first))
+// The packet that the favorite would send next, if it has one.
+inline fn Uplink.favored(self) -> Favored? {
+  scheduler = @schedulers[try @devices.favorite]
+  cost = @settings.cost(@slots.packet_size(@flows[try scheduler.peek()].first))
+
+  // A flood's flows are sparse too, but it has many of them waiting.
+  is_light = scheduler.has_sparse() and Int(scheduler.size()) * cost < scheduler.quantum
+  Favored { cost, is_light }
 }
 
 // A flow's packets that are waiting, oldest first.

@@ -146,7 +146,14 @@ test "a favorite that was busy goes first again after a quiet round, or once the
 // It sends at a steady pace, and goes round its own flows.
 data Sender { device: Int, size: Size, period: Duration, flows: Size = 1 }
 
-data Report { offered: Int = 0, lost: Int = 0, bytes: Int = 0, longest_wait: Duration = 0s }
+data Report {
+  offered: Int = 0,
+  lost: Int = 0,
+  bytes: Int = 0,
+  longest_wait: Duration = 0s,
+  // This leaves out the first 100 ms, when every flow is new.
+  longest_later_wait: Duration = 0s,
+}
 
 // Plays 20 s, asking on time, and reports on each sender. In a tie the first sender goes last.
 fn play(settings: Settings, senders: [Sender]) -> List<Report> {
@@ -177,6 +184,9 @@ fn play(settings: Settings, senders: [Sender]) -> List<Report> {
         :send(n, waited) | :mark(n, waited) => {
           reports[n].bytes += senders[n].size
           reports[n].longest_wait = max(reports[n].longest_wait, waited)
+          if now >= 100ms {
+            reports[n].longest_later_wait = max(reports[n].longest_later_wait, waited)
+          }
         }
       }
     }
@@ -242,5 +252,45 @@ test "another device's game goes ahead of the favorite's uploads" {
 
   // Until the favorite is busy, it goes first with up to 14 small packets.
   longest_wait = if heavy.size == 200 { 14 * 320us } else { 2400us }
-  play(paced, senders)[senders.size - 1].expect_prompt_game(longest_wait)
+  report = play(paced, senders)[senders.size - 1]
+  report.expect_prompt_game(longest_wait)
+  expect report.longest_later_wait <= 2400us
+}
+
+test "a game goes first while its own device uploads, and the shares stay equal" {
+  uploads = Sender { ..upload(0), size: each(1500, 1400, 500), period: 1ms, flows: each(1, 3) }
+  senders = [uploads, upload(1), upload(2), camera(3), camera(4), game(0)]
+  reports = play(paced, senders)
+
+  // While its own uploads are new, it's behind them, as it would be with no favorite.
+  reports[5].expect_prompt_game(play(Settings { ..paced, favorite: none }, senders)[5].longest_wait)
+  expect reports[5].longest_later_wait <= 2400us
+  for bytes in [reports[0].bytes + reports[5].bytes, reports[1].bytes, reports[2].bytes] {
+    expect is_within_a_percent(bytes, (12_500_000 - 2 * 1_200_000) / 3)
+  }
+}
+
+test "a busy favorite's game goes first, unless it's behind an upload that has just started" {
+  var queue = Uplink<Int>.new(home)
+  offer(edit queue, 1, [1500; 5])
+  offer(edit queue, 0, [1500; 5])
+  for device in [0, 1, 1, 0] { expect queue.dequeue(0s) == :send(device, 0s) }
+  offer(edit queue, 2, [1200])
+  (flows, expected) =
+    each<(List<Int>, List<Int>)>(([10], [10, 2, 1, 0]), ([11, 10], [2, 1, 11, 10]))
+  for flow in flows {
+    expect queue.enqueue(0s, data_of(flow, if flow == 10 { 100 } else { 1500 }), flow) == :queued
+  }
+
+  expect drain(edit queue)[..4] == expected[..]
+}
+
+test "a busy favorite's packet is only light if one from each of its flows is less than an mtu" {
+  (size, first) = each((749, 10), (750, 1))
+  var queue = Uplink<Int>.new(home)
+  offer(edit queue, 1, [1500; 5])
+  offer(edit queue, 0, [1500; 5])
+  for device in [0, 1, 1, 0] { expect queue.dequeue(0s) == :send(device, 0s) }
+  expect queue.enqueue(0s, data_of(10, size), 10) == :queued
+  expect queue.dequeue(0s) == :send(first, 0s)
 }
