@@ -123,7 +123,8 @@ test "while my device has packets, no other gets four mtus more, whatever it sen
   seed: Int,
   devices: DeviceCount,
 ) {
-  settings = Settings { interval: 20ms, flows: devices * flows_each, mtu, devices }
+  favorite = each<uplink.DeviceNumber?>(none, 0)
+  settings = Settings { interval: 20ms, flows: devices * flows_each, mtu, devices, favorite }
   var queue = Uplink<(Size, Size)>.new(settings), rng = random.new(seed)
   var habits = draw_habits(edit rng, devices), held = List.filled(devices, 0)
 
@@ -177,6 +178,38 @@ test "a quiet device goes ahead of busy ones, whatever they send" (
     :send(device, _) = queue.dequeue(0s) else panic("the busy devices always have packets")
     expect queue.enqueue(0s, habits[device].draw_header(edit rng, device), device, device)
       == :queued
+  }
+}
+
+test "a favorite that keeps to half of an equal share is always next, whatever the others send" (
+  seed: Int,
+  others: DeviceCount,
+) {
+  devices = others * each(1, 8) + 1
+  var queue = Uplink<(Size, Size)>.new(Settings { mtu, devices, favorite: 0 })
+  var rng = random.new(seed), habits = draw_habits(edit rng, devices)
+
+  // The favorite earns a byte for every two that the others average, and may save up an mtu.
+  scale = 2 * (devices - 1)
+  var saved = 0, held = 0, size = 12
+  for _ in 0..600 {
+    if rng.chance(0.01) { habits = draw_habits(edit rng, devices) }
+    for device in 1..devices {
+      if not rng.chance(habits[device].load) { continue }
+      header = habits[device].draw_header(edit rng, device)
+      _ = queue.enqueue(0s, header, (device, header.size), device)
+    }
+
+    while saved >= size * scale and rng.chance(0.5) {
+      header = Header { flow: u16(rng.below(3)), size, kind: :droppable_data }
+      if queue.enqueue(0s, header, (0, size)) is :queued { held += 1 }
+      saved -= size * scale
+      size = [12, 12, 30, mtu][rng.below(4)]
+    }
+
+    :send((sender, sent), _) = queue.dequeue(0s) else continue
+    expect (sender == 0) == (held > 0)
+    if sender == 0 { held -= 1 } else { saved = min(saved + sent, mtu * scale) }
   }
 }
 

@@ -37,6 +37,9 @@ pub type Plain {
   flows: List<Flow>,
   device_turns: Turns,
   flow_turns: List<Turns>,
+  // The favorite is never among the devices' turns. This is what it has used of its share.
+  used: Int = 0,
+  is_busy: Bool = false,
   // When the last packet's time on the line ends, in microseconds times `scale`.
   line_end: i128 = 0,
   // When a packet was last queued while none was waiting.
@@ -106,15 +109,25 @@ pub fn Plain.enqueue(
 
   if @flows[header.flow].device != device { @flow_turns[device].shares[header.flow] = Share {} }
   @flows[header.flow].device = device
-  @device_turns.arrive(device)
+  if @waiting.is_empty() {
+    (@woken_at, @used, @is_busy) = (now, 0, false)
+    @device_turns.round += 1
+  }
+
+  if not @has_packets(device) { @flow_turns[device].round += 1 }
+  if device != @favorite() { @device_turns.arrive(device) }
   @flow_turns[device].arrive(header.flow)
-  if @waiting.is_empty() { @woken_at = now }
   @waiting.push(packet)
   :queued
 }
 
+fn Plain.has_packets(self, device: u16) -> Bool { @waiting.any(other => other.device == device) }
+
+fn Plain.favorite(self) -> u16? {
+  if @settings.devices == 1 { none } else { u16(try @settings.favorite) }
+}
+
 fn Turns.arrive(edit self, number: u16) {
-  if @sparse.is_empty() and @others.is_empty() { @round += 1 }
   if not @sparse.has(number) and not @others.has(number) { @line_up(number) }
 }
 
@@ -139,9 +152,16 @@ fn Turns.line_up(edit self, number: u16) {
   }
 }
 
+fn Turns.next(self) -> u16 {
+  @sparse.first() else @others.min_by(other => @shares[other].round) else panic("none is in line")
+}
+
+fn Turns.is_round_over(self) -> Bool {
+  @sparse.is_empty() and @others.all(other => @shares[other].round > @round)
+}
+
 fn Turns.choose(edit self) -> u16 {
-  number =
-    @sparse.first() else @others.min_by(other => @shares[other].round) else panic("none is in line")
+  number = @next()
   @round = @shares[number].round
   @crowds[@round] = max(@crowds.get(@round) else 0, @sparse.size + @others.size)
   number
@@ -155,6 +175,43 @@ fn Turns.charge(edit self, number: u16, cost: Int, has_more: Bool) {
     @others.retain(other => other != number)
     if has_more { @line_up(number) }
   }
+}
+
+fn Plain.end_round(edit self) {
+  @device_turns.round += 1
+  @is_busy = @is_busy and @used >= @device_turns.quantum
+  @used = max(@used - @device_turns.quantum, 0)
+}
+
+fn Plain.choose_device(edit self) -> u16 {
+  quantum = @device_turns.quantum
+  if @favorite() is some(favorite) and @has_packets(favorite) {
+    turns = @flow_turns[favorite]
+    packet =
+      @waiting.first_where(other => other.header.flow == turns.next()) else panic("it's in line")
+    cost = cost_of(@settings, packet.header.size)
+    flows = Set.of(@waiting.filter(other => other.device == favorite).map(its => its.header.flow))
+    is_light = turns.sparse.has(packet.header.flow) and flows.size * cost < quantum
+    if @used + cost < 2 * quantum and (is_light or not @is_busy) { return favorite }
+
+    @is_busy = true
+    if not @device_turns.is_round_over() { return @device_turns.choose() }
+    if @used < quantum { return favorite }
+    @end_round()
+    return @choose_device()
+  }
+
+  if @device_turns.is_round_over() { @end_round() }
+  @device_turns.choose()
+}
+
+fn Plain.charge_device(edit self, device: u16, cost: Int) {
+  if device != @favorite() {
+    return @device_turns.charge(device, cost, @has_packets(device))
+  }
+
+  @used += cost
+  if @is_busy and @used >= @device_turns.quantum and @device_turns.is_round_over() { @end_round() }
 }
 
 fn Plain.scale(self) -> i128 { i128(@settings.rate else 1) }
@@ -171,7 +228,7 @@ pub fn Plain.dequeue(edit self, now: Duration) -> Departure<Int> {
   if @waiting.is_empty() { return :empty }
   if @scaled(now) < @line_end { return :not_until(@free_at()) }
 
-  device = @device_turns.choose()
+  device = @choose_device()
   number = @flow_turns[device].choose()
   at = @waiting.find_where(other => other.header.flow == number) else panic("it has no packet")
   packet = @waiting.remove(at)
@@ -186,7 +243,7 @@ pub fn Plain.dequeue(edit self, now: Duration) -> Departure<Int> {
   start = max(@line_end, max(@scaled(@woken_at), @scaled(now - @settings.catch_up)))
   @line_end = start + if @settings.rate is none { 0 } else { cost * 8 * 1_000_000 }
   @flow_turns[device].charge(number, cost, has_more: backlog > 0)
-  @device_turns.charge(device, cost, @waiting.any(other => other.device == device))
+  @charge_device(device, cost)
   if is_signaled { :mark(packet.item, waited) } else { :send(packet.item, waited) }
 }
 

@@ -298,6 +298,29 @@ test "any traffic keeps the rules at any rates, whenever the caller asks" (
   }
 }
 
+type SmallCount = Size where 1 <= it <= 8
+
+test "any traffic keeps the rules, whichever device is the favorite" (
+  seed: Int,
+  frames: Frames,
+  devices: SmallCount,
+) {
+  // Devices 0 and 1 send the most, and the last number isn't a device.
+  for favorite in [0, 1, devices - 1, devices] {
+    settings = Settings { ..frames.settings(devices), favorite }
+    expect run(seed, settings, 300).queue.size == 0
+    expect run_paced(seed, settings, 300).queue.size == 0
+  }
+}
+
+test "a long run with a favorite keeps the rules, and has every outcome many times" {
+  settings = Settings { ..small_settings(64, devices: each(2, 5)), favorite: each(0, 1) }
+  outcomes = run_paced(1, settings, steps: 20_000).outcomes
+  for name in ["queued", "replaced", "refused", "empty", "send", "mark", "drop", "not_until"] {
+    expect (outcomes.get(name) else 0) >= 50
+  }
+}
+
 test "a long paced run keeps the rules, and has every outcome many times" {
   frames = Frames { overhead: 10, min_frame: 64, cells: each(false, true) }
   outcomes = run_paced(each(1, 2), frames.settings(devices: each(1, 2)), steps: 20_000).outcomes
@@ -308,8 +331,14 @@ test "a long paced run keeps the rules, and has every outcome many times" {
 
 // Three regular flows, whose numbers end in the same byte, fall silent now and then. Meanwhile a
 // crowd of others comes and goes, so a flow often returns to a share or a pace that it left behind.
-fn run_with_crowd(seed: Int, crowd: Size, devices: Size, steps: Int) -> Trial {
-  settings = Settings { target: 1ms, interval: 4ms, capacity: 500, mtu: 200, devices }
+fn run_with_crowd(
+  seed: Int,
+  crowd: Size,
+  devices: Size,
+  steps: Int,
+  favorite: uplink.DeviceNumber? = none,
+) -> Trial {
+  settings = Settings { target: 1ms, interval: 4ms, capacity: 500, mtu: 200, devices, favorite }
   var trial = Trial(settings), rng = random.new(seed), load = 0.6, crowd_share = 0.0
   numbers = List.filled_by(crowd, _ => u16(rng.below(1 << 16)))
   for step in 0..steps {
@@ -339,6 +368,8 @@ test "any traffic with a crowd of flows keeps the rules" (seed: Int, crowd: Crow
   for devices in [1, 3] {
     expect run_with_crowd(seed, crowd, devices, 800).queue.size == 0
   }
+
+  expect run_with_crowd(seed, crowd, devices: 20, steps: 800, favorite: 0).queue.size == 0
 }
 
 test "a long run with a crowd keeps the rules, and has every outcome many times" {
