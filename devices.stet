@@ -64,7 +64,7 @@ pub inline fn Devices.add_packet(edit self, device: u8, is_alone: Bool) {
   claim @quantum() == old @quantum()
   claim @is_fair_since(old self)
 
-  if is_alone { (@favorite_used, @is_favorite_busy) = (0, false) }
+  if is_alone and @favorite is not none { (@favorite_used, @is_favorite_busy) = (0, false) }
   if device == @favorite {
     if is_alone { @scheduler.end_round() }  // `wake` does this for any other device.
   } else if @held[device] == 0 {
@@ -90,7 +90,7 @@ pub inline fn Devices.choose(edit self, favored: Favored?) -> u8? {
     @end_busy_round()
     if not @is_favorite_busy or @scheduler.is_round_over() { return @favorite }
     if packet.is_light and @can_afford(packet) { return @favorite }
-  } else if @scheduler.is_round_over() {
+  } else if @favorite is not none and @scheduler.is_round_over() {
     if @scheduler.size() == 0 { return none }
     @end_round()
   }

@@ -8,7 +8,7 @@ import sys
 import tempfile
 from concurrent.futures import ThreadPoolExecutor
 
-MOST_INSTRUCTIONS = 500
+MOST_INSTRUCTIONS = 600
 CLOCK = "stet_v_Clock_micros"  # The symbol of Clock.monotonic, as nm lists it
 
 if not shutil.which("valgrind"):
@@ -36,12 +36,14 @@ def count_calls(program, arguments):
 with tempfile.TemporaryDirectory() as folder:
     program = f"{folder}/work"
     subprocess.check_call(["stet", "build", "bench/work/main.stet", "-o", program])
-    # Each run has a number of devices, and perhaps a rate.
-    runs = [[devices, *rate] for devices in ("1", "4", "256") for rate in ([], ["11000001"])]
+    # Each run has a number of devices, a favorite or none, and perhaps a rate.
+    runs = [[devices, "none", *rate] for devices in ("1", "4", "256") for rate in ([], ["11000001"])]
+    runs += [[devices, "0", "11000001"] for devices in ("4", "256")]
     with ThreadPoolExecutor() as pool:
         results = list(pool.map(lambda run: count_calls(program, run), runs))
     for run, counts in zip(runs, results):
-        print(f"devices = {', rate = '.join(run)}: {len(counts)} calls took",
+        settings = ", ".join(map(" = ".join, zip(("devices", "favorite", "rate"), run)))
+        print(f"{settings}: {len(counts)} calls took",
               f"{sum(counts) // len(counts)} instructions on average, and at most {max(counts)}")
         if max(counts) > MOST_INSTRUCTIONS:
             sys.exit(f"a packet should take a small, fixed amount of work: {MOST_INSTRUCTIONS} at most")

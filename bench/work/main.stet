@@ -1,5 +1,6 @@
 // Fills and drains a large queue, for test/work.py to count each call's instructions. The arguments
-// are the number of devices, and any rate. It prints how many calls it made.
+// are the number of devices, the favorite or "none", and any rate. It prints how many calls it
+// made.
 import random
 import uplink { Settings, Uplink }
 import uplink/wire { Ack, Header, Kind }
@@ -54,8 +55,9 @@ fn main() {
 
   devices = Env.args()[0].to_int() else panic("the first argument is a number of devices")
   var settings = Settings { capacity: 4096, devices }
-  if Env.args() is [_, text] {
-    rate = text.to_int() else panic("the second argument is a rate")
+  if Env.args()[1].to_int() is some(favorite) { settings = Settings { ..settings, favorite } }
+  if Env.args() is [_, _, text] {
+    rate = text.to_int() else panic("the third argument is a rate")
     settings = Settings { ..settings, rate, overhead: 10, min_frame: 64, cells: true }
   }
 
