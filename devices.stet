@@ -86,10 +86,13 @@ pub inline fn Devices.choose(edit self, favored: Favored?) -> u8? {
   }
 
   if favored is some(packet) {
-    if not @can_afford(packet) { @is_favorite_busy = true }
-    @end_busy_round()
-    if not @is_favorite_busy or @scheduler.is_round_over() { return @favorite }
-    if packet.is_light and @can_afford(packet) { return @favorite }
+    if @goes_first(packet) { return @favorite }
+    @is_favorite_busy = true
+    if @scheduler.is_round_over() {
+      if @favorite_used < @scheduler.quantum { return @favorite }
+      @end_round()
+      if packet.is_light or @scheduler.is_round_over() { return @favorite }
+    }
   } else if @favorite is not none and @scheduler.is_round_over() {
     if @scheduler.size() == 0 { return none }
     @end_round()
@@ -98,15 +101,9 @@ pub inline fn Devices.choose(edit self, favored: Favored?) -> u8? {
   u8(try @scheduler.choose())
 }
 
-inline fn Devices.can_afford(self, packet: Favored) -> Bool {
-  @favorite_used + packet.cost < 2 * @scheduler.quantum
-}
-
-// Ends the round if the others have had their turns, and so has a busy favorite.
-inline fn Devices.end_busy_round(edit self) {
-  if @is_favorite_busy and @favorite_used >= @scheduler.quantum and @scheduler.is_round_over() {
-    @end_round()
-  }
+inline fn Devices.goes_first(self, packet: Favored) -> Bool {
+  (packet.is_light or not @is_favorite_busy)
+    and @favorite_used + packet.cost < 2 * @scheduler.quantum
 }
 
 inline fn Devices.end_round(edit self) {
@@ -133,7 +130,11 @@ pub inline fn Devices.charge(edit self, device: u8, size: Size) {
   @held[device] -= 1
   if device == @favorite {
     @favorite_used += size
-    @end_busy_round()  // If this waited for `choose`, arrivals could prolong the overdraft.
+
+    // If this waited for `choose`, arrivals could join the round and prolong the overdraft.
+    if @is_favorite_busy and @favorite_used >= @scheduler.quantum and @scheduler.is_round_over() {
+      @end_round()
+    }
   } else {
     @scheduler.charge(device, edit @shares[device], size, has_more: @held[device] > 0)
   }

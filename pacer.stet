@@ -76,7 +76,7 @@ pub inline fn Pacer.charge(edit self, now: Time, catch_up: Period, cost: Quantum
   rate = @rate else return
   @skip_to(now - catch_up)
   ticks = cost * ticks_per_byte - @spare_ticks
-  micros = ticks.ceil_div(rate)
+  micros = Int(u64(ticks + rate - 1) / u64(rate))  // ceil_div is slower, as it allows for a sign.
   @free_at += micros * 1us
   @spare_ticks = micros * rate - ticks
 }

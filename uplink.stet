@@ -79,7 +79,13 @@ pub inline fn Settings.cost(self, size: Mtu) -> Cost {
   }
 
   frame = max(size + @overhead, @min_frame)
-  if @cells { frame.ceil_div(cell_payload) * cell_size } else { frame }
+
+  // ceil_div takes twice the instructions, since it allows for a sign.
+  if @cells {
+    Int(u64(frame + cell_payload - 1) / cell_payload) * cell_size
+  } else {
+    frame
+  }
 }
 
 fn Settings.limits(self) -> Limits { Limits { target: @target, interval: @interval } }
@@ -591,7 +597,13 @@ pub inline fn Uplink.dequeue(edit self, now: Duration) -> Departure<T> {
   // This comes before any choice, since choosing can start a round.
   if now < @pacer.free_at and @size > 0 { return :not_until(@pacer.free_at) }
 
-  device = if @settings.is_shared() { @devices.choose(@favored()) else return :empty } else { 0 }
+  device = if @settings.is_shared() {
+    favored = if @devices.favorite is some(favorite) { @favored(favorite) } else { none }
+    @devices.choose(favored) else return :empty
+  } else {
+    0
+  }
+
   edit scheduler = @schedulers[device]
   id = scheduler.choose() else return :empty
 
@@ -650,8 +662,8 @@ pub inline fn Uplink.dequeue(edit self, now: Duration) -> Departure<T> {
 }
 
 // The packet that the favorite would send next, if it has one.
-inline fn Uplink.favored(self) -> Favored? {
-  scheduler = @schedulers[try @devices.favorite]
+inline fn Uplink.favored(self, favorite: u8) -> Favored? {
+  scheduler = @schedulers[favorite]
   cost = @settings.cost(@slots.packet_size(@flows[try scheduler.peek()].first))
 
   // A flood's flows are sparse too, but it has many of them waiting.

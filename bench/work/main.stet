@@ -45,15 +45,40 @@ fn draw_packet(edit rng: random.Rng, step: Int, load: F64, crowd_share: F64) -> 
   }
 }
 
+// It comes after the pause, and asks for a packet if it has none.
+data Call { pause: Duration, packet: Header?, device: Int }
+
+// Short bursts, mostly from device 0, with over an interval between calls. So a mark often falls
+// in the same call as the ends of several rounds.
+fn draw_stalled(edit rng: random.Rng, step: Int) -> Call {
+  header = Header {
+    flow: u16(rng.below(if rng.chance(0.1) { 1 << 16 } else { 2 })),
+    size: if rng.chance(0.25) { 28 } else { 1500 },
+    kind: if rng.chance(0.2) { :droppable_data } else { :markable_data },
+  }
+
+  Call {
+    pause: 110ms,
+    packet: if step % 30 < 12 { header } else { none },
+    device: Int(step % 7 == 0),
+  }
+}
+
 fn main() {
-  var rng = random.new(1), packets = List<Header?>()
+  devices = Env.args()[0].to_int() else panic("the first argument is a number of devices")
+  var rng = random.new(1), calls = List<Call>()
   for crowd_share in [0.0, 0.9, 0.5] {
     for load in [0.9, 0.1] {
-      for step in 0..7000 { packets.push(draw_packet(edit rng, step, load, crowd_share)) }
+      for step in 0..7000 {
+        packet = draw_packet(edit rng, step, load, crowd_share)
+        calls.push(Call { pause: 1ms, packet, device: calls.size })
+      }
     }
   }
 
-  devices = Env.args()[0].to_int() else panic("the first argument is a number of devices")
+  for step in 0..6000 { calls.push(draw_stalled(edit rng, step)) }
+  for edit each_call in calls { each_call.device %= devices }
+
   var settings = Settings { capacity: 4096, devices }
   if Env.args()[1].to_int() is some(favorite) { settings = Settings { ..settings, favorite } }
   if Env.args() is [_, _, text] {
@@ -62,14 +87,15 @@ fn main() {
   }
 
   var queue = Uplink<u32>.new(settings)
-  var counts = List.filled(Answer.all.size, 0)
+  var counts = List.filled(Answer.all.size, 0), now = 0s
 
   // The script counts from each reading of the clock to the next. The first one sets the clock up,
   // and the second shows what a reading costs.
   for _ in 0..2 { _ = Clock.monotonic() }
-  for step, packet in packets {
+  for Call { pause, packet, device } in calls {
     _ = Clock.monotonic()
-    counts[Int(call(edit queue, step * 1ms, packet, step % devices))] += 1
+    now += pause
+    counts[Int(call(edit queue, now, packet, device))] += 1
   }
 
   _ = Clock.monotonic()
@@ -81,5 +107,5 @@ fn main() {
     if is_possible and counts[Int(answer)] < 50 { panic("every answer is given many times") }
   }
 
-  Console.print("{packets.size}")
+  Console.print("{calls.size}")
 }
