@@ -29,14 +29,23 @@ pub type Devices {
 }
   claim 1 <= @held.size <= 256 and @shares.size == @held.size
   claim @scheduler.room() >= @held.size and @scheduler.quantum > 0
-  // Each device that has packets is in line once, and no other is.
+  claim if @favorite is some(device) { device < @held.size } else { @favorite_used == 0 }
+  claim @favorite_used < 2 * @scheduler.quantum
+  // Each device that has packets is in line once, apart from the favorite, and no other is.
   claim every device: u16 {
-    @scheduler.order().count_of(device) == Int(device < @held.size and @held[device] > 0)
+    @scheduler.order().count_of(device)
+      == Int(device < @held.size and @held[device] > 0 and not @favors(device))
   }
-  claim @scheduler.order().size == @held.count(packets => packets > 0)
+  claim @scheduler.order().size == @held.count(packets => packets > 0) - Int(@is_favorite_waiting())
   claim every device, share in @shares {
-    share.is_valid(@scheduler.quantum, is_in_line: @held[device] > 0)
+    share.is_valid(@scheduler.quantum, is_in_line: @held[device] > 0 and not @favors(device))
   }
+
+pub spec fn Devices.favors(self, device: Int) -> Bool { @favorite is some(its) and its == device }
+
+pub spec fn Devices.is_favorite_waiting(self) -> Bool {
+  @favorite is some(device) and device < @held.size and @held[device] > 0
+}
 
 pub spec fn Devices.quantum(self) -> Int { @scheduler.quantum }
 
@@ -46,6 +55,9 @@ pub fn Devices.new(count: DeviceCount, quantum: Quantum, favorite: DeviceNumber?
 
   claim result.quantum() == quantum and result.held.size == count
   claim every packets in result.held { packets == 0 }
+  claim every device: u8 {
+    result.favors(device) == (favorite == device and device < count)
+  }
 
   Devices {
     held: List.filled(count, u32(0)),
@@ -62,7 +74,9 @@ pub inline fn Devices.add_packet(edit self, device: u8, is_alone: Bool) {
 
   claim @held == (old @held).with_item_at(device, (old @held)[device] + 1)
   claim @quantum() == old @quantum()
-  claim @is_fair_since(old self)
+  claim @is_fair_since(old self) and @keeps_favor_since(old self, 0, 0)
+  claim if is_alone and @favorite is not none { @favorite_used == 0 }
+  claim @is_busy() == ((old self).is_busy() and not (is_alone and @favorite is not none))
 
   if is_alone and @favorite is not none { (@favorite_used, @is_favorite_busy) = (0, false) }
   if device == @favorite {
@@ -77,10 +91,17 @@ pub inline fn Devices.add_packet(edit self, device: u8, is_alone: Bool) {
 // Returns the device whose turn it is, or none if no device has a packet. `favored` is none
 // unless the favorite has one.
 pub inline fn Devices.choose(edit self, favored: Favored?) -> u8? {
+  proved require (favored is not none) == @is_favorite_waiting()
+  proved require if favored is some(packet) { packet.cost <= @quantum() }
+
   claim @held == old @held and @quantum() == old @quantum()
-  claim @is_fair_since(old self)
+  claim @is_fair_since(old self) and @keeps_favor_since(old self, 0, 0)
+  claim if @is_busy() {
+    (old self).is_busy() or (favored is some(packet) and not (old self).goes_first(packet))
+  }
+
   claim if result is some(device) {
-    device == (old self).next() and @has_chosen(device)
+    device == (old self).next(favored) and @has_chosen(device, favored?.cost else 0)
   } else {
     every packets in @held { packets == 0 }
   }
@@ -101,7 +122,7 @@ pub inline fn Devices.choose(edit self, favored: Favored?) -> u8? {
   u8(try @scheduler.choose())
 }
 
-inline fn Devices.goes_first(self, packet: Favored) -> Bool {
+pub inline fn Devices.goes_first(self, packet: Favored) -> Bool {
   (packet.is_light or not @is_favorite_busy)
     and @favorite_used + packet.cost < 2 * @scheduler.quantum
 }
@@ -119,12 +140,20 @@ inline fn Devices.end_round(edit self) {
 
 // Records that the device which was just chosen has sent a packet.
 pub inline fn Devices.charge(edit self, device: u8, size: Size) {
-  proved require @has_chosen(device) and size <= @quantum()
+  proved require @has_chosen(device, size) and size <= @quantum()
 
   claim @held == (old @held).with_item_at(device, (old @held)[device] - 1)
   claim @quantum() == old @quantum()
-  claim every other: u8 {
-    @used(other) == (old self).used(other) + if other == device { size } else { 0 }
+  claim @keeps_favor_since(old self, device, size) and ((old self).is_busy() or not @is_busy())
+
+  // It adds to that device's lead, and comes off the others' leads over it.
+  claim every mine: u8 {
+    every other: u8 {
+      if mine < @held.size and (old @held)[mine] > 0 {
+        gain = (if other == device { size } else { 0 }) - (if mine == device { size } else { 0 })
+        @used(other) - @used(mine) >= (old self).used(other) - (old self).used(mine) + gain
+      }
+    }
   }
 
   @held[device] -= 1
@@ -152,10 +181,25 @@ pub inline fn Devices.drop_packet(edit self, device: u8) {
 }
 
 // The device that sends next, if any has a packet.
-pub spec fn Devices.next(self) -> Int { @scheduler.order().first() else 0 }
+pub spec fn Devices.next(self, favored: Favored?) -> Int {
+  if favored is some(packet) and @favorite is some(favorite) {
+    has_turn = @scheduler.is_round_over()
+      and (@favorite_used < @quantum() or packet.is_light or @scheduler.order().size == 0)
+    if @goes_first(packet) or has_turn { return favorite }
+  }
 
-pub spec fn Devices.has_chosen(self, device: u8) -> Bool {
-  device < @held.size and @held[device] > 0 and @scheduler.has_chosen(device)
+  @scheduler.order().first() else 0
+}
+
+// Whether it's a device's turn. The favorite's is only for a packet that it can afford.
+pub spec fn Devices.has_chosen(self, device: u8, size: Size) -> Bool {
+  device < @held.size
+    and @held[device] > 0
+    and if @favors(device) {
+      @favorite_used + size < 2 * @quantum()
+    } else {
+      @scheduler.has_chosen(device)
+    }
 }
 
 // See Scheduler.used.
@@ -163,9 +207,23 @@ pub spec fn Devices.used(self, device: u8) -> Int {
   opaque
 
   claim 0 <= result < 2 * @quantum()
+  claim if @favors(device) { result == @favorite_used }
 
+  if @favors(device) { return @favorite_used }
   share = @shares.get(device) else return 0
   @scheduler.used(device, share)
+}
+
+pub spec fn Devices.is_busy(self) -> Bool { @is_favorite_busy }
+
+// Whether the favorite has been charged for no more than it sent. Unless it has also been let off a
+// quantum, no device has been let off anything. `size` is what `sender` has sent since.
+pub spec fn Devices.keeps_favor_since(self, before: Devices, sender: Int, size: Int) -> Bool {
+  own = if @favors(sender) { size } else { 0 }
+  @favorite_used <= max(before.favorite_used - @quantum(), 0) + own
+    or (@favorite_used == before.favorite_used + own and every other: u8 {
+      @used(other) >= before.used(other) + if other == sender { size } else { 0 }
+    })
 }
 
 // Whether every device's lead over one that had packets still counts against it.

@@ -103,8 +103,10 @@ fn make_call(edit queue: Uplink<Int>, now: Duration, call: Call, item: Int) -> D
 }
 
 // The cost of the packet that leaves next, if any is waiting.
-spec fn next_cost(queue: Uplink<Int>) -> Int {
-  packet = queue.waiting(queue.next_flow()).first() else return 0
+spec fn next_cost(queue: Uplink<Int>) -> Int { first_cost(queue, queue.next_flow()) }
+
+spec fn first_cost(queue: Uplink<Int>, flow: u16) -> Int {
+  packet = queue.waiting(flow).first() else return 0
   queue.settings.cost(packet.header.size)
 }
 
@@ -136,6 +138,99 @@ pub fn gain(edit queue: Uplink<Int>, events: [Event], other: u8, mine: u8) -> Pr
   }
 
   proof_only(Gain { bytes: gained })
+}
+
+pub spec data Passed { times: Int }
+
+// Plays events on an empty queue. They're cut into stretches, each of which ends when the queue is
+// empty, or when any one device has been sent the cost of two mtus in it. The result is how often
+// another device's packet left while the favorite had one waiting, up to the first packet that
+// would bring the favorite to the cost of one mtu in a stretch.
+pub fn passed_over(edit queue: Uplink<Int>, events: [Event], favorite: u8) -> ProofOnly<Passed> {
+  spec quantum = (old queue).settings.cost((old queue).settings.mtu)
+  spec nothing = range_list(0, 256).map(_ => 0)
+
+  require queue.settings.devices > 1 and queue.settings.favorite == favorite and queue.size == 0
+  require favorite < queue.settings.devices
+
+  // A favorite that sends that little waits for no other device, whatever they send.
+  claim result.times == 0
+
+  spec var times = 0
+  spec var is_light = true
+  spec var sent = nothing
+  for item, event in events {
+    invariant times == 0 and sent.size == 256
+    invariant queue.settings == Settings { ..old queue.settings, rate: queue.settings.rate }
+    invariant if is_light { 0 <= sent[favorite] < quantum }
+    invariant if is_light and queue.size > 0 { is_in_favor(queue, favorite, sent, quantum) }
+
+    spec is_waiting = queue.held_by(favorite) > 0
+    spec is_light = is_light and fits(queue, favorite, sent, quantum)
+    spec sender = queue.device_of(queue.next_flow())
+    spec cost = next_cost(queue)
+    answer = play_in_favor(edit queue, event, item, favorite, proof_only(Stretch { sent }))
+    if answer is some(:send(_, _) | :mark(_, _) | :drop(_, _)) {
+      spec times += Int(is_light and is_waiting and sender != favorite)
+    }
+
+    if answer is some(:send(_, _) | :mark(_, _)) {
+      spec sent = sent.with_item_at(sender, sent[sender] + cost)
+      spec sent = if queue.size == 0 or sent[sender] >= 2 * quantum { nothing } else { sent }
+    }
+  }
+
+  proof_only(Passed { times })
+}
+
+spec data Stretch { sent: [Int] }
+
+// Whether the favorite's next packet, if it has one, leaves it under a quantum in this stretch.
+spec fn fits(queue: Uplink<Int>, favorite: u8, sent: [Int], quantum: Int) -> Bool {
+  queue.held_by(favorite) == 0
+    or (sent.get(favorite) else 0) + first_cost(queue, queue.next_flow_of(favorite)) < quantum
+}
+
+fn play_in_favor(
+  edit queue: Uplink<Int>,
+  event: Event,
+  item: Int,
+  favorite: u8,
+  stretch: ProofOnly<Stretch>,
+) -> Departure<Int>? {
+  spec quantum = (old queue).settings.cost((old queue).settings.mtu)
+  spec sender = (old queue).device_of((old queue).next_flow())
+  spec sent = stretch.sent
+  spec is_light = 0 <= sent[favorite] < quantum
+    and fits(old queue, favorite, sent, quantum)
+    and (old queue.size == 0 or is_in_favor(old queue, favorite, sent, quantum))
+
+  proved require queue.settings.devices > 1 and queue.settings.favorite == favorite
+  proved require favorite < queue.settings.devices and stretch.sent.size == 256
+
+  claim queue.settings == Settings { ..old queue.settings, rate: queue.settings.rate }
+  claim if is_light and result is some(:send(_, _) | :mark(_, _) | :drop(_, _)) {
+    (sender == favorite) == ((old queue).held_by(favorite) > 0)
+      and if sender == favorite { sent[favorite] + next_cost(old queue) < quantum }
+  }
+
+  claim if is_light and queue.size > 0 {
+    cost = if result is some(:send(_, _) | :mark(_, _)) { next_cost(old queue) } else { 0 }
+    is_in_favor(queue, favorite, sent.with_item_at(sender, sent[sender] + cost), quantum)
+  }
+
+  proof uplink.favorite_is_next(queue, favorite)
+  make_call(edit queue, queue.time + event.pause, event.call, item)
+}
+
+// No device is sent two quanta in one round, so a round ends in every stretch. Until it does, the
+// favorite may owe something for the stretch before.
+spec fn is_in_favor(queue: Uplink<Int>, favorite: u8, sent: [Int], quantum: Int) -> Bool {
+  sent.size == 256
+    and not queue.is_favorite_busy()
+    and (queue.used_by(favorite) <= sent[favorite]
+      or (queue.used_by(favorite) < quantum + sent[favorite]
+        and every other: u8 { other == favorite or sent[other] <= queue.used_by(other) }))
 }
 
 pub spec data Spent { bytes: Int }

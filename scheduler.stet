@@ -242,6 +242,8 @@ pub fn Scheduler.has_lapsed(self, share: Share) -> Bool { share.until < @round }
 
 // How many flows are in line.
 pub inline fn Scheduler.size(self) -> u32 {
+  claim result == @order().size
+
   @sparse.size() + @this_round.size() + @next_round.size()
 }
 
@@ -256,6 +258,21 @@ pub inline fn Scheduler.is_round_over(self) -> Bool {
 // `choose` does this by itself, if any flow is in line.
 pub inline fn Scheduler.end_round(edit self) {
   proved require @is_round_over()
+
+  claim @order() == old @order() and @room() == old @room()
+  claim @is_round_over() == (@order().size == 0)
+
+  // It gives a quantum to every flow that's in line, and no more to any other.
+  claim every flow: u16 {
+    every share: Share {
+      regained = (old self).used(flow, share) - @used(flow, share)
+      if @order().count_of(flow) > 0 {
+        regained == @quantum
+      } else if share.is_valid(@quantum, is_in_line: false) {
+        regained <= @quantum
+      }
+    }
+  }
 
   swap(edit @this_round, edit @next_round)
   @start_round()

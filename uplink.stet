@@ -202,6 +202,9 @@ pub type Uplink<T: Owned> {
     scheduler.room() >= min(@settings.flows, @settings.capacity)
       and scheduler.quantum == @settings.quantum()
   }
+  claim every device: u8 {
+    @devices.favors(device) == (@settings.favorite == device and device < @settings.devices)
+  }
   claim @devices.quantum() == @settings.quantum() and @pacer.rate == @settings.rate
   claim every flow in @flows {
     flow.share.is_valid(@settings.quantum(), is_in_line: flow.packets > 0)
@@ -312,6 +315,9 @@ pub inline fn Uplink.enqueue(
   // No arrival, on any flow, wipes out a device's lead over one that's waiting.
   claim if @settings.devices > 1 { @devices.is_fair_since(old @devices) }
 
+  // No arrival counts against the favorite, and one that finds the queue empty clears its record.
+  claim @keeps_favor_on_arrival(old self)
+
   // Whichever ids change hands, no flow gains or loses a pace, and no other flow a share.
   claim @state(header.flow).codel.essence(@settings.interval, now)
     == (old self).state(header.flow).codel.essence(@settings.interval, now)
@@ -397,6 +403,7 @@ inline fn Uplink.admit(
   }
 
   claim if @settings.devices > 1 { @devices.is_fair_since(old @devices) }
+  claim @keeps_favor_on_arrival(old self)
 
   claim @state(header.flow).codel.essence(@settings.interval, now)
     == (old self).state(header.flow).codel.essence(@settings.interval, now)
@@ -549,6 +556,20 @@ pub inline fn Uplink.dequeue(edit self, now: Duration) -> Departure<T> {
     }
   }
 
+  // The favorite is charged for what it's sent, and only turns busy over a packet that doesn't fit.
+  claim if @settings.devices > 1 {
+    if result is :send(_, _) | :mark(_, _) {
+      @devices.keeps_favor_since(old @devices, sender, @settings.cost(before[0].header.size))
+    } else {
+      @devices.keeps_favor_since(old @devices, 0, 0)
+    }
+  }
+
+  claim if @is_favorite_busy() {
+    (old self).is_favorite_busy()
+      or ((old self).next_favored() is some(packet) and not (old @devices).goes_first(packet))
+  }
+
   // An acknowledgment is never dropped or marked, and nor is a mark wasted on a sender that ignores
   // it.
   claim if result is :drop(_, _) { before[0].header.kind is :droppable_data }
@@ -597,13 +618,7 @@ pub inline fn Uplink.dequeue(edit self, now: Duration) -> Departure<T> {
   // This comes before any choice, since choosing can start a round.
   if now < @pacer.free_at and @size > 0 { return :not_until(@pacer.free_at) }
 
-  device = if @settings.is_shared() {
-    favored = if @devices.favorite is some(favorite) { @favored(favorite) } else { none }
-    @devices.choose(favored) else return :empty
-  } else {
-    0
-  }
-
+  device = if @settings.is_shared() { @devices.choose(@favored()) else return :empty } else { 0 }
   edit scheduler = @schedulers[device]
   id = scheduler.choose() else return :empty
 
@@ -613,6 +628,7 @@ pub inline fn Uplink.dequeue(edit self, now: Duration) -> Departure<T> {
     prove id < @flows.size and @flows[id].packets > 0
     prove @flows[id].device == device and @flows[id].packets <= (old self).held_by(device) <= @size
     prove @directory.owner(id) == number and @directory.ids[number] == id
+    prove before.size > 0 and @flows[id].bytes == bytes_of(before)
   }
 
   proof bytes_fit(before)
@@ -638,6 +654,8 @@ pub inline fn Uplink.dequeue(edit self, now: Duration) -> Departure<T> {
   flow.first = left.next
   flow.packets -= 1
   flow.bytes -= left.size
+  prove flow.bytes == bytes_of(before[1..])
+  prove flow.describes(@slots.chains[number], @slots.queues[number])
   sample = Sample {
     now,
     waited,
@@ -662,9 +680,22 @@ pub inline fn Uplink.dequeue(edit self, now: Duration) -> Departure<T> {
 }
 
 // The packet that the favorite would send next, if it has one.
-inline fn Uplink.favored(self, favorite: u8) -> Favored? {
-  scheduler = @schedulers[favorite]
-  cost = @settings.cost(@slots.packet_size(@flows[try scheduler.peek()].first))
+inline fn Uplink.favored(self) -> Favored? {
+  claim result == @next_favored()
+  claim if @settings.devices > 1 { (result is not none) == @devices.is_favorite_waiting() }
+  claim if result is some(packet) { packet.cost <= @settings.quantum() }
+
+  scheduler = @schedulers[try @devices.favorite]
+  id = try scheduler.peek()
+
+  // An importer has no saved proofs, and needs these steps to rule out a panic.
+  proof {
+    prove scheduler.order().count_of(id) > 0
+    prove id < @flows.size and @flows[id].packets > 0
+    prove @directory.owner(id) is some(number) and @directory.ids[number] == id
+  }
+
+  cost = @settings.cost(@slots.packet_size(@flows[id].first))
 
   // A flood's flows are sparse too, but it has many of them waiting.
   is_light = scheduler.has_sparse() and Int(scheduler.size()) * cost < scheduler.quantum
@@ -745,8 +776,67 @@ spec fn Flow.packets_on(self, device: Int) -> Int {
 
 // The flow that sends next, if any has a packet.
 pub spec fn Uplink.next_flow(self) -> u16 {
-  scheduler = @schedulers.get(if @settings.devices > 1 { @devices.next() } else { 0 }) else return 0
+  @next_flow_of(if @settings.devices > 1 { @devices.next(@next_favored()) } else { 0 })
+}
+
+// The flow that a device would send next, if it has a packet.
+pub spec fn Uplink.next_flow_of(self, device: Int) -> u16 {
+  scheduler = @schedulers.get(device) else return 0
   @directory.owner(scheduler.order().first() else 0) else 0
+}
+
+spec fn Uplink.next_favored(self) -> Favored? {
+  favorite = try @devices.favorite
+  scheduler = try @schedulers.get(favorite)
+  if scheduler.order().size == 0 { return none }
+  cost = @settings.cost((try @waiting(@next_flow_of(favorite)).first()).header.size)
+  is_light = scheduler.has_sparse() and scheduler.order().size * cost < scheduler.quantum
+  Favored { cost, is_light }
+}
+
+// What a device has used of its share of this round and the next.
+pub spec fn Uplink.used_by(self, device: u8) -> Int { @devices.used(device) }
+
+pub spec fn Uplink.is_favorite_busy(self) -> Bool { @devices.is_busy() }
+
+spec fn Uplink.keeps_favor_on_arrival(self, before: Uplink<T>) -> Bool {
+  @devices.keeps_favor_since(before.devices, 0, 0)
+    and (before.is_favorite_busy() or not @is_favorite_busy())
+    and if @settings.devices > 1
+        and before.size == 0
+        and @size > 0
+        and @devices.favorite is some(favorite) {
+          @used_by(favorite) == 0 and not @is_favorite_busy()
+        }
+}
+
+// Until it's busy, the favorite is next with any packet that leaves it under two quanta.
+pub proof fn favorite_is_next<T: Owned>(queue: Uplink<T>, favorite: u8) {
+  spec packets = queue.waiting(queue.next_flow_of(favorite))
+
+  require queue.settings.devices > 1 and queue.settings.favorite == favorite
+
+  claim if queue.held_by(favorite) > 0 {
+    packets.size > 0
+      and queue.device_of(queue.next_flow_of(favorite)) == favorite
+      and queue.next_favored()?.cost == queue.settings.cost(packets[0].header.size)
+  } else {
+    queue.next_favored() is none
+  }
+
+  claim if queue.held_by(favorite) > 0
+      and not queue.is_favorite_busy()
+      and queue.used_by(favorite) + queue.settings.cost(packets[0].header.size)
+        < 2 * queue.settings.quantum() {
+    queue.next_flow() == queue.next_flow_of(favorite)
+  }
+
+  counts_agree(queue)
+  if favorite < queue.schedulers.size and queue.schedulers[favorite].order().first() is some(id) {
+    prove queue.schedulers[favorite].order().count_of(id) > 0
+    prove id < queue.flows.size and queue.flows[id].packets_on(favorite) > 0
+    prove queue.directory.owner(id) is some(number) and queue.directory.ids[number] == id
+  }
 }
 
 proof fn counts_agree<T: Owned>(queue: Uplink<T>) {
