@@ -119,16 +119,19 @@ pub inline fn Devices.choose(edit self, favored: Favored?) -> u8? {
     @end_round()
   }
 
-  u8(try @scheduler.choose())
+  chosen = try @scheduler.choose()
+  prove @scheduler.order().count_of(chosen) > 0  // An importer needs this to rule out a panic.
+  u8(chosen)
 }
 
+// Whether the favorite's packet goes ahead of the devices that have turns left.
 pub inline fn Devices.goes_first(self, packet: Favored) -> Bool {
   (packet.is_light or not @is_favorite_busy)
     and @favorite_used + packet.cost < 2 * @scheduler.quantum
 }
 
 inline fn Devices.end_round(edit self) {
-  proved require @scheduler.is_round_over()
+  proved require @scheduler.turns_left() == 0
 
   @scheduler.end_round()
   if @favorite_used >= @scheduler.quantum {
@@ -183,7 +186,7 @@ pub inline fn Devices.drop_packet(edit self, device: u8) {
 // The device that sends next, if any has a packet.
 pub spec fn Devices.next(self, favored: Favored?) -> Int {
   if favored is some(packet) and @favorite is some(favorite) {
-    has_turn = @scheduler.is_round_over()
+    has_turn = @scheduler.turns_left() == 0
       and (@favorite_used < @quantum() or packet.is_light or @scheduler.order().size == 0)
     if @goes_first(packet) or has_turn { return favorite }
   }

@@ -136,8 +136,11 @@ pub spec fn Scheduler.order(self) -> [u16] { @sparse.order + @this_round.order +
 // How many flows can be in line at once.
 pub spec fn Scheduler.room(self) -> Int { @sparse.mask + 1 }
 
+// How many of them have a turn in this round.
+pub spec fn Scheduler.turns_left(self) -> Int { @sparse.order.size + @this_round.order.size }
+
 pub spec fn Scheduler.has_chosen(self, flow: u16) -> Bool {
-  @sparse.order.size + @this_round.order.size > 0 and @order()[0] == flow
+  @turns_left() > 0 and @order()[0] == flow
 }
 
 // How much a flow has spent or let go of its quanta for this round and the next. Sending adds to
@@ -252,15 +255,17 @@ pub inline fn Scheduler.has_sparse(self) -> Bool { not @sparse.is_empty() }
 
 // Whether every flow in line is waiting for the next round.
 pub inline fn Scheduler.is_round_over(self) -> Bool {
+  claim result == (@turns_left() == 0)
+
   @sparse.is_empty() and @this_round.is_empty()
 }
 
 // `choose` does this by itself, if any flow is in line.
 pub inline fn Scheduler.end_round(edit self) {
-  proved require @is_round_over()
+  proved require @turns_left() == 0
 
   claim @order() == old @order() and @room() == old @room()
-  claim @is_round_over() == (@order().size == 0)
+  claim @turns_left() == @order().size
 
   // It gives a quantum to every flow that's in line, and no more to any other.
   claim every flow: u16 {

@@ -17,7 +17,7 @@ import home/uplink { Settings, Uplink }
 import home/uplink/wire { Header }
 
 fn main() -> u8 {
-  var queue = Uplink<u16>.new(Settings { devices: 4, overhead: 10, cells: true })
+  var queue = Uplink<u16>.new(Settings { devices: 4, favorite: 2, overhead: 10, cells: true })
   queue.set_rate(5_000_000)
   _ = queue.enqueue(0s, Header { flow: 1, size: 100, kind: :droppable_data }, 1, device: 2)
   if queue.dequeue(1s) is :empty { 1 } else { 0 }
