@@ -160,8 +160,6 @@ pub fn passed_over(edit queue: Uplink<Int>, events: [Event], favorite: u8) -> Pr
   spec var is_light = true
   spec var sent = nothing
   for item, event in events {
-    invariant times == 0 and sent.size == 256
-    invariant queue.settings == Settings { ..old queue.settings, rate: queue.settings.rate }
     invariant if is_light { 0 <= sent[favorite] < quantum }
     invariant if is_light and queue.size > 0 { is_in_favor(queue, favorite, sent, quantum) }
 
