@@ -1,7 +1,7 @@
 # Notes
 
 ## Open questions
-- **May the favorite take more than an equal share?** It may not, since rule 7 outranks the ticket. So a game on it does wait for other devices where an equal share is less than the game sends. For 100 bytes 60 times a second, that takes about 20 busy devices at 1 Mbit/s, or 100 at 5 Mbit/s.
+- **May the favorite take more than an equal share?** It may not, since rule 7 outranks the ticket. So a game on it does wait for other devices where an equal share is less than the game sends. For 100 bytes 60 times a second, that takes about 20 devices that all send at once at 1 Mbit/s, or 100 at 5 Mbit/s.
 - **Should the favorite's uploads go ahead of another device's game?** They don't, by rule 5, once it has gone over its share. Then only its light packets go first, so a game may wait for the favorite's turn if it's behind an upload that has just started there, or beside so many of them that they could be a flood.
 
 ## Rules that must always hold

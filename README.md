@@ -3,6 +3,7 @@ A queue for a home gateway's narrow uplink. It keeps game packets prompt while t
 
 - **It paces the line,** so that packets wait here and not in the modem. You give the line's rate and framing, and it tells you when to ask for the next packet.
 - **Devices share the line and the room.** Busy devices get equal shares, by what their packets cost on the line, however many flows each has, and one that uses well under its share goes first. None can take more than half of the slots.
+- **You can name a favorite,** such as the console. Its game and other light traffic go ahead of every other device's packets.
 - **Sparse flows go first.** Each flow has its own queue and an equal share of its device's part. One that uses well under its share, such as a game, goes ahead of the rest. A stream of new flows can't keep the others from their turns.
 - **Standing delay is controlled** (CoDel, RFC 8289). When a flow's waits stay above a target for a full interval, its packets are marked or dropped at a rising pace.
 - **Acknowledgments are thinned.** One that says all that its flow's last queued packet says takes that packet's place.
@@ -62,6 +63,7 @@ You supply the time, as a Duration from any start. The top of wire.stet gives th
 | `flows` | 65536 | How many flow numbers there are. Each reserves 73 bytes, but takes only 1 unless its flow is in use |
 | `mtu` | 1500 | The largest packet's size, at most 2^31. Its cost is what a flow or a device may send in each round |
 | `devices` | 1 | How many devices there are, up to 256. Each takes 6 KB with the default `capacity`, and more in step with that, up to 384 KB |
+| `favorite` | none | The device whose light traffic goes first, from 0 to 255 |
 | `rate` | none | The bits a second that packets may cost, from 1,000 to 100,000,000,000. With none, you pace the line |
 | `catch_up` | 1ms | How much of the line's time you may make up if you ask late. It's above zero |
 | `overhead` | 0 | The bytes that the line adds to each packet, up to 256 |
@@ -120,6 +122,17 @@ Number the devices from 0, such as by port or by address, and pass each packet's
 - **Keep different devices' flow numbers apart.** While a flow has packets waiting, its arrivals count for the same device as those, whichever valid one they name. So two devices that use one number at once can spend each other's share and room. Once a flow is empty it can move, and then starts with a new flow's share and keeps its pace of drops.
 - **Have many more slots than devices.** Each device can take half of the slots that the others leave, so 11 that flood one after another can fill 1,024 if nothing leaves.
 
+### Naming a favorite
+With `Settings { devices: 4, favorite: 0 }`, a game's packet that counts for device 0 is the next to leave, with a rate or without. So is that device's other light traffic, such as voice chat and acknowledgments. It passes packets that came before it, however little their devices send, even partway through a turn. `queue.settings.favorite` reads the number back. One that isn't among the devices favors nobody, and with one device the setting changes nothing.
+
+**The favorite goes sooner, but gets no more.** Its share, room, thinning and drops are like any device's. It may go first with just under two `mtu`s at once. If it wants more than that, it counts as uploading, and its uploads take turns with the others', behind their games.
+
+A game on the favorite can still wait for:
+- **The packet that's on the line,** which is up to 2.4 ms at 5 Mbit/s, and 12 ms at 1 Mbit/s.
+- **The favorite's own packets,** since its flows take turns as any device's do.
+- **The other devices' turns, if an equal share is less than the favorite sends.** For a game of 100 bytes 60 times a second, that takes about 20 other devices that all send at once at 1 Mbit/s, or 100 at 5 Mbit/s.
+- **The other devices' turns, at times, if the favorite is uploading.** The game usually still goes first. But it doesn't pass an upload that has just started there. Nor does it go first if a packet like it from each of the favorite's waiting flows would cost an `mtu`, which is 15 flows for that game. That could be a flood, which mustn't pass other people's games.
+
 ## The demo
 `stet build demo/main.stet -o tmp/demo && tmp/demo` simulates a console's game, a laptop's three uploads and a television's download on a 5 Mbit/s uplink, behind a modem whose buffer is first come, first served. The waits include the modem's. demo/gateway.stet is the part to copy.
 
@@ -130,14 +143,14 @@ Number the devices from 0, such as by port or by address, and pass each packet's
 | The uploads' typical wait | 204 ms | 21 ms |
 | The uploads' total speed | 4.1 Mbit/s | 4.7 Mbit/s |
 
-A game still waits for the packet that's on the line, and for sparse devices and flows that came before it, such as uploads that have just started. If its own device is uploading, it may also wait for that device's turn. If so many of that device's flows are busy that an equal share is less than the game sends, it queues as they do. For a device that has this line to itself, that takes about 100 uploads, or fewer senders if they keep changing flows.
+The demo has no favorite. A game then still waits for the packet that's on the line, and for sparse devices and flows that came before it, such as uploads that have just started. If its own device is uploading, it may also wait for that device's turn. If so many of that device's flows are busy that an equal share is less than the game sends, it queues as they do. For a device that has this line to itself, that takes about 100 uploads, or fewer senders if they keep changing flows.
 
 ## Speed and memory
 `stet build bench/household/main.stet -o tmp/household && tmp/household` plays two hours of a busy household on a 20 Mbit/s line, which is 165 million packets. On one x86-64 core that took 2.1 s, or 13 ns a packet, including the caller's own work.
 
-`stet build bench/main.stet -o tmp/bench && tmp/bench` times 20 million packets under each of six other loads. A packet's whole trip took 9 to 33 ns, and 125 ns with 65,536 flows and a million slots, where it waits for memory. Neither `enqueue` nor `dequeue` has a loop, and the longest call that's been counted took 415 instructions with one device, and 497 with several, with or without a rate. Both are inlined, so call each from few places if the size of your code matters.
+`stet build bench/main.stet -o tmp/bench && tmp/bench` times 20 million packets under each of six other loads. A packet's whole trip took 9 to 33 ns, and 125 ns with 65,536 flows and a million slots, where it waits for memory. Neither `enqueue` nor `dequeue` has a loop, and the longest call that's been counted took 413 instructions with one device, 503 with several, and 589 with a favorite, even with a rate. Both are inlined, so call each from few places if the size of your code matters.
 
-Those times are for one device, and were taken without the code for several. That adds under 5% to the household's, and about 15% to the other loads'. They were also taken without the code for pacing and costs. With no rate, that adds 3% to the household's instructions, and 8% to the other loads'. A rate and cells add about 20 instructions to the average call.
+Those times are for one device, and were taken without the code for several. That adds under 5% to the household's, and about 15% to the other loads'. They were also taken without the code for pacing and costs. With no rate, that adds 3% to the household's instructions, and 8% to the other loads'. A rate and cells add under 20 instructions to the average call, and a favorite about 20 more.
 
 With the default settings, a household's queue uses about 160 KB. `Uplink.new` reserves 4.7 MB, which is enough for every flow at once, and Linux only supplies the pages that get used. Where it has transparent huge pages, about one run in 200 gets one of those, and uses 2.2 MB. Lower `flows` to reserve less.
 
@@ -153,7 +166,8 @@ These hold for any settings and any traffic.
 - **The pace.** Over any stretch at one rate, the packets sent or marked, apart from the last, cost no more than the rate allows in that stretch plus `catch_up`. Each takes exactly its cost at that rate, from when the line came free, when a packet was last queued while none was waiting, or `catch_up` before the call, whichever is latest. Both stop at the last microsecond that a Duration holds, 36,000 years on.
 - **Asking.** If packets are waiting, one leaves exactly when the line is free. Otherwise `not_until` gives the first whole microsecond at which it is, and changes nothing but the queue's `time`. Asking at that time gets a packet, which may be a drop, whatever calls came before it.
 - **A new rate.** `set_rate` changes the rate, rounds the last packet's end up to a whole microsecond, and changes nothing else.
-- **Devices' shares.** Over any stretch in which a device has packets waiting, what another device gets sent never costs four `mtu`-sized packets more than what it does, whatever that one sends and on however many flows. So its turn always comes. Dropped packets don't count as sent.
+- **Devices' shares.** Over any stretch in which a device has packets waiting, what another device gets sent never costs four `mtu`-sized packets more than what it does, whatever that one sends and on however many flows. So its turn always comes, and that holds for the favorite and against it. Dropped packets don't count as sent.
+- **The favorite.** No other device's packet leaves while the favorite has one waiting, for as long as it sends little. To measure that, start from an empty queue, and begin a new stretch whenever it's empty again, or one device has been sent the cost of two `mtu`s in the stretch. The favorite's packets, with the one that it would send next, have to cost less than one `mtu` in each. That's about half of an equal share.
 - **Room.** No flow ever has more than half of the slots, rounded up, and nor has any device when there are several. A packet within the settings gets in if any slot is free and the device that it counts for has nothing queued. With one device, it's enough that its flow has nothing queued.
 - **Whose packet it is.** A packet counts for the device that it names, unless its flow has packets waiting that count for another. It's refused as `unknown_device` exactly when the one that it names is out of range.
 - **Headers.** An acknowledgment reads back as it was written. One with flags or extra bytes is never read as the kind that can be thinned.
@@ -164,13 +178,15 @@ The claims are on `enqueue`, `dequeue` and `set_rate`, and proved.stet has those
 ## What's only tested
 - A queue that stays slow does get drops or marks, at the rising pace of RFC 8289, and a flow's pace is remembered for 16 intervals.
 - A device that uses well under its share goes first, and a flow that moves starts with a new share. tests/devices.tests has a game's waits beside other devices' floods and uploads.
+- A favorite that sends more than that, up to an equal share, still goes first. So does its game while it uploads, and another device's game goes ahead of those uploads. tests/favorite.tests has the waits.
+- With no favorite, or a number that isn't a device, every answer is what it would be without the setting.
 - A queue that's asked early gives the same later answers as one that isn't.
 - With the settings for pacing and cost left alone, every answer is what it would be without them.
 - A paced line is kept full, and a game's waits on it are short. tests/pacing.tests has those, with an exact timer and a coarse one.
 - With one device, every answer is what it would be if there were no devices.
 - Within a device, sparse flows go first, and busy flows get equal shares, so that no packet waits for ever. Nothing is proved about which of a device's flows sends next. Where other senders keep changing flows, shares are only roughly equal, and tests/shares.tests checks that they stay within a fixed factor.
 - Just how much room a flow gets once it or its device has packets queued.
-- A call's work is small and fixed. test/work.py counts the instructions of each of 42,000 calls on a large queue, with 1, 4 and 256 devices, with a rate and without, and allows none more than 500. It needs valgrind.
+- A call's work is small and fixed. test/work.py counts the instructions of each of 48,000 calls on a large queue, with 1, 4 and 256 devices, with and without a rate and a favorite, and allows none more than 600. It needs valgrind.
 - The figures for memory. test/memory.py measures them on Linux, with huge pages turned off.
 
 Random traffic is checked against the rules, and against a plain version made of lists (tests/). test/household.sh checks a digest of every answer in the household's two hours.
