@@ -189,6 +189,7 @@ spec fn fits(queue: Uplink<Int>, favorite: u8, sent: [Int], quantum: Int) -> Boo
     or (sent.get(favorite) else 0) + first_cost(queue, queue.next_flow_of(favorite)) < quantum
 }
 
+// This is one step of passed_over, whose proof is too long to find in one piece.
 fn play_in_favor(
   edit queue: Uplink<Int>,
   event: Event,
