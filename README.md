@@ -159,26 +159,29 @@ These hold for any settings and any traffic.
 
 - **Order.** No packet leaves ahead of an earlier one of its flow. `enqueue` changes only the back of the packet's own flow, and `dequeue` takes only the front of one flow. It says `empty` only when nothing is waiting.
 - **Each item once.** After any run of calls, every item has either come back exactly once, or is still waiting. A refusal gives back the arriving item, and `size` and each reported wait are right.
-- **Thinning.** An acknowledgment is removed only by an arriving one of the same flow and connection, which takes its place and reports every arrival, permission to send and mark that it did. That holds along a chain of replacements too. If a flow's last packet is covered in that way, it is replaced, unless the new one is over the `mtu` or names an unknown device.
+- **Thinning.** An acknowledgment is removed only by an arriving one of the same flow and connection, which takes its place and reports every arrival, permission to send and mark that it did. That holds along a chain of replacements too. If a flow's last packet is covered in that way, it is replaced, unless the new one is over the `mtu` or names an unknown device. A higher number always counts as later, so a connection has to end before its numbers wrap around.
 - **The full interval.** `dequeue` drops or marks a packet only if one of the same flow left at least an interval earlier, and that one and all of the flow's since waited longer than the target. It marks only data whose sender heeds marks, and drops only other data.
-- **The shortcuts.** `dequeue` drops and marks just as if the flow's delay controller saw every packet. Apart from the share that it leaves behind when it moves, a flow only loses its state, or inherits another's, when that's as good as new: the share has lapsed, and no later packet could tell the controller from a new one.
+- **Each flow's own record.** A flow's drops and marks are just what its delay controller would give if it saw every packet. A packet on one flow never resets another flow's pace of drops, or a share that still counts.
 - **Cost.** A packet's cost is its size and `overhead`, or `min_frame` if that's more, in the fewest cells that hold it if `cells` is on.
-- **The pace.** Over any stretch at one rate, the packets sent or marked, apart from the last, cost no more than the rate allows in that stretch plus `catch_up`. Each takes exactly its cost at that rate, from when the line came free, when a packet was last queued while none was waiting, or `catch_up` before the call, whichever is latest. Both stop at the last microsecond that a Duration holds, 36,000 years on.
+- **The pace.** Over any stretch at one rate, the packets sent or marked, apart from the last, cost no more than the rate allows in that stretch plus `catch_up`. Each keeps the line busy for exactly its cost at that rate. That starts at the latest of three times: when the line came free, when a packet last found the queue empty, and `catch_up` before the call. The proofs leave out a line that's busy until the last time that a Duration holds, 36,000 years on, and it's only tested that this never happens by mistake.
 - **Asking.** If packets are waiting, one leaves exactly when the line is free. Otherwise `not_until` gives the first whole microsecond at which it is, and changes nothing but the queue's `time`. Asking at that time gets a packet, which may be a drop, whatever calls came before it.
 - **A new rate.** `set_rate` changes the rate, rounds the last packet's end up to a whole microsecond, and changes nothing else.
-- **Devices' shares.** Over any stretch in which a device has packets waiting, what another device gets sent never costs four `mtu`-sized packets more than what it does, whatever that one sends and on however many flows. So its turn always comes, and that holds for the favorite and against it. Dropped packets don't count as sent.
-- **The favorite.** No other device's packet leaves while the favorite has one waiting, for as long as it sends little. To measure that, start from an empty queue, and begin a new stretch whenever it's empty again, or one device has been sent the cost of two `mtu`s in the stretch. The favorite's packets, with the one that it would send next, have to cost less than one `mtu` in each. That's about half of an equal share.
+- **Devices' shares.** While your device has packets waiting, no other device gets four `mtu`-sized packets ahead of it, by the cost of what each has been sent. That holds whatever the other sends, on however many flows, and whether or not either is the favorite. So your device's turn always comes. Dropped packets don't count as sent.
+- **The favorite.** While the favorite sends little, no other device's packet leaves while it has one waiting.
+  - "Little" is less than the cost of one `mtu`, counting its next packet, in each stretch. A stretch ends when any one device has been sent the cost of two `mtu`s in it, or when the queue is empty.
+  - For small, evenly spaced packets, that's about half of an equal share. A single full-size packet is already too much.
+  - Once the favorite has sent too much, the proof says nothing until the queue is next empty.
 - **Room.** No flow ever has more than half of the slots, rounded up, and nor has any device when there are several. A packet within the settings gets in if any slot is free and the device that it counts for has nothing queued. With one device, it's enough that its flow has nothing queued.
 - **Whose packet it is.** A packet counts for the device that it names, unless its flow has packets waiting that count for another. It's refused as `unknown_device` exactly when the one that it names is out of range.
-- **Headers.** An acknowledgment reads back as it was written. One with flags or extra bytes is never read as the kind that can be thinned.
+- **Headers.** An acknowledgment that `wire.ack_packet` wrote reads back the same. That its fields are where wire.stet's layout says is only tested. One with flags or extra bytes is never read as the kind that can be thinned.
 - **No panics,** apart from the caller's mistakes that are listed below. `Uplink.new` can still run out of memory. `enqueue`, `dequeue` and `set_rate` always end, and the compiler checks that they never allocate.
 
 The claims are on `enqueue`, `dequeue` and `set_rate`, and proved.stet has those about whole runs. They start from the `Header`, the device and the time that you pass, and are proved for the item types that this project uses: Int, u32 and `List<u8>`. To have panics ruled out for your own type, write `must not panic` in the code that calls the queue. slow/import.sh checks that this and `stet add` work, so run it after changing a claim.
 
 ## What's only tested
 - A queue that stays slow does get drops or marks, at the rising pace of RFC 8289, and a flow's pace is remembered for 16 intervals.
-- A device that uses well under its share goes first, and a flow that moves starts with a new share. tests/devices.tests has a game's waits beside other devices' floods and uploads.
-- A favorite that sends more than that, up to an equal share, still goes first. So does its game while it uploads, and another device's game goes ahead of those uploads. tests/favorite.tests has the waits.
+- A device that uses well under its share goes first. A flow that moves starts with a new share, and one that stays keeps its own. tests/devices.tests has a game's waits beside other devices' floods and uploads.
+- A favorite that sends small packets evenly still goes first up to an equal share. So does its game while it uploads, and another device's game goes ahead of those uploads. tests/favorite.tests has the waits, for a favorite whose uploads never let up. REVIEWS.md has other uploads for which both fail.
 - With no favorite, or a number that isn't a device, every answer is what it would be without the setting.
 - A queue that's asked early gives the same later answers as one that isn't.
 - With the settings for pacing and cost left alone, every answer is what it would be without them.
