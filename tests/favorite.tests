@@ -1,6 +1,7 @@
 // When the favorite goes first, and what the other devices still get.
 import uplink { DeviceNumber, Settings, Uplink }
 import uplink/wire { Ack, Header }
+import ./senders { Report, Sender, play }
 
 const home = Settings { devices: 4, favorite: 0 }
 
@@ -143,60 +144,6 @@ test "a favorite that was busy goes first again after a quiet round, or once the
   expect queue.dequeue(0s) == :send(0, 0s)
 }
 
-// It sends at a steady pace, and goes round its own flows.
-data Sender { device: Int, size: Size, period: Duration, flows: Size = 1 }
-
-data Report {
-  offered: Int = 0,
-  lost: Int = 0,
-  bytes: Int = 0,
-  longest_wait: Duration = 0s,
-  // This leaves out the first 100 ms, when every flow is new.
-  longest_later_wait: Duration = 0s,
-}
-
-// Plays 20 s, asking on time, and reports on each sender. In a tie the first sender goes last.
-fn play(settings: Settings, senders: [Sender]) -> List<Report> {
-  var queue = Uplink<Int>.new(settings)
-  var reports = List.filled(senders.size, Report {}), now = 0s
-  while now < 20s {
-    var first_flow = 0, next = 20s
-    for n, sender in reverse senders {
-      edit report = reports[n]
-      if sender.period * report.offered == now {
-        header = data_of(first_flow + report.offered % sender.flows, sender.size)
-        if queue.enqueue(now, header, n, sender.device) != :queued { report.lost += 1 }
-        report.offered += 1
-      }
-
-      first_flow += sender.flows
-      next = min(next, sender.period * report.offered)
-    }
-
-    loop {
-      match queue.dequeue(now) {
-        :empty => break
-        :not_until(time) => {
-          next = min(next, time)
-          break
-        }
-        :drop(n, _) => reports[n].lost += 1
-        :send(n, waited) | :mark(n, waited) => {
-          reports[n].bytes += senders[n].size
-          reports[n].longest_wait = max(reports[n].longest_wait, waited)
-          if now >= 100ms {
-            reports[n].longest_later_wait = max(reports[n].longest_later_wait, waited)
-          }
-        }
-      }
-    }
-
-    now = next
-  }
-
-  reports
-}
-
 const paced = Settings { devices: 8, favorite: 0, rate: 5_000_000 }
 
 fn game(device: Int) -> Sender { Sender { device, size: 100, period: 16_667us } }
@@ -206,14 +153,14 @@ fn camera(device: Int) -> Sender { Sender { device, size: 1200, period: 20ms } }
 fn is_within_a_percent(bytes: Int, share: Int) -> Bool { (bytes - share).abs() * 100 <= share }
 
 // At most its last packet is still waiting.
-fn Report.expect_prompt_game(self, longest_wait: Duration) {
-  expect @lost == 0 and @bytes >= 119_900 and @longest_wait <= longest_wait
+fn expect_prompt_game(report: Report, longest_wait: Duration) {
+  expect report.lost == 0 and report.bytes >= 119_900 and report.longest_wait <= longest_wait
 }
 
 test "beside six cameras and an upload, a game waits only for the packet on the line" {
   senders = [game(0)] + List.filled_by(6, n => camera(n + 1)) + [upload(7)]
   reports = play(paced, senders)
-  reports[0].expect_prompt_game(longest_wait: 2400us)
+  expect_prompt_game(reports[0], longest_wait: 2400us)
   expect reports[..7].all(report => report.lost == 0)
   expect is_within_a_percent(reports.sum(report => report.bytes), 12_500_000)
   expect play(Settings { ..paced, favorite: none }, senders)[0].longest_wait > 10ms
@@ -222,7 +169,7 @@ test "beside six cameras and an upload, a game waits only for the packet on the 
 test "at 1 Mbit/s, a game goes first until an equal share is less than it sends" {
   slow = Settings { ..paced, devices: 32, rate: 1_000_000 }
   others = List.filled_by(30, n => Sender { ..upload(n + 1), period: 100ms })
-  play(slow, [game(0)] + others[..19])[0].expect_prompt_game(longest_wait: 12ms)
+  expect_prompt_game(play(slow, [game(0)] + others[..19])[0], longest_wait: 12ms)
 
   // Now it gets a share like the rest, to within four packets.
   for report in play(slow, [game(0)] + others) {
@@ -253,7 +200,7 @@ test "another device's game goes ahead of the favorite's uploads" {
   // Until the favorite is busy, it goes first with up to 14 small packets.
   longest_wait = if heavy.size == 200 { 14 * 320us } else { 2400us }
   report = play(paced, senders)[senders.size - 1]
-  report.expect_prompt_game(longest_wait)
+  expect_prompt_game(report, longest_wait)
   expect report.longest_later_wait <= 2400us
 }
 
@@ -263,7 +210,10 @@ test "a game goes first while its own device uploads, and the shares stay equal"
   reports = play(paced, senders)
 
   // While its own uploads are new, it's behind them, as it would be with no favorite.
-  reports[5].expect_prompt_game(play(Settings { ..paced, favorite: none }, senders)[5].longest_wait)
+  expect_prompt_game(
+    reports[5],
+    play(Settings { ..paced, favorite: none }, senders)[5].longest_wait,
+  )
   expect reports[5].longest_later_wait <= 2400us
   for bytes in [reports[0].bytes + reports[5].bytes, reports[1].bytes, reports[2].bytes] {
     expect is_within_a_percent(bytes, (12_500_000 - 2 * 1_200_000) / 3)
