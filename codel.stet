@@ -45,6 +45,21 @@ pub fn Codel.should_signal(edit self, limits: Limits, sample: Sample) -> Bool {
     result == (sample.now - old @slow_since >= limits.interval)
   }
 
+  // While the flow stays slow, data gets each signal that's due, and each one raises the pace. An
+  // acknowledgment loses none that came due in the last interval, and keeps none from before.
+  claim if (old @phase) is :signaling and is_slow(limits, sample) {
+    @phase is :signaling
+      and result == (sample.can_signal and sample.now >= old @next_signal)
+      and @pace == min(old @pace + Int(result), u32.max_value())
+      and if result {
+        @next_signal == old @next_signal + gap(limits.interval, @pace)
+      } else if sample.can_signal or sample.now - old @next_signal <= limits.interval {
+        @next_signal == old @next_signal
+      } else {
+        sample.now - @next_signal == limits.interval
+      }
+  }
+
   if not is_slow(limits, sample) {
     @phase = :calm
     return false
