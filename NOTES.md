@@ -6,7 +6,7 @@
 
 ## Rules that must always hold
 1. An acknowledgment is removed only if a later queued one carries all its information.
-2. Nothing is dropped or marked for delay until waits have stayed above target for a full interval. From then on the pace rises for as long as they stay there.
+2. Nothing is dropped or marked for delay until waits have stayed above target for a full interval. From then on the pace rises for as long as they stay there, whatever acknowledgments are among the flow's data.
 3. Surviving packets of each flow keep their order.
 4. Every packet that I hand in comes back exactly once: sent, marked, dropped, replaced or refused.
 5. My game's packets go ahead of other people's uploads, and no upload is starved for it. If its own device is uploading, it may wait for that device's turn, and then goes ahead of those uploads.
@@ -45,7 +45,7 @@ And the rest:
 - An acknowledgment's wait starts when it arrives, and not when the one that it replaced did.
 - A flow with no more than one `mtu` of bytes behind a packet, by size and not by cost, isn't slow, however long that packet waited. A wait of exactly the target isn't slow either.
 - A sender that heeds marks is never dropped for delay. If it doesn't slow down, it only meets the limit on room.
-- If a drop or a mark is due when an acknowledgment leaves, it falls on the flow's next data packet, provided that the queue is still slow.
+- Drops or marks that are due when an acknowledgment leaves fall on the flow's next data packets, provided that the queue is still slow. Those that have been due for more than an interval are forgotten, even if a stalled line saved them up. Nothing is saved up before a spell's first one.
 - A flow whose drops or marks start again, within 16 intervals of when the next was due, picks up at the pace that its last spell added, as in RFC 8289. After a spell of only one or two, that's the slowest pace.
 - In each round, sparse flows may send the cost of an `mtu` for each flow that has been in line at once, and three more. After that, a flow that's new to the round waits for the next one, however little it sends. One that has sent in this round still goes first with the rest of its share.
 - A flow that spent its share in the last round and then emptied gets a turn in this one when it comes back. Only as many flows as have been in line at once, and three more, may do so, and the others wait for the next round.

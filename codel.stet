@@ -78,8 +78,8 @@ pub fn Codel.should_signal(edit self, limits: Limits, sample: Sample) -> Bool {
     :signaling => {
       if sample.now < @next_signal { return false }
       if not sample.can_signal {
-        // One signal stays due, but a run of acknowledgments mustn't save up a burst of them.
-        @next_signal = sample.now
+        // The signals that are due wait for data, but no more than an interval's worth of them.
+        @next_signal = max(@next_signal, sample.now - limits.interval)
         return false
       }
 

@@ -45,14 +45,16 @@ test "a relapse picks up the old pace, but only if it comes soon" {
   expect signals(edit later, 1924, 2125) == [2024, 2124]
 }
 
-test "packets that can't be signaled leave one signal due, and not a burst" {
+test "packets that can't be signaled save up no more than an interval's worth of signals" {
+  // The first signal has either been given, or hasn't.
+  (start, expected) = each<(Int, List<Int>)>((150, [5000, 5001, 5028]), (50, [5000]))
   var codel = Codel()
-  _ = signals(edit codel, 0, each(50, 150))
-  for ms in 150..5000 {
+  _ = signals(edit codel, 0, start)
+  for ms in start..5000 {
     expect not codel.should_signal(limits, Sample { ..slow(ms), can_signal: false })
   }
 
-  expect signals(edit codel, 5000, 5060) == [5000]
+  expect signals(edit codel, 5000, 5060) == expected
 }
 
 test "the gap is the interval over the pace's root, and never grows" (

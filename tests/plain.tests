@@ -261,7 +261,7 @@ fn Flow.control(
   }
 
   if not is_data {
-    if @dropping { @drop_next = max(@drop_next, now) }
+    if @dropping and now - @drop_next > interval { @drop_next = now - interval }
     return false
   }
 

@@ -25,7 +25,7 @@ test "so is one that has the line to itself" {
 const data_packets = 500
 
 // Queues a flow that stays slow, with up to `most_acks` acknowledgments ahead of each data packet.
-// After each pause, the line takes all up to the next data packet that's sent or marked. The result
+// After each pause, the line takes all up to the next data packet that's plainly sent. The result
 // is how many drops and marks came each time.
 fn signals_by_turn(seed: Int, kind: Kind, most_acks: Size, pauses: [Duration]) -> List<Int> {
   var queue = Uplink<Bool>.new(Settings { capacity: 8192, flows: 1 }), rng = random.new(seed)
@@ -41,21 +41,16 @@ fn signals_by_turn(seed: Int, kind: Kind, most_acks: Size, pauses: [Duration]) -
   var signals = List<Int>()
   for pause in pauses {
     now = queue.time + pause
-    var drops = 0
+    var count = 0
     loop {
       match queue.dequeue(now) {
-        :send(false, _) => continue
-        :send(true, _) => signals.push(drops)
-        :mark(_, _) => signals.push(drops + 1)
-        :drop(_, _) => {
-          drops += 1
-          continue
-        }
+        :send(is_data, _) => if is_data { break }
+        :drop(_, _) | :mark(_, _) => count += 1
         :empty | :not_until(_) => panic("the flow has packets left, and there's no rate")
       }
-
-      break
     }
+
+    signals.push(count)
   }
 
   signals
