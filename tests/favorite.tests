@@ -244,3 +244,36 @@ test "a busy favorite's packet is only light if one from each of its flows is le
   expect queue.enqueue(0s, data_of(10, size), 10) == :queued
   expect queue.dequeue(0s) == :send(first, 0s)
 }
+
+test "a packet that costs more than half of an mtu goes behind a game, whichever came first" {
+  (size, expected) = each((750, [0, 1]), (751, [1, 0]), (1500, [1, 0]))
+  var queue = Uplink<Int>.new(home)
+  for device in each([0, 1], [1, 0]) {
+    offer(edit queue, device, [if device == 0 { size } else { 100 }])
+  }
+
+  expect drain(edit queue) == expected[..]
+}
+
+test "a packet is large by its cost, and not by its size" {
+  // An mtu takes 32 cells, and 758 bytes take 16.
+  (size, expected) = each((758, [0, 1]), (759, [1, 0]))
+  var queue = Uplink<Int>.new(Settings { ..home, overhead: 10, cells: true })
+  offer(edit queue, 0, [size])
+  offer(edit queue, 1, [100])
+  expect drain(edit queue) == expected[..]
+}
+
+// Reports on the last 18 s, with ties going to the first sender or to the last.
+fn play_either_way(senders: [Sender]) -> List<Report> {
+  if each(true, false) { return play(paced, senders, start: 2s) }
+  play(paced, senders.reversed(), start: 2s).reversed()
+}
+
+fn steady_upload(size: Size) -> Sender { Sender { device: 0, size, period: 2500us } }
+
+test "the favorite's steady upload doesn't pass another device's game" {
+  phone = Sender { device: 2, size: 1200, period: 100ms }
+  reports = play_either_way([game(1), steady_upload(each(1500, 1460, 1400)), phone])
+  expect reports.all(report => report.lost == 0) and reports[0].longest_wait <= 2400us
+}
