@@ -213,6 +213,38 @@ test "a favorite that keeps to half of an equal share is always next, whatever t
   }
 }
 
+// The others' load is about what the line takes, so that their packets often follow one another
+// without a queue building up.
+test "the favorite's large packets never pass a game, whatever any other device sends" (
+  seed: Int,
+  others: DeviceCount,
+) {
+  devices = others * each(1, 4) + 1
+  game = devices - 1
+  var queue = Uplink<(Size, Size)>.new(Settings { mtu, devices, favorite: 0 })
+  var rng = random.new(seed), habits = draw_habits(edit rng, game)
+  var is_game_waiting = false, sent_since_game = 0
+  for _ in 0..600 {
+    if rng.chance(0.02) { habits = draw_habits(edit rng, game) }
+    for _ in 0..[0, 1, 1, 1, 1, 2][rng.below(6)] {
+      device = if rng.chance(habits[0].load) { 0 } else { rng.below(game) }
+      header = habits[device].draw_header(edit rng, device)
+      _ = queue.enqueue(0s, header, (device, header.size), device)
+    }
+
+    // The game sends 12 bytes at most, while the others average a quarter of an mtu.
+    if not is_game_waiting and sent_since_game >= game * mtu / 4 and rng.chance(0.5) {
+      header = Header { flow: u16(game * flows_each), size: 12, kind: :droppable_data }
+      expect queue.enqueue(0s, header, (game, 12), game) == :queued
+      (is_game_waiting, sent_since_game) = (true, 0)
+    }
+
+    :send((sender, size), _) = queue.dequeue(0s) else continue
+    expect not (sender == 0 and size > mtu / 2 and is_game_waiting)
+    if sender == game { is_game_waiting = false } else { sent_since_game += size }
+  }
+}
+
 type SmallCapacity = u32 where 1 <= it <= 80
 
 data Waiting { flow: u16, device: Size }
