@@ -1,8 +1,7 @@
 # Notes
 
 ## Open questions
-- **May the favorite take more than an equal share?** It may not, since rule 7 outranks the ticket. So a game on it does wait for other devices where an equal share is less than the game sends. For 100 bytes 60 times a second, that takes about 20 devices that all send at once at 1 Mbit/s, or 100 at 5 Mbit/s.
-- **Should the favorite's uploads go ahead of another device's game?** They don't, by rule 5, once it has gone over its share. Then only its light packets go first, so a game may wait for the favorite's turn if it's behind an upload that has just started there, or beside so many of them that they could be a flood.
+None.
 
 ## Rules that must always hold
 1. An acknowledgment is removed only if a later queued one carries all its information.
@@ -17,8 +16,9 @@
 10. Over any stretch at one rate, the packets sent or marked, apart from the last, cost no more than the rate allows in that stretch plus `catch_up`.
 11. Asking early changes no later answer, and asking at the time given always gets a packet.
 12. With `rate`, `catch_up`, `overhead`, `min_frame` and `cells` left alone, pacing and costs change no answer.
-13. A favorite that sends as little as a game does waits only for the packet that's on the line, and for its own packets. Where that's more than an equal share, rule 7 wins.
+13. A favorite that sends as little as a game does, in packets that aren't large, waits only for the packet that's on the line, and for its own packets. Where that's more than an equal share, rule 7 wins.
 14. With no favorite, the setting changes no answer. Nor does it when `devices` is 1, or when the number isn't one of the queue's devices.
+15. The favorite's large packets don't pass another device's game, whichever came first. A packet is large if it costs more than half of what one of `mtu` bytes does.
 
 ## Other rules
 The owner has settled these:
@@ -30,6 +30,8 @@ The owner has settled these:
 - One flow number is one flow, whichever devices use it. Rules 5 and 7 go by the device that a packet counts for.
 - A game doesn't pass an upload that has just started on its own device, since both are sparse. That one packet may wait for two of its device's turns.
 - Setting the rate that's already set rounds the last packet's end up too, so each such call can cost the line up to a microsecond.
+- The favorite gets no more than an equal share. So a game on it does wait for other devices where an equal share is less than the game sends.
+- The favor is only for packets that aren't large. So a game's large packets get none, and an upload in small packets may get some.
 
 And the rest:
 - Rounds stop being counted after 2^63, which would take centuries. From then on flows still take turns, but a share never lapses.
@@ -50,6 +52,6 @@ And the rest:
 - In each round, sparse flows may send the cost of an `mtu` for each flow that has been in line at once, and three more. After that, a flow that's new to the round waits for the next one, however little it sends. One that has sent in this round still goes first with the rest of its share.
 - A flow that spent its share in the last round and then emptied gets a turn in this one when it comes back. Only as many flows as have been in line at once, and three more, may do so, and the others wait for the next round.
 - Each device has its own rounds for its flows. Devices other than the favorite take turns by the same rules as flows do, including the two above, and a drop uses neither's share.
-- The favorite has the same share of each round as any device, and may draw on the next round's. Its packets go first while it has used less than the cost of two `mtu`s, counting the packet. Each round takes one off, and an empty queue clears it all.
-- Once a packet doesn't fit in that, the favorite is busy, until a round ends with some of its share unused or the queue empties. A busy favorite's turn comes last in each round, and only its light packets go first.
-- A packet of the favorite's is light if its flow is sparse, and one like it from each of the favorite's flows that are waiting would cost less than an `mtu` does.
+- The favorite has the same share of each round as any device, and may draw on the next round's. Its small packets go first while it has used less than the cost of two `mtu`s, counting the packet. Each round takes one off, and an empty queue clears it all.
+- Once a packet doesn't fit in that, the favorite is busy, until a round ends with some of its share unused or the queue empties. A busy favorite's turn comes last in each round, and only its light packets go first. Large packets wait for that turn whether it's busy or not.
+- A packet of the favorite's is light if it isn't large, its flow is sparse, and one like it from each of the favorite's flows that are waiting would cost less than an `mtu` does.

@@ -5,7 +5,8 @@
 // packet in a turn may overdraw that by almost another, so the favorite can go first with just
 // under two quanta and get no further ahead than the others can. If it wants more, it's busy, and
 // takes its turn at the end of each round. That way its overdraft is paid off at once, and there's
-// always a quantum left for its light packets, which still go first.
+// always a quantum left for its light packets, which still go first. Its large packets always wait
+// for that turn, which puts them behind every game.
 
 must not panic
 
@@ -97,7 +98,7 @@ pub inline fn Devices.choose(edit self, favored: Favored?) -> u8? {
   claim @held == old @held and @quantum() == old @quantum()
   claim @is_fair_since(old self) and @keeps_favor_since(old self, 0, 0)
   claim if @is_busy() {
-    (old self).is_busy() or (favored is some(packet) and not (old self).goes_first(packet))
+    (old self).is_busy() or (favored is some(packet) and not (old self).fits(packet))
   }
 
   claim if result is some(device) {
@@ -108,11 +109,11 @@ pub inline fn Devices.choose(edit self, favored: Favored?) -> u8? {
 
   if favored is some(packet) {
     if @goes_first(packet) { return @favorite }
-    @is_favorite_busy = true
+    if not @fits(packet) { @is_favorite_busy = true }
     if @scheduler.is_round_over() {
       if @favorite_used < @scheduler.quantum { return @favorite }
       @end_round()
-      if packet.is_light or @scheduler.is_round_over() { return @favorite }
+      if @goes_first(packet) or @scheduler.is_round_over() { return @favorite }
     }
   } else if @favorite is not none and @scheduler.is_round_over() {
     if @scheduler.size() == 0 { return none }
@@ -125,9 +126,15 @@ pub inline fn Devices.choose(edit self, favored: Favored?) -> u8? {
 }
 
 // Whether the favorite's packet goes ahead of the devices that have turns left.
-pub inline fn Devices.goes_first(self, packet: Favored) -> Bool {
-  (packet.is_light or not @is_favorite_busy)
-    and @favorite_used + packet.cost < 2 * @scheduler.quantum
+inline fn Devices.goes_first(self, packet: Favored) -> Bool {
+  not @scheduler.is_large(packet.cost)
+    and (packet.is_light or not @is_favorite_busy)
+    and @fits(packet)
+}
+
+// Whether the favorite's packet leaves it under two quanta.
+pub inline fn Devices.fits(self, packet: Favored) -> Bool {
+  @favorite_used + packet.cost < 2 * @scheduler.quantum
 }
 
 inline fn Devices.end_round(edit self) {
@@ -164,7 +171,8 @@ pub inline fn Devices.charge(edit self, device: u8, size: Size) {
     @favorite_used += size
 
     // If this waited for `choose`, arrivals could join the round and prolong the overdraft.
-    if @is_favorite_busy and @favorite_used >= @scheduler.quantum and @scheduler.is_round_over() {
+    was_its_turn = @is_favorite_busy or @scheduler.is_large(size)
+    if was_its_turn and @favorite_used >= @scheduler.quantum and @scheduler.is_round_over() {
       @end_round()
     }
   } else {
@@ -186,8 +194,9 @@ pub inline fn Devices.drop_packet(edit self, device: u8) {
 // The device that sends next, if any has a packet.
 pub spec fn Devices.next(self, favored: Favored?) -> Int {
   if favored is some(packet) and @favorite is some(favorite) {
+    is_light = packet.is_light and not @scheduler.is_large(packet.cost)
     has_turn = @scheduler.turns_left() == 0
-      and (@favorite_used < @quantum() or packet.is_light or @scheduler.order().size == 0)
+      and (@favorite_used < @quantum() or is_light or @scheduler.order().size == 0)
     if @goes_first(packet) or has_turn { return favorite }
   }
 

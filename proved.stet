@@ -145,7 +145,7 @@ pub spec data Passed { times: Int }
 // Plays events on an empty queue. They're cut into stretches, each of which ends when the queue is
 // empty, or when any one device has been sent the cost of two mtus in it. The result is how often
 // another device's packet left while the favorite had one waiting, up to the first packet that
-// would bring the favorite to the cost of one mtu in a stretch.
+// is large, or would bring the favorite to the cost of one mtu in a stretch.
 pub fn passed_over(edit queue: Uplink<Int>, events: [Event], favorite: u8) -> ProofOnly<Passed> {
   spec quantum = (old queue).settings.cost((old queue).settings.mtu)
   spec nothing = range_list(0, 256).map(_ => 0)
@@ -183,10 +183,12 @@ pub fn passed_over(edit queue: Uplink<Int>, events: [Event], favorite: u8) -> Pr
 
 spec data Stretch { sent: [Int] }
 
-// Whether the favorite's next packet, if it has one, leaves it under a quantum in this stretch.
+// Whether the favorite's next packet, if it has one, isn't large, and leaves it under a quantum in
+// this stretch.
 spec fn fits(queue: Uplink<Int>, favorite: u8, sent: [Int], quantum: Int) -> Bool {
+  cost = first_cost(queue, queue.next_flow_of(favorite))
   queue.held_by(favorite) == 0
-    or (sent.get(favorite) else 0) + first_cost(queue, queue.next_flow_of(favorite)) < quantum
+    or (2 * cost <= quantum and (sent.get(favorite) else 0) + cost < quantum)
 }
 
 // This is one step of passed_over, whose proof is too long to find in one piece.

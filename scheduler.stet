@@ -250,6 +250,9 @@ pub inline fn Scheduler.size(self) -> u32 {
   @sparse.size() + @this_round.size() + @next_round.size()
 }
 
+// Whether a packet is more than half of a quantum.
+pub inline fn Scheduler.is_large(self, size: Quantum) -> Bool { 2 * size > @quantum }
+
 // Whether the flow that's first in line is sparse.
 pub inline fn Scheduler.has_sparse(self) -> Bool { not @sparse.is_empty() }
 

@@ -567,7 +567,7 @@ pub inline fn Uplink.dequeue(edit self, now: Duration) -> Departure<T> {
 
   claim if @is_favorite_busy() {
     (old self).is_favorite_busy()
-      or ((old self).next_favored() is some(packet) and not (old @devices).goes_first(packet))
+      or ((old self).next_favored() is some(packet) and not (old @devices).fits(packet))
   }
 
   // An acknowledgment is never dropped or marked, and nor is a mark wasted on a sender that ignores
@@ -810,7 +810,7 @@ spec fn Uplink.keeps_favor_on_arrival(self, before: Uplink<T>) -> Bool {
         }
 }
 
-// Until it's busy, the favorite is next with any packet that leaves it under two quanta.
+// Until it's busy, the favorite is next with any small packet that leaves it under two quanta.
 pub proof fn favorite_is_next<T: Owned>(queue: Uplink<T>, favorite: u8) {
   spec packets = queue.waiting(queue.next_flow_of(favorite))
 
@@ -826,6 +826,7 @@ pub proof fn favorite_is_next<T: Owned>(queue: Uplink<T>, favorite: u8) {
 
   claim if queue.held_by(favorite) > 0
       and not queue.is_favorite_busy()
+      and 2 * queue.settings.cost(packets[0].header.size) <= queue.settings.quantum()
       and queue.used_by(favorite) + queue.settings.cost(packets[0].header.size)
         < 2 * queue.settings.quantum() {
     queue.next_flow() == queue.next_flow_of(favorite)

@@ -181,7 +181,7 @@ test "a quiet device goes ahead of busy ones, whatever they send" (
   }
 }
 
-test "a favorite that keeps to half of an equal share is always next, whatever the others send" (
+test "a favorite whose small packets keep to half of an equal share is always next" (
   seed: Int,
   others: DeviceCount,
 ) {
@@ -204,7 +204,7 @@ test "a favorite that keeps to half of an equal share is always next, whatever t
       header = Header { flow: u16(rng.below(3)), size, kind: :droppable_data }
       if queue.enqueue(0s, header, (0, size)) is :queued { held += 1 }
       saved -= size * scale
-      size = [12, 12, 30, mtu][rng.below(4)]
+      size = [12, 12, 30, mtu / 2][rng.below(4)]
     }
 
     :send((sender, sent), _) = queue.dequeue(0s) else continue

@@ -115,9 +115,11 @@ test "the favorite goes first in a round that's too full for any other device" {
 
 test "a game still goes first after a packet of its own that's a whole share" {
   var queue = Uplink<Int>.new(home)
-  for device in 1..=3 { offer(edit queue, device, [1500]) }
-  for size in [1500, 100, 100] {
-    offer(edit queue, 0, [size])
+  for device in 1..=3 { offer(edit queue, device, [1500; 2]) }
+  offer(edit queue, 0, [1500])
+  for device in [1, 2, 3, 0] { expect queue.dequeue(0s) == :send(device, 0s) }
+  for _ in 0..2 {
+    offer(edit queue, 0, [100])
     expect queue.dequeue(0s) == :send(0, 0s)
   }
 }
@@ -129,19 +131,29 @@ test "the favorite goes first with less than two mtus, and then takes turns" {
   expect drain(edit queue) == [0, 0, 0, 0, 0, 1, 1, 0, 1, 0, 0, 0, 0]
 }
 
-test "a favorite that was busy goes first again after a quiet round, or once the queue is empty" {
+// Device 1 has the next turn, and seven packets left. The favorite has `left` large ones on flow 0.
+fn with_busy_favorite(left: Size) -> Uplink<Int> {
   var queue = Uplink<Int>.new(home)
   offer(edit queue, 1, [1500; 9])
-  offer(edit queue, 0, [1500; 2])
-  for device in [0, 1, 1, 0] { expect queue.dequeue(0s) == :send(device, 0s) }
+  offer(edit queue, 0, List.filled(3, 500) + List.filled(left + 1, 1500))
+  for device in [0, 0, 0, 1, 1, 0] { expect queue.dequeue(0s) == :send(device, 0s) }
+  queue
+}
+
+test "a favorite that was busy goes first again after a quiet round, or once the queue is empty" {
+  var queue = with_busy_favorite(left: 0)
   match each("rest", "empty") {
     "rest" => for _ in 0..2 { expect queue.dequeue(0s) == :send(1, 0s) }
     else => _ = drain(edit queue)
   }
 
+  // Together these two aren't light, so they wouldn't go first if it were busy.
   offer(edit queue, 2, [100])
-  offer(edit queue, 0, [1500])
-  expect queue.dequeue(0s) == :send(0, 0s)
+  for flow in [10, 11] {
+    expect queue.enqueue(0s, data_of(flow, 750), flow) == :queued
+  }
+
+  expect drain(edit queue)[..3] == [10, 11, 2]
 }
 
 const paced = Settings { devices: 8, favorite: 0, rate: 5_000_000 }
@@ -221,10 +233,7 @@ test "a game goes first while its own device uploads, and the shares stay equal"
 }
 
 test "a busy favorite's game goes first, unless it's behind an upload that has just started" {
-  var queue = Uplink<Int>.new(home)
-  offer(edit queue, 1, [1500; 5])
-  offer(edit queue, 0, [1500; 5])
-  for device in [0, 1, 1, 0] { expect queue.dequeue(0s) == :send(device, 0s) }
+  var queue = with_busy_favorite(left: 3)
   offer(edit queue, 2, [1200])
   (flows, expected) =
     each<(List<Int>, List<Int>)>(([10], [10, 2, 1, 0]), ([11, 10], [2, 1, 11, 10]))
@@ -237,10 +246,7 @@ test "a busy favorite's game goes first, unless it's behind an upload that has j
 
 test "a busy favorite's packet is only light if one from each of its flows is less than an mtu" {
   (size, first) = each((749, 10), (750, 1))
-  var queue = Uplink<Int>.new(home)
-  offer(edit queue, 1, [1500; 5])
-  offer(edit queue, 0, [1500; 5])
-  for device in [0, 1, 1, 0] { expect queue.dequeue(0s) == :send(device, 0s) }
+  var queue = with_busy_favorite(left: 3)
   expect queue.enqueue(0s, data_of(10, size), 10) == :queued
   expect queue.dequeue(0s) == :send(first, 0s)
 }

@@ -123,6 +123,8 @@ pub fn Plain.enqueue(
 
 fn Plain.has_packets(self, device: u16) -> Bool { @waiting.any(other => other.device == device) }
 
+fn Plain.is_large(self, cost: Int) -> Bool { cost > cost_of(@settings, @settings.mtu) / 2 }
+
 fn Plain.favorite(self) -> u16? {
   if @settings.devices == 1 { none } else { u16(try @settings.favorite) }
 }
@@ -192,9 +194,11 @@ fn Plain.choose_device(edit self) -> u16 {
     cost = cost_of(@settings, packet.header.size)
     flows = Set.of(@waiting.filter(other => other.device == favorite).map(its => its.header.flow))
     is_light = turns.sparse.has(packet.header.flow) and flows.size * cost < quantum
-    if @used + cost < 2 * quantum and (is_light or not @is_busy) { return favorite }
+    if not @is_large(cost) and @used + cost < 2 * quantum and (is_light or not @is_busy) {
+      return favorite
+    }
 
-    @is_busy = true
+    if @used + cost >= 2 * quantum { @is_busy = true }
     if not @device_turns.is_round_over() { return @device_turns.choose() }
     if @used < quantum { return favorite }
     @end_round()
@@ -211,7 +215,8 @@ fn Plain.charge_device(edit self, device: u16, cost: Int) {
   }
 
   @used += cost
-  if @is_busy and @used >= @device_turns.quantum and @device_turns.is_round_over() { @end_round() }
+  is_spent = (@is_busy or @is_large(cost)) and @used >= @device_turns.quantum
+  if is_spent and @device_turns.is_round_over() { @end_round() }
 }
 
 fn Plain.scale(self) -> i128 { i128(@settings.rate else 1) }
