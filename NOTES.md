@@ -54,4 +54,5 @@ And the rest:
 - Each device has its own rounds for its flows. Devices other than the favorite take turns by the same rules as flows do, including the two above, and a drop uses neither's share.
 - The favorite has the same share of each round as any device, and may draw on the next round's. Its small packets go first while it has used less than the cost of two `mtu`s, counting the packet. Each round takes one off, and an empty queue clears it all.
 - Once a packet doesn't fit in that, the favorite is busy, until a round ends with some of its share unused or the queue empties. A busy favorite's turn comes last in each round, and only its light packets go first. Large packets wait for that turn whether it's busy or not.
+- While the favorite has packets waiting, a device that's new to a round joins it however full it is. If one was told to wait for the next round before then, the favorite's large packets wait for that round too.
 - A packet of the favorite's is light if it isn't large, its flow is sparse, and one like it from each of the favorite's flows that are waiting would cost less than an `mtu` does.

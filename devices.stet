@@ -7,6 +7,9 @@
 // takes its turn at the end of each round. That way its overdraft is paid off at once, and there's
 // always a quantum left for its light packets, which still go first. Its large packets always wait
 // for that turn, which puts them behind every game.
+//
+// That turn would still pass a game that a full round had put off. So no device is put off while
+// the favorite is waiting, and if one was before, its large packets wait for the next round too.
 
 must not panic
 
@@ -83,7 +86,8 @@ pub inline fn Devices.add_packet(edit self, device: u8, is_alone: Bool) {
   if device == @favorite {
     if is_alone { @scheduler.end_round() }  // `wake` does this for any other device.
   } else if @held[device] == 0 {
-    @scheduler.wake(device, edit @shares[device], is_alone)
+    may_put_off = not (@favorite is some(favorite) and @held[favorite] > 0)
+    @scheduler.wake(device, edit @shares[device], is_alone, may_put_off)
   }
 
   @held[device] += 1
@@ -111,7 +115,7 @@ pub inline fn Devices.choose(edit self, favored: Favored?) -> u8? {
     if @goes_first(packet) { return @favorite }
     if not @fits(packet) { @is_favorite_busy = true }
     if @scheduler.is_round_over() {
-      if @favorite_used < @scheduler.quantum { return @favorite }
+      if @has_turn_for(packet) { return @favorite }
       @end_round()
       if @goes_first(packet) or @scheduler.is_round_over() { return @favorite }
     }
@@ -135,6 +139,12 @@ inline fn Devices.goes_first(self, packet: Favored) -> Bool {
 // Whether the favorite's packet leaves it under two quanta.
 pub inline fn Devices.fits(self, packet: Favored) -> Bool {
   @favorite_used + packet.cost < 2 * @scheduler.quantum
+}
+
+// Whether the favorite may send a packet at the end of this round.
+inline fn Devices.has_turn_for(self, packet: Favored) -> Bool {
+  @favorite_used < @scheduler.quantum
+    and not (@scheduler.has_put_off and @scheduler.is_large(packet.cost))
 }
 
 inline fn Devices.end_round(edit self) {
@@ -161,7 +171,7 @@ pub inline fn Devices.charge(edit self, device: u8, size: Size) {
     every other: u8 {
       if mine < @held.size and (old @held)[mine] > 0 {
         gain = (if other == device { size } else { 0 }) - (if mine == device { size } else { 0 })
-        @used(other) - @used(mine) >= (old self).used(other) - (old self).used(mine) + gain
+        @lead(other, mine) >= (old self).lead(other, mine) + gain
       }
     }
   }
@@ -187,6 +197,7 @@ pub inline fn Devices.drop_packet(edit self, device: u8) {
   claim @held == (old @held).with_item_at(device, (old @held)[device] - 1)
   claim @quantum() == old @quantum()
   claim every other: u8 { @used(other) == (old self).used(other) }
+  claim @is_fair_since(old self)
 
   @held[device] -= 1
 }
@@ -196,7 +207,7 @@ pub spec fn Devices.next(self, favored: Favored?) -> Int {
   if favored is some(packet) and @favorite is some(favorite) {
     is_light = packet.is_light and not @scheduler.is_large(packet.cost)
     has_turn = @scheduler.turns_left() == 0
-      and (@favorite_used < @quantum() or is_light or @scheduler.order().size == 0)
+      and (@has_turn_for(packet) or is_light or @scheduler.order().size == 0)
     if @goes_first(packet) or has_turn { return favorite }
   }
 
@@ -226,6 +237,13 @@ pub spec fn Devices.used(self, device: u8) -> Int {
   @scheduler.used(device, share)
 }
 
+// How much more of its share one device has used than another. A turn that the favorite may have to
+// miss counts as used.
+pub spec fn Devices.lead(self, other: u8, mine: u8) -> Int {
+  may_miss_turn = @favors(mine) and @scheduler.has_put_off
+  @used(other) - max(@used(mine), if may_miss_turn { @quantum() } else { 0 })
+}
+
 pub spec fn Devices.is_busy(self) -> Bool { @is_favorite_busy }
 
 // Whether the favorite has been charged for no more than it sent. Unless it has also been let off a
@@ -243,7 +261,7 @@ pub spec fn Devices.is_fair_since(self, before: Devices) -> Bool {
   every mine: u8 {
     every other: u8 {
       if mine < before.held.size and before.held[mine] > 0 {
-        @used(other) - @used(mine) >= before.used(other) - before.used(mine)
+        @lead(other, mine) >= before.lead(other, mine)
       }
     }
   }

@@ -116,6 +116,8 @@ pub type Scheduler {
   most_in_line: u32 = 0,
   sparse_bytes: Int = 0,
   late_turns: Size = 0,
+  // Whether a new flow has been told to wait for the next round.
+  pub readonly has_put_off: Bool = false,
   sparse: Line,
   this_round: Line,
   next_round: Line,
@@ -171,8 +173,14 @@ pub fn Scheduler.new(most_flows: FlowCount, quantum: Quantum) -> Scheduler {
 }
 
 // Puts a flow in line. Call it when a packet arrives for a flow that had none, and say whether all
-// the others have none either.
-pub inline fn Scheduler.wake(edit self, flow: u16, edit share: Share, is_alone: Bool) {
+// the others have none either. Unless `may_put_off`, a new flow joins even a round that's full.
+pub inline fn Scheduler.wake(
+  edit self,
+  flow: u16,
+  edit share: Share,
+  is_alone: Bool,
+  may_put_off: Bool = true,
+) {
   proved require @order().size < @room()
   proved require @quantum > 0 and share.is_valid(@quantum, is_in_line: false)
 
@@ -187,12 +195,14 @@ pub inline fn Scheduler.wake(edit self, flow: u16, edit share: Share, is_alone: 
   claim if (old self).has_lapsed(old share) {
     share.credit == @quantum
       and @this_round.order == old @this_round.order
-      and if @is_round_full() {
+      and if may_put_off and @is_round_full() {
         @sparse.order == old @sparse.order and @next_round.order == old @next_round.order + [flow]
       } else {
         @sparse.order == old @sparse.order + [flow] and @next_round.order == old @next_round.order
       }
   }
+
+  claim may_put_off or is_alone or @has_put_off == old @has_put_off
 
   // A flow gains nothing on the others by leaving the line and coming back.
   claim if not is_alone and (old @order()).count_of(flow) == 0 {
@@ -212,7 +222,12 @@ pub inline fn Scheduler.wake(edit self, flow: u16, edit share: Share, is_alone: 
 
   if @has_lapsed(share) {
     share.credit = @quantum
-    if @is_round_full() { @next_round.push(flow) } else { @sparse.push(flow) }
+    if may_put_off and @is_round_full() {
+      @has_put_off = true
+      @next_round.push(flow)
+    } else {
+      @sparse.push(flow)
+    }
   } else if share.credit > 0 {
     @sparse.push(flow)
   } else {
@@ -232,6 +247,7 @@ inline fn Scheduler.start_round(edit self) {
   @most_in_line = @this_round.size()
   @sparse_bytes = 0
   @late_turns = 0
+  @has_put_off = false
 }
 
 // In quanta.
@@ -268,7 +284,7 @@ pub inline fn Scheduler.end_round(edit self) {
   proved require @turns_left() == 0
 
   claim @order() == old @order() and @room() == old @room()
-  claim @turns_left() == @order().size
+  claim @turns_left() == @order().size and not @has_put_off
 
   // It gives a quantum to every flow that's in line, and no more to any other.
   claim every flow: u16 {

@@ -741,7 +741,7 @@ pub spec fn Uplink.held_by(self, device: Int) -> u32 {
 pub spec fn Uplink.lead(self, other: u8, mine: u8) -> Int {
   claim -2 * @settings.quantum() < result < 2 * @settings.quantum()
 
-  @devices.used(other) - @devices.used(mine)
+  @devices.lead(other, mine)
 }
 
 // A flow that has no id is taken to be new.

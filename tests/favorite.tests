@@ -99,7 +99,8 @@ test "a packet is favored by the device that it counts for, and not the one that
   expect drain(edit queue) == [0, 10, 1, 11]
 }
 
-test "the favorite goes first in a round that's too full for any other device" {
+// Device 1 has spent its share, and four others have filled the round, one after another.
+fn with_full_round() -> Uplink<Int> {
   var queue = Uplink<Int>.new(Settings { ..home, devices: 16 })
   offer(edit queue, 1, [1500; 3])
   expect queue.dequeue(0s) == :send(1, 0s)
@@ -108,9 +109,24 @@ test "the favorite goes first in a round that's too full for any other device" {
     expect queue.dequeue(0s) == :send(device, 0s)
   }
 
+  queue
+}
+
+test "the favorite goes first in a round that's too full for any other device" {
+  var queue = with_full_round()
   offer(edit queue, 6, [100])
   offer(edit queue, 0, [100])
   expect drain(edit queue) == [0, 1, 6, 1]
+}
+
+test "a full round doesn't put a game behind the favorite's large packet" {
+  (devices, expected) = each(([0, 6], [6, 0, 1, 1]), ([6, 0], [1, 6, 0, 1]))
+  var queue = with_full_round()
+  for device in devices {
+    offer(edit queue, device, [if device == 0 { 1500 } else { 100 }])
+  }
+
+  expect drain(edit queue) == expected[..]
 }
 
 test "a game still goes first after a packet of its own that's a whole share" {

@@ -29,6 +29,8 @@ type Turns {
   crowds: Map<Int, Int> = Map(),
   sparse_bytes: Map<Int, Int> = Map(),
   debtors: Map<Int, Int> = Map(),
+  // The rounds that were too full for a new flow.
+  overflowed: Set<Int> = Set(),
 }
 
 pub type Plain {
@@ -115,7 +117,11 @@ pub fn Plain.enqueue(
   }
 
   if not @has_packets(device) { @flow_turns[device].round += 1 }
-  if device != @favorite() { @device_turns.arrive(device) }
+  is_favorite_waiting = @favorite() is some(favorite) and @has_packets(favorite)
+  if device != @favorite() {
+    @device_turns.arrive(device, has_limit: not is_favorite_waiting)
+  }
+
   @flow_turns[device].arrive(header.flow)
   @waiting.push(packet)
   :queued
@@ -129,14 +135,14 @@ fn Plain.favorite(self) -> u16? {
   if @settings.devices == 1 { none } else { u16(try @settings.favorite) }
 }
 
-fn Turns.arrive(edit self, number: u16) {
-  if not @sparse.has(number) and not @others.has(number) { @line_up(number) }
+fn Turns.arrive(edit self, number: u16, has_limit: Bool = true) {
+  if not @sparse.has(number) and not @others.has(number) { @line_up(number, has_limit) }
 }
 
-fn Turns.line_up(edit self, number: u16) {
+fn Turns.line_up(edit self, number: u16, has_limit: Bool = true) {
   crowd = max(@crowds.get(@round) else 0, @sparse.size + @others.size + 1)
   @crowds[@round] = crowd
-  is_full = (@sparse_bytes.get(@round) else 0) >= (crowd + 3) * @quantum
+  is_full = has_limit and (@sparse_bytes.get(@round) else 0) >= (crowd + 3) * @quantum
 
   edit flow = @shares.get_or_insert(number, Share {})
   if flow.credit <= 0 and flow.round >= @round - 1 {
@@ -146,6 +152,7 @@ fn Turns.line_up(edit self, number: u16) {
     flow.credit += @quantum
     @others.push(number)
   } else if flow.round != @round and is_full {
+    @overflowed.add(@round)
     flow = Share { round: @round + 1, credit: @quantum }
     @others.push(number)
   } else {
@@ -200,7 +207,8 @@ fn Plain.choose_device(edit self) -> u16 {
 
     if @used + cost >= 2 * quantum { @is_busy = true }
     if not @device_turns.is_round_over() { return @device_turns.choose() }
-    if @used < quantum { return favorite }
+    is_late = @is_large(cost) and @device_turns.overflowed.has(@device_turns.round)
+    if @used < quantum and not is_late { return favorite }
     @end_round()
     return @choose_device()
   }
