@@ -299,3 +299,24 @@ test "the favorite's steady upload doesn't pass another device's game" {
   reports = play_either_way([game(1), steady_upload(each(1500, 1460, 1400)), phone])
   expect reports.all(report => report.lost == 0) and reports[0].longest_wait <= 2400us
 }
+
+test "with a game on the favorite too, each waits only for the line and for the other" {
+  reports = play_either_way([game(1), Sender { ..game(0), period: 15ms }, steady_upload(1500)])
+  expect reports.all(report => report.lost == 0)
+  expect reports[..2].all(report => report.longest_wait <= 2560us)
+}
+
+test "the game goes first, however far two large packets of the favorite's have got" {
+  var queue = Uplink<Int>.new(home)
+  for device in 1..=3 { offer(edit queue, device, [1500]) }
+  offer(edit queue, 0, [each(751, 1000, 1449, 1450, 1499, 1500); 2])
+  for _ in 0..each(0..=4) { expect queue.dequeue(0s) is :send(_, _) }
+  expect queue.enqueue(0s, data_of(10, 100), 10) == :queued
+  expect queue.dequeue(0s) == :send(10, 0s)
+}
+
+test "a console that sends two large packets now and then keeps its game ahead of six cameras" {
+  pairs = Sender { device: 0, size: 1450, period: 100ms, burst: 2 }
+  reports = play_either_way([game(0), pairs] + List.filled_by(6, n => camera(n + 1)) + [upload(7)])
+  expect reports[0].lost + reports[1].lost == 0 and reports[0].longest_wait <= 2400us
+}

@@ -8,7 +8,9 @@ pub data Sender {
   size: Size,
   period: Duration,
   flows: Size = 1,
-  // The flags of the acknowledgments that follow each packet on its flow.
+  // How many packets it sends at once.
+  burst: Size = 1,
+  // The flags of the acknowledgments that follow those on the same flow.
   acks: List<u8> = [],
 }
 
@@ -22,7 +24,7 @@ pub fn flagged_ack(flow: u16, first_missing: Int, flags: u8) -> Header {
 
 fn Sender.headers(self, first_flow: Int, turn: Int) -> List<Header> {
   flow = u16(first_flow + turn % @flows)
-  [Header { flow, size: @size, kind: :droppable_data }]
+  List.filled(@burst, Header { flow, size: @size, kind: :droppable_data })
     + @acks.map(flags => flagged_ack(flow, turn, flags))
 }
 
