@@ -245,6 +245,37 @@ test "the favorite's large packets never pass a game, whatever any other device 
   }
 }
 
+test "the favorite's game is always next, whatever large packets it sends on other flows" (
+  seed: Int,
+  others: DeviceCount,
+) {
+  devices = others + 1
+  var queue = Uplink<(Bool, Size)>.new(Settings { mtu, devices, favorite: 0 })
+  var rng = random.new(seed), habits = draw_habits(edit rng, devices)
+  var is_game_waiting = false, sent_since_game = 0
+  for _ in 0..600 {
+    if rng.chance(0.01) { habits = draw_habits(edit rng, devices) }
+    habits[0].least_size = max(habits[0].least_size, mtu / 2 + 1)
+    for device, habit in habits {
+      if not rng.chance(habit.load) { continue }
+      header = habit.draw_header(edit rng, device)
+      _ = queue.enqueue(0s, header, (false, header.size), device)
+    }
+
+    // The game sends 12 bytes at most, while the devices average a quarter of an mtu.
+    if not is_game_waiting and sent_since_game >= devices * mtu / 4 {
+      header = Header { flow: 65_535, size: 12, kind: :droppable_data }
+      is_game_waiting = queue.enqueue(0s, header, (true, 12)) is :queued
+      sent_since_game = 0
+    }
+
+    :send((is_game, size), _) = queue.dequeue(0s) else continue
+    expect is_game == is_game_waiting
+    is_game_waiting = false
+    sent_since_game += size
+  }
+}
+
 type SmallCapacity = u32 where 1 <= it <= 80
 
 data Waiting { flow: u16, device: Size }
