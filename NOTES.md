@@ -19,6 +19,7 @@ None.
 13. A favorite that sends as little as a game does, in packets that aren't large, waits only for the packet that's on the line, and for its own packets. Where that's more than an equal share, rule 7 wins.
 14. With no favorite, the setting changes no answer. Nor does it when `devices` is 1, or when the number isn't one of the queue's devices.
 15. The favorite's large packets don't pass another device's game, whichever came first. A packet is large if it costs more than half of what one of `mtu` bytes does.
+16. The favorite's game passes large packets on that device's other flows, even ones that have just started, and they don't use up its favor.
 
 ## Other rules
 The owner has settled these:
@@ -28,7 +29,7 @@ The owner has settled these:
 - A stalled line saves up drops, as in RFC 8289. If it stops for 2 s while a flow is being dropped from, that flow then loses about 110 packets at once.
 - Acknowledgments aren't thinned past data, so a flow that alternates the two is never thinned.
 - One flow number is one flow, whichever devices use it. Rules 5 and 7 go by the device that a packet counts for.
-- A game doesn't pass an upload that has just started on its own device, since both are sparse. That one packet may wait for two of its device's turns.
+- A game doesn't pass an upload that has just started on its own device, since both are sparse. That one packet may wait for two of its device's turns. On the favorite, rule 16 makes an exception for large packets.
 - Setting the rate that's already set rounds the last packet's end up too, so each such call can cost the line up to a microsecond.
 - The favorite gets no more than an equal share. So a game on it does wait for other devices where an equal share is less than the game sends.
 - The favor is only for packets that aren't large. So a game's large packets get none, and an upload in small packets may get some.
@@ -55,4 +56,6 @@ And the rest:
 - The favorite has the same share of each round as any device, and may draw on the next round's. Its small packets go first while it has used less than the cost of two `mtu`s, counting the packet. Each round takes one off, and an empty queue clears it all.
 - Once a packet doesn't fit in that, the favorite is busy, until a round ends with some of its share unused or the queue empties. A busy favorite's turn comes last in each round, and only its light packets go first. Large packets wait for that turn whether it's busy or not.
 - While the favorite has packets waiting, a device that's new to a round joins it however full it is. If one was told to wait for the next round before then, the favorite's large packets wait for that round too.
-- A packet of the favorite's is light if it isn't large, its flow is sparse, and one like it from each of the favorite's flows that are waiting would cost less than an `mtu` does.
+- A packet of the favorite's is light if it isn't large, its flow is sparse, and one like it from each of the favorite's sparse flows that are waiting with small packets would cost less than an `mtu` does. If those have used up their part of this round of its flows or the last, so that a new one was put off, all its waiting flows count.
+- On the favorite, a sparse flow that comes to a large packet goes behind the other sparse flows, and stays ahead of the busy ones. Such flows may send as much in a round as the other sparse ones may, and after that they wait for the next.
+- If you make headers for acknowledgments of different sizes, one that replaces another keeps its flow's place in line, even if only one of them is large. A large one still gets no favor.

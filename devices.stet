@@ -87,7 +87,7 @@ pub inline fn Devices.add_packet(edit self, device: u8, is_alone: Bool) {
     if is_alone { @scheduler.end_round() }  // `wake` does this for any other device.
   } else if @held[device] == 0 {
     may_put_off = not (@favorite is some(favorite) and @held[favorite] > 0)
-    @scheduler.wake(device, edit @shares[device], is_alone, may_put_off)
+    @scheduler.wake(device, edit @shares[device], is_alone, may_put_off: may_put_off)
   }
 
   @held[device] += 1

@@ -12,6 +12,9 @@
 // it's used, they wait for the next round.
 //
 // Each device has a Scheduler for its flows. In devices.stet, the devices are the flows of another.
+//
+// The favorite's goes by size. There a sparse flow whose next packet is large waits behind the
+// other sparse ones, in a line that has an allowance of its own.
 
 must not panic
 
@@ -109,21 +112,28 @@ const spare_quanta = 3
 
 pub type Scheduler {
   pub readonly quantum: Quantum,
+  pub readonly goes_by_size: Bool,
   // It starts at 1 so that a new Share has lapsed.
   round: Round = 1,
-  // In this round: the most flows that have been in line at once, what sparse flows have sent, and
-  // how many flows have come back for a turn after spending their quantum in the last one.
+  // In this round: the most flows that have been in line at once, what the first two lines have
+  // sent, and how many flows have come back for a turn after spending their quantum in the last
+  // one.
   most_in_line: u32 = 0,
   sparse_bytes: Int = 0,
+  large_bytes: Int = 0,
   late_turns: Size = 0,
-  // Whether a new flow has been told to wait for the next round.
+  // Whether a new flow has been kept out of the sparse line in this round, and in the last.
   pub readonly has_put_off: Bool = false,
+  had_put_off: Bool = false,
   sparse: Line,
+  large: Line,
   this_round: Line,
   next_round: Line,
 }
   claim @this_round.mask == @sparse.mask and @next_round.mask == @sparse.mask
-  claim @sparse.order.size + @this_round.order.size + @next_round.order.size <= @sparse.mask + 1
+  claim if @goes_by_size { @large.mask == @sparse.mask } else { @large.order.size == 0 }
+  claim @sparse.order.size + @large.order.size + @this_round.order.size + @next_round.order.size
+    <= @sparse.mask + 1
   claim @most_in_line <= @sparse.mask + 1
   // A share that has lapsed stays so.
   claim every method {
@@ -133,13 +143,17 @@ pub type Scheduler {
   }
 
 // The flows that are in line, in the order of their turns.
-pub spec fn Scheduler.order(self) -> [u16] { @sparse.order + @this_round.order + @next_round.order }
+pub spec fn Scheduler.order(self) -> [u16] {
+  @sparse.order + @large.order + @this_round.order + @next_round.order
+}
 
 // How many flows can be in line at once.
 pub spec fn Scheduler.room(self) -> Int { @sparse.mask + 1 }
 
 // How many of them have a turn in this round.
-pub spec fn Scheduler.turns_left(self) -> Int { @sparse.order.size + @this_round.order.size }
+pub spec fn Scheduler.turns_left(self) -> Int {
+  @sparse.order.size + @large.order.size + @this_round.order.size
+}
 
 pub spec fn Scheduler.has_chosen(self, flow: u16) -> Bool {
   @turns_left() > 0 and @order()[0] == flow
@@ -161,24 +175,33 @@ pub spec fn Scheduler.used(self, flow: u16, share: Share) -> Int {
 }
 
 // No more than `most_flows` may be in line at once, and no packet may be larger than the quantum.
-pub fn Scheduler.new(most_flows: FlowCount, quantum: Quantum) -> Scheduler {
+pub fn Scheduler.new(
+  most_flows: FlowCount,
+  quantum: Quantum,
+  goes_by_size: Bool = false,
+) -> Scheduler {
   claim result.order().size == 0 and result.room() >= most_flows and result.quantum == quantum
+  claim result.goes_by_size == goes_by_size
 
   Scheduler {
     quantum,
+    goes_by_size,
     sparse: Line(most_flows),
+    large: Line(if goes_by_size { most_flows } else { 1 }),
     this_round: Line(most_flows),
     next_round: Line(most_flows),
   }
 }
 
 // Puts a flow in line. Call it when a packet arrives for a flow that had none, and say whether all
-// the others have none either. Unless `may_put_off`, a new flow joins even a round that's full.
+// the others have none either. The packet's size only matters if this goes by size. Unless
+// `may_put_off`, a new flow joins even a round that's full.
 pub inline fn Scheduler.wake(
   edit self,
   flow: u16,
   edit share: Share,
   is_alone: Bool,
+  size: Quantum = 0,
   may_put_off: Bool = true,
 ) {
   proved require @order().size < @room()
@@ -195,10 +218,16 @@ pub inline fn Scheduler.wake(
   claim if (old self).has_lapsed(old share) {
     share.credit == @quantum
       and @this_round.order == old @this_round.order
-      and if may_put_off and @is_round_full() {
-        @sparse.order == old @sparse.order and @next_round.order == old @next_round.order + [flow]
+      and if @goes_by_size and @is_large(size) {
+        @sparse.order == old @sparse.order and @has_joined_large(old self, flow)
+      } else if may_put_off and @is_round_full() {
+        @sparse.order == old @sparse.order
+          and @large.order == old @large.order
+          and @next_round.order == old @next_round.order + [flow]
       } else {
-        @sparse.order == old @sparse.order + [flow] and @next_round.order == old @next_round.order
+        @sparse.order == old @sparse.order + [flow]
+          and @large.order == old @large.order
+          and @next_round.order == old @next_round.order
       }
   }
 
@@ -220,16 +249,17 @@ pub inline fn Scheduler.wake(
 
   @most_in_line = max(@most_in_line, @size() + 1)
 
-  if @has_lapsed(share) {
-    share.credit = @quantum
-    if may_put_off and @is_round_full() {
+  is_new = @has_lapsed(share)
+  if is_new { share.credit = @quantum }
+  if share.credit > 0 {
+    if @goes_by_size and @is_large(size) {
+      if @is_large_full() { @next_round.push(flow) } else { @large.push(flow) }
+    } else if is_new and may_put_off and @is_round_full() {
       @has_put_off = true
       @next_round.push(flow)
     } else {
       @sparse.push(flow)
     }
-  } else if share.credit > 0 {
-    @sparse.push(flow)
   } else {
     // It gets its next quantum, and a place in the round that it's for, if that has one left.
     share.credit += @quantum
@@ -242,19 +272,41 @@ pub inline fn Scheduler.wake(
   }
 }
 
+spec fn Scheduler.has_joined_large(self, before: Scheduler, flow: u16) -> Bool {
+  if @is_large_full() {
+    @large.order == before.large.order and @next_round.order == before.next_round.order + [flow]
+  } else {
+    @large.order == before.large.order + [flow] and @next_round.order == before.next_round.order
+  }
+}
+
+// Call it when a flow's packet has left, and the one behind it is large.
+pub inline fn Scheduler.step_aside(edit self, flow: u16) {
+  proved require @goes_by_size
+
+  claim @order().size == old @order().size and @room() == old @room()
+  claim every other: u16 { @order().count_of(other) == (old @order()).count_of(other) }
+
+  if @sparse.is_empty() or @sparse.first() != flow { return }
+  @sparse.pop()
+  if @is_large_full() { @next_round.push(flow) } else { @large.push(flow) }
+}
+
 inline fn Scheduler.start_round(edit self) {
   if @round < last_round { @round += 1 }
   @most_in_line = @this_round.size()
   @sparse_bytes = 0
+  @large_bytes = 0
   @late_turns = 0
-  @has_put_off = false
+  @had_put_off = replace(edit @has_put_off, false)
 }
 
 // In quanta.
 inline fn Scheduler.allowance(self) -> Int { Int(@most_in_line) + spare_quanta }
 
-// Whether sparse flows have used their allowance.
+// Whether the sparse line, or the large one, has used its allowance.
 inline fn Scheduler.is_round_full(self) -> Bool { @sparse_bytes >= @allowance() * @quantum }
+inline fn Scheduler.is_large_full(self) -> Bool { @large_bytes >= @allowance() * @quantum }
 
 // Whether a flow that isn't in line would be treated as one that has never sent anything.
 pub fn Scheduler.has_lapsed(self, share: Share) -> Bool { share.until < @round }
@@ -263,20 +315,25 @@ pub fn Scheduler.has_lapsed(self, share: Share) -> Bool { share.until < @round }
 pub inline fn Scheduler.size(self) -> u32 {
   claim result == @order().size
 
-  @sparse.size() + @this_round.size() + @next_round.size()
+  @sparse.size() + @large.size() + @this_round.size() + @next_round.size()
 }
 
 // Whether a packet is more than half of a quantum.
 pub inline fn Scheduler.is_large(self, size: Quantum) -> Bool { 2 * size > @quantum }
 
-// Whether the flow that's first in line is sparse.
-pub inline fn Scheduler.has_sparse(self) -> Bool { not @sparse.is_empty() }
+// Whether the flow that's first in line is sparse, and a packet like its next one from each sparse
+// flow would come to less than a quantum. A flood's flows are sparse too, but it has many of them
+// waiting, and once they've been put off they may be in any line.
+pub inline fn Scheduler.is_light(self, size: Quantum) -> Bool {
+  flows = if @has_put_off or @had_put_off { @size() } else { @sparse.size() }
+  not (@sparse.is_empty() and @large.is_empty()) and Int(flows) * size < @quantum
+}
 
 // Whether every flow in line is waiting for the next round.
 pub inline fn Scheduler.is_round_over(self) -> Bool {
   claim result == (@turns_left() == 0)
 
-  @sparse.is_empty() and @this_round.is_empty()
+  @sparse.is_empty() and @large.is_empty() and @this_round.is_empty()
 }
 
 // `choose` does this by itself, if any flow is in line.
@@ -307,14 +364,14 @@ pub inline fn Scheduler.peek(self) -> u16? {
   claim result == @order().first()
 
   if not @sparse.is_empty() { return @sparse.first() }
+  if not @large.is_empty() { return @large.first() }
   if not @this_round.is_empty() { return @this_round.first() }
   if @next_round.is_empty() { none } else { @next_round.first() }
 }
 
 // Returns the flow whose turn it is, or none if no flow has a packet.
 pub inline fn Scheduler.choose(edit self) -> u16? {
-  spec granted = if old (@sparse.order.size + @this_round.order.size) == 0
-      and old @order().size > 0 {
+  spec granted = if (old self).turns_left() == 0 and old @order().size > 0 {
     old @quantum
   } else {
     0
@@ -336,6 +393,7 @@ pub inline fn Scheduler.choose(edit self) -> u16? {
   }
 
   if not @sparse.is_empty() { return @sparse.first() }
+  if not @large.is_empty() { return @large.first() }
   if @this_round.is_empty() {
     if @next_round.is_empty() { return none }
     @end_round()
@@ -372,14 +430,25 @@ pub inline fn Scheduler.charge(
     }
   }
 
-  // A round is full long before this count would reach its limit.
-  if not @sparse.is_empty() { @sparse_bytes = @sparse_bytes.saturating_add(size) }
+  // A round is full long before these counts would reach their limit.
+  if not @sparse.is_empty() {
+    @sparse_bytes = @sparse_bytes.saturating_add(size)
+  } else if not @large.is_empty() {
+    @large_bytes = @large_bytes.saturating_add(size)
+  }
 
   credit = share.credit - size
   share.credit = credit
   if has_more and credit > 0 { return }
 
-  if @sparse.is_empty() { @this_round.pop() } else { @sparse.pop() }
+  if not @sparse.is_empty() {
+    @sparse.pop()
+  } else if not @large.is_empty() {
+    @large.pop()
+  } else {
+    @this_round.pop()
+  }
+
   if has_more {
     share.credit = credit + @quantum
     @next_round.push(flow)

@@ -232,7 +232,11 @@ pub fn Uplink.new(settings: Settings = Settings {}) -> Uplink<T> {
     devices: Devices(settings.devices, settings.quantum(), settings.favorite),
     schedulers: List.filled_by(
       settings.devices,
-      _ => Scheduler(min(settings.flows, settings.capacity), settings.quantum()),
+      device => Scheduler(
+        min(settings.flows, settings.capacity),
+        settings.quantum(),
+        goes_by_size: settings.is_shared() and settings.favorite == device,
+      ),
     ),
     pacer: Pacer(settings.rate),
     history: proof_only(range_list(0, settings.flows).map(_ => List<Wait>())),
@@ -439,7 +443,12 @@ inline fn Uplink.admit(
     at = @slots.push(none, now, header, item)
     (flow.first, flow.last, flow.packets, flow.bytes) = (at, at, 1, header.size)
     if device != flow.device { (flow.device, flow.share) = (device, Share()) }
-    @schedulers[device].wake(id, edit flow.share, is_alone: held == 0)
+    @schedulers[device].wake(
+      id,
+      edit flow.share,
+      is_alone: held == 0,
+      size: @settings.cost(header.size),
+    )
     if @size == 0 { @pacer.skip_to(now) }  // An idle line saves up nothing.
   } else {
     flow.last = @slots.push(flow.last, now, header, item)
@@ -667,15 +676,21 @@ pub inline fn Uplink.dequeue(edit self, now: Duration) -> Departure<T> {
   is_signaled = flow.codel.should_signal(@settings.limits(), sample)
 
   // A drop doesn't use the flow's turn. There's a backlog behind it, so the flow stays in line.
-  if is_signaled and left.class is :droppable_data {
+  is_dropped = is_signaled and left.class is :droppable_data
+  if is_dropped {
     if @settings.is_shared() { @devices.drop_packet(device) }
-    return :drop(left.item, waited)
+  } else {
+    cost = @settings.cost(left.size)
+    scheduler.charge(id, edit flow.share, cost, has_more: true)
+    if @settings.is_shared() { @devices.charge(device, cost) }
+    @pacer.charge(now, @settings.catch_up, cost)
   }
 
-  cost = @settings.cost(left.size)
-  scheduler.charge(id, edit flow.share, cost, has_more: true)
-  if @settings.is_shared() { @devices.charge(device, cost) }
-  @pacer.charge(now, @settings.catch_up, cost)
+  if scheduler.goes_by_size and scheduler.is_large(@settings.cost(@slots.packet_size(flow.first))) {
+    scheduler.step_aside(id)
+  }
+
+  if is_dropped { return :drop(left.item, waited) }
   if is_signaled { :mark(left.item, waited) } else { :send(left.item, waited) }
 }
 
@@ -696,10 +711,7 @@ inline fn Uplink.favored(self) -> Favored? {
   }
 
   cost = @settings.cost(@slots.packet_size(@flows[id].first))
-
-  // A flood's flows are sparse too, but it has many of them waiting.
-  is_light = scheduler.has_sparse() and Int(scheduler.size()) * cost < scheduler.quantum
-  Favored { cost, is_light }
+  Favored { cost, is_light: scheduler.is_light(cost) }
 }
 
 // A flow's packets that are waiting, oldest first.
@@ -790,8 +802,7 @@ spec fn Uplink.next_favored(self) -> Favored? {
   scheduler = try @schedulers.get(favorite)
   if scheduler.order().size == 0 { return none }
   cost = @settings.cost((try @waiting(@next_flow_of(favorite)).first()).header.size)
-  is_light = scheduler.has_sparse() and scheduler.order().size * cost < scheduler.quantum
-  Favored { cost, is_light }
+  Favored { cost, is_light: scheduler.is_light(cost) }
 }
 
 // What a device has used of its share of this round and the next.

@@ -237,22 +237,20 @@ test "a game goes first while its own device uploads, and the shares stay equal"
   senders = [uploads, upload(1), upload(2), camera(3), camera(4), game(0)]
   reports = play(paced, senders)
 
-  // While its own uploads are new, it's behind them, as it would be with no favorite.
-  expect_prompt_game(
-    reports[5],
-    play(Settings { ..paced, favorite: none }, senders)[5].longest_wait,
-  )
+  // While its own uploads in small packets are new, it's behind them, as with no favorite.
+  unfavored = play(Settings { ..paced, favorite: none }, senders)[5].longest_wait
+  expect_prompt_game(reports[5], if uploads.size == 500 { unfavored } else { 2400us })
   expect reports[5].longest_later_wait <= 2400us
   for bytes in [reports[0].bytes + reports[5].bytes, reports[1].bytes, reports[2].bytes] {
     expect is_within_a_percent(bytes, (12_500_000 - 2 * 1_200_000) / 3)
   }
 }
 
-test "a busy favorite's game goes first, unless it's behind an upload that has just started" {
+test "a busy favorite's game goes first, even after an upload that has just started" {
   var queue = with_busy_favorite(left: 3)
   offer(edit queue, 2, [1200])
   (flows, expected) =
-    each<(List<Int>, List<Int>)>(([10], [10, 2, 1, 0]), ([11, 10], [2, 1, 11, 10]))
+    each<(List<Int>, List<Int>)>(([10], [10, 2, 1, 0]), ([11, 10], [10, 2, 1, 11]))
   for flow in flows {
     expect queue.enqueue(0s, data_of(flow, if flow == 10 { 100 } else { 1500 }), flow) == :queued
   }
@@ -260,11 +258,24 @@ test "a busy favorite's game goes first, unless it's behind an upload that has j
   expect drain(edit queue)[..4] == expected[..]
 }
 
-test "a busy favorite's packet is only light if one from each of its flows is less than an mtu" {
-  (size, first) = each((749, 10), (750, 1))
+test "a busy favorite's packet is only light if one from each sparse flow is less than an mtu" {
+  (size, flows, first) = each((749, 2, 10), (750, 2, 1), (750, 1, 10))
   var queue = with_busy_favorite(left: 3)
-  expect queue.enqueue(0s, data_of(10, size), 10) == :queued
+  for flow in 10..10 + flows {
+    expect queue.enqueue(0s, data_of(flow, size), flow) == :queued
+  }
+
   expect queue.dequeue(0s) == :send(first, 0s)
+}
+
+test "only the favorite's game passes new flows' large packets, which keep their own order" {
+  (device, expected) = each((0, [12, 13, 10, 11, 12]), (1, [10, 11, 12, 12, 13]))
+  var queue = Uplink<Int>.new(home)
+  for (flow, size) in [(10, 1000), (11, 1000), (12, 100), (12, 1000), (13, 100)] {
+    expect queue.enqueue(0s, data_of(flow, size), flow, device) == :queued
+  }
+
+  expect drain(edit queue) == expected[..]
 }
 
 test "a packet that costs more than half of an mtu goes behind a game, whichever came first" {

@@ -22,12 +22,15 @@ type Turns {
   shares: Map<u16, Share> = Map(),
   // The flows that have packets, by the order in which they got in line.
   sparse: List<u16> = [],
+  // On the favorite, sparse flows are here instead if they've come to a large packet.
+  large: List<u16> = [],
   others: List<u16> = [],
   round: Int = 0,
   // By round: the most flows that had packets at once, the bytes that sparse flows sent, and the
   // flows that came back with the last round's debt.
   crowds: Map<Int, Int> = Map(),
   sparse_bytes: Map<Int, Int> = Map(),
+  large_bytes: Map<Int, Int> = Map(),
   debtors: Map<Int, Int> = Map(),
   // The rounds that were too full for a new flow.
   overflowed: Set<Int> = Set(),
@@ -122,7 +125,8 @@ pub fn Plain.enqueue(
     @device_turns.arrive(device, has_limit: not is_favorite_waiting)
   }
 
-  @flow_turns[device].arrive(header.flow)
+  is_large = device == @favorite() and @is_large(cost_of(@settings, header.size))
+  @flow_turns[device].arrive(header.flow, is_large: is_large)
   @waiting.push(packet)
   :queued
 }
@@ -135,12 +139,27 @@ fn Plain.favorite(self) -> u16? {
   if @settings.devices == 1 { none } else { u16(try @settings.favorite) }
 }
 
-fn Turns.arrive(edit self, number: u16, has_limit: Bool = true) {
-  if not @sparse.has(number) and not @others.has(number) { @line_up(number, has_limit) }
+fn Turns.in_line(self) -> List<u16> { @sparse + @large + @others }
+
+fn Turns.arrive(edit self, number: u16, has_limit: Bool = true, is_large: Bool = false) {
+  if @in_line().has(number) { return }
+  @line_up(number, has_limit and not is_large)
+  if is_large { @step_aside(number) }
+}
+
+fn Turns.step_aside(edit self, number: u16) {
+  if not @sparse.has(number) { return }
+  @sparse.retain(other => other != number)
+  if (@large_bytes.get(@round) else 0) < (@crowds[@round] + 3) * @quantum {
+    @large.push(number)
+  } else {
+    @shares[number].round += 1
+    @others.push(number)
+  }
 }
 
 fn Turns.line_up(edit self, number: u16, has_limit: Bool = true) {
-  crowd = max(@crowds.get(@round) else 0, @sparse.size + @others.size + 1)
+  crowd = max(@crowds.get(@round) else 0, @in_line().size + 1)
   @crowds[@round] = crowd
   is_full = has_limit and (@sparse_bytes.get(@round) else 0) >= (crowd + 3) * @quantum
 
@@ -162,25 +181,29 @@ fn Turns.line_up(edit self, number: u16, has_limit: Bool = true) {
 }
 
 fn Turns.next(self) -> u16 {
-  @sparse.first() else @others.min_by(other => @shares[other].round) else panic("none is in line")
+  (@sparse + @large).first()
+    else @others.min_by(other => @shares[other].round)
+    else panic("none is in line")
 }
 
 fn Turns.is_round_over(self) -> Bool {
-  @sparse.is_empty() and @others.all(other => @shares[other].round > @round)
+  (@sparse + @large).is_empty() and @others.all(other => @shares[other].round > @round)
 }
 
 fn Turns.choose(edit self) -> u16 {
   number = @next()
   @round = @shares[number].round
-  @crowds[@round] = max(@crowds.get(@round) else 0, @sparse.size + @others.size)
+  @crowds[@round] = max(@crowds.get(@round) else 0, @in_line().size)
   number
 }
 
 fn Turns.charge(edit self, number: u16, cost: Int, has_more: Bool) {
   if @sparse.has(number) { @sparse_bytes.get_or_insert(@round, 0) += cost }
+  if @large.has(number) { @large_bytes.get_or_insert(@round, 0) += cost }
   @shares[number].credit -= cost
   if not has_more or @shares[number].credit <= 0 {
     @sparse.retain(other => other != number)
+    @large.retain(other => other != number)
     @others.retain(other => other != number)
     if has_more { @line_up(number) }
   }
@@ -199,8 +222,9 @@ fn Plain.choose_device(edit self) -> u16 {
     packet =
       @waiting.first_where(other => other.header.flow == turns.next()) else panic("it's in line")
     cost = cost_of(@settings, packet.header.size)
-    flows = Set.of(@waiting.filter(other => other.device == favorite).map(its => its.header.flow))
-    is_light = turns.sparse.has(packet.header.flow) and flows.size * cost < quantum
+    is_flooded = turns.overflowed.has(turns.round) or turns.overflowed.has(turns.round - 1)
+    flows = if is_flooded { turns.in_line() } else { turns.sparse }
+    is_light = not turns.others.has(packet.header.flow) and flows.size * cost < quantum
     if not @is_large(cost) and @used + cost < 2 * quantum and (is_light or not @is_busy) {
       return favorite
     }
@@ -227,6 +251,13 @@ fn Plain.charge_device(edit self, device: u16, cost: Int) {
   if is_spent and @device_turns.is_round_over() { @end_round() }
 }
 
+fn Plain.look_at_next_packet(edit self, device: u16, number: u16) {
+  size = @waiting.first_where(other => other.header.flow == number)?.header.size else return
+  if device == @favorite() and @is_large(cost_of(@settings, size)) {
+    @flow_turns[device].step_aside(number)
+  }
+}
+
 fn Plain.scale(self) -> i128 { i128(@settings.rate else 1) }
 fn Plain.scaled(self, time: Duration) -> i128 { @scale() * time.micros() }
 fn Plain.free_at(self) -> Duration { Int((@line_end + @scale() - 1) / @scale()) * 1us }
@@ -250,13 +281,17 @@ pub fn Plain.dequeue(edit self, now: Duration) -> Departure<Int> {
   is_above = waited > @settings.target and backlog > @settings.mtu
   is_data = packet.header.kind is :droppable_data | :markable_data
   is_signaled = @flows[number].control(now, @settings.interval, is_above, is_data)
-  if is_signaled and packet.header.kind is :droppable_data { return :drop(packet.item, waited) }
+  if is_signaled and packet.header.kind is :droppable_data {
+    @look_at_next_packet(device, number)
+    return :drop(packet.item, waited)
+  }
 
   cost = cost_of(@settings, packet.header.size)
   start = max(@line_end, max(@scaled(@woken_at), @scaled(now - @settings.catch_up)))
   @line_end = start + if @settings.rate is none { 0 } else { cost * 8 * 1_000_000 }
   @flow_turns[device].charge(number, cost, has_more: backlog > 0)
   @charge_device(device, cost)
+  @look_at_next_packet(device, number)
   if is_signaled { :mark(packet.item, waited) } else { :send(packet.item, waited) }
 }
 
