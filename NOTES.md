@@ -57,5 +57,6 @@ And the rest:
 - Once a packet doesn't fit in that, the favorite is busy, until a round ends with some of its share unused or the queue empties. A busy favorite's turn comes last in each round, and only its light packets go first. Large packets wait for that turn whether it's busy or not.
 - While the favorite has packets waiting, a device that's new to a round joins it however full it is. If one was told to wait for the next round before then, the favorite's large packets wait for that round too.
 - A packet of the favorite's is light if it isn't large, its flow is sparse, and one like it from each of the favorite's sparse flows that are waiting with small packets would cost less than an `mtu` does. If those have used up their part of this round of its flows or the last, so that a new one was put off, all its waiting flows count.
-- On the favorite, a sparse flow that comes to a large packet goes behind the other sparse flows, and stays ahead of the busy ones. Such flows may send as much in a round as the other sparse ones may, and after that they wait for the next.
+- On the favorite, a sparse flow that comes to a large packet goes behind the other sparse flows, and stays ahead of the busy ones. It counts among those that come back for a turn, above, so if a round has had too many, it waits for the next.
+- A small packet for an empty flow on the favorite makes that flow new to the round, with a new share, if small sparse packets have cost no more in this round of its flows than the rest have. So rule 16 holds up to about half of the favorite's share. Past that, rule 5 wins, and a game takes turns with its own device's uploads.
 - If you make headers for acknowledgments of different sizes, one that replaces another keeps its flow's place in line, even if only one of them is large. A large one still gets no favor.

@@ -33,6 +33,7 @@ pub type Devices {
 }
   claim 1 <= @held.size <= 256 and @shares.size == @held.size
   claim @scheduler.room() >= @held.size and @scheduler.quantum > 0
+  claim not @scheduler.goes_by_size
   claim if @favorite is some(device) { device < @held.size } else { @favorite_used == 0 }
   claim @favorite_used < 2 * @scheduler.quantum
   // Each device that has packets is in line once, apart from the favorite, and no other is.

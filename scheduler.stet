@@ -13,8 +13,10 @@
 //
 // Each device has a Scheduler for its flows. In devices.stet, the devices are the flows of another.
 //
-// The favorite's goes by size. There a sparse flow whose next packet is large waits behind the
-// other sparse ones, in a line that has an allowance of its own.
+// The favorite's goes by size. There a sparse flow whose next packet is large waits in a line
+// behind the other sparse ones, and counts as a late turn, so that it can't fill a round against a
+// game. And since a round of many uploads would outlast a game's quantum, a flow that comes back
+// with a small packet gets a new one, as long as the sparse line has sent no more than the others.
 
 must not panic
 
@@ -115,12 +117,11 @@ pub type Scheduler {
   pub readonly goes_by_size: Bool,
   // It starts at 1 so that a new Share has lapsed.
   round: Round = 1,
-  // In this round: the most flows that have been in line at once, what the first two lines have
-  // sent, and how many flows have come back for a turn after spending their quantum in the last
-  // one.
+  // In this round: the most flows that have been in line at once, what the sparse line and the
+  // others have sent, and how many flows have come for a turn with a debt or a large packet.
   most_in_line: u32 = 0,
   sparse_bytes: Int = 0,
-  large_bytes: Int = 0,
+  other_bytes: Int = 0,
   late_turns: Size = 0,
   // Whether a new flow has been kept out of the sparse line in this round, and in the last.
   pub readonly has_put_off: Bool = false,
@@ -219,7 +220,12 @@ pub inline fn Scheduler.wake(
     share.credit == @quantum
       and @this_round.order == old @this_round.order
       and if @goes_by_size and @is_large(size) {
-        @sparse.order == old @sparse.order and @has_joined_large(old self, flow)
+        @sparse.order == old @sparse.order
+          and if is_alone or old @late_turns < @allowance() {
+            @large.order == old @large.order + [flow] and @next_round.order == old @next_round.order
+          } else {
+            @large.order == old @large.order and @next_round.order == old @next_round.order + [flow]
+          }
       } else if may_put_off and @is_round_full() {
         @sparse.order == old @sparse.order
           and @large.order == old @large.order
@@ -234,7 +240,7 @@ pub inline fn Scheduler.wake(
   claim may_put_off or is_alone or @has_put_off == old @has_put_off
 
   // A flow gains nothing on the others by leaving the line and coming back.
-  claim if not is_alone and (old @order()).count_of(flow) == 0 {
+  claim if not is_alone and not @goes_by_size and (old @order()).count_of(flow) == 0 {
     @used(flow, share) >= (old self).used(flow, old share)
   }
 
@@ -249,11 +255,12 @@ pub inline fn Scheduler.wake(
 
   @most_in_line = max(@most_in_line, @size() + 1)
 
-  is_new = @has_lapsed(share)
+  is_new =
+    @has_lapsed(share) or (@goes_by_size and not @is_large(size) and @sparse_bytes <= @other_bytes)
   if is_new { share.credit = @quantum }
   if share.credit > 0 {
     if @goes_by_size and @is_large(size) {
-      if @is_large_full() { @next_round.push(flow) } else { @large.push(flow) }
+      if @take_late_turn() { @large.push(flow) } else { @next_round.push(flow) }
     } else if is_new and may_put_off and @is_round_full() {
       @has_put_off = true
       @next_round.push(flow)
@@ -263,21 +270,19 @@ pub inline fn Scheduler.wake(
   } else {
     // It gets its next quantum, and a place in the round that it's for, if that has one left.
     share.credit += @quantum
-    if share.until > @round or @late_turns >= @allowance() {
-      @next_round.push(flow)
-    } else {
-      @late_turns += 1
+    if share.until <= @round and @take_late_turn() {
       @this_round.push(flow)
+    } else {
+      @next_round.push(flow)
     }
   }
 }
 
-spec fn Scheduler.has_joined_large(self, before: Scheduler, flow: u16) -> Bool {
-  if @is_large_full() {
-    @large.order == before.large.order and @next_round.order == before.next_round.order + [flow]
-  } else {
-    @large.order == before.large.order + [flow] and @next_round.order == before.next_round.order
-  }
+// Returns false if the round has none left.
+inline fn Scheduler.take_late_turn(edit self) -> Bool {
+  if @late_turns >= @allowance() { return false }
+  @late_turns += 1
+  true
 }
 
 // Call it when a flow's packet has left, and the one behind it is large.
@@ -289,14 +294,14 @@ pub inline fn Scheduler.step_aside(edit self, flow: u16) {
 
   if @sparse.is_empty() or @sparse.first() != flow { return }
   @sparse.pop()
-  if @is_large_full() { @next_round.push(flow) } else { @large.push(flow) }
+  if @take_late_turn() { @large.push(flow) } else { @next_round.push(flow) }
 }
 
 inline fn Scheduler.start_round(edit self) {
   if @round < last_round { @round += 1 }
   @most_in_line = @this_round.size()
   @sparse_bytes = 0
-  @large_bytes = 0
+  @other_bytes = 0
   @late_turns = 0
   @had_put_off = replace(edit @has_put_off, false)
 }
@@ -304,9 +309,8 @@ inline fn Scheduler.start_round(edit self) {
 // In quanta.
 inline fn Scheduler.allowance(self) -> Int { Int(@most_in_line) + spare_quanta }
 
-// Whether the sparse line, or the large one, has used its allowance.
+// Whether sparse flows have used their allowance.
 inline fn Scheduler.is_round_full(self) -> Bool { @sparse_bytes >= @allowance() * @quantum }
-inline fn Scheduler.is_large_full(self) -> Bool { @large_bytes >= @allowance() * @quantum }
 
 // Whether a flow that isn't in line would be treated as one that has never sent anything.
 pub fn Scheduler.has_lapsed(self, share: Share) -> Bool { share.until < @round }
@@ -433,8 +437,8 @@ pub inline fn Scheduler.charge(
   // A round is full long before these counts would reach their limit.
   if not @sparse.is_empty() {
     @sparse_bytes = @sparse_bytes.saturating_add(size)
-  } else if not @large.is_empty() {
-    @large_bytes = @large_bytes.saturating_add(size)
+  } else if @goes_by_size {
+    @other_bytes = @other_bytes.saturating_add(size)
   }
 
   credit = share.credit - size

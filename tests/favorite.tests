@@ -331,3 +331,43 @@ test "a console that sends two large packets now and then keeps its game ahead o
   reports = play_either_way([game(0), pairs] + List.filled_by(6, n => camera(n + 1)) + [upload(7)])
   expect reports[0].lost + reports[1].lost == 0 and reports[0].longest_wait <= 2400us
 }
+
+test "the game goes first however many uploads its own device has, and they get the rest" {
+  slow = Settings { ..paced, rate: 1_000_000 }
+  uploads = Sender { device: 0, size: 1500, period: 100ms, flows: each(1, 3, 100) }
+  others = List.filled_by(6, n => Sender { ..upload(n + 1), period: 20ms })
+  reports = play(slow, [game(0), uploads] + others)
+  expect_prompt_game(reports[0], longest_wait: 12ms)
+  expect is_within_a_percent(reports[0].bytes + reports[1].bytes, 2_500_000 / 7)
+}
+
+test "the game goes first beside its own device's uploads in both large and small packets" {
+  small = Sender { device: 0, size: each(200, 500, 750), period: 1ms }
+  senders = [game(0), Sender { ..upload(0), size: each(1000, 1500) }, small, upload(1), camera(2)]
+  reports = play(paced, senders, start: 1s)
+  expect reports[0].lost == 0 and reports[0].longest_wait <= 2400us
+  expect is_within_a_percent(reports[1].bytes, reports[2].bytes)
+}
+
+type SmallSize = Size where 100 <= it <= 750
+type Uploads = Size where 1 <= it <= 6
+
+// Each packet that leaves is followed by its sender's next, so the small ones' flow keeps emptying.
+test "small packets on the favorite leave its large uploads a third of its share or more" (
+  size: SmallSize,
+  uploads: Uploads,
+) {
+  var queue = Uplink<Int>.new(home), sent = List.filled(uploads + 1, 0)
+  headers = List.filled_by(uploads + 1, flow => data_of(flow, if flow == 0 { size } else { 1500 }))
+  for flow, header in headers {
+    for _ in 0..if flow == 0 { 1 } else { 2 } { expect queue.enqueue(0s, header, flow) == :queued }
+  }
+
+  while sent.sum() < 1500 * 30 * uploads {
+    :send(flow, _) = queue.dequeue(0s) else panic("no time passes")
+    sent[flow] += headers[flow].size
+    expect queue.enqueue(0s, headers[flow], flow) == :queued
+  }
+
+  expect sent[1..].all(bytes => bytes >= 1500 * 9)
+}

@@ -26,12 +26,12 @@ type Turns {
   large: List<u16> = [],
   others: List<u16> = [],
   round: Int = 0,
-  // By round: the most flows that had packets at once, the bytes that sparse flows sent, and the
-  // flows that came back with the last round's debt.
+  // By round: the most flows that had packets at once, the bytes that sparse flows and others
+  // sent, and the flows that came back with the last round's debt or were moved to `large`.
   crowds: Map<Int, Int> = Map(),
   sparse_bytes: Map<Int, Int> = Map(),
-  large_bytes: Map<Int, Int> = Map(),
-  debtors: Map<Int, Int> = Map(),
+  other_bytes: Map<Int, Int> = Map(),
+  late_turns: Map<Int, Int> = Map(),
   // The rounds that were too full for a new flow.
   overflowed: Set<Int> = Set(),
 }
@@ -125,8 +125,12 @@ pub fn Plain.enqueue(
     @device_turns.arrive(device, has_limit: not is_favorite_waiting)
   }
 
-  is_large = device == @favorite() and @is_large(cost_of(@settings, header.size))
-  @flow_turns[device].arrive(header.flow, is_large: is_large)
+  if device == @favorite() {
+    @flow_turns[device].arrive_on_favorite(header.flow, @is_large(cost_of(@settings, header.size)))
+  } else {
+    @flow_turns[device].arrive(header.flow)
+  }
+
   @waiting.push(packet)
   :queued
 }
@@ -141,16 +145,23 @@ fn Plain.favorite(self) -> u16? {
 
 fn Turns.in_line(self) -> List<u16> { @sparse + @large + @others }
 
-fn Turns.arrive(edit self, number: u16, has_limit: Bool = true, is_large: Bool = false) {
+fn Turns.arrive(edit self, number: u16, has_limit: Bool = true) {
+  if not @in_line().has(number) { @line_up(number, has_limit) }
+}
+
+fn Turns.arrive_on_favorite(edit self, number: u16, is_large: Bool) {
   if @in_line().has(number) { return }
-  @line_up(number, has_limit and not is_large)
+  is_behind = (@sparse_bytes.get(@round) else 0) <= (@other_bytes.get(@round) else 0)
+  if not is_large and is_behind { @shares[number] = Share {} }
+  @line_up(number, has_limit: not is_large)
   if is_large { @step_aside(number) }
 }
 
 fn Turns.step_aside(edit self, number: u16) {
   if not @sparse.has(number) { return }
   @sparse.retain(other => other != number)
-  if (@large_bytes.get(@round) else 0) < (@crowds[@round] + 3) * @quantum {
+  if (@late_turns.get(@round) else 0) < @crowds[@round] + 3 {
+    @late_turns.increment(@round)
     @large.push(number)
   } else {
     @shares[number].round += 1
@@ -165,8 +176,8 @@ fn Turns.line_up(edit self, number: u16, has_limit: Bool = true) {
 
   edit flow = @shares.get_or_insert(number, Share {})
   if flow.credit <= 0 and flow.round >= @round - 1 {
-    is_in_time = flow.round < @round and (@debtors.get(@round) else 0) < crowd + 3
-    if is_in_time { @debtors.increment(@round) }
+    is_in_time = flow.round < @round and (@late_turns.get(@round) else 0) < crowd + 3
+    if is_in_time { @late_turns.increment(@round) }
     flow.round = if is_in_time { @round } else { @round + 1 }
     flow.credit += @quantum
     @others.push(number)
@@ -199,7 +210,7 @@ fn Turns.choose(edit self) -> u16 {
 
 fn Turns.charge(edit self, number: u16, cost: Int, has_more: Bool) {
   if @sparse.has(number) { @sparse_bytes.get_or_insert(@round, 0) += cost }
-  if @large.has(number) { @large_bytes.get_or_insert(@round, 0) += cost }
+  if not @sparse.has(number) { @other_bytes.get_or_insert(@round, 0) += cost }
   @shares[number].credit -= cost
   if not has_more or @shares[number].credit <= 0 {
     @sparse.retain(other => other != number)
