@@ -62,7 +62,7 @@ pub fn read_header(packet: [u8]) -> Header fails Malformed {
 
   // Only an acknowledgment that has been read whole can be judged redundant.
   claim if succeeds {
-    (result.kind is :ack(_)) == (packet[0] == 1 and packet[1] == 0 and packet.size == 28)
+    (result.kind is :ack(_)) == (packet[0] == 1 and packet[1] <= 1 and packet.size == 28)
   }
 
   claim never allocates

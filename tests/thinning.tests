@@ -1,6 +1,6 @@
 // How an acknowledgment's flags bear on thinning.
 import uplink { Settings, Uplink }
-import uplink/wire { Header }
+import uplink/wire { Ack, Header }
 import ./senders { flagged_ack }
 
 test "an acknowledgment that heeds marks is only thinned with another like it" {
@@ -37,5 +37,24 @@ test "beside two uploads, a download that heeds marks gets every answer that a p
     }
 
     now = next
+  }
+}
+
+test "whatever its flags and size, an acknowledgment is thinned just when nothing is lost" {
+  (older_padding, newer_padding) = (each("", "?"), each("", "?"))
+  var queue = Uplink<Int>.new(Settings { flows: 1 })
+  for older in 0..256 {
+    for newer in 0..256 {
+      for (flags, padding) in [(older, older_padding), (newer, newer_padding)] {
+        var packet = wire.ack_packet(0, Ack { connection: 1, first_missing: 1, send_limit: 9 })
+        packet[1] = u8(flags)
+        _ = queue.enqueue(0s, wire.read_header(concat([packet[..], padding])), flags)
+      }
+
+      // The only flag whose meaning the queue knows, and that's safe to say once, is 1.
+      is_repeated = older == newer and older <= 1 and older_padding + newer_padding == ""
+      expect queue.size == if is_repeated { 1 } else { 2 }
+      while queue.size > 0 { _ = queue.dequeue(0s) }
+    }
   }
 }
