@@ -4,7 +4,7 @@
 None.
 
 ## Rules that must always hold
-1. An acknowledgment is removed only if a later queued one carries all its information.
+1. An acknowledgment is removed only if a later queued one carries all its information, including its flags.
 2. Nothing is dropped or marked for delay until waits have stayed above target for a full interval. From then on the pace rises for as long as they stay there, whatever acknowledgments are among the flow's data.
 3. Surviving packets of each flow keep their order.
 4. Every packet that I hand in comes back exactly once: sent, marked, dropped, replaced or refused.

@@ -15,6 +15,8 @@ pub data Ack {
   send_limit: u32,
   // How many packets have arrived with a congestion mark since the connection began.
   marks_seen: u32 = 0,
+  // Whether the packet has the flag which says that its sender heeds marks.
+  heeds_marks: Bool = false,
 }
 
 // Whether this acknowledgment carries all the information of an older one.
@@ -22,6 +24,7 @@ pub fn Ack.covers(self, older: Ack) -> Bool {
   claim result == tells_all_of(self, older)
 
   @connection == older.connection
+    and @heeds_marks == older.heeds_marks
     and @send_limit >= older.send_limit
     and @marks_seen >= older.marks_seen
     and @reports_arrivals_of(older)
@@ -62,9 +65,10 @@ pub spec fn has_arrived(ack: Ack, number: Int) -> Bool {
   number < ack.first_missing or (0 <= bit < 64 and ((ack.arrived_after >> bit) & 1) == 1)
 }
 
-// A sender that only gets `newer` misses no arrival, no permission to send and no mark.
+// A sender that only gets `newer` misses no arrival, no permission to send, no mark and no flag.
 pub spec fn tells_all_of(newer: Ack, older: Ack) -> Bool {
   newer.connection == older.connection
+    and newer.heeds_marks == older.heeds_marks
     and newer.send_limit >= older.send_limit
     and newer.marks_seen >= older.marks_seen
     and every number: Int {

@@ -29,7 +29,8 @@ const ack_type: u8 = 1
 const heeds_marks_flag: u8 = 1
 const marked_flag: u8 = 2
 
-// An opaque_ack has flags or extra bytes, which may say something that no other packet repeats.
+// An opaque_ack has extra bytes, or a flag other than that its sender heeds marks. Those may say
+// something that no other packet repeats.
 pub type Kind = droppable_data | markable_data | ack(Ack) | opaque_ack
 
 // In bytes, with the header.
@@ -65,10 +66,14 @@ pub fn read_header(packet: [u8]) -> Header fails Malformed {
     (result.kind is :ack(_)) == (packet[0] == 1 and packet[1] <= 1 and packet.size == 28)
   }
 
+  claim if succeeds {
+    if result.kind is :ack(ack) { Int(ack.heeds_marks) == packet[1] }
+  }
+
   claim never allocates
 
-  // Most packets on an uplink are plain acknowledgments. One load tests the type and the flags.
-  if packet.size == ack_size and packet.load_le16(0) == ack_type {
+  // Most packets on an uplink are such acknowledgments. One load tests the type and the flags.
+  if packet.size == ack_size and (packet.load_le16(0) & ~(u16(heeds_marks_flag) << 8)) == ack_type {
     return Header { flow: packet.load_be16(2), size: ack_size, kind: :ack(read_ack(packet)) }
   }
 
@@ -92,6 +97,7 @@ fn read_ack(packet: [u8]) -> Ack {
     arrived_after: packet.load_be64(12),
     send_limit: packet.load_be32(20),
     marks_seen: packet.load_be32(24),
+    heeds_marks: (packet[1] & heeds_marks_flag) != 0,
   }
 }
 
@@ -136,6 +142,7 @@ pub fn data_header(
 pub fn ack_packet(flow: u16, ack: Ack) -> [u8; ack_size] {
   var packet = [u8(0); ack_size]
   packet[0] = ack_type
+  packet[1] = if ack.heeds_marks { heeds_marks_flag } else { 0 }
   packet.store_be16(2, flow)
   packet.store_be32(4, ack.connection)
   packet.store_be32(8, ack.first_missing)

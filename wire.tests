@@ -12,6 +12,7 @@ test "packets have the documented layout" {
   expect codec.hex(data_header(0x1234, 0x0a0b_0c0d, 9, true)) == "000112340a0b0c0d00000009"
   expect codec.hex(ack_packet(0x1234, sample))
     == "010012340a0b0c0d0000010080000000000000050000020000000003"
+  expect codec.hex(ack_packet(0x1234, Ack { ..sample, heeds_marks: true })[..4]) == "01011234"
 }
 
 test "an acknowledgment reads back" (flow: u16, ack: Ack) {
@@ -29,9 +30,9 @@ test "data reads back, with or without a mark" (flow: u16, heeds_marks: Bool, pa
   expect read_header(packet) == Header { flow, size: 12 + payload.size, kind }
 }
 
-test "an acknowledgment with any flag is opaque" {
+test "an acknowledgment with any flag but the one for heeding marks is opaque" {
   var packet = ack_packet(1, sample)
-  packet[1] = u8(1 << each(0..8))
+  packet[1] = u8(1 << each(1..8)) | each(0, 1)
   expect read_header(packet).kind == :opaque_ack
 }
 

@@ -82,6 +82,7 @@ pub fn says_all_of(later: Header, earlier: Header) -> Bool {
 
   later.flow == earlier.flow
     and newer.connection == older.connection
+    and newer.heeds_marks == older.heeds_marks
     and newer.send_limit >= older.send_limit
     and newer.marks_seen >= older.marks_seen
 }

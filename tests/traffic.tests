@@ -184,6 +184,7 @@ fn random_ack(edit rng: random.Rng, progress: u32) -> Ack {
     arrived_after: if rng.chance(0.3) { rng.next() >> rng.below(64) } else { 0 },
     send_limit: progress + u32(rng.below(4)),
     marks_seen: u32(rng.chance(0.05)),
+    heeds_marks: rng.chance(0.2),
   }
 }
 
