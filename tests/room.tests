@@ -1,0 +1,33 @@
+// The room that a device has beside others that hold many slots.
+import uplink { Settings, Uplink }
+import uplink/wire { Header }
+import ./senders { Sender, play }
+
+fn is_queued(edit queue: Uplink<Int>, flow: Int, device: Int) -> Bool {
+  header = Header { flow: u16(flow), size: 1500, kind: :droppable_data }
+  queue.enqueue(0s, header, flow, device) is :queued
+}
+
+test "beside three floods, a flow gets a fair part of the slots that are left" {
+  var queue = Uplink<Int>.new(Settings { devices: 4 })
+  for (device, expected) in [(1, 512), (2, 256), (3, 128)] {
+    var queued = 0
+    for n in 0..1000 {
+      queued += Int(is_queued(edit queue, 1000 * device + n, device))
+    }
+
+    expect queued == expected
+  }
+
+  var queued = 0
+  for _ in 0..1000 { queued += Int(is_queued(edit queue, 0, device: 0)) }
+  expect queued == 38 and is_queued(edit queue, 1, device: 0)
+}
+
+test "beside seven floods, a device that sends bursts within its share has none refused" {
+  bursts = Sender { device: 0, size: 1500, period: 400ms, burst: 20 }
+  floods = List.filled_by(7, n => Sender { device: n + 1, size: 1500, period: 4ms, flows: 7500 })
+  (senders, at) = each(([bursts] + floods, 0), (floods + [bursts], 7))
+  report = play(Settings { devices: 8, rate: 5_000_000 }, senders, start: 10s, end: 30s)[at]
+  expect report.refused == 0 and report.bytes >= 850 * 1500
+}
