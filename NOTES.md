@@ -41,7 +41,7 @@ And the rest:
 - Asking early is still a call, so the next call's time can't be earlier.
 - An arrival that's refused, or that replaces an acknowledgment, doesn't end a late caller's catching up. A new rate doesn't either, and the rest is caught up at that rate.
 - All memory is reserved when the queue is made, but the system may only supply it as more flows are in use at once. What has been supplied isn't given back.
-- A flow may grow only while it holds fewer slots than are free. The last eighth of the slots is kept for flows with fewer than four packets. Past that, its arrivals are refused. When `devices` is above 1, the slots that count as free are the free ones less those that the packet's device holds.
+- A flow may grow only while it holds fewer slots than are free. An eighth, rounded down, of the slots that other devices don't hold is kept for flows with fewer than four packets. Past that, its arrivals are refused. When `devices` is above 1, the slots that count as free are the free ones less those that the packet's device holds.
 - A device out of range, which includes a negative one, is refused as `unknown_device` ahead of any other reason, and replaces nothing.
 - While a flow has packets waiting, its arrivals count for the same device as those, whichever valid one they name. Once it's empty, the next packet that's queued may move it, and one that's refused doesn't. It starts with a new flow's share there, even if it has been there before, and keeps its pace of drops.
 - An acknowledgment that replaces another gets in even if the queue is full.

@@ -474,7 +474,8 @@ fn Uplink.add_flow(edit self, number: u16) -> u16 {
   @directory.add(number, @flows, flow => flow.is_stale(@schedulers, @settings.interval, @time))
 }
 
-// A flow with fewer packets than this may use the last eighth of the slots.
+// A flow with fewer packets than this may use the last eighth of the slots that other devices don't
+// hold.
 const short_queue = 4
 
 // Nothing that's queued is ever pushed out, so long queues have to leave room for short ones. A
@@ -497,9 +498,10 @@ fn has_room(flow_packets: u32, device_packets: u32, all_packets: u32, settings: 
 
   claim if result and flow_packets <= all_packets { flow_packets + 1 <= (capacity + 1) / 2 }
 
-  reserved = if flow_packets < short_queue { 0 } else { Int(settings.capacity) / 8 }
+  free = Int(settings.capacity) - Int(all_packets)
+  reserved = if flow_packets < short_queue { 0 } else { (free + device_packets) / 8 }
   kept_for_others = if settings.is_shared() { Int(device_packets) } else { 0 }
-  flow_packets < Int(settings.capacity) - Int(all_packets) - kept_for_others - reserved
+  flow_packets < free - kept_for_others - reserved
 }
 
 pub inline fn Uplink.dequeue(edit self, now: Duration) -> Departure<T> {

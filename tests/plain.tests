@@ -109,7 +109,8 @@ pub fn Plain.enqueue(
   held = @waiting.count(other => other.header.flow == header.flow)
   var free = Int(@settings.capacity) - @waiting.size
   if @settings.devices > 1 { free -= @waiting.count(other => other.device == device) }
-  if held >= free or (held >= 4 and held >= free - @settings.capacity / 8) {
+  not_others = Int(@settings.capacity) - @waiting.count(other => other.device != device)
+  if held >= free or (held >= 4 and held >= free - not_others / 8) {
     return :refused(item, :no_room)
   }
 
