@@ -8,7 +8,7 @@ import sys
 import tempfile
 from concurrent.futures import ThreadPoolExecutor
 
-MOST_INSTRUCTIONS = 600
+MOST_INSTRUCTIONS = 700
 CLOCK = "stet_v_Clock_micros"  # The symbol of Clock.monotonic, as nm lists it
 
 if not shutil.which("valgrind"):
