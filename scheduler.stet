@@ -253,20 +253,29 @@ pub inline fn Scheduler.wake(
   // Otherwise a game on a quiet line would wear down one quantum, and be caught without credit.
   if is_alone { @start_round() }
 
-  @most_in_line = max(@most_in_line, @size() + 1)
+  @most_in_line = if is_alone { 1 } else { max(@most_in_line, @size() + 1) }
 
-  is_new =
-    @has_lapsed(share) or (@goes_by_size and not @is_large(size) and @sparse_bytes <= @other_bytes)
-  if is_new { share.credit = @quantum }
-  if share.credit > 0 {
-    if @goes_by_size and @is_large(size) {
+  var is_new = @has_lapsed(share)
+  if @goes_by_size {
+    if not @is_large(size) {
+      is_new = is_new or @sparse_bytes <= @other_bytes
+    } else if is_new or share.credit > 0 {
+      if is_new { share.credit = @quantum }
       if @take_late_turn() { @large.push(flow) } else { @next_round.push(flow) }
-    } else if is_new and may_put_off and @is_round_full() {
+      return
+    }
+  }
+
+  if is_new {
+    share.credit = @quantum
+    if may_put_off and @is_round_full() {
       @has_put_off = true
       @next_round.push(flow)
     } else {
       @sparse.push(flow)
     }
+  } else if share.credit > 0 {
+    @sparse.push(flow)
   } else {
     // It gets its next quantum, and a place in the round that it's for, if that has one left.
     share.credit += @quantum
