@@ -92,6 +92,19 @@ pub inline fn Devices.add_packet(edit self, device: u8, is_alone: Bool) {
   }
 
   @held[device] += 1
+
+  // Without these, the proof about leads takes a long search.
+  proof {
+    prove every other: u8 {
+      is_alone or other == device or @used(other) == (old self).used(other)
+    }
+
+    prove is_alone or @used(device) >= (old self).used(device)
+    prove if (old @held)[device] > 0 { @used(device) == (old self).used(device) }
+    prove if (old self).is_favorite_waiting() {
+      @scheduler.has_put_off == old @scheduler.has_put_off
+    }
+  }
 }
 
 // Returns the device whose turn it is, or none if no device has a packet. `favored` is none
@@ -167,6 +180,8 @@ pub inline fn Devices.charge(edit self, device: u8, size: Size) {
   claim @quantum() == old @quantum()
   claim @keeps_favor_since(old self, device, size) and ((old self).is_busy() or not @is_busy())
 
+  claim if @favors(device) and 2 * size > @quantum() { @used(device) < @quantum() }
+
   // It adds to that device's lead, and comes off the others' leads over it.
   claim every mine: u8 {
     every other: u8 {
@@ -215,15 +230,36 @@ pub spec fn Devices.next(self, favored: Favored?) -> Int {
   @scheduler.order().first() else 0
 }
 
-// Whether it's a device's turn. The favorite's is only for a packet that it can afford.
+// Whether it's a device's turn. The favorite's is only for a packet that it can afford, and a large
+// one has to be the last in its round.
 pub spec fn Devices.has_chosen(self, device: u8, size: Size) -> Bool {
   device < @held.size
     and @held[device] > 0
     and if @favors(device) {
       @favorite_used + size < 2 * @quantum()
+        and (2 * size <= @quantum() or @scheduler.turns_left() == 0)
     } else {
       @scheduler.has_chosen(device)
     }
+}
+
+// While another device is waiting, the next one has a packet. If that's a large one of the
+// favorite's, the other has no turn left in this round.
+pub proof fn large_is_last(devices: Devices, favored: Favored?, other: u8) {
+  spec next = devices.next(favored)
+
+  require (favored is not none) == devices.is_favorite_waiting()
+  require other < devices.held.size and devices.held[other] > 0 and not devices.favors(other)
+
+  claim 0 <= next < devices.held.size and devices.held[next] > 0
+  claim if devices.favors(next)
+      and favored is some(packet)
+      and 2 * packet.cost > devices.quantum() {
+    devices.used(other) >= devices.quantum()
+  }
+
+  prove devices.scheduler.order().count_of(other) > 0
+  prove devices.scheduler.order().count_of(devices.scheduler.order()[0]) > 0
 }
 
 // See Scheduler.used.

@@ -576,6 +576,14 @@ pub inline fn Uplink.dequeue(edit self, now: Duration) -> Departure<T> {
     }
   }
 
+  // Its large packets leave it more than the cost of an mtu to go first with.
+  claim if result is :send(_, _) | :mark(_, _) and @settings.devices > 1 {
+    if @settings.favorite == sender
+        and 2 * @settings.cost(before[0].header.size) > @settings.quantum() {
+      @used_by(u8(sender)) < @settings.quantum()
+    }
+  }
+
   claim if @is_favorite_busy() {
     (old self).is_favorite_busy()
       or ((old self).next_favored() is some(packet) and not (old @devices).fits(packet))
@@ -845,10 +853,45 @@ pub proof fn favorite_is_next<T: Owned>(queue: Uplink<T>, favorite: u8) {
     queue.next_flow() == queue.next_flow_of(favorite)
   }
 
+  next_flow_is_its_own(queue, favorite)
+}
+
+// A large packet of the favorite's only leaves when another device that's waiting has no turn left
+// in this round.
+pub proof fn large_packets_go_last<T: Owned>(queue: Uplink<T>, favorite: u8, other: u8) {
+  spec packets = queue.waiting(queue.next_flow())
+
+  require queue.settings.devices > 1 and queue.settings.favorite == favorite
+  require other != favorite and queue.held_by(other) > 0
+
+  claim if packets.size > 0
+      and queue.device_of(queue.next_flow()) == favorite
+      and 2 * queue.settings.cost(packets[0].header.size) > queue.settings.quantum() {
+    queue.used_by(other) >= queue.settings.quantum()
+  }
+
+  spec sender = queue.devices.next(queue.next_favored())
+  favorite_is_next(queue, favorite)
+  devices.large_is_last(queue.devices, queue.next_favored(), other)
+  next_flow_is_its_own(queue, sender)
+}
+
+proof fn next_flow_is_its_own<T: Owned>(queue: Uplink<T>, device: Int) {
+  require queue.settings.devices > 1
+
+  claim if queue.held_by(device) > 0 {
+    queue.waiting(queue.next_flow_of(device)).size > 0
+      and queue.device_of(queue.next_flow_of(device)) == device
+  }
+
+  claim if 0 <= device < queue.schedulers.size {
+    (queue.schedulers[device].order().size > 0) == (queue.held_by(device) > 0)
+  }
+
   counts_agree(queue)
-  if favorite < queue.schedulers.size and queue.schedulers[favorite].order().first() is some(id) {
-    prove queue.schedulers[favorite].order().count_of(id) > 0
-    prove id < queue.flows.size and queue.flows[id].packets_on(favorite) > 0
+  if 0 <= device < queue.schedulers.size and queue.schedulers[device].order().first() is some(id) {
+    prove queue.schedulers[device].order().count_of(id) > 0
+    prove id < queue.flows.size and queue.flows[id].packets_on(device) > 0
     prove queue.directory.owner(id) is some(number) and queue.directory.ids[number] == id
   }
 }
