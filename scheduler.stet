@@ -294,14 +294,18 @@ inline fn Scheduler.take_late_turn(edit self) -> Bool {
   true
 }
 
-// Call it when a flow's packet has left, and the one behind it is large.
+// Whether a flow is at the front of a sparse line that's only for small packets.
+pub inline fn Scheduler.expects_small_from(self, flow: u16) -> Bool {
+  @goes_by_size and not @sparse.is_empty() and @sparse.first() == flow
+}
+
+// Call it when such a flow's next packet turns out to be large.
 pub inline fn Scheduler.step_aside(edit self, flow: u16) {
-  proved require @goes_by_size
+  proved require @expects_small_from(flow)
 
   claim @order().size == old @order().size and @room() == old @room()
   claim every other: u16 { @order().count_of(other) == (old @order()).count_of(other) }
 
-  if @sparse.is_empty() or @sparse.first() != flow { return }
   @sparse.pop()
   if @take_late_turn() { @large.push(flow) } else { @next_round.push(flow) }
 }
@@ -338,8 +342,9 @@ pub inline fn Scheduler.is_large(self, size: Quantum) -> Bool { 2 * size > @quan
 // flow would come to less than a quantum. A flood's flows are sparse too, but it has many of them
 // waiting, and once they've been put off they may be in any line.
 pub inline fn Scheduler.is_light(self, size: Quantum) -> Bool {
+  if @sparse.is_empty() and @large.is_empty() { return false }
   flows = if @has_put_off or @had_put_off { @size() } else { @sparse.size() }
-  not (@sparse.is_empty() and @large.is_empty()) and Int(flows) * size < @quantum
+  Int(flows) * size < @quantum
 }
 
 // Whether every flow in line is waiting for the next round.

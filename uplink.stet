@@ -696,7 +696,8 @@ pub inline fn Uplink.dequeue(edit self, now: Duration) -> Departure<T> {
     @pacer.charge(now, @settings.catch_up, cost)
   }
 
-  if scheduler.goes_by_size and scheduler.is_large(@settings.cost(@slots.packet_size(flow.first))) {
+  if scheduler.expects_small_from(id)
+      and scheduler.is_large(@settings.cost(@slots.packet_size(flow.first))) {
     scheduler.step_aside(id)
   }
 

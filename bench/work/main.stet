@@ -64,6 +64,24 @@ fn draw_stalled(edit rng: random.Rng, step: Int) -> Call {
   }
 }
 
+// Bursts of large and small packets on a few flows of four devices, in spells that each have their
+// own mix. So a mark can also fall where the favorite's flows change places.
+fn draw_mixed_spell(edit rng: random.Rng) -> List<Call> {
+  pause = [30ms, 60ms, 110ms, 400ms][rng.below(4)]
+  (flows, burst) = ([1, 2, 3, 8][rng.below(4)], rng.between(3, 25))
+  (small_share, favorite_share) = (rng.float(), rng.float())
+  List.filled_by(200, step => {
+    device = if rng.chance(favorite_share) { 0 } else { rng.between(1, 3) }
+    header = Header {
+      flow: u16(8 * device + rng.below(flows)),
+      size: (if rng.chance(small_share) { [28, 700] } else { [800, 1500] })[rng.below(2)],
+      kind: if rng.chance(0.2) { :droppable_data } else { :markable_data },
+    }
+
+    Call { pause, packet: if step % (2 * burst + 2) < burst { header } else { none }, device }
+  })
+}
+
 fn main() {
   devices = Env.args()[0].to_int() else panic("the first argument is a number of devices")
   var rng = random.new(1), calls = List<Call>()
@@ -77,6 +95,7 @@ fn main() {
   }
 
   for step in 0..6000 { calls.push(draw_stalled(edit rng, step)) }
+  for _ in 0..100 { calls.append(draw_mixed_spell(edit rng)) }
   for edit each_call in calls { each_call.device %= devices }
 
   var settings = Settings { capacity: 4096, devices }
