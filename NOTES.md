@@ -1,7 +1,7 @@
 # Notes
 
 ## Open questions
-None.
+- **Should the favorite's game pass its own uploads however little that leaves them?** It doesn't, since rule 5 says that no upload is starved. Rule 16 holds while the favorite's small packets take up to about half of its share. Past that, the game takes turns with those uploads.
 
 ## Rules that must always hold
 1. An acknowledgment is removed only if a later queued one carries all its information, including its flags.
@@ -18,8 +18,8 @@ None.
 12. With `rate`, `catch_up`, `overhead`, `min_frame` and `cells` left alone, pacing and costs change no answer.
 13. A favorite that sends as little as a game does, in packets that aren't large, waits only for the packet that's on the line, and for its own packets. Where that's more than an equal share, rule 7 wins.
 14. With no favorite, the setting changes no answer. Nor does it when `devices` is 1, or when the number isn't one of the queue's devices.
-15. The favorite's large packets don't pass another device's game, whichever came first. A packet is large if it costs more than half of what one of `mtu` bytes does.
-16. The favorite's game passes large packets on that device's other flows, even ones that have just started, and they don't use up its favor.
+15. The favorite's large packets don't pass another device's game, whichever came first. A packet is large if it costs more than half of what one of `mtu` bytes does. Where the game's device has used up its share, rule 7 wins.
+16. The favorite's game passes large packets on that device's other flows, even ones that have just started, and they don't use up its favor. Where that would starve them, rule 5 wins.
 
 ## Other rules
 The owner has settled these:
@@ -58,5 +58,5 @@ And the rest:
 - While the favorite has packets waiting, a device that's new to a round joins it however full it is. If one was told to wait for the next round before then, the favorite's large packets wait for that round too.
 - A packet of the favorite's is light if it isn't large, its flow is sparse, and one like it from each of the favorite's sparse flows that are waiting with small packets would cost less than an `mtu` does. If those have used up their part of this round of its flows or the last, so that a new one was put off, all its waiting flows count.
 - On the favorite, a sparse flow that comes to a large packet goes behind the other sparse flows, and stays ahead of the busy ones. It counts among those that come back for a turn, above, so if a round has had too many, it waits for the next.
-- A small packet for an empty flow on the favorite makes that flow new to the round, with a new share, if small sparse packets have cost no more in this round of its flows than the rest have. So rule 16 holds up to about half of the favorite's share. Past that, rule 5 wins, and a game takes turns with its own device's uploads.
+- A small packet for an empty flow on the favorite makes that flow new to the round, with a new share, if small sparse packets have cost no more in this round of its flows than the rest have.
 - If you make headers for acknowledgments of different sizes, one that replaces another keeps its flow's place in line, even if only one of them is large. A large one still gets no favor.

@@ -3,10 +3,10 @@ A queue for a home gateway's narrow uplink. It keeps game packets prompt while t
 
 - **It paces the line,** so that packets wait here and not in the modem. You give the line's rate and framing, and it tells you when to ask for the next packet.
 - **Devices share the line and the room.** Busy devices get equal shares, by what their packets cost on the line, however many flows each has, and one that uses well under its share goes first. None can take more than half of the slots.
-- **You can name a favorite,** such as the console. Its game and other light traffic go ahead of every other device's packets.
+- **You can name a favorite,** such as the console. Its game and other light traffic go ahead of every other device's packets, and its large packets go behind their games.
 - **Sparse flows go first.** Each flow has its own queue and an equal share of its device's part. One that uses well under its share, such as a game, goes ahead of the rest. A stream of new flows can't keep the others from their turns.
-- **Standing delay is controlled** (CoDel, RFC 8289). When a flow's waits stay above a target for a full interval, its packets are marked or dropped at a rising pace.
-- **Acknowledgments are thinned.** One that says all that its flow's last queued packet says takes that packet's place.
+- **Standing delay is controlled** (CoDel, RFC 8289). When a flow's waits stay above a target for a full interval, its packets are marked or dropped at a rising pace, even if it has acknowledgments among its data.
+- **Acknowledgments are thinned.** One that says all that its flow's last queued packet says takes that packet's place. Both have to be 28 bytes, and have either no flags or just the one that says that the sender heeds marks, which is `heeds_marks` in `wire.Ack`.
 
 ## Using it
 Add this folder to your project with `stet add DIR home/uplink`. That takes a minute or two, since it proves that the package can't panic.
@@ -123,15 +123,20 @@ Number the devices from 0, such as by port or by address, and pass each packet's
 - **Have many more slots than devices.** Each device can take half of the slots that the others leave, so 11 that flood one after another can fill 1,024 if nothing leaves.
 
 ### Naming a favorite
-With `Settings { devices: 4, favorite: 0 }`, a game's packet that counts for device 0 is the next to leave, with a rate or without. So is that device's other light traffic, such as voice chat and acknowledgments. It passes packets that came before it, however little their devices send, even partway through a turn. `queue.settings.favorite` reads the number back. One that isn't among the devices favors nobody, and with one device the setting changes nothing.
+With `Settings { devices: 4, favorite: 0 }`, a game's packet that counts for device 0 is the next to leave, with a rate or without. So is that device's other light traffic, such as voice chat and acknowledgments. It passes packets that came before it, however little their devices send, even partway through a turn. It also passes large packets on the favorite's other flows, even ones that have just started. `queue.settings.favorite` reads the number back. One that isn't among the devices favors nobody, and with one device the setting changes nothing.
 
-**The favorite goes sooner, but gets no more.** Its share, room, thinning and drops are like any device's. It may go first with just under two `mtu`s at once. If it wants more than that, it counts as uploading, and its uploads take turns with the others', behind their games.
+**The favor is only for packets that aren't large.** A packet is large if it costs more than half of what one of `mtu` bytes does, which by default is over 750 bytes. The favorite's large packets go behind other devices' games, whichever came first. Nothing in a packet says that it's an upload, so this rule has two limits:
+- **A game's large packets get no favor.** Each waits for the favorite's turn, and so do the packets behind it on its flow.
+- **An upload in small packets may still get some.** The favorite may go first with just under two `mtu`s of small packets at once. If it wants more than that, it counts as uploading, and its uploads take turns with the others', behind their games.
+
+**The favorite goes sooner, but gets no more.** Its share, room, thinning and drops are like any device's.
 
 A game on the favorite can still wait for:
 - **The packet that's on the line,** which is up to 2.4 ms at 5 Mbit/s, and 12 ms at 1 Mbit/s.
-- **The favorite's own packets,** since its flows take turns as any device's do.
-- **The other devices' turns, if an equal share is less than the favorite sends.** For a game of 100 bytes 60 times a second, that takes about 20 other devices that all send at once at 1 Mbit/s, or 100 at 5 Mbit/s.
-- **The other devices' turns, at times, if the favorite is uploading.** The game usually still goes first. But it doesn't pass an upload that has just started there. Nor does it go first if a packet like it from each of the favorite's waiting flows would cost an `mtu`, which is 15 flows for that game. That could be a flood, which mustn't pass other people's games.
+- **The favorite's own small packets,** since those flows take turns as any device's do.
+- **The other devices' turns, if an equal share is less than the favorite sends in small packets.** For a game of 100 bytes 60 times a second, that takes about 20 other devices that all send at once at 1 Mbit/s, or 100 at 5 Mbit/s.
+- **The favorite's own uploads, if they'd otherwise get less than about half of its share.** The game then takes turns with them, and so waits for other devices too. With the same game, that takes about half as many other devices.
+- **The other devices' turns, at times, if the favorite is uploading in small packets.** The game usually still goes first. But it doesn't pass such an upload that has just started. Nor does it go first if so many sparse flows have small packets waiting there that one like its own from each would cost an `mtu`, which is 15 flows for that game. That could be a flood, which mustn't pass other people's games.
 
 ## The demo
 `stet build demo/main.stet -o tmp/demo && tmp/demo` simulates a console's game, a laptop's three uploads and a television's download on a 5 Mbit/s uplink, behind a modem whose buffer is first come, first served. The waits include the modem's. demo/gateway.stet is the part to copy.
@@ -148,9 +153,9 @@ The demo has no favorite. A game then still waits for the packet that's on the l
 ## Speed and memory
 `stet build bench/household/main.stet -o tmp/household && tmp/household` plays two hours of a busy household on a 20 Mbit/s line, which is 165 million packets. On one x86-64 core that took 2.1 s, or 13 ns a packet, including the caller's own work.
 
-`stet build bench/main.stet -o tmp/bench && tmp/bench` times 20 million packets under each of six other loads. A packet's whole trip took 9 to 33 ns, and 125 ns with 65,536 flows and a million slots, where it waits for memory. Neither `enqueue` nor `dequeue` has a loop, and the longest call that's been counted took 413 instructions with one device, 503 with several, and 589 with a favorite, even with a rate. Both are inlined, so call each from few places if the size of your code matters.
+`stet build bench/main.stet -o tmp/bench && tmp/bench` times 20 million packets under each of six other loads. A packet's whole trip took 9 to 33 ns, and 125 ns with 65,536 flows and a million slots, where it waits for memory. Neither `enqueue` nor `dequeue` has a loop, and the longest call that's been counted took 425 instructions with one device, 542 with several, and 664 with a favorite, even with a rate. Both are inlined, so call each from few places if the size of your code matters.
 
-Those times are for one device, and were taken without the code for several. That adds under 5% to the household's, and about 15% to the other loads'. They were also taken without the code for pacing and costs. With no rate, that adds 3% to the household's instructions, and 8% to the other loads'. A rate and cells add under 20 instructions to the average call, and a favorite about 20 more.
+Those times are for one device, and were taken without the code for several. That adds under 5% to the household's, and about 15% to the other loads'. They were also taken without the code for pacing and costs. With no rate, that adds 3% to the household's instructions, and 8% to the other loads'. A rate and cells add under 20 instructions to the average call, and a favorite about 30 more. Nor did they have the code for the favorite's large packets, or for acknowledgments that heed marks, which adds about 4% to the household's time.
 
 With the default settings, a household's queue uses about 160 KB. `Uplink.new` reserves 4.7 MB, which is enough for every flow at once, and Linux only supplies the pages that get used. Where it has transparent huge pages, about one run in 200 gets one of those, and uses 2.2 MB. Lower `flows` to reserve less.
 
@@ -159,8 +164,9 @@ These hold for any settings and any traffic.
 
 - **Order.** No packet leaves ahead of an earlier one of its flow. `enqueue` changes only the back of the packet's own flow, and `dequeue` takes only the front of one flow. It says `empty` only when nothing is waiting.
 - **Each item once.** After any run of calls, every item has either come back exactly once, or is still waiting. A refusal gives back the arriving item, and `size` and each reported wait are right.
-- **Thinning.** An acknowledgment is removed only by an arriving one of the same flow and connection, which takes its place and reports every arrival, permission to send and mark that it did. That holds along a chain of replacements too. If a flow's last packet is covered in that way, it is replaced, unless the new one is over the `mtu` or names an unknown device. A higher number always counts as later, so a connection has to end before its numbers wrap around.
+- **Thinning.** An acknowledgment is removed only by an arriving one of the same flow and connection, which takes its place, says the same about heeding marks, and reports every arrival, permission to send and mark that it did. That holds along a chain of replacements too. If a flow's last packet is covered in that way, it is replaced, unless the new one is over the `mtu` or names an unknown device. A higher number always counts as later, so a connection has to end before its numbers wrap around.
 - **The full interval.** `dequeue` drops or marks a packet only if one of the same flow left at least an interval earlier, and that one and all of the flow's since waited longer than the target. It marks only data whose sender heeds marks, and drops only other data.
+- **A rising pace.** Once a flow's drops or marks have started, and while it stays slow, its data gets each one that's due, and each adds to the pace, for the first four billion. An acknowledgment never lowers the pace, or loses one that came due in the last interval, and it keeps none from before that. That a higher pace means shorter gaps is only tested.
 - **Each flow's own record.** A flow's drops and marks are just what its delay controller would give if it saw every packet. A packet on one flow never resets another flow's pace of drops, or a share that still counts.
 - **Cost.** A packet's cost is its size and `overhead`, or `min_frame` if that's more, in the fewest cells that hold it if `cells` is on.
 - **The pace.** Over any stretch at one rate, the packets sent or marked, apart from the last, cost no more than the rate allows in that stretch plus `catch_up`. Each keeps the line busy for exactly its cost at that rate. That starts at the latest of three times: when the line came free, when a packet last found the queue empty, and `catch_up` before the call. The proofs leave out a line that's busy until the last time that a Duration holds, 36,000 years on, and it's only tested that this never happens by mistake.
@@ -168,28 +174,29 @@ These hold for any settings and any traffic.
 - **A new rate.** `set_rate` changes the rate, rounds the last packet's end up to a whole microsecond, and changes nothing else.
 - **Devices' shares.** While your device has packets waiting, no other device gets four `mtu`-sized packets ahead of it, by the cost of what each has been sent. That holds whatever the other sends, on however many flows, and whether or not either is the favorite. So your device's turn always comes. Dropped packets don't count as sent.
 - **The favorite.** While the favorite sends little, no other device's packet leaves while it has one waiting.
-  - "Little" is less than the cost of one `mtu`, counting its next packet, in each stretch. A stretch ends when any one device has been sent the cost of two `mtu`s in it, or when the queue is empty.
-  - For small, evenly spaced packets, that's about half of an equal share. A single full-size packet is already too much.
+  - "Little" is no large packet, and less than the cost of one `mtu`, counting its next packet, in each stretch. A stretch ends when any one device has been sent the cost of two `mtu`s in it, or when the queue is empty.
+  - For small, evenly spaced packets, that's about half of an equal share.
   - Once the favorite has sent too much, the proof says nothing until the queue is next empty.
+- **The favorite's large packets.** One only leaves when no other waiting device has a turn left in that round. Once it's sent, the favorite has used less than one of the two `mtu`s that it may go first with. That a game on another device always has a turn left by then, and that the favorite's own game passes them, are only tested.
 - **Room.** No flow ever has more than half of the slots, rounded up, and nor has any device when there are several. A packet within the settings gets in if any slot is free and the device that it counts for has nothing queued. With one device, it's enough that its flow has nothing queued.
 - **Whose packet it is.** A packet counts for the device that it names, unless its flow has packets waiting that count for another. It's refused as `unknown_device` exactly when the one that it names is out of range.
-- **Headers.** An acknowledgment that `wire.ack_packet` wrote reads back the same. That its fields are where wire.stet's layout says is only tested. One with flags or extra bytes is never read as the kind that can be thinned.
+- **Headers.** An acknowledgment that `wire.ack_packet` wrote reads back the same. That its fields are where wire.stet's layout says is only tested. One is read as the kind that can be thinned exactly if it has no extra bytes, and no flag but the one for heeding marks, which is read too.
 - **No panics,** apart from the caller's mistakes that are listed below. `Uplink.new` can still run out of memory. `enqueue`, `dequeue` and `set_rate` always end, and the compiler checks that they never allocate.
 
 The claims are on `enqueue`, `dequeue` and `set_rate`, and proved.stet has those about whole runs. They start from the `Header`, the device and the time that you pass, and are proved for the item types that this project uses: Int, u32 and `List<u8>`. To have panics ruled out for your own type, write `must not panic` in the code that calls the queue. slow/import.sh checks that this and `stet add` work, so run it after changing a claim.
 
 ## What's only tested
-- A queue that stays slow does get drops or marks, at the rising pace of RFC 8289, and a flow's pace is remembered for 16 intervals.
+- A queue that stays slow does get drops or marks, at the rising pace of RFC 8289, and a flow's pace is remembered for 16 intervals. tests/two_way.tests has flows with acknowledgments among their data.
 - A device that uses well under its share goes first. A flow that moves starts with a new share, and one that stays keeps its own. tests/devices.tests has a game's waits beside other devices' floods and uploads.
-- A favorite that sends small packets evenly still goes first up to an equal share. So does its game while it uploads, and another device's game goes ahead of those uploads. tests/favorite.tests has the waits, for a favorite whose uploads never let up. REVIEWS.md has other uploads for which both fail.
+- A favorite that sends small packets evenly still goes first up to an equal share. Its game goes first while it uploads, and its large packets don't pass another device's game. tests/favorite.tests has the waits, and tests/devices.tests draws random traffic around each game.
 - With no favorite, or a number that isn't a device, every answer is what it would be without the setting.
 - A queue that's asked early gives the same later answers as one that isn't.
 - With the settings for pacing and cost left alone, every answer is what it would be without them.
 - A paced line is kept full, and a game's waits on it are short. tests/pacing.tests has those, with an exact timer and a coarse one.
 - With one device, every answer is what it would be if there were no devices.
-- Within a device, sparse flows go first, and busy flows get equal shares, so that no packet waits for ever. Nothing is proved about which of a device's flows sends next. Where other senders keep changing flows, shares are only roughly equal, and tests/shares.tests checks that they stay within a fixed factor.
-- Just how much room a flow gets once it or its device has packets queued.
-- A call's work is small and fixed. test/work.py counts the instructions of each of 48,000 calls on a large queue, with 1, 4 and 256 devices, with and without a rate and a favorite, and allows none more than 600. It needs valgrind.
+- Within a device, sparse flows go first, and busy flows get equal shares, so that no packet waits for ever. Nothing is proved about which of a device's flows sends next. Where other senders keep changing flows, or a flow of small packets on the favorite keeps emptying, shares are only roughly equal, and tests/shares.tests and tests/favorite.tests check that they stay within a fixed factor.
+- Just how much room a flow gets once it or its device has packets queued. tests/room.tests has that beside other devices' floods.
+- A call's work is small and fixed. test/work.py counts the instructions of each of 68,000 calls on a large queue, with 1, 4 and 256 devices, with and without a rate and a favorite, and allows none more than 700. It needs valgrind.
 - The figures for memory. test/memory.py measures them on Linux, with huge pages turned off.
 
 Random traffic is checked against the rules, and against a plain version made of lists (tests/). test/household.sh checks a digest of every answer in the household's two hours.
