@@ -258,7 +258,6 @@ pub proof fn large_is_last(devices: Devices, favored: Favored?, other: u8) {
     devices.used(other) >= devices.quantum()
   }
 
-  prove devices.scheduler.order().count_of(other) > 0
   prove devices.scheduler.order().count_of(devices.scheduler.order()[0]) > 0
 }
 

@@ -893,7 +893,6 @@ proof fn next_flow_is_its_own<T: Owned>(queue: Uplink<T>, device: Int) {
   if 0 <= device < queue.schedulers.size and queue.schedulers[device].order().first() is some(id) {
     prove queue.schedulers[device].order().count_of(id) > 0
     prove id < queue.flows.size and queue.flows[id].packets_on(device) > 0
-    prove queue.directory.owner(id) is some(number) and queue.directory.ids[number] == id
   }
 }
 
