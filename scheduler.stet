@@ -296,12 +296,18 @@ inline fn Scheduler.take_late_turn(edit self) -> Bool {
 
 // Whether a flow is at the front of a sparse line that's only for small packets.
 pub inline fn Scheduler.expects_small_from(self, flow: u16) -> Bool {
+  claim result == (@goes_by_size and @leads_sparse_line(flow))
+
   @goes_by_size and not @sparse.is_empty() and @sparse.first() == flow
+}
+
+pub spec fn Scheduler.leads_sparse_line(self, flow: u16) -> Bool {
+  @sparse.order.size > 0 and @sparse.order[0] == flow
 }
 
 // Call it when such a flow's next packet turns out to be large.
 pub inline fn Scheduler.step_aside(edit self, flow: u16) {
-  proved require @expects_small_from(flow)
+  proved require @goes_by_size and @leads_sparse_line(flow)
 
   claim @order().size == old @order().size and @room() == old @room()
   claim every other: u16 { @order().count_of(other) == (old @order()).count_of(other) }
