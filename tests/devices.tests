@@ -2,62 +2,18 @@
 import random
 import uplink { Settings, Uplink }
 import uplink/wire { Header }
+import ./senders { Report, Sender, play }
 
-// It sends at a steady pace, and goes round its own flows.
-data Sender { device: Int, size: Size, period: Duration, flows: Size = 1 }
-
-data Report { offered: Int = 0, lost: Int = 0, bytes: Int = 0, longest_wait: Duration = 0s }
-
-// Plays 20 s on a 5 Mbit/s line, and reports on each sender.
-fn play(senders: [Sender]) -> List<Report> {
-  var queue = Uplink<Int>.new(Settings { devices: 4 })
-  var reports = List.filled(senders.size, Report {}), now = 0s, line_free_at = 0s
-  while now < 20s {
-    var first_flow = 0, next_arrival = 20s
-
-    // In a tie the first sender goes last, which is the worst for it.
-    for n, sender in reverse senders {
-      edit report = reports[n]
-      if sender.period * report.offered == now {
-        flow = u16(first_flow + report.offered % sender.flows)
-        header = Header { flow, size: sender.size, kind: :droppable_data }
-        if queue.enqueue(now, header, n, sender.device) != :queued { report.lost += 1 }
-        report.offered += 1
-      }
-
-      first_flow += sender.flows
-      next_arrival = min(next_arrival, sender.period * report.offered)
-    }
-
-    while line_free_at == now {
-      match queue.dequeue(now) {
-        :empty => line_free_at = next_arrival
-        :not_until(_) => panic("there's no rate")
-        :drop(n, _) => reports[n].lost += 1
-        :send(n, waited) | :mark(n, waited) => {
-          reports[n].bytes += senders[n].size
-          reports[n].longest_wait = max(reports[n].longest_wait, waited)
-          line_free_at += 8s * senders[n].size / 5_000_000
-        }
-      }
-    }
-
-    now = min(next_arrival, line_free_at)
-  }
-
-  reports
-}
-
-// At most its last packet is still waiting.
-fn Report.expect_prompt(self, sender: Sender, longest_wait: Duration) {
-  expect @lost == 0 and @longest_wait <= longest_wait
-  expect @bytes >= (20s / sender.period - 1) * sender.size
+// The caller paces a line of 5 Mbit/s. In a tie the first sender goes last, which is the worst for
+// it.
+fn on_own_line(senders: [Sender]) -> List<Report> {
+  play(Settings { devices: 4 }, senders, timer: :own_line(5_000_000))
 }
 
 test "another device's many uploads don't hold up a game" {
   game = Sender { device: 0, size: 250, period: 8ms }
   uploads = Sender { device: 1, size: 1500, period: 2ms, flows: each(30, 600) }
-  play([game, uploads])[0].expect_prompt(game, longest_wait: 2400us)
+  on_own_line([game, uploads])[0].expect_prompt(game, longest_wait: 2400us)
 }
 
 const slow_game = Sender { device: 0, size: 100, period: 16_667us }
@@ -69,7 +25,7 @@ fn flood(device: Int, size: Size, period: Duration) -> Sender {
 
 test "another device's flood of new flows doesn't shut out a game" {
   other = each(flood(1, 1500, 1200us), flood(1, 1500, 2ms), flood(1, 200, 160us))
-  play([slow_game, other])[0].expect_prompt(slow_game, longest_wait: 2400us)
+  on_own_line([slow_game, other])[0].expect_prompt(slow_game, longest_wait: 2400us)
 }
 
 const three_busy_devices: List<Sender> = [
@@ -81,7 +37,9 @@ const three_busy_devices: List<Sender> = [
 fn is_within_a_percent(bytes: Int, share: Int) -> Bool { (bytes - share).abs() * 100 <= share }
 
 test "one flow, 30 flows and a flood each get a third of the line" {
-  for report in play(three_busy_devices) { expect is_within_a_percent(report.bytes, 4_167_000) }
+  for report in on_own_line(three_busy_devices) {
+    expect is_within_a_percent(report.bytes, 4_167_000)
+  }
 }
 
 test "a game whose own device is uploading only waits for that device's turn" {
@@ -92,7 +50,7 @@ test "a game whose own device is uploading only waits for that device's turn" {
   (game_at, longest_wait) = each((1, 12ms), (0, 16_800us))
   var senders = [upload] + three_busy_devices
   senders.insert(game_at, slow_game)
-  reports = play(senders)
+  reports = on_own_line(senders)
   reports[game_at].expect_prompt(slow_game, longest_wait)
   expect is_within_a_percent(reports[0].bytes + reports[1].bytes, 3_125_000)
   for report in reports[2..] { expect is_within_a_percent(report.bytes, 3_125_000) }

@@ -1,7 +1,7 @@
 // When the favorite goes first, and what the other devices still get.
 import uplink { DeviceNumber, Settings, Uplink }
 import uplink/wire { Ack, Header }
-import ./senders { Report, Sender, play }
+import ./senders { Report, Sender, Ties, play }
 
 const home = Settings { devices: 4, favorite: 0 }
 
@@ -180,15 +180,10 @@ fn camera(device: Int) -> Sender { Sender { device, size: 1200, period: 20ms } }
 
 fn is_within_a_percent(bytes: Int, share: Int) -> Bool { (bytes - share).abs() * 100 <= share }
 
-// At most its last packet is still waiting.
-fn expect_prompt_game(report: Report, longest_wait: Duration) {
-  expect report.lost == 0 and report.bytes >= 119_900 and report.longest_wait <= longest_wait
-}
-
 test "beside six cameras and an upload, a game waits only for the packet on the line" {
   senders = [game(0)] + List.filled_by(6, n => camera(n + 1)) + [upload(7)]
   reports = play(paced, senders)
-  expect_prompt_game(reports[0], longest_wait: 2400us)
+  reports[0].expect_prompt(game(0), longest_wait: 2400us)
   expect reports[..7].all(report => report.lost == 0)
   expect is_within_a_percent(reports.sum(report => report.bytes), 12_500_000)
   expect play(Settings { ..paced, favorite: none }, senders)[0].longest_wait > 10ms
@@ -197,7 +192,7 @@ test "beside six cameras and an upload, a game waits only for the packet on the 
 test "at 1 Mbit/s, a game goes first until an equal share is less than it sends" {
   slow = Settings { ..paced, devices: 32, rate: 1_000_000 }
   others = List.filled_by(30, n => Sender { ..upload(n + 1), period: 100ms })
-  expect_prompt_game(play(slow, [game(0)] + others[..19])[0], longest_wait: 12ms)
+  play(slow, [game(0)] + others[..19])[0].expect_prompt(game(0), longest_wait: 12ms)
 
   // Now it gets a share like the rest, to within four packets.
   for report in play(slow, [game(0)] + others) {
@@ -228,7 +223,7 @@ test "another device's game goes ahead of the favorite's uploads" {
   // Until the favorite is busy, it goes first with up to 14 small packets.
   longest_wait = if heavy.size == 200 { 14 * 320us } else { 2400us }
   report = play(paced, senders)[senders.size - 1]
-  expect_prompt_game(report, longest_wait)
+  report.expect_prompt(game(1), longest_wait)
   expect report.longest_later_wait <= 2400us
 }
 
@@ -239,7 +234,7 @@ test "a game goes first while its own device uploads, and the shares stay equal"
 
   // While its own uploads in small packets are new, it's behind them, as with no favorite.
   unfavored = play(Settings { ..paced, favorite: none }, senders)[5].longest_wait
-  expect_prompt_game(reports[5], if uploads.size == 500 { unfavored } else { 2400us })
+  reports[5].expect_prompt(game(0), if uploads.size == 500 { unfavored } else { 2400us })
   expect reports[5].longest_later_wait <= 2400us
   for bytes in [reports[0].bytes + reports[5].bytes, reports[1].bytes, reports[2].bytes] {
     expect is_within_a_percent(bytes, (12_500_000 - 2 * 1_200_000) / 3)
@@ -299,8 +294,7 @@ test "a packet is large by its cost, and not by its size" {
 
 // Reports on the last 18 s, with ties going to the first sender or to the last.
 fn play_either_way(senders: [Sender]) -> List<Report> {
-  if each(true, false) { return play(paced, senders, start: 2s) }
-  play(paced, senders.reversed(), start: 2s).reversed()
+  play(paced, senders, start: 2s, ties: each(Ties.all))
 }
 
 fn steady_upload(size: Size) -> Sender { Sender { device: 0, size, period: 2500us } }
@@ -337,7 +331,7 @@ test "the game goes first however many uploads its own device has, and they get 
   uploads = Sender { device: 0, size: 1500, period: 100ms, flows: each(1, 3, 100) }
   others = List.filled_by(6, n => Sender { ..upload(n + 1), period: 20ms })
   reports = play(slow, [game(0), uploads] + others)
-  expect_prompt_game(reports[0], longest_wait: 12ms)
+  reports[0].expect_prompt(game(0), longest_wait: 12ms)
   expect is_within_a_percent(reports[0].bytes + reports[1].bytes, 2_500_000 / 7)
 }
 

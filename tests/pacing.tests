@@ -1,6 +1,7 @@
 // When packets leave a queue that paces the line.
 import uplink { Departure, Rate, Settings, Uplink }
 import uplink/wire { Ack, Header }
+import ./senders { Sender, Timer, play }
 
 fn data_of(size: Size, flow: u16 = 0) -> Header { Header { flow, size, kind: :droppable_data } }
 
@@ -172,71 +173,28 @@ test "the time given gets a packet, even if it's the latest there is" {
   expect queue.dequeue(latest_time) == :send(1, 1s)
 }
 
-// It sends at a steady pace, on a flow of its own.
-data Sender { device: Int, size: Size, period: Duration }
-
-data Report { offered: Int = 0, lost: Int = 0, sent: Int = 0, longest_wait: Duration = 0s }
-
-// Plays 20 s on a DSL line of 5 Mbit/s, and reports on each sender. The caller asks on time, or
-// else only at each tick.
-fn play(devices: Size, senders: [Sender], tick: Duration? = none) -> List<Report> {
-  var queue = Uplink<Int>.new(Settings { rate: 5_000_000, overhead: 10, cells: true, devices })
-  var reports = List.filled(senders.size, Report {}), now = 0s
-  while now < 20s {
-    var next = if tick is some(period) { now.round_down(period) + period } else { 20s }
-    for n, sender in senders {
-      edit report = reports[n]
-      if sender.period * report.offered == now {
-        if queue.enqueue(now, data_of(sender.size, u16(n)), n, sender.device) != :queued {
-          report.lost += 1
-        }
-
-        report.offered += 1
-      }
-
-      next = min(next, sender.period * report.offered)
-    }
-
-    while now % (tick else 1us) == 0s {
-      match queue.dequeue(now) {
-        :empty => break
-        :not_until(time) => {
-          if tick is none { next = min(next, time) }
-          break
-        }
-        :drop(n, _) => reports[n].lost += 1
-        :send(n, waited) | :mark(n, waited) => {
-          reports[n].sent += 1
-          reports[n].longest_wait = max(reports[n].longest_wait, waited)
-        }
-      }
-    }
-
-    now = next
-  }
-
-  reports
-}
+const dsl = Settings { rate: 5_000_000, overhead: 10, cells: true }
 
 fn is_within_a_percent(cost: Int, share: Int) -> Bool { (cost - share).abs() * 100 <= share }
 
 test "tiny packets and large ones get equal shares of the line" {
   devices = each(2, 1)
-  reports = play(devices, [
+  senders = [
     Sender { device: 0, size: 40, period: 200us },
     Sender { device: devices - 1, size: 1500, period: 2ms },
-  ])
+  ]
 
+  reports = play(Settings { ..dsl, devices }, senders, ties: :first_sender)
   expect is_within_a_percent(reports[0].sent * 106, 6_250_000)
   expect is_within_a_percent(reports[1].sent * 1696, 6_250_000)
 }
 
 test "a game waits for about one packet of an upload, even with a coarse timer" {
-  (tick, longest_wait) = each<(Duration?, Duration)>((none, 2714us), (1ms, 4ms))
+  (timer, longest_wait) = each<(Timer, Duration)>((:on_time, 2714us), (:ticks(1ms), 4ms))
   game_at = each(0, 1)  // This decides who comes first in a tie.
   var senders: List<Sender> = [Sender { device: 1, size: 1500, period: 2ms }]
   senders.insert(game_at, Sender { device: 0, size: 100, period: 16_667us })
-  reports = play(2, senders, tick)
+  reports = play(Settings { ..dsl, devices: 2 }, senders, timer: timer, ties: :first_sender)
   game = reports[game_at]
   expect game.lost == 0 and game.sent == 1200 and game.longest_wait <= longest_wait
   expect is_within_a_percent(game.sent * 159 + reports[1 - game_at].sent * 1696, 12_500_000)
