@@ -1,32 +1,13 @@
+import ./tests/helpers { ack, data_of, drain, full_size, game_packet, offer }
+
 fn small(capacity: Capacity = 64) -> Uplink<Int> {
   Uplink<Int>.new(Settings { capacity, flows: 64 })
-}
-
-fn full_size(flow: u16) -> Header { Header { flow, size: 1500, kind: :droppable_data } }
-fn game(flow: u16) -> Header { Header { flow, size: 100, kind: :droppable_data } }
-
-// Offers a flow's packets, numbered by a range, and returns how many were queued.
-fn offer(edit queue: Uplink<Int>, header: Header, from: Int, to: Int, device: Int = 0) -> Int {
-  var queued = 0
-  for item in from..to {
-    if queue.enqueue(queue.time, header, item, device) is :queued { queued += 1 }
-  }
-
-  queued
-}
-
-// Empties the queue without letting any time pass.
-fn drain(edit queue: Uplink<Int>) -> List<Int> {
-  var items = List<Int>()
-  while queue.dequeue(queue.time) is :send(item, _) { items.push(item) }
-  expect queue.size == 0
-  items
 }
 
 test "a packet comes back with the time that it waited" {
   var queue = Uplink<Text>.new()
   expect queue.dequeue(0s) == :empty
-  expect queue.enqueue(2ms, game(65_535), "move") == :queued
+  expect queue.enqueue(2ms, game_packet(65_535), "move") == :queued
   expect queue.dequeue(9ms) == :send("move", 7ms)
   expect queue.dequeue(9ms) == :empty
 }
@@ -36,7 +17,7 @@ test "uploads take turns, each in order, and a game goes ahead of them" {
   _ = offer(edit queue, full_size(1), 10, 13)
   _ = offer(edit queue, full_size(2), 20, 23)
   expect [queue.dequeue(0s), queue.dequeue(0s)] == [:send(10, 0s), :send(20, 0s)]
-  _ = offer(edit queue, game(3), 30, 32)
+  _ = offer(edit queue, game_packet(3), 30, 32)
   expect drain(edit queue) == [30, 31, 11, 21, 12, 22]
 }
 
@@ -49,7 +30,7 @@ test "short flows that follow one another don't shut out a game and an upload" {
   // The line sends 5 Mbit/s, and each packet that leaves is followed by its sender's next. One
   // sender uses a new flow every time, and the game sends about 60 packets a second.
   for step in 0..1000 {
-    if step % 8 == 0 { _ = queue.enqueue(now, game(0), game_item) }
+    if step % 8 == 0 { _ = queue.enqueue(now, game_packet(0), game_item) }
     :send(item, waited) = queue.dequeue(now) else panic("no flow has a standing queue")
     if item == game_item {
       game_waits.push(waited)
@@ -57,7 +38,7 @@ test "short flows that follow one another don't shut out a game and an upload" {
       uploaded += 1
       _ = queue.enqueue(now, full_size(1), upload_item)
     } else {
-      _ = queue.enqueue(now, full_size(u16(3 + step)), short_item)
+      _ = queue.enqueue(now, full_size(3 + step), short_item)
     }
 
     now += if item == game_item { 160us } else { 2400us }
@@ -69,14 +50,14 @@ test "short flows that follow one another don't shut out a game and an upload" {
 
 test "a sender that cycles through many flows doesn't keep an upload waiting for them all" {
   var queue = Uplink<Int>.new(), ahead = 0
-  for flow in 100..600 { _ = queue.enqueue(0s, full_size(u16(flow)), flow) }
+  for flow in 100..600 { _ = queue.enqueue(0s, full_size(flow), flow) }
   _ = drain(edit queue)
 
   // The upload has had its turn, and the other sender has one packet waiting at a time.
   _ = offer(edit queue, full_size(1), 0, 2)
   expect queue.dequeue(0s) == :send(0, 0s)
   for flow in 100..600 {
-    _ = queue.enqueue(0s, full_size(u16(flow)), flow)
+    _ = queue.enqueue(0s, full_size(flow), flow)
     if queue.dequeue(0s) == :send(1, 0s) { break }
     ahead += 1
   }
@@ -86,31 +67,27 @@ test "a sender that cycles through many flows doesn't keep an upload waiting for
 
 test "a packet that the settings rule out is given back" {
   var queue = small()
-  expect queue.enqueue(0s, game(64), 1) == :refused(1, :unknown_flow)
-  expect queue.enqueue(0s, Header { ..game(1), size: 1501 }, 2) == :refused(2, :over_mtu)
+  expect queue.enqueue(0s, game_packet(64), 1) == :refused(1, :unknown_flow)
+  expect queue.enqueue(0s, data_of(1, 1501), 2) == :refused(2, :over_mtu)
   expect drain(edit queue) == []
 }
 
 test "floods that start one after another leave room for a game" {
   var queue = small(1024)
   expect offer(edit queue, full_size(0), 0, 1024) == 448
-  for flow in 1..30 { _ = offer(edit queue, full_size(u16(flow)), 0, 1024) }
+  for flow in 1..30 { _ = offer(edit queue, full_size(flow), 0, 1024) }
   expect queue.enqueue(0s, full_size(0), 7) == :refused(7, :no_room)
-  expect offer(edit queue, game(63), 0, 4) == 4
+  expect offer(edit queue, game_packet(63), 0, 4) == 4
 }
 
 test "every slot can be used, again and again" {
   capacity = each(1, 2, 9)
   var queue = small(u32(capacity))
   for _ in 0..3 {
-    for flow in 0..capacity { expect queue.enqueue(0s, game(u16(flow)), flow) == :queued }
-    expect queue.enqueue(0s, game(63), 63) == :refused(63, :no_room)
+    for flow in 0..capacity { expect queue.enqueue(0s, game_packet(flow), flow) == :queued }
+    expect queue.enqueue(0s, game_packet(63), 63) == :refused(63, :no_room)
     expect drain(edit queue) == List.filled_by(capacity, flow => flow)
   }
-}
-
-fn ack(flow: u16, first_missing: u32, send_limit: u32 = 1000) -> Header {
-  Header { flow, size: 28, kind: :ack(wire.Ack { connection: 1, first_missing, send_limit }) }
 }
 
 // Sends a packet every 10 ms until the queue is empty, and lists the drops and marks.
@@ -197,7 +174,7 @@ test "a run of acknowledgments leaves as its newest" {
 test "an acknowledgment stays if the next packet doesn't say all that it says" {
   var queue = small()
   _ = queue.enqueue(0s, ack(1, 10), 0)
-  next = each(ack(1, 9), ack(1, 11, send_limit: 999), ack(2, 11), game(1), Header {
+  next = each(ack(1, 9), ack(1, 11, send_limit: 999), ack(2, 11), game_packet(1), Header {
     ..ack(1, 11),
     kind: :opaque_ack,
   })
@@ -219,13 +196,13 @@ test "a slot that an acknowledgment has left doesn't stand in for it" {
   var queue = small(1)
   _ = queue.enqueue(0s, ack(1, 10), 0)
   expect drain(edit queue) == [0]
-  expect queue.enqueue(0s, Header { ..game(each(1, 2)), size: 28 }, 1) == :queued
+  expect queue.enqueue(0s, data_of(each(1, 2), 28), 1) == :queued
   expect queue.enqueue(0s, ack(1, 11), 2) == :refused(2, :no_room)
 }
 
 test "data and opaque acknowledgments are never replaced" {
   var queue = small()
-  _ = queue.enqueue(0s, each(game(1), Header { ..ack(1, 10), kind: :opaque_ack }), 0)
+  _ = queue.enqueue(0s, each(game_packet(1), Header { ..ack(1, 10), kind: :opaque_ack }), 0)
   expect queue.enqueue(0s, ack(1, 11), 1) == :queued
 }
 
@@ -251,7 +228,7 @@ test "every flow number can have packets waiting at once" {
   flows = 1 << 16
   var queue = Uplink<Int>.new(Settings { capacity: 1 << 18 })
   for item in 0..3 * flows {
-    expect queue.enqueue(0s, full_size(u16(item % flows)), item) == :queued
+    expect queue.enqueue(0s, full_size(item % flows), item) == :queued
   }
 
   expect drain(edit queue) == List.filled_by(3 * flows, item => item)
@@ -267,7 +244,7 @@ test "the latest time and the longest interval don't bring a drop forward" {
 // Passes one packet for each of so many new flows that every id is looked at several times.
 fn pass_crowd(edit queue: Uplink<Int>, now: Duration) {
   for flow in 1000..3000 {
-    expect queue.enqueue(now, game(u16(flow)), flow) == :queued
+    expect queue.enqueue(now, game_packet(flow), flow) == :queued
     expect queue.dequeue(now) == :send(flow, 0s)
   }
 }
@@ -297,7 +274,7 @@ test "a new flow doesn't pick up the pace of one that had its id" {
   var queue = after_a_slow_spell()
   for flow in 2..600 {
     start = queue.time
-    _ = offer(edit queue, full_size(u16(flow)), 0, 33)
+    _ = offer(edit queue, full_size(flow), 0, 33)
     expect signals(edit queue)
       == ["drop 10 at {start + 110ms}", "drop 21 at {start + 210ms}", "drop 30 at {start + 290ms}"]
   }
@@ -308,11 +285,11 @@ test "a new flow doesn't pick up the pace of one that had its id" {
 test "a flow keeps its debt while other flows pass" {
   mtu = 100_000  // With this, the whole crowd fits in one round.
   var queue = Uplink<Int>.new(Settings { mtu })
-  _ = offer(edit queue, Header { ..game(1), size: mtu }, 10, 13)
-  _ = offer(edit queue, Header { ..game(2), size: mtu }, 20, 21)
+  _ = offer(edit queue, data_of(1, mtu), 10, 13)
+  _ = offer(edit queue, data_of(2, mtu), 20, 21)
   expect [queue.dequeue(0s), queue.dequeue(0s)] == [:send(10, 0s), :send(20, 0s)]
   pass_crowd(edit queue, 0s)
-  _ = offer(edit queue, Header { ..game(2), size: mtu }, 21, 22)
+  _ = offer(edit queue, data_of(2, mtu), 21, 22)
   expect drain(edit queue) == [11, 21, 12]
 }
 
@@ -330,7 +307,7 @@ test "the largest packets that the settings allow can be queued together" {
   mtu = 1 << 31
   expect Mtu.of(mtu + 1) is none and Mtu.of(1 << 56) is none
   var queue = Uplink<Int>.new(Settings { flows: 2, mtu })
-  expect offer(edit queue, Header { ..game(1), size: mtu }, 0, 3) == 3
+  expect offer(edit queue, data_of(1, mtu), 0, 3) == 3
   expect drain(edit queue) == [0, 1, 2]
 }
 
@@ -343,16 +320,16 @@ test "devices count from 0, and there may be up to 256" {
   count = each(1, 4, 256)
   var queue = Uplink<Int>.new(Settings { flows: 2, devices: count })
   unknown = each(-1, count, 256, Int.min_value(), Int.max_value())
-  expect queue.enqueue(0s, game(0), 0, device: unknown) == :refused(0, :unknown_device)
-  expect queue.enqueue(0s, game(0), 1, device: count - 1) == :queued
-  expect queue.enqueue(0s, game(1), 2) == :queued
+  expect queue.enqueue(0s, game_packet(0), 0, device: unknown) == :refused(0, :unknown_device)
+  expect queue.enqueue(0s, game_packet(0), 1, device: count - 1) == :queued
+  expect queue.enqueue(0s, game_packet(1), 2) == :queued
   expect drain(edit queue) == [1, 2]
 }
 
 test "an unknown device is refused ahead of any other reason, and replaces nothing" {
   var queue = four_devices(each(1, 1024))
   expect queue.enqueue(0s, ack(7, 10), 0, device: 1) == :queued
-  for header in [ack(7, 11), Header { ..game(8), size: 1501 }, game(4096), game(8)] {
+  for header in [ack(7, 11), data_of(8, 1501), game_packet(4096), game_packet(8)] {
     expect queue.enqueue(0s, header, 1, device: 4) == :refused(1, :unknown_device)
   }
 
@@ -367,8 +344,8 @@ test "devices take turns, and a game goes ahead of its own device's uploads" {
   _ = offer(edit queue, full_size(3), 30, 32, device: 2)
   expect [queue.dequeue(0s), queue.dequeue(0s)] == [:send(10, 0s), :send(20, 0s)]
   expect [queue.dequeue(0s), queue.dequeue(0s)] == [:send(11, 0s), :send(30, 0s)]
-  _ = offer(edit queue, game(4), 40, 41, device: 2)
-  _ = offer(edit queue, game(5), 50, 51, device: 3)
+  _ = offer(edit queue, game_packet(4), 40, 41, device: 2)
+  _ = offer(edit queue, game_packet(5), 50, 51, device: 3)
   expect drain(edit queue) == [50, 12, 40, 21, 13, 31]
 }
 
@@ -396,7 +373,7 @@ test "a flow that moves keeps its pace of drops" {
 fn offer_flows(edit queue: Uplink<Int>, first: Int, device: Int) -> Int {
   var queued = 0
   for flow in first..first + 20 {
-    queued += offer(edit queue, game(u16(flow)), flow, flow + 1, device)
+    queued += offer(edit queue, game_packet(flow), flow, flow + 1, device)
   }
 
   queued
@@ -406,7 +383,7 @@ test "each device in turn may take half of the slots that are left" {
   var queue = four_devices(16)
   for device, expected in [8, 4, 2, 1] {
     expect offer_flows(edit queue, 20 * device, device) == expected
-    expect queue.enqueue(0s, game(99), 99, device) == :refused(99, :no_room)
+    expect queue.enqueue(0s, game_packet(99), 99, device) == :refused(99, :no_room)
   }
 }
 
@@ -414,16 +391,16 @@ test "a flow leaves room for its own device's other flows" {
   (count, expected) = each((4, 299), (1, 448))
   var queue = Uplink<Int>.new(Settings { devices: count })
   expect offer(edit queue, full_size(1), 0, 1000) == expected
-  expect queue.enqueue(0s, game(2), 1000) == :queued
+  expect queue.enqueue(0s, game_packet(2), 1000) == :queued
 }
 
 test "a flow's packets count for one device until it's empty" {
   var queue = four_devices(16)
-  expect offer(edit queue, game(7), 0, 2, device: 1) == 2
-  expect offer(edit queue, game(7), 2, 3, device: 2) == 1
+  expect offer(edit queue, game_packet(7), 0, 2, device: 1) == 2
+  expect offer(edit queue, game_packet(7), 2, 3, device: 2) == 1
   expect offer_flows(edit queue, 100, device: 1) == 5
   expect drain(edit queue).filter(item => item < 100) == [0, 1, 2]
-  expect offer(edit queue, game(7), 3, 4, device: 2) == 1
+  expect offer(edit queue, game_packet(7), 3, 4, device: 2) == 1
   expect offer_flows(edit queue, 200, device: 2) == 7
 }
 
@@ -441,8 +418,8 @@ test "a packet costs its size and overhead, at least a frame, in whole cells" {
 test "flows and devices take turns by cost, even without a rate" {
   devices = each(1, 2)
   var queue = Uplink<Int>.new(Settings { mtu: 200, overhead: 100, devices })
-  _ = offer(edit queue, Header { ..game(1), size: 200 }, 10, 13)
-  _ = offer(edit queue, Header { ..game(2), size: 20 }, 20, 26, device: devices - 1)
+  _ = offer(edit queue, data_of(1, 200), 10, 13)
+  _ = offer(edit queue, data_of(2, 20), 20, 26, device: devices - 1)
 
   // A turn is 300, and each small packet costs 120.
   expect drain(edit queue) == [10, 20, 21, 22, 11, 23, 24, 12, 25]
@@ -450,11 +427,11 @@ test "flows and devices take turns by cost, even without a rate" {
 
 test "the largest packet, and the backlog that makes a flow slow, go by size" {
   var queue = Uplink<Int>.new(Settings { overhead: 256, cells: true })
-  expect queue.enqueue(0s, Header { ..game(2), size: 1501 }, 0) == :refused(0, :over_mtu)
+  expect queue.enqueue(0s, data_of(2, 1501), 0) == :refused(0, :over_mtu)
 
   // The second packet has 1,500 or 1,600 bytes behind it.
   (count, second) = each((17, Departure<Int>.send(1, 1s)), (18, Departure<Int>.drop(1, 1s)))
-  _ = offer(edit queue, game(1), 0, count)
+  _ = offer(edit queue, game_packet(1), 0, count)
   expect queue.dequeue(10ms) == :send(0, 10ms) and queue.dequeue(1s) == second
 }
 
@@ -462,7 +439,7 @@ test "the costliest packets that the settings allow take turns" {
   mtu = 1 << 31
   var queue = Uplink<Int>.new(Settings { flows: 2, mtu, overhead: 256, cells: true })
   for flow in 0..2 {
-    _ = offer(edit queue, Header { ..game(u16(flow)), size: mtu }, 10 * flow, 10 * flow + 2)
+    _ = offer(edit queue, data_of(flow, mtu), 10 * flow, 10 * flow + 2)
   }
 
   expect drain(edit queue) == [0, 10, 1, 11]

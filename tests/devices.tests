@@ -2,6 +2,7 @@
 import random
 import uplink { Settings, Uplink }
 import uplink/wire { Header }
+import ./helpers { is_within_a_percent }
 import ./senders { Report, Sender, play }
 
 // The caller paces a line of 5 Mbit/s. In a tie the first sender goes last, which is the worst for
@@ -33,8 +34,6 @@ const three_busy_devices: List<Sender> = [
   Sender { device: 2, size: 1500, period: 2ms, flows: 30 },
   flood(3, 1500, 1200us),
 ]
-
-fn is_within_a_percent(bytes: Int, share: Int) -> Bool { (bytes - share).abs() * 100 <= share }
 
 test "one flow, 30 flows and a flood each get a third of the line" {
   for report in on_own_line(three_busy_devices) {

@@ -1,27 +1,15 @@
 // When the favorite goes first, and what the other devices still get.
 import uplink { DeviceNumber, Settings, Uplink }
-import uplink/wire { Ack, Header }
+import ./helpers { ack, data_of, drain, is_within_a_percent, offer }
 import ./senders { Report, Sender, Ties, play }
 
 const home = Settings { devices: 4, favorite: 0 }
 
-fn data_of(flow: Int, size: Size) -> Header {
-  Header { flow: u16(flow), size, kind: :droppable_data }
-}
-
 // Each packet's flow and item are its device's number.
-fn offer(edit queue: Uplink<Int>, device: Int, sizes: [Size]) {
+fn queue_from(edit queue: Uplink<Int>, device: Int, sizes: [Size]) {
   for size in sizes {
-    expect queue.enqueue(queue.time, data_of(device, size), device, device) == :queued
+    expect offer(edit queue, data_of(device, size), device, device + 1, device) == 1
   }
-}
-
-// Empties the queue without letting any time pass.
-fn drain(edit queue: Uplink<Int>) -> List<Int> {
-  var items = List<Int>()
-  while queue.dequeue(queue.time) is :send(item, _) { items.push(item) }
-  expect queue.size == 0
-  items
 }
 
 test "the favorite passes light devices that came before it, if it's one of the devices" {
@@ -33,8 +21,8 @@ test "the favorite passes light devices that came before it, if it's one of the 
   )
 
   var queue = Uplink<Int>.new(Settings { ..home, favorite })
-  for device in 1..=3 { offer(edit queue, device, [1500]) }
-  offer(edit queue, 0, [100])
+  for device in 1..=3 { queue_from(edit queue, device, [1500]) }
+  queue_from(edit queue, 0, [100])
   expect drain(edit queue) == expected[..] and queue.settings.favorite == favorite
 }
 
@@ -42,7 +30,7 @@ test "there's no favorite by default, and it may be any of 256 devices" {
   expect Settings {}.favorite is none
   expect DeviceNumber.of(-1) is none and DeviceNumber.of(256) is none
   var queue = Uplink<Int>.new(Settings { devices: 256, favorite: 255 })
-  for device in [0, 254, 255] { offer(edit queue, device, [100]) }
+  for device in [0, 254, 255] { queue_from(edit queue, device, [100]) }
   expect drain(edit queue) == [255, 0, 254]
 }
 
@@ -53,7 +41,7 @@ test "the favorite waits until the line is free" {
   )
 
   var queue = Uplink<Int>.new(Settings { ..home, favorite, rate: 1_000_000 })
-  for device in 1..=3 { offer(edit queue, device, [1500]) }
+  for device in 1..=3 { queue_from(edit queue, device, [1500]) }
   expect queue.dequeue(0s) == :send(1, 0s) and queue.dequeue(0s) == :not_until(12ms)
   expect queue.enqueue(1ms, data_of(0, 100), 0) == :queued
   for (device, time) in expected {
@@ -64,22 +52,19 @@ test "the favorite waits until the line is free" {
 
 test "the favorite interrupts another device's turn" {
   var queue = Uplink<Int>.new(home)
-  offer(edit queue, 1, [100; 5])
+  queue_from(edit queue, 1, [100; 5])
   expect queue.dequeue(0s) == :send(1, 0s)
-  offer(edit queue, 0, [100])
+  queue_from(edit queue, 0, [100])
   expect drain(edit queue) == [0, 1, 1, 1, 1]
-}
-
-fn ack(first_missing: u32) -> Header {
-  Header { flow: 12, size: 28, kind: :ack(Ack { connection: 1, first_missing, send_limit: 100 }) }
 }
 
 test "the favorite's flows take turns, and its acknowledgments are thinned" {
   var queue = Uplink<Int>.new(home)
-  offer(edit queue, 1, [1500])
+  queue_from(edit queue, 1, [1500])
   expect queue.enqueue(0s, data_of(10, 100), 10) == :queued
   expect queue.enqueue(0s, data_of(11, 200), 11) == :queued
-  expect queue.enqueue(0s, ack(1), 12) == :queued and queue.enqueue(0s, ack(2), 13) == :replaced(12)
+  expect queue.enqueue(0s, ack(12, 1), 12) == :queued
+    and queue.enqueue(0s, ack(12, 2), 13) == :replaced(12)
   expect drain(edit queue) == [10, 11, 13, 1]
 }
 
@@ -92,8 +77,8 @@ test "with one device, the setting changes nothing" {
 
 test "a packet is favored by the device that it counts for, and not the one that it names" {
   var queue = Uplink<Int>.new(home)
-  offer(edit queue, 1, [100])
-  offer(edit queue, 0, [100])
+  queue_from(edit queue, 1, [100])
+  queue_from(edit queue, 0, [100])
   expect queue.enqueue(0s, data_of(1, 100), 11, device: 0) == :queued
   expect queue.enqueue(0s, data_of(0, 100), 10, device: 1) == :queued
   expect drain(edit queue) == [0, 10, 1, 11]
@@ -102,10 +87,10 @@ test "a packet is favored by the device that it counts for, and not the one that
 // Device 1 has spent its share, and four others have filled the round, one after another.
 fn with_full_round() -> Uplink<Int> {
   var queue = Uplink<Int>.new(Settings { ..home, devices: 16 })
-  offer(edit queue, 1, [1500; 3])
+  queue_from(edit queue, 1, [1500; 3])
   expect queue.dequeue(0s) == :send(1, 0s)
   for device in 2..6 {
-    offer(edit queue, device, [1500])
+    queue_from(edit queue, device, [1500])
     expect queue.dequeue(0s) == :send(device, 0s)
   }
 
@@ -114,8 +99,8 @@ fn with_full_round() -> Uplink<Int> {
 
 test "the favorite goes first in a round that's too full for any other device" {
   var queue = with_full_round()
-  offer(edit queue, 6, [100])
-  offer(edit queue, 0, [100])
+  queue_from(edit queue, 6, [100])
+  queue_from(edit queue, 0, [100])
   expect drain(edit queue) == [0, 1, 6, 1]
 }
 
@@ -123,7 +108,7 @@ test "a full round doesn't put a game behind the favorite's large packet" {
   (devices, expected) = each(([0, 6], [6, 0, 1, 1]), ([6, 0], [1, 6, 0, 1]))
   var queue = with_full_round()
   for device in devices {
-    offer(edit queue, device, [if device == 0 { 1500 } else { 100 }])
+    queue_from(edit queue, device, [if device == 0 { 1500 } else { 100 }])
   }
 
   expect drain(edit queue) == expected[..]
@@ -131,27 +116,27 @@ test "a full round doesn't put a game behind the favorite's large packet" {
 
 test "a game still goes first after a packet of its own that's a whole share" {
   var queue = Uplink<Int>.new(home)
-  for device in 1..=3 { offer(edit queue, device, [1500; 2]) }
-  offer(edit queue, 0, [1500])
+  for device in 1..=3 { queue_from(edit queue, device, [1500; 2]) }
+  queue_from(edit queue, 0, [1500])
   for device in [1, 2, 3, 0] { expect queue.dequeue(0s) == :send(device, 0s) }
   for _ in 0..2 {
-    offer(edit queue, 0, [100])
+    queue_from(edit queue, 0, [100])
     expect queue.dequeue(0s) == :send(0, 0s)
   }
 }
 
 test "the favorite goes first with less than two mtus, and then takes turns" {
   var queue = Uplink<Int>.new(home)
-  offer(edit queue, 1, [1500; 3])
-  offer(edit queue, 0, [500; 10])
+  queue_from(edit queue, 1, [1500; 3])
+  queue_from(edit queue, 0, [500; 10])
   expect drain(edit queue) == [0, 0, 0, 0, 0, 1, 1, 0, 1, 0, 0, 0, 0]
 }
 
 // Device 1 has the next turn, and seven packets left. The favorite has `left` large ones on flow 0.
 fn with_busy_favorite(left: Size) -> Uplink<Int> {
   var queue = Uplink<Int>.new(home)
-  offer(edit queue, 1, [1500; 9])
-  offer(edit queue, 0, List.filled(3, 500) + List.filled(left + 1, 1500))
+  queue_from(edit queue, 1, [1500; 9])
+  queue_from(edit queue, 0, List.filled(3, 500) + List.filled(left + 1, 1500))
   for device in [0, 0, 0, 1, 1, 0] { expect queue.dequeue(0s) == :send(device, 0s) }
   queue
 }
@@ -164,7 +149,7 @@ test "a favorite that was busy goes first again after a quiet round, or once the
   }
 
   // Together these two aren't light, so they wouldn't go first if it were busy.
-  offer(edit queue, 2, [100])
+  queue_from(edit queue, 2, [100])
   for flow in [10, 11] {
     expect queue.enqueue(0s, data_of(flow, 750), flow) == :queued
   }
@@ -177,8 +162,6 @@ const paced = Settings { devices: 8, favorite: 0, rate: 5_000_000 }
 fn game(device: Int) -> Sender { Sender { device, size: 100, period: 16_667us } }
 fn upload(device: Int) -> Sender { Sender { device, size: 1500, period: 2ms } }
 fn camera(device: Int) -> Sender { Sender { device, size: 1200, period: 20ms } }
-
-fn is_within_a_percent(bytes: Int, share: Int) -> Bool { (bytes - share).abs() * 100 <= share }
 
 test "beside six cameras and an upload, a game waits only for the packet on the line" {
   senders = [game(0)] + List.filled_by(6, n => camera(n + 1)) + [upload(7)]
@@ -243,7 +226,7 @@ test "a game goes first while its own device uploads, and the shares stay equal"
 
 test "a busy favorite's game goes first, even after an upload that has just started" {
   var queue = with_busy_favorite(left: 3)
-  offer(edit queue, 2, [1200])
+  queue_from(edit queue, 2, [1200])
   (flows, expected) =
     each<(List<Int>, List<Int>)>(([10], [10, 2, 1, 0]), ([11, 10], [10, 2, 1, 11]))
   for flow in flows {
@@ -277,7 +260,7 @@ test "a packet that costs more than half of an mtu goes behind a game, whichever
   (size, expected) = each((750, [0, 1]), (751, [1, 0]), (1500, [1, 0]))
   var queue = Uplink<Int>.new(home)
   for device in each([0, 1], [1, 0]) {
-    offer(edit queue, device, [if device == 0 { size } else { 100 }])
+    queue_from(edit queue, device, [if device == 0 { size } else { 100 }])
   }
 
   expect drain(edit queue) == expected[..]
@@ -287,8 +270,8 @@ test "a packet is large by its cost, and not by its size" {
   // An mtu takes 32 cells, and 758 bytes take 16.
   (size, expected) = each((758, [0, 1]), (759, [1, 0]))
   var queue = Uplink<Int>.new(Settings { ..home, overhead: 10, cells: true })
-  offer(edit queue, 0, [size])
-  offer(edit queue, 1, [100])
+  queue_from(edit queue, 0, [size])
+  queue_from(edit queue, 1, [100])
   expect drain(edit queue) == expected[..]
 }
 
@@ -313,8 +296,8 @@ test "with a game on the favorite too, each waits only for the line and for the 
 
 test "the game goes first, however far two large packets of the favorite's have got" {
   var queue = Uplink<Int>.new(home)
-  for device in 1..=3 { offer(edit queue, device, [1500]) }
-  offer(edit queue, 0, [each(751, 1000, 1449, 1450, 1499, 1500); 2])
+  for device in 1..=3 { queue_from(edit queue, device, [1500]) }
+  queue_from(edit queue, 0, [each(751, 1000, 1449, 1450, 1499, 1500); 2])
   for _ in 0..each(0..=4) { expect queue.dequeue(0s) is :send(_, _) }
   expect queue.enqueue(0s, data_of(10, 100), 10) == :queued
   expect queue.dequeue(0s) == :send(10, 0s)

@@ -1,14 +1,8 @@
 // When packets leave a queue that paces the line.
 import uplink { Departure, Rate, Settings, Uplink }
-import uplink/wire { Ack, Header }
+import uplink/wire { Header }
+import ./helpers { ack, data_of, full_size, is_within_a_percent, offer }
 import ./senders { Sender, Timer, play }
-
-fn data_of(size: Size, flow: u16 = 0) -> Header { Header { flow, size, kind: :droppable_data } }
-
-// Each packet's item is its position in `sizes`.
-fn offer(edit queue: Uplink<Int>, now: Duration, sizes: [Size]) {
-  for item, size in sizes { expect queue.enqueue(now, data_of(size), item) == :queued }
-}
 
 // In microseconds.
 data Times { sent: List<Int> = [], dropped: List<Int> = [] }
@@ -29,7 +23,7 @@ fn drain_on_time(edit queue: Uplink<Int>) -> Times {
 // The packets all arrive at 0.
 fn times_of(settings: Settings, sizes: [Size]) -> Times {
   var queue = Uplink<Int>.new(settings)
-  offer(edit queue, 0s, sizes)
+  for item, size in sizes { expect queue.enqueue(0s, data_of(0, size), item) == :queued }
   drain_on_time(edit queue)
 }
 
@@ -45,11 +39,11 @@ fn burst(edit queue: Uplink<Int>, now: Duration) -> (Int, Departure<Int>) {
 
 test "a packet waits until the line is free, and an empty queue says so even while it's busy" {
   var queue = Uplink<Int>.new(Settings { rate: 5_000_000 })
-  offer(edit queue, 0s, [1500, 1500])
+  expect offer(edit queue, full_size(0), 0, 2) == 2
   expect queue.dequeue(0s) == :send(0, 0s)
   for now in [0s, 2399us] { expect queue.dequeue(now) == :not_until(2400us) }
   expect queue.dequeue(2400us) == :send(1, 2400us) and queue.dequeue(2400us) == :empty
-  offer(edit queue, 3000us, [100])
+  expect offer(edit queue, data_of(0, 100), 0, 1, at: 3000us) == 1
   expect queue.dequeue(3000us) == :not_until(4800us)
   expect queue.dequeue(4800us) == :send(0, 1800us)
 }
@@ -76,18 +70,18 @@ test "a packet keeps the line busy for its cost" {
 
 test "a late caller catches up a little, but an idle line saves up nothing" {
   var queue = Uplink<Int>.new(Settings { rate: 5_000_000 })
-  offer(edit queue, 0s, List.filled(20, 125))
+  expect offer(edit queue, data_of(0, 125), 0, 20) == 20
   expect burst(edit queue, 0s) == (1, :not_until(200us))
   expect burst(edit queue, 700us) == (3, :not_until(800us))
   expect burst(edit queue, 10_000us) == (6, :not_until(10_200us))
   expect drain_on_time(edit queue).sent.last() == 12_000
-  offer(edit queue, 50_000us, List.filled(20, 125))
+  expect offer(edit queue, data_of(0, 125), 0, 20, at: 50_000us) == 20
   expect burst(edit queue, 50_000us) == (1, :not_until(50_200us))
 }
 
 test "the last packet keeps its time when the rate is changed or removed" {
   var queue = Uplink<Int>.new(Settings { rate: 3_000_000 })
-  offer(edit queue, 0s, List.filled(5, 100))
+  expect offer(edit queue, data_of(0, 100), 0, 5) == 5
   expect queue.settings.rate == 3_000_000 and queue.dequeue(0s) == :send(0, 0s)
   queue.set_rate(1_000_000)
   expect queue.settings.rate == 1_000_000 and queue.dequeue(0s) == :not_until(267us)
@@ -99,7 +93,7 @@ test "the last packet keeps its time when the rate is changed or removed" {
 
 test "a rate that's set later only catches up to when the waiting packets came" {
   var queue = Uplink<Int>.new()
-  offer(edit queue, 10ms, List.filled(20, 125))
+  expect offer(edit queue, data_of(0, 125), 0, 20, at: 10ms) == 20
   expect queue.dequeue(10_100us) == :send(0, 100us)
   queue.set_rate(5_000_000)
   expect burst(edit queue, 10_300us) == (2, :not_until(10_400us))
@@ -107,23 +101,19 @@ test "a rate that's set later only catches up to when the waiting packets came" 
 
 test "setting the same rate again rounds up too" {
   var queue = Uplink<Int>.new(Settings { rate: 3_000_000 })
-  offer(edit queue, 0s, List.filled(4, 100))
+  expect offer(edit queue, data_of(0, 100), 0, 4) == 4
   for (now, next) in [(0us, 267us), (267us, 534us), (534us, 801us)] {
     expect burst(edit queue, now) == (1, :not_until(next))
     queue.set_rate(3_000_000)
   }
 }
 
-fn ack(first_missing: u32) -> Header {
-  Header { flow: 1, size: 28, kind: :ack(Ack { connection: 1, first_missing, send_limit: 100 }) }
-}
-
 test "acknowledgments are thinned while the line is busy" {
   var queue = Uplink<Int>.new(Settings { rate: 1_000_000 })
-  offer(edit queue, 0s, [1500])
+  expect offer(edit queue, full_size(0), 0, 1) == 1
   expect queue.dequeue(0s) == :send(0, 0s)
-  expect queue.enqueue(1ms, ack(1), 1) == :queued and queue.dequeue(1ms) == :not_until(12ms)
-  expect queue.enqueue(2ms, ack(2), 2) == :replaced(1)
+  expect queue.enqueue(1ms, ack(1, 1), 1) == :queued and queue.dequeue(1ms) == :not_until(12ms)
+  expect queue.enqueue(2ms, ack(1, 2), 2) == :replaced(1)
   expect queue.dequeue(12ms) == :send(2, 10ms)
 }
 
@@ -136,7 +126,7 @@ test "waiting for the line counts as delay, and a drop takes none of its time" {
 test "a marked packet takes its time like any other" {
   var queue = Uplink<Int>.new(Settings { rate: 1_000_000 })
   for item in 0..30 {
-    _ = queue.enqueue(0s, Header { ..data_of(1500), kind: :markable_data }, item)
+    _ = queue.enqueue(0s, Header { ..full_size(0), kind: :markable_data }, item)
   }
 
   for n in 0..10 {
@@ -162,20 +152,18 @@ const latest_time = (1 << 60) * 1us
 
 test "the longest catch_up reaches back only to when the queue was last empty" {
   var queue = Uplink<Int>.new(Settings { rate: 1_000_000, catch_up: latest_time, target: 1h })
-  offer(edit queue, 1s, List.filled(20, 125))
+  expect offer(edit queue, data_of(0, 125), 0, 20, at: 1s) == 20
   expect burst(edit queue, 1010ms) == (11, :not_until(1011ms))
 }
 
 test "the time given gets a packet, even if it's the latest there is" {
   var queue = Uplink<Int>.new(Settings { rate: 1000 })
-  offer(edit queue, latest_time - 1s, [1500, 1500])
+  expect offer(edit queue, full_size(0), 0, 2, at: latest_time - 1s) == 2
   expect burst(edit queue, latest_time - 1s) == (1, :not_until(latest_time))
   expect queue.dequeue(latest_time) == :send(1, 1s)
 }
 
 const dsl = Settings { rate: 5_000_000, overhead: 10, cells: true }
-
-fn is_within_a_percent(cost: Int, share: Int) -> Bool { (cost - share).abs() * 100 <= share }
 
 test "tiny packets and large ones get equal shares of the line" {
   devices = each(2, 1)

@@ -1,12 +1,11 @@
 // The room that a device has beside others that hold many slots.
 import random
 import uplink { Settings, Uplink }
-import uplink/wire { Header }
+import ./helpers { full_size }
 import ./senders { Sender, play }
 
 fn is_queued(edit queue: Uplink<Int>, flow: Int, device: Int) -> Bool {
-  header = Header { flow: u16(flow), size: 1500, kind: :droppable_data }
-  queue.enqueue(0s, header, flow, device) is :queued
+  queue.enqueue(0s, full_size(flow), flow, device) is :queued
 }
 
 test "beside three floods, a flow gets a fair part of the slots that are left" {

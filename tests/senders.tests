@@ -1,6 +1,7 @@
 // Plays steady senders through a queue, and reports what each got.
 import uplink { Settings, Uplink }
-import uplink/wire { Ack, Header }
+import uplink/wire { Header }
+import ./helpers { data_of, flagged_ack }
 
 // It sends at a steady pace, and goes round its own flows.
 pub data Sender {
@@ -14,18 +15,9 @@ pub data Sender {
   acks: List<u8> = [],
 }
 
-// Its numbers cover those of any with a lower `first_missing`.
-pub fn flagged_ack(flow: u16, first_missing: Int, flags: u8) -> Header {
-  ack = Ack { connection: 1, first_missing: u32(first_missing), send_limit: 0 }
-  var packet = wire.ack_packet(flow, ack)
-  packet[1] = flags
-  wire.read_header(packet) catch _ { panic("it's a whole acknowledgment") }
-}
-
 fn Sender.headers(self, first_flow: Int, turn: Int) -> List<Header> {
   flow = u16(first_flow + turn % @flows)
-  List.filled(@burst, Header { flow, size: @size, kind: :droppable_data })
-    + @acks.map(flags => flagged_ack(flow, turn, flags))
+  List.filled(@burst, data_of(flow, @size)) + @acks.map(flags => flagged_ack(flow, turn, flags))
 }
 
 pub data Report {

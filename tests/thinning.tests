@@ -1,7 +1,7 @@
 // How an acknowledgment's flags bear on thinning.
 import uplink { Settings, Uplink }
-import uplink/wire { Ack, Header }
-import ./senders { flagged_ack }
+import uplink/wire { Ack }
+import ./helpers { flagged_ack, full_size }
 
 test "an acknowledgment that heeds marks is only thinned with another like it" {
   (older, newer) = each<(u8, u8)>((1, 1), (0, 1), (1, 0), (3, 3), (5, 5))
@@ -23,7 +23,7 @@ test "beside two uploads, a download that heeds marks gets every answer that a p
 
     for device in 1..=2 {
       if item % 12_000 != 0 { break }
-      header = Header { flow: u16(device), size: 1500, kind: :droppable_data }
+      header = full_size(device)
       expect heeding.enqueue(now, header, item + device, device)
         == plain.enqueue(now, header, item + device, device)
     }

@@ -2,7 +2,8 @@
 import random
 import uplink { Settings, Uplink }
 import uplink/wire { Header, Kind }
-import ./senders { Sender, flagged_ack, play }
+import ./helpers { flagged_ack }
+import ./senders { Sender, play }
 
 fn call(period: Duration) -> Sender {
   Sender { device: 0, size: 1200, period, acks: each<List<u8>>([0], [4, 4]) }
