@@ -148,6 +148,13 @@ fn Trial.finish(edit self) {
   }
 }
 
+// Only a queue that has had a rate can answer `not_until`.
+fn Trial.expect_every_outcome(self, is_paced: Bool = false) {
+  var names: List<Text> = ["queued", "replaced", "refused", "empty", "send", "mark", "drop"]
+  if is_paced { names.push("not_until") }
+  for name in names { expect (@outcomes.get(name) else 0) >= 50 }
+}
+
 // Flow 0 mostly has acknowledgments, and flow 1 data. The last flow's number is out of range, if
 // the settings leave any such number.
 fn random_header(edit rng: random.Rng, settings: Settings, progress: u32) -> Header {
@@ -236,10 +243,8 @@ test "any traffic keeps the rules, however the line frames it" (seed: Int, frame
 }
 
 test "a long run keeps the rules, and has every outcome many times" {
-  outcomes = run(each(1, 2, 3), small_settings(64, devices: each(1, 2)), steps: 20_000).outcomes
-  for name in ["queued", "replaced", "refused", "empty", "send", "mark", "drop"] {
-    expect (outcomes.get(name) else 0) >= 50
-  }
+  trial = run(each(1, 2, 3), small_settings(64, devices: each(1, 2)), steps: 20_000)
+  trial.expect_every_outcome()
 }
 
 // With most of these, a packet takes about as long as the pauses between calls.
@@ -316,18 +321,14 @@ test "any traffic keeps the rules, whichever device is the favorite" (
 
 test "a long run with a favorite keeps the rules, and has every outcome many times" {
   settings = Settings { ..small_settings(64, devices: each(2, 5)), favorite: each(0, 1) }
-  outcomes = run_paced(1, settings, steps: 20_000).outcomes
-  for name in ["queued", "replaced", "refused", "empty", "send", "mark", "drop", "not_until"] {
-    expect (outcomes.get(name) else 0) >= 50
-  }
+  trial = run_paced(1, settings, steps: 20_000)
+  trial.expect_every_outcome(is_paced: true)
 }
 
 test "a long paced run keeps the rules, and has every outcome many times" {
   frames = Frames { overhead: 10, min_frame: 64, cells: each(false, true) }
-  outcomes = run_paced(each(1, 2), frames.settings(devices: each(1, 2)), steps: 20_000).outcomes
-  for name in ["queued", "replaced", "refused", "empty", "send", "mark", "drop", "not_until"] {
-    expect (outcomes.get(name) else 0) >= 50
-  }
+  trial = run_paced(each(1, 2), frames.settings(devices: each(1, 2)), steps: 20_000)
+  trial.expect_every_outcome(is_paced: true)
 }
 
 // Three regular flows, whose numbers end in the same byte, fall silent now and then. Meanwhile a
@@ -374,10 +375,8 @@ test "any traffic with a crowd of flows keeps the rules" (seed: Int, crowd: Crow
 }
 
 test "a long run with a crowd keeps the rules, and has every outcome many times" {
-  outcomes = run_with_crowd(1, each(20, 2000), devices: each(1, 3, 256), steps: 20_000).outcomes
-  for name in ["queued", "replaced", "refused", "empty", "send", "mark", "drop"] {
-    expect (outcomes.get(name) else 0) >= 50
-  }
+  trial = run_with_crowd(1, each(20, 2000), devices: each(1, 3, 256), steps: 20_000)
+  trial.expect_every_outcome()
 }
 
 test "the benchmark's household keeps the rules" {
