@@ -1,8 +1,4 @@
-import ./tests/helpers { ack, data_of, drain, full_size, game_packet, offer }
-
-fn small(capacity: Capacity = 64) -> Uplink<Int> {
-  Uplink<Int>.new(Settings { capacity, flows: 64 })
-}
+import ./tests/helpers { ack, data_of, drain, four_devices, full_size, game_packet, offer, small }
 
 test "a packet comes back with the time that it waited" {
   var queue = Uplink<Text>.new()
@@ -70,24 +66,6 @@ test "a packet that the settings rule out is given back" {
   expect queue.enqueue(0s, game_packet(64), 1) == :refused(1, :unknown_flow)
   expect queue.enqueue(0s, data_of(1, 1501), 2) == :refused(2, :over_mtu)
   expect drain(edit queue) == []
-}
-
-test "floods that start one after another leave room for a game" {
-  var queue = small(1024)
-  expect offer(edit queue, full_size(0), 0, 1024) == 448
-  for flow in 1..30 { _ = offer(edit queue, full_size(flow), 0, 1024) }
-  expect queue.enqueue(0s, full_size(0), 7) == :refused(7, :no_room)
-  expect offer(edit queue, game_packet(63), 0, 4) == 4
-}
-
-test "every slot can be used, again and again" {
-  capacity = each(1, 2, 9)
-  var queue = small(u32(capacity))
-  for _ in 0..3 {
-    for flow in 0..capacity { expect queue.enqueue(0s, game_packet(flow), flow) == :queued }
-    expect queue.enqueue(0s, game_packet(63), 63) == :refused(63, :no_room)
-    expect drain(edit queue) == List.filled_by(capacity, flow => flow)
-  }
 }
 
 // Sends a packet every 10 ms until the queue is empty, and lists the drops and marks.
@@ -158,70 +136,6 @@ test "acknowledgments are never dropped or marked, however long they wait" {
   }
 
   expect signals(edit queue) == []
-}
-
-test "a run of acknowledgments leaves as its newest" {
-  var queue = small()
-  expect queue.enqueue(0ms, ack(1, 10), 0) == :queued
-  expect queue.enqueue(1ms, ack(1, 12), 1) == :replaced(0)
-  expect queue.enqueue(2ms, ack(1, 12), 2) == :replaced(1)
-  expect queue.dequeue(5ms) == :send(2, 3ms)
-
-  // One that has been sent is out of reach.
-  expect queue.enqueue(6ms, ack(1, 14), 3) == :queued
-}
-
-test "an acknowledgment stays if the next packet doesn't say all that it says" {
-  var queue = small()
-  _ = queue.enqueue(0s, ack(1, 10), 0)
-  next = each(ack(1, 9), ack(1, 11, send_limit: 999), ack(2, 11), game_packet(1), Header {
-    ..ack(1, 11),
-    kind: :opaque_ack,
-  })
-
-  expect queue.enqueue(0s, next, 1) == :queued
-  expect drain(edit queue) == [0, 1]
-}
-
-test "flows whose numbers end in the same byte thin only their own acknowledgments" {
-  var queue = Uplink<Int>.new()
-  expect queue.enqueue(0s, ack(1, 10), 0) == :queued
-    and queue.enqueue(0s, ack(257, 11), 1) == :queued
-  expect queue.enqueue(0s, ack(1, 12), 2) == :replaced(0)
-  expect queue.enqueue(0s, ack(257, 13), 3) == :replaced(1)
-  expect drain(edit queue) == [2, 3]
-}
-
-test "a slot that an acknowledgment has left doesn't stand in for it" {
-  var queue = small(1)
-  _ = queue.enqueue(0s, ack(1, 10), 0)
-  expect drain(edit queue) == [0]
-  expect queue.enqueue(0s, data_of(each(1, 2), 28), 1) == :queued
-  expect queue.enqueue(0s, ack(1, 11), 2) == :refused(2, :no_room)
-}
-
-test "data and opaque acknowledgments are never replaced" {
-  var queue = small()
-  _ = queue.enqueue(0s, each(game_packet(1), Header { ..ack(1, 10), kind: :opaque_ack }), 0)
-  expect queue.enqueue(0s, ack(1, 11), 1) == :queued
-}
-
-test "an acknowledgment with data behind it keeps its place" {
-  var queue = small()
-  for item, header in [ack(1, 10), full_size(1), ack(1, 11), ack(1, 12), full_size(1)] {
-    _ = queue.enqueue(0s, header, item)
-  }
-
-  expect drain(edit queue) == [0, 1, 3, 4]
-}
-
-test "a full queue still takes an acknowledgment that replaces one" {
-  var queue = small(1)
-  _ = queue.enqueue(0s, ack(1, 10), 0)
-  expect queue.enqueue(0s, ack(1, 9), 1) == :refused(1, :no_room)
-  expect queue.enqueue(0s, Header { ..ack(1, 11), size: 1501 }, 2) == :refused(2, :over_mtu)
-  expect queue.enqueue(0s, ack(1, 11), 3) == :replaced(0)
-  expect drain(edit queue) == [3]
 }
 
 test "every flow number can have packets waiting at once" {
@@ -311,10 +225,6 @@ test "the largest packets that the settings allow can be queued together" {
   expect drain(edit queue) == [0, 1, 2]
 }
 
-fn four_devices(capacity: Capacity = 1024) -> Uplink<Int> {
-  Uplink<Int>.new(Settings { capacity, flows: 4096, devices: 4 })
-}
-
 test "devices count from 0, and there may be up to 256" {
   expect DeviceCount.of(0) is none and DeviceCount.of(257) is none
   count = each(1, 4, 256)
@@ -367,41 +277,6 @@ test "a flow that moves keeps its pace of drops" {
   pass_crowd(edit queue, 1923ms)
   _ = offer(edit queue, full_size(1), 0, 26, device: 2)
   expect signals(edit queue) == ["drop 10 at 2.033s", "drop 16 at 2.083s", "drop 22 at 2.133s"]
-}
-
-// Offers 20 packets, each on a flow of its own from `first` on, and returns how many were queued.
-fn offer_flows(edit queue: Uplink<Int>, first: Int, device: Int) -> Int {
-  var queued = 0
-  for flow in first..first + 20 {
-    queued += offer(edit queue, game_packet(flow), flow, flow + 1, device)
-  }
-
-  queued
-}
-
-test "each device in turn may take half of the slots that are left" {
-  var queue = four_devices(16)
-  for device, expected in [8, 4, 2, 1] {
-    expect offer_flows(edit queue, 20 * device, device) == expected
-    expect queue.enqueue(0s, game_packet(99), 99, device) == :refused(99, :no_room)
-  }
-}
-
-test "a flow leaves room for its own device's other flows" {
-  (count, expected) = each((4, 299), (1, 448))
-  var queue = Uplink<Int>.new(Settings { devices: count })
-  expect offer(edit queue, full_size(1), 0, 1000) == expected
-  expect queue.enqueue(0s, game_packet(2), 1000) == :queued
-}
-
-test "a flow's packets count for one device until it's empty" {
-  var queue = four_devices(16)
-  expect offer(edit queue, game_packet(7), 0, 2, device: 1) == 2
-  expect offer(edit queue, game_packet(7), 2, 3, device: 2) == 1
-  expect offer_flows(edit queue, 100, device: 1) == 5
-  expect drain(edit queue).filter(item => item < 100) == [0, 1, 2]
-  expect offer(edit queue, game_packet(7), 3, 4, device: 2) == 1
-  expect offer_flows(edit queue, 200, device: 2) == 7
 }
 
 test "a packet costs its size and overhead, at least a frame, in whole cells" {

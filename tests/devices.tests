@@ -1,7 +1,8 @@
-// What each device gets of the line and of the slots, whatever the others send.
+// What each device gets of the line, whatever the others send.
 import random
 import uplink { Settings, Uplink }
 import uplink/wire { Header }
+import ./habits { DeviceCount, draw_habits, flows_each, mtu }
 import ./helpers { is_within_a_percent }
 import ./senders { Report, Sender, play }
 
@@ -53,27 +54,6 @@ test "a game whose own device is uploading only waits for that device's turn" {
   reports[game_at].expect_prompt(slow_game, longest_wait)
   expect is_within_a_percent(reports[0].bytes + reports[1].bytes, 3_125_000)
   for report in reports[2..] { expect is_within_a_percent(report.bytes, 3_125_000) }
-}
-
-const mtu = 200
-const flows_each = 500
-
-type DeviceCount = Size where 2 <= it <= 8
-
-// How a device sends: how often, on how many of its own flows, and from what size up.
-data Habit { load: F64, flows: Size, least_size: Size }
-
-fn draw_habits(edit rng: random.Rng, devices: Size) -> List<Habit> {
-  List.filled_by(devices, _ => Habit {
-    load: rng.float() * 2.5 / F64(devices),
-    flows: [1, 2, 30, flows_each][rng.below(4)],
-    least_size: [12, mtu - 1, mtu][rng.below(3)],
-  })
-}
-
-fn Habit.draw_header(self, edit rng: random.Rng, device: Size) -> Header {
-  flow = u16(device * flows_each + rng.below(@flows))
-  Header { flow, size: rng.between(@least_size, mtu), kind: :droppable_data }
 }
 
 test "while my device has packets, no other gets four mtus more, whatever it sends" (
@@ -135,137 +115,5 @@ test "a quiet device goes ahead of busy ones, whatever they send" (
     :send(device, _) = queue.dequeue(0s) else panic("the busy devices always have packets")
     expect queue.enqueue(0s, habits[device].draw_header(edit rng, device), device, device)
       == :queued
-  }
-}
-
-test "a favorite whose small packets keep to half of an equal share is always next" (
-  seed: Int,
-  others: DeviceCount,
-) {
-  devices = others * each(1, 8) + 1
-  var queue = Uplink<(Size, Size)>.new(Settings { mtu, devices, favorite: 0 })
-  var rng = random.new(seed), habits = draw_habits(edit rng, devices)
-
-  // The favorite earns a byte for every two that the others average, and may save up an mtu.
-  scale = 2 * (devices - 1)
-  var saved = 0, held = 0, size = 12
-  for _ in 0..600 {
-    if rng.chance(0.01) { habits = draw_habits(edit rng, devices) }
-    for device in 1..devices {
-      if not rng.chance(habits[device].load) { continue }
-      header = habits[device].draw_header(edit rng, device)
-      _ = queue.enqueue(0s, header, (device, header.size), device)
-    }
-
-    while saved >= size * scale and rng.chance(0.5) {
-      header = Header { flow: u16(rng.below(3)), size, kind: :droppable_data }
-      if queue.enqueue(0s, header, (0, size)) is :queued { held += 1 }
-      saved -= size * scale
-      size = [12, 12, 30, mtu / 2][rng.below(4)]
-    }
-
-    :send((sender, sent), _) = queue.dequeue(0s) else continue
-    expect (sender == 0) == (held > 0)
-    if sender == 0 { held -= 1 } else { saved = min(saved + sent, mtu * scale) }
-  }
-}
-
-// The others' load is about what the line takes, so that their packets often follow one another
-// without a queue building up.
-test "the favorite's large packets never pass a game, whatever any other device sends" (
-  seed: Int,
-  others: DeviceCount,
-) {
-  devices = others * each(1, 4) + 1
-  game = devices - 1
-  var queue = Uplink<(Size, Size)>.new(Settings { mtu, devices, favorite: 0 })
-  var rng = random.new(seed), habits = draw_habits(edit rng, game)
-  var is_game_waiting = false, sent_since_game = 0
-  for _ in 0..600 {
-    if rng.chance(0.02) { habits = draw_habits(edit rng, game) }
-    for _ in 0..[0, 1, 1, 1, 1, 2][rng.below(6)] {
-      device = if rng.chance(habits[0].load) { 0 } else { rng.below(game) }
-      header = habits[device].draw_header(edit rng, device)
-      _ = queue.enqueue(0s, header, (device, header.size), device)
-    }
-
-    // The game sends 12 bytes at most, while the others average a quarter of an mtu.
-    if not is_game_waiting and sent_since_game >= game * mtu / 4 and rng.chance(0.5) {
-      header = Header { flow: u16(game * flows_each), size: 12, kind: :droppable_data }
-      expect queue.enqueue(0s, header, (game, 12), game) == :queued
-      (is_game_waiting, sent_since_game) = (true, 0)
-    }
-
-    :send((sender, size), _) = queue.dequeue(0s) else continue
-    expect not (sender == 0 and size > mtu / 2 and is_game_waiting)
-    if sender == game { is_game_waiting = false } else { sent_since_game += size }
-  }
-}
-
-test "the favorite's game is always next, whatever large packets it sends on other flows" (
-  seed: Int,
-  others: DeviceCount,
-) {
-  devices = others + 1
-  var queue = Uplink<(Bool, Size)>.new(Settings { mtu, devices, favorite: 0 })
-  var rng = random.new(seed), habits = draw_habits(edit rng, devices)
-  var is_game_waiting = false, sent_since_game = 0
-  for _ in 0..600 {
-    if rng.chance(0.01) { habits = draw_habits(edit rng, devices) }
-    habits[0].least_size = max(habits[0].least_size, mtu / 2 + 1)
-    for device, habit in habits {
-      if not rng.chance(habit.load) { continue }
-      header = habit.draw_header(edit rng, device)
-      _ = queue.enqueue(0s, header, (false, header.size), device)
-    }
-
-    // The game sends 12 bytes at most, while the devices average a quarter of an mtu.
-    if not is_game_waiting and sent_since_game >= devices * mtu / 4 {
-      header = Header { flow: 65_535, size: 12, kind: :droppable_data }
-      is_game_waiting = queue.enqueue(0s, header, (true, 12)) is :queued
-      sent_since_game = 0
-    }
-
-    :send((is_game, size), _) = queue.dequeue(0s) else continue
-    expect is_game == is_game_waiting
-    is_game_waiting = false
-    sent_since_game += size
-  }
-}
-
-type SmallCapacity = u32 where 1 <= it <= 80
-
-data Waiting { flow: u16, device: Size }
-
-// Any device may use any flow here, so a packet doesn't always count for the one that it names.
-test "no device gets over half of the slots, and one with none gets any that's free" (
-  seed: Int,
-  devices: DeviceCount,
-  capacity: SmallCapacity,
-) {
-  var queue = Uplink<u16>.new(Settings { interval: 5ms, capacity, flows: flows_each, mtu, devices })
-  var rng = random.new(seed), waiting = List<Waiting>()
-  var habits = draw_habits(edit rng, devices)
-  for step in 0..400 {
-    if rng.chance(0.01) { habits = draw_habits(edit rng, devices) }
-    for named, habit in habits {
-      if not rng.chance(habit.load) { continue }
-
-      header = habit.draw_header(edit rng, 0)
-      device = waiting.first_where(other => other.flow == header.flow)?.device else named
-      held = waiting.count(other => other.device == device)
-      if queue.enqueue(step * 1ms, header, header.flow, named) is :queued {
-        expect held < (capacity + 1) / 2
-        waiting.push(Waiting { flow: header.flow, device })
-      } else {
-        expect held > 0 or waiting.size == capacity
-      }
-    }
-
-    if step % 2 == 0 and queue.dequeue(step * 1ms) is :send(flow, _) | :drop(flow, _) {
-      _ = waiting.remove(
-        waiting.find_where(other => other.flow == flow) else panic("it was queued")
-      )
-    }
   }
 }

@@ -1,5 +1,8 @@
 // When the favorite goes first, and what the other devices still get.
+import random
 import uplink { DeviceNumber, Settings, Uplink }
+import uplink/wire { Header }
+import ./habits { DeviceCount, draw_habits, flows_each, mtu }
 import ./helpers { ack, data_of, drain, is_within_a_percent, offer }
 import ./senders { Report, Sender, Ties, play }
 
@@ -347,4 +350,99 @@ test "small packets on the favorite leave its large uploads a third of its share
   }
 
   expect sent[1..].all(bytes => bytes >= 1500 * 9)
+}
+
+test "a favorite whose small packets keep to half of an equal share is always next" (
+  seed: Int,
+  others: DeviceCount,
+) {
+  devices = others * each(1, 8) + 1
+  var queue = Uplink<(Size, Size)>.new(Settings { mtu, devices, favorite: 0 })
+  var rng = random.new(seed), habits = draw_habits(edit rng, devices)
+
+  // The favorite earns a byte for every two that the others average, and may save up an mtu.
+  scale = 2 * (devices - 1)
+  var saved = 0, held = 0, size = 12
+  for _ in 0..600 {
+    if rng.chance(0.01) { habits = draw_habits(edit rng, devices) }
+    for device in 1..devices {
+      if not rng.chance(habits[device].load) { continue }
+      header = habits[device].draw_header(edit rng, device)
+      _ = queue.enqueue(0s, header, (device, header.size), device)
+    }
+
+    while saved >= size * scale and rng.chance(0.5) {
+      header = Header { flow: u16(rng.below(3)), size, kind: :droppable_data }
+      if queue.enqueue(0s, header, (0, size)) is :queued { held += 1 }
+      saved -= size * scale
+      size = [12, 12, 30, mtu / 2][rng.below(4)]
+    }
+
+    :send((sender, sent), _) = queue.dequeue(0s) else continue
+    expect (sender == 0) == (held > 0)
+    if sender == 0 { held -= 1 } else { saved = min(saved + sent, mtu * scale) }
+  }
+}
+
+// The others' load is about what the line takes, so that their packets often follow one another
+// without a queue building up.
+test "the favorite's large packets never pass a game, whatever any other device sends" (
+  seed: Int,
+  others: DeviceCount,
+) {
+  devices = others * each(1, 4) + 1
+  game = devices - 1
+  var queue = Uplink<(Size, Size)>.new(Settings { mtu, devices, favorite: 0 })
+  var rng = random.new(seed), habits = draw_habits(edit rng, game)
+  var is_game_waiting = false, sent_since_game = 0
+  for _ in 0..600 {
+    if rng.chance(0.02) { habits = draw_habits(edit rng, game) }
+    for _ in 0..[0, 1, 1, 1, 1, 2][rng.below(6)] {
+      device = if rng.chance(habits[0].load) { 0 } else { rng.below(game) }
+      header = habits[device].draw_header(edit rng, device)
+      _ = queue.enqueue(0s, header, (device, header.size), device)
+    }
+
+    // The game sends 12 bytes at most, while the others average a quarter of an mtu.
+    if not is_game_waiting and sent_since_game >= game * mtu / 4 and rng.chance(0.5) {
+      header = Header { flow: u16(game * flows_each), size: 12, kind: :droppable_data }
+      expect queue.enqueue(0s, header, (game, 12), game) == :queued
+      (is_game_waiting, sent_since_game) = (true, 0)
+    }
+
+    :send((sender, size), _) = queue.dequeue(0s) else continue
+    expect not (sender == 0 and size > mtu / 2 and is_game_waiting)
+    if sender == game { is_game_waiting = false } else { sent_since_game += size }
+  }
+}
+
+test "the favorite's game is always next, whatever large packets it sends on other flows" (
+  seed: Int,
+  others: DeviceCount,
+) {
+  devices = others + 1
+  var queue = Uplink<(Bool, Size)>.new(Settings { mtu, devices, favorite: 0 })
+  var rng = random.new(seed), habits = draw_habits(edit rng, devices)
+  var is_game_waiting = false, sent_since_game = 0
+  for _ in 0..600 {
+    if rng.chance(0.01) { habits = draw_habits(edit rng, devices) }
+    habits[0].least_size = max(habits[0].least_size, mtu / 2 + 1)
+    for device, habit in habits {
+      if not rng.chance(habit.load) { continue }
+      header = habit.draw_header(edit rng, device)
+      _ = queue.enqueue(0s, header, (false, header.size), device)
+    }
+
+    // The game sends 12 bytes at most, while the devices average a quarter of an mtu.
+    if not is_game_waiting and sent_since_game >= devices * mtu / 4 {
+      header = Header { flow: 65_535, size: 12, kind: :droppable_data }
+      is_game_waiting = queue.enqueue(0s, header, (true, 12)) is :queued
+      sent_since_game = 0
+    }
+
+    :send((is_game, size), _) = queue.dequeue(0s) else continue
+    expect is_game == is_game_waiting
+    is_game_waiting = false
+    sent_since_game += size
+  }
 }

@@ -1,6 +1,14 @@
-// Headers and small steps that many tests use.
-import uplink { Uplink }
+// Queues, headers and small steps that many tests use.
+import uplink { Capacity, Settings, Uplink }
 import uplink/wire { Ack, Header }
+
+pub fn small(capacity: Capacity = 64) -> Uplink<Int> {
+  Uplink<Int>.new(Settings { capacity, flows: 64 })
+}
+
+pub fn four_devices(capacity: Capacity = 1024) -> Uplink<Int> {
+  Uplink<Int>.new(Settings { capacity, flows: 4096, devices: 4 })
+}
 
 pub fn data_of(flow: Int, size: Size) -> Header {
   Header { flow: u16(flow), size, kind: :droppable_data }

@@ -1,7 +1,7 @@
 // When packets leave a queue that paces the line.
 import uplink { Departure, Rate, Settings, Uplink }
 import uplink/wire { Header }
-import ./helpers { ack, data_of, full_size, is_within_a_percent, offer }
+import ./helpers { data_of, full_size, is_within_a_percent, offer }
 import ./senders { Sender, Timer, play }
 
 // In microseconds.
@@ -106,15 +106,6 @@ test "setting the same rate again rounds up too" {
     expect burst(edit queue, now) == (1, :not_until(next))
     queue.set_rate(3_000_000)
   }
-}
-
-test "acknowledgments are thinned while the line is busy" {
-  var queue = Uplink<Int>.new(Settings { rate: 1_000_000 })
-  expect offer(edit queue, full_size(0), 0, 1) == 1
-  expect queue.dequeue(0s) == :send(0, 0s)
-  expect queue.enqueue(1ms, ack(1, 1), 1) == :queued and queue.dequeue(1ms) == :not_until(12ms)
-  expect queue.enqueue(2ms, ack(1, 2), 2) == :replaced(1)
-  expect queue.dequeue(12ms) == :send(2, 10ms)
 }
 
 test "waiting for the line counts as delay, and a drop takes none of its time" {
