@@ -118,6 +118,30 @@ test "a stalled line isn't a standing queue until waits have been seen to stay l
   expect queue.dequeue(1h + 100ms) == :drop(2, 1h + 100ms)
 }
 
+// Returns how many packets are dropped before one is sent, and that one's item.
+fn drops_before_send(edit queue: Uplink<Int>, now: Duration) -> (Int, Int) {
+  var drops = 0
+  loop {
+    departure = queue.dequeue(now)
+    if departure is :send(item, _) { return (drops, item) }
+    expect departure is :drop(_, _)
+    drops += 1
+  }
+}
+
+test "a stalled line saves up drops, and an acknowledgment keeps only an interval's worth" {
+  (third, expected) =
+    each<(Header, List<(Int, Int)>)>((full_size(1), [(114, 116)]), (ack(1, 10), [(0, 2), (2, 5)]))
+
+  var queue = four_devices()
+  for item in 0..200 {
+    expect queue.enqueue(0s, if item == 2 { third } else { full_size(1) }, item) == :queued
+  }
+
+  expect queue.dequeue(10ms) == :send(0, 10ms) and queue.dequeue(110ms) == :drop(1, 110ms)
+  for answer in expected { expect drops_before_send(edit queue, 2110ms) == answer }
+}
+
 test "one flow's standing queue costs another flow nothing" {
   var queue = small(128)
   _ = offer(edit queue, full_size(1), 0, 30)

@@ -3,7 +3,7 @@ import random
 import uplink { DeviceNumber, Settings, Uplink }
 import uplink/wire { Header }
 import ./habits { DeviceCount, draw_habits, flows_each, mtu }
-import ./helpers { ack, data_of, drain, is_within_a_percent, offer }
+import ./helpers { ack, data_of, drain, full_size, game_packet, is_within_a_percent, offer }
 import ./senders { Report, Sender, Ties, play }
 
 const home = Settings { devices: 4, favorite: 0 }
@@ -278,6 +278,55 @@ test "a packet is large by its cost, and not by its size" {
   expect drain(edit queue) == expected[..]
 }
 
+test "a small packet behind a large one on its flow waits for the favorite's turn too" {
+  (sizes, expected) = each(([1000, 100], [1, 2, 1000, 100]), ([100, 1000], [100, 1, 2, 1000]))
+  var queue = Uplink<Int>.new(home)
+  for device in 1..=2 { queue_from(edit queue, device, [1500]) }
+  for size in sizes { expect queue.enqueue(0s, data_of(0, size), size) == :queued }
+  expect drain(edit queue) == expected[..]
+}
+
+test "a flow of the favorite's steps aside when a drop brings it to a large packet" {
+  (device, expected) = each((0, [4, 2, 3]), (1, [2, 4, 3]))
+  var queue = Uplink<Int>.new(home)
+  for item, (flow, size) in [(10, 100), (10, 100), (10, 1500), (10, 1500), (11, 100)] {
+    expect queue.enqueue(0s, data_of(flow, size), item, device) == :queued
+  }
+
+  expect queue.dequeue(10ms) == :send(0, 10ms) and queue.dequeue(110ms) == :drop(1, 110ms)
+  expect drain(edit queue) == expected[..]
+}
+
+test "on a paced line, the favorite's game leaves first, and its upload last in each round" {
+  (favorite, expected) = each<(DeviceNumber?, Text)>(
+    (0, "F 0, C 800, E 12800, A 13600, D 25600, B 37600"),
+    (none, "A 0, C 12000, E 24000, F 24800, B 25600, D 37600"),
+  )
+
+  var queue = Uplink<Text>.new(Settings { ..home, favorite, rate: 1_000_000 })
+  for (name, device, header) in [
+    ("A", 0, full_size(0)),
+    ("B", 0, full_size(0)),
+    ("C", 1, full_size(1)),
+    ("D", 1, full_size(1)),
+    ("E", 2, game_packet(2)),
+    ("F", 0, game_packet(3)),
+  ] {
+    expect queue.enqueue(0s, header, name, device) == :queued
+  }
+
+  var sent = List<Text>(), now = 0s
+  while queue.size > 0 {
+    match queue.dequeue(now) {
+      :send(name, _) => sent.push("{name} {now.micros()}")
+      :not_until(time) => now = time
+      :empty | :mark(_, _) | :drop(_, _) => panic("no wait is long for a full interval")
+    }
+  }
+
+  expect sent.join(", ") == expected
+}
+
 // Reports on the last 18 s, with ties going to the first sender or to the last.
 fn play_either_way(senders: [Sender]) -> List<Report> {
   play(paced, senders, start: 2s, ties: each(Ties.all))
@@ -327,6 +376,31 @@ test "the game goes first beside its own device's uploads in both large and smal
   reports = play(paced, senders, start: 1s)
   expect reports[0].lost == 0 and reports[0].longest_wait <= 2400us
   expect is_within_a_percent(reports[1].bytes, reports[2].bytes)
+}
+
+const slow_line = Settings { devices: 16, favorite: 0, rate: 1_000_000 }
+const slow_dsl = Settings { ..slow_line, overhead: 10, cells: true }
+
+// Reports on the last 18 s of the favorite's game. Each other device has one upload.
+fn game_beside(settings: Settings, own_uploads: Size, others: Size) -> Report {
+  devices = List.filled(own_uploads, 0) + List.filled_by(others, n => n + 1)
+  uploads = devices.map(device => Sender { ..upload(device), period: 50ms })
+  play(settings, [game(0)] + uploads, start: 2s, ties: each(Ties.all))[0]
+}
+
+test "the game doesn't starve its own uploads, so it's ruined beside enough other devices" {
+  (settings, most_others, longest_wait) = each((slow_line, 10, 12ms), (slow_dsl, 6, 13_568us))
+  prompt = game_beside(settings, own_uploads: 3, most_others)
+  expect prompt.lost == 0 and prompt.longest_wait <= longest_wait
+  ruined = game_beside(settings, own_uploads: 3, most_others + 1)
+  expect ruined.lost - ruined.refused > 18 * 60 / 2
+}
+
+test "with DSL's framing at 1 Mbit/s, the game is ruined by 13 other devices, and not by 12" {
+  prompt = game_beside(slow_dsl, own_uploads: 0, others: 12)
+  expect prompt.lost == 0 and prompt.longest_wait <= 13_568us
+  ruined = game_beside(slow_dsl, own_uploads: 0, others: 13)
+  expect ruined.lost > ruined.refused and ruined.longest_wait > 400ms
 }
 
 type SmallSize = Size where 100 <= it <= 750

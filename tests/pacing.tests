@@ -91,6 +91,15 @@ test "the last packet keeps its time when the rate is changed or removed" {
   expect burst(edit queue, 1067us) == (3, :empty)
 }
 
+test "a very low rate outlasts its correction, for every device" {
+  var queue = Uplink<Int>.new(Settings { devices: 4, rate: 1000 })
+  expect queue.enqueue(0s, full_size(1), 1, device: 1) == :queued
+    and queue.dequeue(0s) == :send(1, 0s)
+  expect queue.enqueue(1ms, data_of(0, 100), 0) == :queued
+  queue.set_rate(none)
+  expect queue.dequeue(2ms) == :not_until(12s) and queue.dequeue(12s) == :send(0, 11_999ms)
+}
+
 test "a rate that's set later only catches up to when the waiting packets came" {
   var queue = Uplink<Int>.new()
   expect offer(edit queue, data_of(0, 125), 0, 20, at: 10ms) == 20

@@ -78,6 +78,23 @@ test "beside three floods, a flow gets a fair part of the slots that are left" {
   expect queued == 38 and is_queued(edit queue, 1, device: 0)
 }
 
+test "the favorite gets no more room, so its game can be refused while slots are free" {
+  var queue = Uplink<Int>.new(Settings { devices: 4, favorite: 0 })
+  expect offer(edit queue, full_size(0), 0, 1000) == 299
+  for (device, expected) in [(1, 363), (2, 181)] {
+    var queued = 0
+    for n in 0..1000 {
+      queued += Int(is_queued(edit queue, 1000 * device + n, device))
+    }
+
+    expect queued == expected
+  }
+
+  expect queue.enqueue(0s, game_packet(1), 1) == :refused(1, :no_room)
+  expect queue.settings.capacity - queue.size == 181
+  expect queue.enqueue(0s, game_packet(3), 3, device: 3) == :queued
+}
+
 test "beside seven floods, a device that sends bursts within its share has none refused" {
   bursts = Sender { device: 0, size: 1500, period: 400ms, burst: 20 }
   floods = List.filled_by(7, n => Sender { device: n + 1, size: 1500, period: 4ms, flows: 7500 })
