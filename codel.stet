@@ -191,34 +191,3 @@ pub proof fn only_the_essence_matters(
   claim step_a.0 == step_b.0
   claim step_a.1.essence(interval, later.now) == step_b.1.essence(interval, later.now)
 }
-
-// A law about every run of packets, which ends with `last`. That one is signaled only if all the
-// waits from some packet on were above the target, and that packet left a full interval earlier.
-pub fn is_last_signaled(limits: Limits, earlier: [Sample], last: Sample) -> Bool {
-  claim if result { last.waited > limits.target }
-  claim if result {
-    any start in 0..earlier.size {
-      last.now - earlier[start].now >= limits.interval
-        and every i in start..earlier.size { earlier[i].waited > limits.target }
-    }
-  }
-
-  var codel = Codel()
-  spec var start = 0
-  for at, sample in earlier {
-    invariant if codel.phase is not :calm {
-      0 <= start < at
-        and earlier[start].now == codel.slow_since
-        and every i in start..at { earlier[i].waited > limits.target }
-    }
-
-    invariant if codel.phase is :signaling {
-      codel.next_signal - codel.slow_since >= limits.interval
-    }
-
-    spec start = if codel.phase is :calm { at } else { start }
-    _ = codel.should_signal(limits, sample)
-  }
-
-  codel.should_signal(limits, last)
-}

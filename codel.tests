@@ -20,8 +20,10 @@ test "signals start after an interval, and come at a rising pace" {
 }
 
 test "the interval has to be full, to the microsecond" {
-  expect not is_last_signaled(limits, [slow(0)], Sample { ..slow(0), now: 99_999us })
-  expect is_last_signaled(limits, [slow(0)], slow(100))
+  (now, is_signaled) = each((99_999us, false), (100ms, true))
+  var codel = Codel()
+  expect not codel.should_signal(limits, slow(0))
+  expect codel.should_signal(limits, Sample { ..slow(0), now }) == is_signaled
 }
 
 test "one short wait, or a queue that's nearly empty, starts the interval again" {
