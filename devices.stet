@@ -134,7 +134,7 @@ pub inline fn Devices.choose(edit self, favored: Favored?) -> u8? {
       if @goes_first(packet) or @scheduler.is_round_over() { return @favorite }
     }
   } else if @favorite is not none and @scheduler.is_round_over() {
-    if @scheduler.size() == 0 { return none }
+    if @scheduler.flows_in_line() == 0 { return none }
     @end_round()
   }
 

@@ -1,7 +1,6 @@
 // Chooses the flow that sends next. It's a deficit round robin: each flow may send one quantum of
 // bytes in a round. A sparse flow, which had nothing queued and hasn't been using up its quantum,
-// spends it ahead of the others. A packet's size here is its cost, which includes the line's
-// framing.
+// spends it ahead of the others. Packets count by their cost, which includes the line's framing.
 //
 // RFC 8290 leaves an emptied flow in line, so that it can't jump ahead again in the same round.
 // Here it remembers the round instead. So a game can go first with every packet until its quantum
@@ -175,7 +174,7 @@ pub spec fn Scheduler.used(self, flow: u16, share: Share) -> Int {
   if share.credit > 0 or share.until > @round { @quantum - share.credit } else { -share.credit }
 }
 
-// No more than `most_flows` may be in line at once, and no packet may be larger than the quantum.
+// No more than `most_flows` may be in line at once, and no packet may cost more than the quantum.
 pub fn Scheduler.new(
   most_flows: FlowCount,
   quantum: Quantum,
@@ -195,14 +194,14 @@ pub fn Scheduler.new(
 }
 
 // Puts a flow in line. Call it when a packet arrives for a flow that had none, and say whether all
-// the others have none either. The packet's size only matters if this goes by size. Unless
+// the others have none either. The packet's cost only matters if this goes by size. Unless
 // `may_put_off`, a new flow joins even a round that's full.
 pub inline fn Scheduler.wake(
   edit self,
   flow: u16,
   edit share: Share,
   is_alone: Bool,
-  size: Quantum = 0,
+  cost: Quantum = 0,
   may_put_off: Bool = true,
 ) {
   proved require @order().size < @room()
@@ -219,7 +218,7 @@ pub inline fn Scheduler.wake(
   claim if (old self).has_lapsed(old share) {
     share.credit == @quantum
       and @this_round.order == old @this_round.order
-      and if @goes_by_size and @is_large(size) {
+      and if @goes_by_size and @is_large(cost) {
         @sparse.order == old @sparse.order
           and if is_alone or old @late_turns < @allowance() {
             @large.order == old @large.order + [flow] and @next_round.order == old @next_round.order
@@ -253,11 +252,11 @@ pub inline fn Scheduler.wake(
   // Otherwise a game on a quiet line would wear down one quantum, and be caught without credit.
   if is_alone { @start_round() }
 
-  @most_in_line = if is_alone { 1 } else { max(@most_in_line, @size() + 1) }
+  @most_in_line = if is_alone { 1 } else { max(@most_in_line, @flows_in_line() + 1) }
 
   var is_new = @has_lapsed(share)
   if @goes_by_size {
-    if not @is_large(size) {
+    if not @is_large(cost) {
       is_new = is_new or @sparse_bytes <= @other_bytes
     } else if is_new or share.credit > 0 {
       if is_new { share.credit = @quantum }
@@ -335,22 +334,22 @@ inline fn Scheduler.is_round_full(self) -> Bool { @sparse_bytes >= @allowance() 
 pub fn Scheduler.has_lapsed(self, share: Share) -> Bool { share.until < @round }
 
 // How many flows are in line.
-pub inline fn Scheduler.size(self) -> u32 {
+pub inline fn Scheduler.flows_in_line(self) -> u32 {
   claim result == @order().size
 
   @sparse.size() + @large.size() + @this_round.size() + @next_round.size()
 }
 
-// Whether a packet is more than half of a quantum.
-pub inline fn Scheduler.is_large(self, size: Quantum) -> Bool { 2 * size > @quantum }
+// Whether a packet costs more than half of a quantum.
+pub inline fn Scheduler.is_large(self, cost: Quantum) -> Bool { 2 * cost > @quantum }
 
 // Whether the flow that's first in line is sparse, and a packet like its next one from each sparse
 // flow would come to less than a quantum. A flood's flows are sparse too, but it has many of them
 // waiting, and once they've been put off they may be in any line.
-pub inline fn Scheduler.is_light(self, size: Quantum) -> Bool {
+pub inline fn Scheduler.is_light(self, cost: Quantum) -> Bool {
   if @sparse.is_empty() and @large.is_empty() { return false }
-  flows = if @has_put_off or @had_put_off { @size() } else { @sparse.size() }
-  Int(flows) * size < @quantum
+  flows = if @has_put_off or @had_put_off { @flows_in_line() } else { @sparse.size() }
+  Int(flows) * cost < @quantum
 }
 
 // Whether every flow in line is waiting for the next round.
@@ -431,11 +430,11 @@ pub inline fn Scheduler.charge(
   edit self,
   flow: u16,
   edit share: Share,
-  size: Size,
+  cost: Size,
   has_more: Bool,
 ) {
   proved require @has_chosen(flow)
-  proved require size <= @quantum and share.is_valid(@quantum, is_in_line: true)
+  proved require cost <= @quantum and share.is_valid(@quantum, is_in_line: true)
 
   claim share.is_valid(@quantum, is_in_line: has_more)
   claim if not has_more { share.until == @round + Int(share.credit <= 0) }
@@ -445,7 +444,7 @@ pub inline fn Scheduler.charge(
   }
 
   claim if (old @order()).count_of(flow) == 1 {
-    @used(flow, share) == (old self).used(flow, old share) + size
+    @used(flow, share) == (old self).used(flow, old share) + cost
   }
 
   claim every other: u16 {
@@ -456,12 +455,12 @@ pub inline fn Scheduler.charge(
 
   // A round is full long before these counts would reach their limit.
   if not @sparse.is_empty() {
-    @sparse_bytes = @sparse_bytes.saturating_add(size)
+    @sparse_bytes = @sparse_bytes.saturating_add(cost)
   } else if @goes_by_size {
-    @other_bytes = @other_bytes.saturating_add(size)
+    @other_bytes = @other_bytes.saturating_add(cost)
   }
 
-  credit = share.credit - size
+  credit = share.credit - cost
   share.credit = credit
   if has_more and credit > 0 { return }
 

@@ -447,7 +447,7 @@ inline fn Uplink.admit(
       id,
       edit flow.share,
       is_alone: held == 0,
-      size: @settings.cost(header.size),
+      cost: @settings.cost(header.size),
     )
     if @size == 0 { @pacer.skip_to(now) }  // An idle line saves up nothing.
   } else {
