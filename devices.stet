@@ -33,7 +33,7 @@ pub type Devices {
 }
   claim 1 <= @held.size <= 256 and @shares.size == @held.size
   claim @scheduler.room() >= @held.size and @scheduler.quantum > 0
-  claim not @scheduler.goes_by_size
+  claim not @scheduler.is_for_favorite
   claim if @favorite is some(device) { device < @held.size } else { @favorite_used == 0 }
   claim @favorite_used < 2 * @scheduler.quantum
   // Each device that has packets is in line once, apart from the favorite, and no other is.
@@ -84,11 +84,13 @@ pub inline fn Devices.add_packet(edit self, device: u8, is_alone: Bool) {
   claim @is_busy() == ((old self).is_busy() and not (is_alone and @favorite is not none))
 
   if is_alone and @favorite is not none { (@favorite_used, @is_favorite_busy) = (0, false) }
-  if device == @favorite {
-    if is_alone { @scheduler.end_round() }  // `wake` does this for any other device.
-  } else if @held[device] == 0 {
-    may_put_off = not (@favorite is some(favorite) and @held[favorite] > 0)
-    @scheduler.wake(device, edit @shares[device], is_alone, may_put_off: may_put_off)
+  if is_alone { @scheduler.restart() }
+  if @held[device] == 0 and device != @favorite {
+    if @favorite is some(favorite) and @held[favorite] > 0 {
+      @scheduler.wake_into_round(device, edit @shares[device])
+    } else {
+      @scheduler.wake(device, edit @shares[device])
+    }
   }
 
   @held[device] += 1
@@ -134,7 +136,7 @@ pub inline fn Devices.choose(edit self, favored: Favored?) -> u8? {
       if @goes_first(packet) or @scheduler.is_round_over() { return @favorite }
     }
   } else if @favorite is not none and @scheduler.is_round_over() {
-    if @scheduler.flows_in_line() == 0 { return none }
+    if @scheduler.flows_in_line == 0 { return none }
     @end_round()
   }
 

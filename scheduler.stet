@@ -12,10 +12,7 @@
 //
 // Each device has a Scheduler for its flows. In devices.stet, the devices are the flows of another.
 //
-// The favorite's goes by size. There a sparse flow whose next packet is large waits in a line
-// behind the other sparse ones, and counts as a late turn, so that it can't fill a round against a
-// game. And since a round of many uploads would outlast a game's quantum, a flow that comes back
-// with a small packet gets a new one, as long as the sparse line has sent no more than the others.
+// The favorite's flows have rules of their own, which are at the end of this file.
 
 must not panic
 
@@ -111,30 +108,36 @@ type Round = Int where 1 <= it <= last_round
 // game's quantum.
 const spare_quanta = 3
 
+// A Scheduler's lines, in the order of their turns.
+type Place = sparse | large | this_round | next_round
+
 pub type Scheduler {
   pub readonly quantum: Quantum,
-  pub readonly goes_by_size: Bool,
+  pub readonly is_for_favorite: Bool,
   // It starts at 1 so that a new Share has lapsed.
   round: Round = 1,
+  pub readonly flows_in_line: u32 = 0,
   // In this round: the most flows that have been in line at once, what the sparse line and the
   // others have sent, and how many flows have come for a turn with a debt or a large packet.
   most_in_line: u32 = 0,
   sparse_bytes: Int = 0,
   other_bytes: Int = 0,
   late_turns: Size = 0,
-  // Whether a new flow has been kept out of the sparse line in this round, and in the last.
+  // Whether `wake` has told a new flow to wait for the next round.
   pub readonly has_put_off: Bool = false,
-  had_put_off: Bool = false,
+  // For how many rounds, counting this one, the favorite's flows are taken to be a flood.
+  flooded_rounds: u8 = 0,
   sparse: Line,
+  // Only the favorite's flows use this.
   large: Line,
   this_round: Line,
   next_round: Line,
 }
   claim @this_round.mask == @sparse.mask and @next_round.mask == @sparse.mask
-  claim if @goes_by_size { @large.mask == @sparse.mask } else { @large.order.size == 0 }
-  claim @sparse.order.size + @large.order.size + @this_round.order.size + @next_round.order.size
-    <= @sparse.mask + 1
-  claim @most_in_line <= @sparse.mask + 1
+  claim if @is_for_favorite { @large.mask == @sparse.mask } else { @large.order.size == 0 }
+  claim @flows_in_line
+    == @sparse.order.size + @large.order.size + @this_round.order.size + @next_round.order.size
+  claim @flows_in_line <= @sparse.mask + 1 and @most_in_line <= @sparse.mask + 1
   // A share that has lapsed stays so.
   claim every method {
     every idle: Share {
@@ -174,115 +177,146 @@ pub spec fn Scheduler.used(self, flow: u16, share: Share) -> Int {
   if share.credit > 0 or share.until > @round { @quantum - share.credit } else { -share.credit }
 }
 
+spec fn Scheduler.can_wake(self, share: Share) -> Bool {
+  @order().size < @room() and @quantum > 0 and share.is_valid(@quantum, is_in_line: false)
+}
+
+// Whether a flow has joined the line since, and the others are still in it with the same shares.
+spec fn Scheduler.has_only_added(self, before: Scheduler, flow: u16) -> Bool {
+  @order().size == before.order().size + 1
+    and @room() == before.room()
+    and every other: u16 {
+      @order().count_of(other) == before.order().count_of(other) + Int(other == flow)
+    }
+    and every other: u16 {
+      every its: Share {
+        other == flow or @used(other, its) == before.used(other, its)
+      }
+    }
+}
+
+// Whether a flow has gained nothing on the others by leaving the line and coming back.
+spec fn Scheduler.has_kept_count(
+  self,
+  before: Scheduler,
+  flow: u16,
+  share: Share,
+  had: Share,
+) -> Bool {
+  if before.order().count_of(flow) == 0 { @used(flow, share) >= before.used(flow, had) }
+}
+
+// Whether a flow has joined the back of one line since, and nothing else has moved.
+spec fn Scheduler.has_joined(self, before: Scheduler, flow: u16, place: Place) -> Bool {
+  @sparse.order == before.sparse.order + (if place is :sparse { [flow] } else { [] })
+    and @large.order == before.large.order + (if place is :large { [flow] } else { [] })
+    and @this_round.order
+      == before.this_round.order + (if place is :this_round { [flow] } else { [] })
+    and @next_round.order
+      == before.next_round.order + (if place is :next_round { [flow] } else { [] })
+}
+
 // No more than `most_flows` may be in line at once, and no packet may cost more than the quantum.
 pub fn Scheduler.new(
   most_flows: FlowCount,
   quantum: Quantum,
-  goes_by_size: Bool = false,
+  is_for_favorite: Bool = false,
 ) -> Scheduler {
   claim result.order().size == 0 and result.room() >= most_flows and result.quantum == quantum
-  claim result.goes_by_size == goes_by_size
+  claim result.is_for_favorite == is_for_favorite
 
   Scheduler {
     quantum,
-    goes_by_size,
+    is_for_favorite,
     sparse: Line(most_flows),
-    large: Line(if goes_by_size { most_flows } else { 1 }),
+    large: Line(if is_for_favorite { most_flows } else { 1 }),
     this_round: Line(most_flows),
     next_round: Line(most_flows),
   }
 }
 
-// Puts a flow in line. Call it when a packet arrives for a flow that had none, and say whether all
-// the others have none either. The packet's cost only matters if this goes by size. Unless
-// `may_put_off`, a new flow joins even a round that's full.
-pub inline fn Scheduler.wake(
-  edit self,
-  flow: u16,
-  edit share: Share,
-  is_alone: Bool,
-  cost: Quantum = 0,
-  may_put_off: Bool = true,
-) {
-  proved require @order().size < @room()
-  proved require @quantum > 0 and share.is_valid(@quantum, is_in_line: false)
+// Starts a round after an idle spell. Call it before waking a flow, if no other has a packet.
+// Otherwise a game on a quiet line would wear down one quantum, and be caught without credit.
+pub inline fn Scheduler.restart(edit self) {
+  proved require @order().size == 0
 
-  claim share.is_valid(@quantum, is_in_line: true)
-  claim @order().size == old @order().size + 1 and @room() == old @room()
-  claim every other: u16 {
-    @order().count_of(other) == (old @order()).count_of(other) + Int(other == flow)
-  }
+  claim @order().size == 0 and @room() == old @room()
+  claim @late_turns == 0 and not @has_put_off
+
+  @start_round()
+}
+
+// Puts a flow in line. Call it when a packet arrives for a flow that had none.
+pub inline fn Scheduler.wake(edit self, flow: u16, edit share: Share) {
+  proved require @can_wake(share)
+
+  claim share.is_valid(@quantum, is_in_line: true) and @has_only_added(old self, flow)
+  claim @has_kept_count(old self, flow, share, old share)
 
   // Whatever a lapsed share holds, its flow gets a whole quantum. It goes ahead of all but the
   // sparse flows, or last of all if the round is full.
   claim if (old self).has_lapsed(old share) {
     share.credit == @quantum
-      and @this_round.order == old @this_round.order
-      and if @goes_by_size and @is_large(cost) {
-        @sparse.order == old @sparse.order
-          and if is_alone or old @late_turns < @allowance() {
-            @large.order == old @large.order + [flow] and @next_round.order == old @next_round.order
-          } else {
-            @large.order == old @large.order and @next_round.order == old @next_round.order + [flow]
-          }
-      } else if may_put_off and @is_round_full() {
-        @sparse.order == old @sparse.order
-          and @large.order == old @large.order
-          and @next_round.order == old @next_round.order + [flow]
-      } else {
-        @sparse.order == old @sparse.order + [flow]
-          and @large.order == old @large.order
-          and @next_round.order == old @next_round.order
-      }
+      and @has_joined(old self, flow, if @is_round_full() { :next_round } else { :sparse })
   }
 
-  claim may_put_off or is_alone or @has_put_off == old @has_put_off
-
-  // A flow gains nothing on the others by leaving the line and coming back.
-  claim if not is_alone and not @goes_by_size and (old @order()).count_of(flow) == 0 {
-    @used(flow, share) >= (old self).used(flow, old share)
-  }
-
-  claim every other: u16 {
-    every its: Share {
-      is_alone or other == flow or @used(other, its) == (old self).used(other, its)
-    }
-  }
-
-  // Otherwise a game on a quiet line would wear down one quantum, and be caught without credit.
-  if is_alone { @start_round() }
-
-  @most_in_line = if is_alone { 1 } else { max(@most_in_line, @flows_in_line() + 1) }
-
-  var is_new = @has_lapsed(share)
-  if @goes_by_size {
-    if not @is_large(cost) {
-      is_new = is_new or @sparse_bytes <= @other_bytes
-    } else if is_new or share.credit > 0 {
-      if is_new { share.credit = @quantum }
-      if @take_late_turn() { @large.push(flow) } else { @next_round.push(flow) }
-      return
-    }
-  }
-
-  if is_new {
-    share.credit = @quantum
-    if may_put_off and @is_round_full() {
-      @has_put_off = true
-      @next_round.push(flow)
-    } else {
-      @sparse.push(flow)
-    }
-  } else if share.credit > 0 {
-    @sparse.push(flow)
+  @note_arrival()
+  if not @has_lapsed(share) { return @rejoin(flow, edit share) }
+  share.credit = @quantum
+  if @is_round_full() {
+    @has_put_off = true
+    @join(flow, :next_round)
   } else {
-    // It gets its next quantum, and a place in the round that it's for, if that has one left.
-    share.credit += @quantum
-    if share.until <= @round and @take_late_turn() {
-      @this_round.push(flow)
-    } else {
-      @next_round.push(flow)
-    }
+    @join(flow, :sparse)
+  }
+}
+
+// This is like `wake`, but a new flow joins even a round that's full.
+pub inline fn Scheduler.wake_into_round(edit self, flow: u16, edit share: Share) {
+  proved require @can_wake(share)
+
+  claim share.is_valid(@quantum, is_in_line: true) and @has_only_added(old self, flow)
+  claim @has_kept_count(old self, flow, share, old share)
+  claim @has_put_off == old @has_put_off
+  claim if (old self).has_lapsed(old share) {
+    share.credit == @quantum and @has_joined(old self, flow, :sparse)
+  }
+
+  @note_arrival()
+  if @has_lapsed(share) { share.credit = @quantum }
+  @rejoin(flow, edit share)
+}
+
+// Counts a flow that's about to join the line.
+inline fn Scheduler.note_arrival(edit self) {
+  proved require @order().size < @room()
+
+  @most_in_line = max(@most_in_line, @flows_in_line + 1)
+}
+
+inline fn Scheduler.join(edit self, flow: u16, place: Place) {
+  proved require @order().size < @room() and (@is_for_favorite or place is not :large)
+
+  @flows_in_line += 1
+  match place {
+    :sparse => @sparse.push(flow)
+    :large => @large.push(flow)
+    :this_round => @this_round.push(flow)
+    :next_round => @next_round.push(flow)
+  }
+}
+
+// Puts a flow in line with the share that it has. With credit it's sparse. With a debt it gets its
+// next quantum, and a place in the round that it's for, if that has one left.
+inline fn Scheduler.rejoin(edit self, flow: u16, edit share: Share) {
+  proved require @order().size < @room()
+
+  if share.credit > 0 { return @join(flow, :sparse) }
+  share.credit += @quantum
+  if share.until <= @round and @take_late_turn() {
+    @join(flow, :this_round)
+  } else {
+    @join(flow, :next_round)
   }
 }
 
@@ -293,35 +327,14 @@ inline fn Scheduler.take_late_turn(edit self) -> Bool {
   true
 }
 
-// Whether a flow is at the front of a sparse line that's only for small packets.
-pub inline fn Scheduler.expects_small_from(self, flow: u16) -> Bool {
-  claim result == (@goes_by_size and @leads_sparse_line(flow))
-
-  @goes_by_size and not @sparse.is_empty() and @sparse.first() == flow
-}
-
-pub spec fn Scheduler.leads_sparse_line(self, flow: u16) -> Bool {
-  @sparse.order.size > 0 and @sparse.order[0] == flow
-}
-
-// Call it when such a flow's next packet turns out to be large.
-pub inline fn Scheduler.step_aside(edit self, flow: u16) {
-  proved require @goes_by_size and @leads_sparse_line(flow)
-
-  claim @order().size == old @order().size and @room() == old @room()
-  claim every other: u16 { @order().count_of(other) == (old @order()).count_of(other) }
-
-  @sparse.pop()
-  if @take_late_turn() { @large.push(flow) } else { @next_round.push(flow) }
-}
-
 inline fn Scheduler.start_round(edit self) {
   if @round < last_round { @round += 1 }
-  @most_in_line = @this_round.size()
+  @most_in_line = @flows_in_line
   @sparse_bytes = 0
   @other_bytes = 0
   @late_turns = 0
-  @had_put_off = replace(edit @has_put_off, false)
+  @has_put_off = false
+  if @flooded_rounds > 0 { @flooded_rounds -= 1 }
 }
 
 // In quanta.
@@ -332,25 +345,6 @@ inline fn Scheduler.is_round_full(self) -> Bool { @sparse_bytes >= @allowance() 
 
 // Whether a flow that isn't in line would be treated as one that has never sent anything.
 pub fn Scheduler.has_lapsed(self, share: Share) -> Bool { share.until < @round }
-
-// How many flows are in line.
-pub inline fn Scheduler.flows_in_line(self) -> u32 {
-  claim result == @order().size
-
-  @sparse.size() + @large.size() + @this_round.size() + @next_round.size()
-}
-
-// Whether a packet costs more than half of a quantum.
-pub inline fn Scheduler.is_large(self, cost: Quantum) -> Bool { 2 * cost > @quantum }
-
-// Whether the flow that's first in line is sparse, and a packet like its next one from each sparse
-// flow would come to less than a quantum. A flood's flows are sparse too, but it has many of them
-// waiting, and once they've been put off they may be in any line.
-pub inline fn Scheduler.is_light(self, cost: Quantum) -> Bool {
-  if @sparse.is_empty() and @large.is_empty() { return false }
-  flows = if @has_put_off or @had_put_off { @flows_in_line() } else { @sparse.size() }
-  Int(flows) * cost < @quantum
-}
 
 // Whether every flow in line is waiting for the next round.
 pub inline fn Scheduler.is_round_over(self) -> Bool {
@@ -456,7 +450,7 @@ pub inline fn Scheduler.charge(
   // A round is full long before these counts would reach their limit.
   if not @sparse.is_empty() {
     @sparse_bytes = @sparse_bytes.saturating_add(cost)
-  } else if @goes_by_size {
+  } else if @is_for_favorite {
     @other_bytes = @other_bytes.saturating_add(cost)
   }
 
@@ -476,6 +470,88 @@ pub inline fn Scheduler.charge(
     share.credit = credit + @quantum
     @next_round.push(flow)
   } else {
+    @flows_in_line -= 1
     share.until = @round + Int(credit <= 0)
   }
+}
+
+// The rest is for the favorite's flows. A sparse one whose next packet is large waits in a line
+// behind the other sparse ones, and counts as a late turn, so that it can't fill a round against a
+// game. And since a round of many uploads would outlast a game's quantum, a flow that comes back
+// with a small packet gets a new one, as long as the sparse line has sent no more than the others.
+
+// Whether a packet costs more than half of a quantum.
+pub inline fn Scheduler.is_large(self, cost: Quantum) -> Bool { 2 * cost > @quantum }
+
+// Whether the flow that's first in line is sparse, and a packet like its next one from each sparse
+// flow would come to less than a quantum. A flood's flows are sparse too, but it has many of them
+// waiting, and once they've been put off they may be in any line.
+pub inline fn Scheduler.is_light(self, cost: Quantum) -> Bool {
+  if @sparse.is_empty() and @large.is_empty() { return false }
+  flows = if @flooded_rounds > 0 { @flows_in_line } else { @sparse.size() }
+  Int(flows) * cost < @quantum
+}
+
+// This takes the place of `wake`. The cost is that of the packet that has arrived.
+pub inline fn Scheduler.wake_on_favorite(edit self, flow: u16, edit share: Share, cost: Quantum) {
+  proved require @is_for_favorite and @can_wake(share)
+
+  claim share.is_valid(@quantum, is_in_line: true) and @has_only_added(old self, flow)
+
+  // Whatever a lapsed share holds, its flow gets a whole quantum. It goes in the line for its
+  // packet, or last of all if the round has no room for that kind.
+  claim if (old self).has_lapsed(old share) {
+    place: Place = if @is_large(cost) {
+      if old @late_turns < @allowance() { :large } else { :next_round }
+    } else {
+      if @is_round_full() { :next_round } else { :sparse }
+    }
+
+    share.credit == @quantum and @has_joined(old self, flow, place)
+  }
+
+  @note_arrival()
+  if @is_large(cost) {
+    if @has_lapsed(share) { share.credit = @quantum }
+    if share.credit > 0 { @join_large_line(flow) } else { @rejoin(flow, edit share) }
+  } else if @has_lapsed(share) or @sparse_bytes <= @other_bytes {
+    share.credit = @quantum
+    if @is_round_full() {
+      @flooded_rounds = 2
+      @join(flow, :next_round)
+    } else {
+      @join(flow, :sparse)
+    }
+  } else {
+    @rejoin(flow, edit share)
+  }
+}
+
+// Whether a flow is at the front of a sparse line that's only for small packets.
+pub inline fn Scheduler.expects_small_from(self, flow: u16) -> Bool {
+  claim result == (@is_for_favorite and @leads_sparse_line(flow))
+
+  @is_for_favorite and not @sparse.is_empty() and @sparse.first() == flow
+}
+
+pub spec fn Scheduler.leads_sparse_line(self, flow: u16) -> Bool {
+  @sparse.order.size > 0 and @sparse.order[0] == flow
+}
+
+// Call it when such a flow's next packet turns out to be large.
+pub inline fn Scheduler.step_aside(edit self, flow: u16) {
+  proved require @is_for_favorite and @leads_sparse_line(flow)
+
+  claim @order().size == old @order().size and @room() == old @room()
+  claim every other: u16 { @order().count_of(other) == (old @order()).count_of(other) }
+
+  @sparse.pop()
+  @flows_in_line -= 1
+  @join_large_line(flow)
+}
+
+inline fn Scheduler.join_large_line(edit self, flow: u16) {
+  proved require @is_for_favorite and @order().size < @room()
+
+  if @take_late_turn() { @join(flow, :large) } else { @join(flow, :next_round) }
 }

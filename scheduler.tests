@@ -2,10 +2,8 @@
 type FourFlows { scheduler: Scheduler = Scheduler(4, 1500), shares: [Share; 4] = [Share(); 4] }
 
 fn FourFlows.wake(edit self, flow: u16) {
-  is_alone = @scheduler.sparse.is_empty()
-    and @scheduler.this_round.is_empty()
-    and @scheduler.next_round.is_empty()
-  @scheduler.wake(flow, edit @shares[flow], is_alone)
+  if @scheduler.flows_in_line == 0 { @scheduler.restart() }
+  @scheduler.wake(flow, edit @shares[flow])
 }
 
 fn FourFlows.choose(edit self) -> u16? { @scheduler.choose() }

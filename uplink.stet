@@ -235,7 +235,7 @@ pub fn Uplink.new(settings: Settings = Settings {}) -> Uplink<T> {
       device => Scheduler(
         min(settings.flows, settings.capacity),
         settings.quantum(),
-        goes_by_size: settings.is_shared() and settings.favorite == device,
+        is_for_favorite: settings.is_shared() and settings.favorite == device,
       ),
     ),
     pacer: Pacer(settings.rate),
@@ -443,12 +443,14 @@ inline fn Uplink.admit(
     at = @slots.push(none, now, header, item)
     (flow.first, flow.last, flow.packets, flow.bytes) = (at, at, 1, header.size)
     if device != flow.device { (flow.device, flow.share) = (device, Share()) }
-    @schedulers[device].wake(
-      id,
-      edit flow.share,
-      is_alone: held == 0,
-      cost: @settings.cost(header.size),
-    )
+    edit scheduler = @schedulers[device]
+    if held == 0 { scheduler.restart() }
+    if scheduler.is_for_favorite {
+      scheduler.wake_on_favorite(id, edit flow.share, @settings.cost(header.size))
+    } else {
+      scheduler.wake(id, edit flow.share)
+    }
+
     if @size == 0 { @pacer.skip_to(now) }  // An idle line saves up nothing.
   } else {
     flow.last = @slots.push(flow.last, now, header, item)
