@@ -164,7 +164,7 @@ pub fn passed_over(edit queue: Uplink<Int>, events: [Event], favorite: u8) -> Pr
     invariant if is_light and queue.size > 0 { is_in_favor(queue, favorite, sent, quantum) }
 
     spec is_waiting = queue.held_by(favorite) > 0
-    spec is_light = is_light and fits(queue, favorite, sent, quantum)
+    spec is_light = is_light and sends_little(queue, favorite, sent, quantum)
     spec sender = queue.device_of(queue.next_flow())
     spec cost = next_cost(queue)
     answer = play_in_favor(edit queue, event, item, favorite, proof_only(Stretch { sent }))
@@ -185,7 +185,7 @@ spec data Stretch { sent: [Int] }
 
 // Whether the favorite's next packet, if it has one, isn't large, and leaves it under a quantum in
 // this stretch.
-spec fn fits(queue: Uplink<Int>, favorite: u8, sent: [Int], quantum: Int) -> Bool {
+spec fn sends_little(queue: Uplink<Int>, favorite: u8, sent: [Int], quantum: Int) -> Bool {
   cost = first_cost(queue, queue.next_flow_of(favorite))
   queue.held_by(favorite) == 0
     or (2 * cost <= quantum and (sent.get(favorite) else 0) + cost < quantum)
@@ -203,7 +203,7 @@ fn play_in_favor(
   spec sender = (old queue).device_of((old queue).next_flow())
   spec sent = stretch.sent
   spec is_light = 0 <= sent[favorite] < quantum
-    and fits(old queue, favorite, sent, quantum)
+    and sends_little(old queue, favorite, sent, quantum)
     and (old queue.size == 0 or is_in_favor(old queue, favorite, sent, quantum))
 
   proved require queue.settings.devices > 1 and queue.settings.favorite == favorite

@@ -350,7 +350,7 @@ pub fn Scheduler.has_lapsed(self, share: Share) -> Bool { share.until < @round }
 pub inline fn Scheduler.is_round_over(self) -> Bool {
   claim result == (@turns_left() == 0)
 
-  @sparse.is_empty() and @large.is_empty() and @this_round.is_empty()
+  @flows_in_line == @next_round.size()
 }
 
 // `choose` does this by itself, if any flow is in line.
@@ -483,11 +483,11 @@ pub inline fn Scheduler.charge(
 // Whether a packet costs more than half of a quantum.
 pub inline fn Scheduler.is_large(self, cost: Quantum) -> Bool { 2 * cost > @quantum }
 
-// Whether the flow that's first in line is sparse, and a packet like its next one from each sparse
-// flow would come to less than a quantum. A flood's flows are sparse too, but it has many of them
+// Whether the next packet isn't large, its flow is sparse, and one like it from each sparse flow
+// would come to less than a quantum. A flood's flows are sparse too, but it has many of them
 // waiting, and once they've been put off they may be in any line.
 pub inline fn Scheduler.is_light(self, cost: Quantum) -> Bool {
-  if @sparse.is_empty() and @large.is_empty() { return false }
+  if @is_large(cost) or (@sparse.is_empty() and @large.is_empty()) { return false }
   flows = if @flooded_rounds > 0 { @flows_in_line } else { @sparse.size() }
   Int(flows) * cost < @quantum
 }

@@ -572,9 +572,13 @@ pub inline fn Uplink.dequeue(edit self, now: Duration) -> Departure<T> {
   // The favorite is charged for what it's sent, and only turns busy over a packet that doesn't fit.
   claim if @settings.devices > 1 {
     if result is :send(_, _) | :mark(_, _) {
-      @devices.keeps_favor_since(old @devices, sender, @settings.cost(before[0].header.size))
+      @devices.keeps_favor_after_sending(
+        old @devices,
+        sender,
+        @settings.cost(before[0].header.size),
+      )
     } else {
-      @devices.keeps_favor_since(old @devices, 0, 0)
+      @devices.keeps_favor_since(old @devices)
     }
   }
 
@@ -588,7 +592,8 @@ pub inline fn Uplink.dequeue(edit self, now: Duration) -> Departure<T> {
 
   claim if @is_favorite_busy() {
     (old self).is_favorite_busy()
-      or ((old self).next_favored() is some(packet) and not (old @devices).fits(packet))
+      or ((old self).next_favored() is some(packet)
+        and not (old @devices).favorite_can_afford(packet))
   }
 
   // An acknowledgment is never dropped or marked, and nor is a mark wasted on a sender that ignores
@@ -636,12 +641,13 @@ pub inline fn Uplink.dequeue(edit self, now: Duration) -> Departure<T> {
   proof counts_agree(self)  // An importer needs this, like the steps below.
   @time = now
 
-  // This comes before any choice, since choosing can start a round.
-  if now < @pacer.free_at and @size > 0 { return :not_until(@pacer.free_at) }
+  // These come before any choice, since choosing can start a round.
+  if @size == 0 { return :empty }
+  if now < @pacer.free_at { return :not_until(@pacer.free_at) }
 
-  device = if @settings.is_shared() { @devices.choose(@favored()) else return :empty } else { 0 }
+  device = if @settings.is_shared() { @devices.choose(@favored()) } else { 0 }
   edit scheduler = @schedulers[device]
-  id = scheduler.choose() else return :empty
+  id = scheduler.choose() else never
 
   // An importer has no saved proofs, and needs these steps to rule out a panic.
   proof {
@@ -711,9 +717,9 @@ pub inline fn Uplink.dequeue(edit self, now: Duration) -> Departure<T> {
 inline fn Uplink.favored(self) -> Favored? {
   claim result == @next_favored()
   claim if @settings.devices > 1 { (result is not none) == @devices.is_favorite_waiting() }
-  claim if result is some(packet) { packet.cost <= @settings.quantum() }
+  claim if result is some(packet) { packet.is_valid(@settings.quantum()) }
 
-  scheduler = @schedulers[try @devices.favorite]
+  scheduler = @schedulers[try @devices.favorite?.device]
   id = try scheduler.peek()
 
   // An importer has no saved proofs, and needs these steps to rule out a panic.
@@ -811,7 +817,7 @@ pub spec fn Uplink.next_flow_of(self, device: Int) -> u16 {
 }
 
 spec fn Uplink.next_favored(self) -> Favored? {
-  favorite = try @devices.favorite
+  favorite = try @devices.favorite?.device
   scheduler = try @schedulers.get(favorite)
   if scheduler.order().size == 0 { return none }
   cost = @settings.cost((try @waiting(@next_flow_of(favorite)).first()).header.size)
@@ -824,12 +830,12 @@ pub spec fn Uplink.used_by(self, device: u8) -> Int { @devices.used(device) }
 pub spec fn Uplink.is_favorite_busy(self) -> Bool { @devices.is_busy() }
 
 spec fn Uplink.keeps_favor_on_arrival(self, before: Uplink<T>) -> Bool {
-  @devices.keeps_favor_since(before.devices, 0, 0)
+  @devices.keeps_favor_since(before.devices)
     and (before.is_favorite_busy() or not @is_favorite_busy())
     and if @settings.devices > 1
         and before.size == 0
         and @size > 0
-        and @devices.favorite is some(favorite) {
+        and @devices.favorite?.device is some(favorite) {
           @used_by(favorite) == 0 and not @is_favorite_busy()
         }
 }
