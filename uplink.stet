@@ -641,13 +641,12 @@ pub inline fn Uplink.dequeue(edit self, now: Duration) -> Departure<T> {
   proof counts_agree(self)  // An importer needs this, like the steps below.
   @time = now
 
-  // These come before any choice, since choosing can start a round.
-  if @size == 0 { return :empty }
-  if now < @pacer.free_at { return :not_until(@pacer.free_at) }
+  // This comes before any choice, since choosing can start a round.
+  if now < @pacer.free_at and @size > 0 { return :not_until(@pacer.free_at) }
 
-  device = if @settings.is_shared() { @devices.choose(@favored()) } else { 0 }
+  device = if @settings.is_shared() and @size > 0 { @devices.choose(@favored()) } else { 0 }
   edit scheduler = @schedulers[device]
-  id = scheduler.choose() else never
+  id = scheduler.choose() else return :empty
 
   // An importer has no saved proofs, and needs these steps to rule out a panic.
   proof {
@@ -671,10 +670,7 @@ pub inline fn Uplink.dequeue(edit self, now: Duration) -> Departure<T> {
   // control is calm already, since the packet before had no more than this one behind it.
   if flow.packets == 1 {
     flow.packets = 0
-    cost = @settings.cost(left.size)
-    scheduler.charge(id, edit flow.share, cost, has_more: false)
-    if @settings.is_shared() { @devices.charge(device, cost) }
-    @pacer.charge(now, @settings.catch_up, cost)
+    flow.charge(id, device, edit scheduler, edit @devices, edit @pacer, @settings, now, left.size)
     return :send(left.item, waited)
   }
 
@@ -692,16 +688,13 @@ pub inline fn Uplink.dequeue(edit self, now: Duration) -> Departure<T> {
 
   proof codel.a_signal_follows_a_slow_interval(flow.codel, @settings.limits(), earlier, sample)
   is_signaled = flow.codel.should_signal(@settings.limits(), sample)
-
-  // A drop doesn't use the flow's turn. There's a backlog behind it, so the flow stays in line.
-  is_dropped = is_signaled and left.class is :droppable_data
-  if is_dropped {
+  departure: Departure<T> = if is_signaled and left.class is :droppable_data {
+    // A drop doesn't use the flow's turn. There's a backlog behind it, so the flow stays in line.
     if @settings.is_shared() { @devices.drop_packet(device) }
+    :drop(left.item, waited)
   } else {
-    cost = @settings.cost(left.size)
-    scheduler.charge(id, edit flow.share, cost, has_more: true)
-    if @settings.is_shared() { @devices.charge(device, cost) }
-    @pacer.charge(now, @settings.catch_up, cost)
+    flow.charge(id, device, edit scheduler, edit @devices, edit @pacer, @settings, now, left.size)
+    if is_signaled { :mark(left.item, waited) } else { :send(left.item, waited) }
   }
 
   if scheduler.expects_small_from(id)
@@ -709,8 +702,26 @@ pub inline fn Uplink.dequeue(edit self, now: Duration) -> Departure<T> {
     scheduler.step_aside(id)
   }
 
-  if is_dropped { return :drop(left.item, waited) }
-  if is_signaled { :mark(left.item, waited) } else { :send(left.item, waited) }
+  departure
+}
+
+// Counts a packet that the flow has just sent against it, its device and the line. It takes the
+// queue's parts one by one, since they only agree again once it's done.
+inline fn Flow.charge(
+  edit self,
+  id: u16,
+  device: u8,
+  edit scheduler: Scheduler,
+  edit devices: Devices,
+  edit pacer: Pacer,
+  settings: Settings,
+  now: Time,
+  size: Mtu,
+) {
+  cost = settings.cost(size)
+  scheduler.charge(id, edit @share, cost, has_more: @packets > 0)
+  if settings.is_shared() { devices.charge(device, cost) }
+  pacer.charge(now, settings.catch_up, cost)
 }
 
 // The packet that the favorite would send next, if it has one.
