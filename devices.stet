@@ -178,10 +178,14 @@ pub inline fn Devices.choose(edit self, favored: Favored?) -> u8 {
     if not favorite.can_afford(packet, @scheduler.quantum) { favorite.is_busy = true }
   }
 
-  if @scheduler.is_round_over() and not @does_favorite_send(favored) { @end_round() }
+  // With no favorite, the scheduler ends each round by itself.
+  if @favorite is not none and @scheduler.is_round_over() and not @does_favorite_send(favored) {
+    @end_round()
+  }
+
   if @does_favorite_send(favored) { return @favorite?.device else never }
 
-  chosen = @scheduler.peek() else never
+  chosen = @scheduler.choose() else never
   prove @scheduler.order().count_of(chosen) > 0  // An importer needs this to rule out a panic.
   u8(chosen)
 }
@@ -197,7 +201,8 @@ inline fn Devices.does_favorite_send(self, favored: Favored?) -> Bool {
 inline fn Devices.end_round(edit self) {
   proved require @scheduler.turns_left() == 0
 
-  @scheduler.end_round()
+  // A restart does the same with less work, which shortens the longest calls.
+  if @scheduler.flows_in_line == 0 { @scheduler.restart() } else { @scheduler.end_round() }
   if edit @favorite is some(favorite) { favorite.start_round(@scheduler.quantum) }
 }
 

@@ -350,7 +350,7 @@ pub fn Scheduler.has_lapsed(self, share: Share) -> Bool { share.until < @round }
 pub inline fn Scheduler.is_round_over(self) -> Bool {
   claim result == (@turns_left() == 0)
 
-  @flows_in_line == @next_round.size()
+  @this_round.is_empty() and @sparse.is_empty() and @large.is_empty()
 }
 
 // `choose` does this by itself, if any flow is in line.
