@@ -17,7 +17,7 @@
 
 must not panic
 
-import ./scheduler { Quantum, Scheduler, Share }
+import ./scheduler { Quantum, Scheduler, Share, counts_as_large }
 
 pub type DeviceCount = Size where 1 <= it <= 256
 pub type DeviceNumber = Size where it <= 255
@@ -26,7 +26,7 @@ pub type DeviceNumber = Size where it <= 255
 pub data Favored { cost: Quantum, is_light: Bool }
 
 pub spec fn Favored.is_valid(self, quantum: Int) -> Bool {
-  @cost <= quantum and not (@is_light and 2 * @cost > quantum)
+  @cost <= quantum and not (@is_light and counts_as_large(@cost, quantum))
 }
 
 pub type Favorite {
@@ -215,7 +215,7 @@ pub inline fn Devices.charge(edit self, device: u8, cost: Quantum) {
   claim @keeps_favor_after_sending(old self, device, cost)
     and ((old self).is_busy() or not @is_busy())
 
-  claim if @favors(device) and 2 * cost > @quantum() { @used(device) < @quantum() }
+  claim if @favors(device) and counts_as_large(cost, @quantum()) { @used(device) < @quantum() }
 
   // It adds to that device's lead, and comes off the others' leads over it.
   claim every mine: u8 {
@@ -270,7 +270,7 @@ pub spec fn Devices.has_chosen(self, device: u8, cost: Quantum) -> Bool {
     and @held[device] > 0
     and if @favors(device) {
       @favorite_used() + cost < 2 * @quantum()
-        and (2 * cost <= @quantum() or @scheduler.turns_left() == 0)
+        and (not counts_as_large(cost, @quantum()) or @scheduler.turns_left() == 0)
     } else {
       @scheduler.has_chosen(device)
     }
@@ -288,7 +288,7 @@ pub proof fn large_is_last(devices: Devices, favored: Favored?, other: u8) {
   claim 0 <= next < devices.held.size and devices.held[next] > 0
   claim if devices.favors(next)
       and favored is some(packet)
-      and 2 * packet.cost > devices.quantum() {
+      and counts_as_large(packet.cost, devices.quantum()) {
     devices.used(other) >= devices.quantum()
   }
 

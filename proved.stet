@@ -1,6 +1,7 @@
 // What users rely on over a whole run of calls, where uplink.stet's claims are about one call each.
 
 import ./pacer { latest_time }
+import ./scheduler { counts_as_large }
 import ./uplink { Departure, Rate, Settings, Uplink }
 import ./wire { Header }
 
@@ -188,7 +189,7 @@ spec data Stretch { sent: [Int] }
 spec fn sends_little(queue: Uplink<Int>, favorite: u8, sent: [Int], quantum: Int) -> Bool {
   cost = first_cost(queue, queue.next_flow_of(favorite))
   queue.held_by(favorite) == 0
-    or (2 * cost <= quantum and (sent.get(favorite) else 0) + cost < quantum)
+    or (not counts_as_large(cost, quantum) and (sent.get(favorite) else 0) + cost < quantum)
 }
 
 // This is one step of passed_over, whose proof is too long to find in one piece.

@@ -98,6 +98,9 @@ pub type FlowCount = Size where 1 <= it <= 1 << 16
 // This has room for the cost of the largest packet.
 pub type Quantum = Size where it <= 1 << 32
 
+// What claims mean by a large packet: one that costs more than half of a quantum.
+pub spec fn counts_as_large(cost: Int, quantum: Int) -> Bool { 2 * cost > quantum }
+
 // Reaching this would take centuries. From then on flows still take turns, but shares don't lapse.
 const last_round = Int.max_value() - 1
 
@@ -480,8 +483,11 @@ pub inline fn Scheduler.charge(
 // game. And since a round of many uploads would outlast a game's quantum, a flow that comes back
 // with a small packet gets a new one, as long as the sparse line has sent no more than the others.
 
-// Whether a packet costs more than half of a quantum.
-pub inline fn Scheduler.is_large(self, cost: Quantum) -> Bool { 2 * cost > @quantum }
+pub inline fn Scheduler.is_large(self, cost: Quantum) -> Bool {
+  claim result == counts_as_large(cost, @quantum)
+
+  2 * cost > @quantum
+}
 
 // Whether the next packet isn't large, its flow is sparse, and one like it from each sparse flow
 // would come to less than a quantum. A flood's flows are sparse too, but it has many of them

@@ -13,7 +13,7 @@ import ./codel { Codel, Limits, Sample }
 import ./devices { Devices, Favored }
 import ./directory { Directory }
 import ./pacer { Pacer }
-import ./scheduler { Scheduler, Share }
+import ./scheduler { Scheduler, Share, counts_as_large }
 import ./slots { Slots, bytes_of }
 import ./wire { Header }
 
@@ -585,7 +585,7 @@ pub inline fn Uplink.dequeue(edit self, now: Duration) -> Departure<T> {
   // Its large packets leave it more than the cost of an mtu to go first with.
   claim if result is :send(_, _) | :mark(_, _) and @settings.devices > 1 {
     if @settings.favorite == sender
-        and 2 * @settings.cost(before[0].header.size) > @settings.quantum() {
+        and counts_as_large(@settings.cost(before[0].header.size), @settings.quantum()) {
       @used_by(u8(sender)) < @settings.quantum()
     }
   }
@@ -867,7 +867,7 @@ pub proof fn favorite_is_next<T: Owned>(queue: Uplink<T>, favorite: u8) {
 
   claim if queue.held_by(favorite) > 0
       and not queue.is_favorite_busy()
-      and 2 * queue.settings.cost(packets[0].header.size) <= queue.settings.quantum()
+      and not counts_as_large(queue.settings.cost(packets[0].header.size), queue.settings.quantum())
       and queue.used_by(favorite) + queue.settings.cost(packets[0].header.size)
         < 2 * queue.settings.quantum() {
     queue.next_flow() == queue.next_flow_of(favorite)
@@ -886,7 +886,7 @@ pub proof fn large_packets_go_last<T: Owned>(queue: Uplink<T>, favorite: u8, oth
 
   claim if packets.size > 0
       and queue.device_of(queue.next_flow()) == favorite
-      and 2 * queue.settings.cost(packets[0].header.size) > queue.settings.quantum() {
+      and counts_as_large(queue.settings.cost(packets[0].header.size), queue.settings.quantum()) {
     queue.used_by(other) >= queue.settings.quantum()
   }
 
