@@ -3,6 +3,9 @@
 // Call enqueue for each packet that arrives, and dequeue whenever the line is free. If you set a
 // rate, dequeue tells you when that is. The queue holds an item of your choice for each packet,
 // such as its bytes or a buffer's number, and gives each item back exactly once.
+//
+// The calls come first here, and then the queue's state. parts/terms.stet defines their claims'
+// terms.
 
 pub module
 
@@ -16,6 +19,8 @@ import ./pacer { Pacer }
 import ./scheduler { Scheduler, Share, counts_as_large }
 import ./slots { Slots, bytes_of }
 import ./wire { Header }
+
+part parts/arrivals, parts/flows, parts/terms, parts/lemmas
 
 // A time, counted from a start of your choice.
 pub type Time = codel.Time
@@ -92,10 +97,6 @@ fn Settings.limits(self) -> Limits { Limits { target: @target, interval: @interv
 fn Settings.quantum(self) -> Cost { @cost(@mtu) }
 fn Settings.is_shared(self) -> Bool { @devices > 1 }
 
-// Only claims use these.
-pub type Packet<T> = slots.Packet<T>
-pub type Wait = codel.Wait
-
 pub type Refusal = no_room | over_mtu | unknown_flow | unknown_device
 
 // What became of a packet that arrived. With `replaced` it was queued too, and the item is that of
@@ -111,111 +112,6 @@ pub type Departure<T: Owned> =
   | mark(T, Duration)
   | drop(T, Duration)
   | not_until(Duration)
-
-// Its slots and bytes mean nothing while it has no packets. Every default has to be zero, here and
-// in Share and Codel, or the flows that are never used would take memory too.
-type Flow {
-  first: u32 = 0,
-  last: u32 = 0,
-  packets: u32 = 0,
-  // The device that its packets count for, and in whose rounds its share is counted.
-  device: u8 = 0,
-  bytes: Int = 0,
-  share: Share = Share(),
-  codel: Codel = Codel(),
-}
-
-// Whether a new Flow would do just the same as this one, now and at any later time.
-fn Flow.is_stale(self, schedulers: [Scheduler], interval: Period, now: Time) -> Bool {
-  @packets == 0
-    and schedulers.get(@device) is some(scheduler)
-    and scheduler.has_lapsed(@share)
-    and not @codel.would_relapse(interval, now)
-}
-
-pub type Uplink<T: Owned> {
-  // Only the rate can change.
-  pub readonly settings: Settings,
-  // How many packets are waiting.
-  pub readonly size: u32 = 0,
-  // The time of the latest call. The next one can't be earlier.
-  pub readonly time: Time = 0s,
-  slots: Slots<T>,
-  // By a flow number's low byte, the slot that such a flow last put an acknowledgment in. It's only
-  // a guess, which the slot itself confirms.
-  ack_slots: [u32; 256] = [0; 256],
-  directory: Directory,
-  // By the directory's ids.
-  flows: List<Flow>,
-  // This isn't used for an only device, which always has the turn and holds every packet.
-  devices: Devices,
-  // By device, the turns of its flows.
-  schedulers: List<Scheduler>,
-  pacer: Pacer,
-  // By flow number, the waits of all the packets that have left, in order.
-  history: ProofOnly<List<List<Wait>>>,
-}
-  // The size is right. No flow has more than half of the slots, and nor has one of several devices.
-  claim @size == @slots.queues.sum(queue => queue.size) and @size <= @settings.capacity
-  claim every queue in @slots.queues { queue.size <= (@settings.capacity + 1) / 2 }
-  claim every packets in @devices.held { packets <= (@settings.capacity + 1) / 2 }
-  // The parts agree on how many devices, flows and slots there are.
-  claim @devices.held.size == @settings.devices and @schedulers.size == @settings.devices
-  claim every flow in @flows { flow.device < @settings.devices }
-  claim @flows.size == @settings.flows and @directory.ids.size == @settings.flows
-  claim @slots.queues.size == @settings.flows and @history.size == @settings.flows
-  claim @slots.capacity() == @settings.capacity and @slots.free.size + @size == @settings.capacity
-  claim every at in @ack_slots { at < @settings.capacity }
-  claim @size == @flows.sum(flow => flow.packets)
-  // A flow with packets has an id, under which its queue's ends and totals are kept.
-  claim every number, chain in @slots.chains {
-    if @directory.ids[number] is some(id) {
-      @flows[id].describes(chain, @slots.queues[number])
-    } else {
-      chain.size == 0
-    }
-  }
-  claim every queue in @slots.queues {
-    every packet in queue { packet.header.size <= @settings.mtu }
-  }
-  // What a new flow may inherit is as good as new.
-  claim every id, flow in @flows {
-    if @directory.owner(id) is none {
-      flow.acts_like(Flow {}, @schedulers, @settings.interval, @time)
-    }
-  }
-  // A device holds just what its flows do.
-  claim if @settings.devices > 1 { @size == @devices.held.sum() }
-  claim every device, packets in @devices.held {
-    if @settings.devices > 1 { packets == @flows.sum(flow => flow.packets_on(device)) }
-  }
-  // Each flow that has packets is in its device's line once, and no other is.
-  claim every device, scheduler in @schedulers {
-    every id: u16 {
-      scheduler.order().count_of(id) == Int(id < @flows.size and @flows[id].packets_on(device) > 0)
-    }
-  }
-  claim every device, scheduler in @schedulers {
-    scheduler.order().size == @flows.count(flow => flow.packets_on(device) > 0)
-  }
-  claim every scheduler in @schedulers {
-    scheduler.room() >= min(@settings.flows, @settings.capacity)
-      and scheduler.quantum == @settings.quantum()
-  }
-  claim every device: u8 {
-    @devices.favors(device) == (@settings.favorite == device and device < @settings.devices)
-  }
-  claim @devices.quantum() == @settings.quantum() and @pacer.rate == @settings.rate
-  claim every flow in @flows {
-    flow.share.is_valid(@settings.quantum(), is_in_line: flow.packets > 0)
-  }
-  // A controller only goes by its own flow's waits, and is calm unless that flow has a backlog.
-  claim every number, waits in @history {
-    if @directory.ids[number] is some(id) {
-      @flows[id].codel.agrees_with(waits, @settings.limits())
-    }
-  }
-  claim every flow in @flows { flow.packets >= 2 or flow.codel.is_calm() }
 
 // This is the only call that allocates.
 pub fn Uplink.new(settings: Settings = Settings {}) -> Uplink<T> {
@@ -241,21 +137,6 @@ pub fn Uplink.new(settings: Settings = Settings {}) -> Uplink<T> {
     pacer: Pacer(settings.rate),
     history: proof_only(range_list(0, settings.flows).map(_ => List<Wait>())),
   }
-}
-
-// Sets, changes or removes the rate, which `settings.rate` reads back. The last packet sent keeps
-// its time, with its end rounded up to a whole microsecond.
-pub fn Uplink.set_rate(edit self, rate: Rate?) {
-  claim @settings == Settings { ..old @settings, rate }
-  claim @free_at() == (old self).free_at() and @pacer.end() == @pacer.ticks(@free_at())
-
-  // Waiting packets, shares and paces of drops are untouched.
-  claim identical(self, Uplink { ..old self, settings: @settings, pacer: @pacer })
-  claim never allocates
-  claim terminates
-
-  @settings.rate = rate
-  @pacer.set_rate(rate)
 }
 
 // `device` is the one that the packet came from.
@@ -354,156 +235,6 @@ pub inline fn Uplink.enqueue(
   }
 
   @admit(now, header, item, u8(device))
-}
-
-// This deals with any packet.
-inline fn Uplink.admit(
-  edit self,
-  now: Time,
-  header: Header,
-  take item: T,
-  named: u8,
-) -> Arrival<T> {
-  spec before = (old self).waiting(header.flow)
-  spec packet = Packet { item: old item, header, arrived: now }
-  spec counts_for = (old self).counts_for(header.flow, named)
-  spec held = (old self).held_by(counts_for)
-
-  proved require named < @settings.devices and now == @time
-
-  // These are enqueue's claims. Without them here, its proof is too long for an importer to find.
-  claim match result {
-    :queued => identical(@waiting(header.flow), before + [packet])
-    :replaced(removed) => before.size > 0
-      and identical(removed, before[before.size - 1].item)
-      and identical(@waiting(header.flow), before.with_item_at(before.size - 1, packet))
-    :refused(given_back, _) =>
-      identical(given_back, old item) and identical(@waiting(header.flow), before)
-  }
-
-  claim every other: u16 {
-    other == header.flow or identical(@waiting(other), (old self).waiting(other))
-  }
-
-  claim (result is :replaced(_))
-    == (header.size <= @settings.mtu
-      and header.kind is :ack(newer)
-      and slots.ends_redundantly(before, newer))
-
-  claim match result {
-    :refused(_, :unknown_flow) => header.flow >= @settings.flows
-    :refused(_, :over_mtu) => header.size > @settings.mtu
-    :refused(_, :no_room) => not has_room(u32(before.size), held, old @size, @settings)
-    :queued => header.flow < @settings.flows
-      and header.size <= @settings.mtu
-      and has_room(u32(before.size), held, old @size, @settings)
-    :replaced(_) => true
-    :refused(_, :unknown_device) => false
-  }
-
-  claim if @waiting(header.flow).size > 0 { @device_of(header.flow) == counts_for }
-  claim every other: u8 {
-    @held_by(other) == (old self).held_by(other) + Int(other == counts_for and result is :queued)
-  }
-
-  claim if @settings.devices > 1 { @devices.is_fair_since(old @devices) }
-  claim @keeps_favor_on_arrival(old self)
-
-  claim @state(header.flow).codel.essence(@settings.interval, now)
-    == (old self).state(header.flow).codel.essence(@settings.interval, now)
-  claim every other: u16 {
-    other == header.flow
-      or @state(other).acts_like((old self).state(other), @schedulers, @settings.interval, now)
-  }
-
-  claim @pacer
-    == if result is :queued and old @size == 0 { (old @pacer).skipped_to(now) } else { old @pacer }
-
-  if not @directory.is_in_range(header.flow) { return :refused(item, :unknown_flow) }
-  if header.size > @settings.mtu { return :refused(item, :over_mtu) }
-
-  id = @directory.find(header.flow) else @add_flow(header.flow)
-  proof bytes_fit(@waiting(header.flow))
-  prove @flows[id].device < @settings.devices and named < @settings.devices
-  edit flow = @flows[id]
-  if header.kind is :ack(ack)
-      and flow.packets > 0
-      and @slots.is_made_redundant(flow.last, header.flow, ack) {
-    flow.bytes += header.size - @slots.packet_size(flow.last)
-    @ack_slots[header.flow & 255] = flow.last
-    return :replaced(@slots.renew(flow.last, now, header, ack, item))
-  }
-
-  // A flow only moves when it's empty, so that all its packets are in one device's line.
-  device = if flow.packets > 0 { flow.device } else { named }
-  held = if @settings.is_shared() { @devices.held[device] } else { @size }
-  if not has_room(flow.packets, held, @size, @settings) { return :refused(item, :no_room) }
-
-  if flow.packets == 0 {
-    at = @slots.push(none, now, header, item)
-    (flow.first, flow.last, flow.packets, flow.bytes) = (at, at, 1, header.size)
-    if device != flow.device { (flow.device, flow.share) = (device, Share()) }
-    edit scheduler = @schedulers[device]
-    if held == 0 { scheduler.restart() }
-    if scheduler.is_for_favorite {
-      scheduler.wake_on_favorite(id, edit flow.share, @settings.cost(header.size))
-    } else {
-      scheduler.wake(id, edit flow.share)
-    }
-
-    if @size == 0 { @pacer.skip_to(now) }  // An idle line saves up nothing.
-  } else {
-    flow.last = @slots.push(flow.last, now, header, item)
-    flow.packets += 1
-    flow.bytes += header.size
-  }
-
-  if header.kind is :ack(_) { @ack_slots[header.flow & 255] = flow.last }
-  if @settings.is_shared() { @devices.add_packet(device, is_alone: @size == 0) }
-  @size += 1
-  :queued
-}
-
-// The id may come with another flow's state, which is stale and so as good as new.
-fn Uplink.add_flow(edit self, number: u16) -> u16 {
-  proved require number < @flows.size and @directory.ids[number] is none
-
-  claim @directory.ids[number] == result and result < @flows.size
-  claim every flow: u16 {
-    @state(flow).acts_like((old self).state(flow), @schedulers, @settings.interval, @time)
-  }
-
-  @directory.add(number, @flows, flow => flow.is_stale(@schedulers, @settings.interval, @time))
-}
-
-// A flow with fewer packets than this may use the last eighth of the slots that other devices don't
-// hold.
-const short_queue = 4
-
-// Nothing that's queued is ever pushed out, so long queues have to leave room for short ones. A
-// flow may grow only while it holds fewer slots than are still free for it. Where there are several
-// devices, as many free slots as its own device holds are kept for the others.
-fn has_room(flow_packets: u32, device_packets: u32, all_packets: u32, settings: Settings) -> Bool {
-  spec capacity = settings.capacity
-
-  // The queue never overflows. Unless it's completely full, a device with nothing queued gets in,
-  // and so does any such flow of an only device.
-  claim if result { all_packets < capacity }
-  claim if flow_packets == 0 and (device_packets == 0 or settings.devices == 1) {
-    result == (all_packets < capacity)
-  }
-
-  // However much one flow or device sends, it leaves half of the slots to the others.
-  claim if result and settings.devices > 1 and device_packets <= all_packets {
-    device_packets + 1 <= (capacity + 1) / 2
-  }
-
-  claim if result and flow_packets <= all_packets { flow_packets + 1 <= (capacity + 1) / 2 }
-
-  free = Int(settings.capacity) - Int(all_packets)
-  reserved = if flow_packets < short_queue { 0 } else { (free + device_packets) / 8 }
-  kept_for_others = if settings.is_shared() { Int(device_packets) } else { 0 }
-  flow_packets < free - kept_for_others - reserved
 }
 
 pub inline fn Uplink.dequeue(edit self, now: Duration) -> Departure<T> {
@@ -705,234 +436,101 @@ pub inline fn Uplink.dequeue(edit self, now: Duration) -> Departure<T> {
   departure
 }
 
-// Counts a packet that the flow has just sent against it, its device and the line. It takes the
-// queue's parts one by one, since they only agree again once it's done.
-inline fn Flow.charge(
-  edit self,
-  id: u16,
-  device: u8,
-  edit scheduler: Scheduler,
-  edit devices: Devices,
-  edit pacer: Pacer,
-  settings: Settings,
-  now: Time,
-  size: Mtu,
-) {
-  cost = settings.cost(size)
-  scheduler.charge(id, edit @share, cost, has_more: @packets > 0)
-  if settings.is_shared() { devices.charge(device, cost) }
-  pacer.charge(now, settings.catch_up, cost)
+// Sets, changes or removes the rate, which `settings.rate` reads back. The last packet sent keeps
+// its time, with its end rounded up to a whole microsecond.
+pub fn Uplink.set_rate(edit self, rate: Rate?) {
+  claim @settings == Settings { ..old @settings, rate }
+  claim @free_at() == (old self).free_at() and @pacer.end() == @pacer.ticks(@free_at())
+
+  // Waiting packets, shares and paces of drops are untouched.
+  claim identical(self, Uplink { ..old self, settings: @settings, pacer: @pacer })
+  claim never allocates
+  claim terminates
+
+  @settings.rate = rate
+  @pacer.set_rate(rate)
 }
 
-// The packet that the favorite would send next, if it has one.
-inline fn Uplink.favored(self) -> Favored? {
-  claim result == @next_favored()
-  claim if @settings.devices > 1 { (result is not none) == @devices.is_favorite_waiting() }
-  claim if result is some(packet) { packet.is_valid(@settings.quantum()) }
-
-  scheduler = @schedulers[try @devices.favorite?.device]
-  id = try scheduler.peek()
-
-  // An importer has no saved proofs, and needs these steps to rule out a panic.
-  proof {
-    prove scheduler.order().count_of(id) > 0
-    prove id < @flows.size and @flows[id].packets > 0
-    prove @directory.owner(id) is some(number) and @directory.ids[number] == id
-  }
-
-  cost = @settings.cost(@slots.packet_size(@flows[id].first))
-  Favored { cost, is_light: scheduler.is_light(cost) }
+pub type Uplink<T: Owned> {
+  // Only the rate can change.
+  pub readonly settings: Settings,
+  // How many packets are waiting.
+  pub readonly size: u32 = 0,
+  // The time of the latest call. The next one can't be earlier.
+  pub readonly time: Time = 0s,
+  slots: Slots<T>,
+  // By a flow number's low byte, the slot that such a flow last put an acknowledgment in. It's only
+  // a guess, which the slot itself confirms.
+  ack_slots: [u32; 256] = [0; 256],
+  directory: Directory,
+  // By the directory's ids.
+  flows: List<Flow>,
+  // This isn't used for an only device, which always has the turn and holds every packet.
+  devices: Devices,
+  // By device, the turns of its flows.
+  schedulers: List<Scheduler>,
+  pacer: Pacer,
+  // By flow number, the waits of all the packets that have left, in order.
+  history: ProofOnly<List<List<Wait>>>,
 }
-
-// A flow's packets that are waiting, oldest first.
-pub spec fn Uplink.waiting(self, flow: u16) -> [Packet<T>] {
-  if flow < @slots.queues.size { @slots.queues[flow] } else { [] }
-}
-
-// The waits of all of a flow's packets that have left, in order.
-pub spec fn Uplink.waits(self, flow: u16) -> [Wait] {
-  if flow < @history.size { @history[flow] } else { [] }
-}
-
-// The first whole microsecond at which the line is free.
-pub spec fn Uplink.free_at(self) -> Time { @pacer.free_at }
-
-// Exactly when that is, in microseconds times the rate.
-pub spec fn Uplink.line_end(self) -> Int { @pacer.end() }
-
-// The device that a flow's waiting packets count for, if it has any.
-pub spec fn Uplink.device_of(self, flow: u16) -> Int { @state(flow).device }
-
-// The device that an arriving packet counts for.
-pub spec fn Uplink.counts_for(self, flow: u16, named: Int) -> Int {
-  if @waiting(flow).size > 0 { @device_of(flow) } else { named }
-}
-
-// How many of the waiting packets count for a device.
-pub spec fn Uplink.held_by(self, device: Int) -> u32 {
-  if @settings.devices > 1 {
-    @devices.held.get(device) else 0
-  } else if device == 0 {
-    @size
-  } else {
-    0
-  }
-}
-
-// How many more bytes of its share one device has used than another. proved.gain builds on this.
-pub spec fn Uplink.lead(self, other: u8, mine: u8) -> Int {
-  claim -2 * @settings.quantum() < result < 2 * @settings.quantum()
-
-  @devices.lead(other, mine)
-}
-
-// A flow that has no id is taken to be new.
-spec fn Uplink.state(self, flow: u16) -> Flow {
-  if flow < @flows.size and @directory.ids[flow] is some(id) { @flows[id] } else { Flow {} }
-}
-
-// Whether one flow's state can stand in for another's, now and at any later time. See
-// codel.only_the_essence_matters, and the claims on Scheduler and its wake.
-spec fn Flow.acts_like(
-  self,
-  other: Flow,
-  schedulers: [Scheduler],
-  interval: Period,
-  now: Time,
-) -> Bool {
-  self == other
-    or (@packets == 0
-      and other.packets == 0
-      and @has_lapsed(schedulers)
-      and other.has_lapsed(schedulers)
-      and @codel.essence(interval, now) == other.codel.essence(interval, now))
-}
-
-spec fn Flow.has_lapsed(self, schedulers: [Scheduler]) -> Bool {
-  @device < schedulers.size and schedulers[@device].has_lapsed(@share)
-}
-
-spec fn Flow.packets_on(self, device: Int) -> Int {
-  if @device == device { @packets } else { 0 }
-}
-
-// The flow that sends next, if any has a packet.
-pub spec fn Uplink.next_flow(self) -> u16 {
-  @next_flow_of(if @settings.devices > 1 { @devices.next(@next_favored()) } else { 0 })
-}
-
-// The flow that a device would send next, if it has a packet.
-pub spec fn Uplink.next_flow_of(self, device: Int) -> u16 {
-  scheduler = @schedulers.get(device) else return 0
-  @directory.owner(scheduler.order().first() else 0) else 0
-}
-
-spec fn Uplink.next_favored(self) -> Favored? {
-  favorite = try @devices.favorite?.device
-  scheduler = try @schedulers.get(favorite)
-  if scheduler.order().size == 0 { return none }
-  cost = @settings.cost((try @waiting(@next_flow_of(favorite)).first()).header.size)
-  Favored { cost, is_light: scheduler.is_light(cost) }
-}
-
-// What a device has used of its share of this round and the next.
-pub spec fn Uplink.used_by(self, device: u8) -> Int { @devices.used(device) }
-
-pub spec fn Uplink.is_favorite_busy(self) -> Bool { @devices.is_busy() }
-
-spec fn Uplink.keeps_favor_on_arrival(self, before: Uplink<T>) -> Bool {
-  @devices.keeps_favor_since(before.devices)
-    and (before.is_favorite_busy() or not @is_favorite_busy())
-    and if @settings.devices > 1
-        and before.size == 0
-        and @size > 0
-        and @devices.favorite?.device is some(favorite) {
-          @used_by(favorite) == 0 and not @is_favorite_busy()
-        }
-}
-
-// Until it's busy, the favorite is next with any small packet that leaves it under two quanta.
-pub proof fn favorite_is_next<T: Owned>(queue: Uplink<T>, favorite: u8) {
-  spec packets = queue.waiting(queue.next_flow_of(favorite))
-
-  require queue.settings.devices > 1 and queue.settings.favorite == favorite
-
-  claim if queue.held_by(favorite) > 0 {
-    packets.size > 0
-      and queue.device_of(queue.next_flow_of(favorite)) == favorite
-      and queue.next_favored()?.cost == queue.settings.cost(packets[0].header.size)
-  } else {
-    queue.next_favored() is none
-  }
-
-  claim if queue.held_by(favorite) > 0
-      and not queue.is_favorite_busy()
-      and not counts_as_large(queue.settings.cost(packets[0].header.size), queue.settings.quantum())
-      and queue.used_by(favorite) + queue.settings.cost(packets[0].header.size)
-        < 2 * queue.settings.quantum() {
-    queue.next_flow() == queue.next_flow_of(favorite)
-  }
-
-  next_flow_is_its_own(queue, favorite)
-}
-
-// A large packet of the favorite's only leaves when another device that's waiting has no turn left
-// in this round.
-pub proof fn large_packets_go_last<T: Owned>(queue: Uplink<T>, favorite: u8, other: u8) {
-  spec packets = queue.waiting(queue.next_flow())
-
-  require queue.settings.devices > 1 and queue.settings.favorite == favorite
-  require other != favorite and queue.held_by(other) > 0
-
-  claim if packets.size > 0
-      and queue.device_of(queue.next_flow()) == favorite
-      and counts_as_large(queue.settings.cost(packets[0].header.size), queue.settings.quantum()) {
-    queue.used_by(other) >= queue.settings.quantum()
-  }
-
-  spec sender = queue.devices.next(queue.next_favored())
-  favorite_is_next(queue, favorite)
-  devices.large_is_last(queue.devices, queue.next_favored(), other)
-  next_flow_is_its_own(queue, sender)
-}
-
-proof fn next_flow_is_its_own<T: Owned>(queue: Uplink<T>, device: Int) {
-  require queue.settings.devices > 1
-
-  claim if queue.held_by(device) > 0 {
-    queue.waiting(queue.next_flow_of(device)).size > 0
-      and queue.device_of(queue.next_flow_of(device)) == device
-  }
-
-  claim if 0 <= device < queue.schedulers.size {
-    (queue.schedulers[device].order().size > 0) == (queue.held_by(device) > 0)
-  }
-
-  counts_agree(queue)
-  if 0 <= device < queue.schedulers.size and queue.schedulers[device].order().first() is some(id) {
-    prove queue.schedulers[device].order().count_of(id) > 0
-    prove id < queue.flows.size and queue.flows[id].packets_on(device) > 0
-  }
-}
-
-proof fn counts_agree<T: Owned>(queue: Uplink<T>) {
-  claim every flow in queue.flows { flow.packets <= queue.held_by(flow.device) <= queue.size }
-  claim every device, scheduler in queue.schedulers {
-    scheduler.order().size > 0 or queue.held_by(device) == 0
-  }
-
-  claim every flow: u16 { queue.waiting(flow).size <= queue.size }
-}
-
-proof fn bytes_fit<T: Owned>(queue: [Packet<T>]) {
-  require every packet in queue { packet.header.size <= 1 << 31 }
-
-  claim 0 <= bytes_of(queue) <= queue.size * (1 << 31)
-}
-
-spec fn Flow.describes<T: Owned>(self, chain: [u32], queue: [Packet<T>]) -> Bool {
-  @packets == chain.size
-    and if @packets > 0 {
-      chain[0] == @first and slots.ends_with(chain, @last) and @bytes == bytes_of(queue)
+  // The size is right. No flow has more than half of the slots, and nor has one of several devices.
+  claim @size == @slots.queues.sum(queue => queue.size) and @size <= @settings.capacity
+  claim every queue in @slots.queues { queue.size <= (@settings.capacity + 1) / 2 }
+  claim every packets in @devices.held { packets <= (@settings.capacity + 1) / 2 }
+  // The parts agree on how many devices, flows and slots there are.
+  claim @devices.held.size == @settings.devices and @schedulers.size == @settings.devices
+  claim every flow in @flows { flow.device < @settings.devices }
+  claim @flows.size == @settings.flows and @directory.ids.size == @settings.flows
+  claim @slots.queues.size == @settings.flows and @history.size == @settings.flows
+  claim @slots.capacity() == @settings.capacity and @slots.free.size + @size == @settings.capacity
+  claim every at in @ack_slots { at < @settings.capacity }
+  claim @size == @flows.sum(flow => flow.packets)
+  // A flow with packets has an id, under which its queue's ends and totals are kept.
+  claim every number, chain in @slots.chains {
+    if @directory.ids[number] is some(id) {
+      @flows[id].describes(chain, @slots.queues[number])
+    } else {
+      chain.size == 0
     }
-}
+  }
+  claim every queue in @slots.queues {
+    every packet in queue { packet.header.size <= @settings.mtu }
+  }
+  // What a new flow may inherit is as good as new.
+  claim every id, flow in @flows {
+    if @directory.owner(id) is none {
+      flow.acts_like(Flow {}, @schedulers, @settings.interval, @time)
+    }
+  }
+  // A device holds just what its flows do.
+  claim if @settings.devices > 1 { @size == @devices.held.sum() }
+  claim every device, packets in @devices.held {
+    if @settings.devices > 1 { packets == @flows.sum(flow => flow.packets_on(device)) }
+  }
+  // Each flow that has packets is in its device's line once, and no other is.
+  claim every device, scheduler in @schedulers {
+    every id: u16 {
+      scheduler.order().count_of(id) == Int(id < @flows.size and @flows[id].packets_on(device) > 0)
+    }
+  }
+  claim every device, scheduler in @schedulers {
+    scheduler.order().size == @flows.count(flow => flow.packets_on(device) > 0)
+  }
+  claim every scheduler in @schedulers {
+    scheduler.room() >= min(@settings.flows, @settings.capacity)
+      and scheduler.quantum == @settings.quantum()
+  }
+  claim every device: u8 {
+    @devices.favors(device) == (@settings.favorite == device and device < @settings.devices)
+  }
+  claim @devices.quantum() == @settings.quantum() and @pacer.rate == @settings.rate
+  claim every flow in @flows {
+    flow.share.is_valid(@settings.quantum(), is_in_line: flow.packets > 0)
+  }
+  // A controller only goes by its own flow's waits, and is calm unless that flow has a backlog.
+  claim every number, waits in @history {
+    if @directory.ids[number] is some(id) {
+      @flows[id].codel.agrees_with(waits, @settings.limits())
+    }
+  }
+  claim every flow in @flows { flow.packets >= 2 or flow.codel.is_calm() }
