@@ -147,73 +147,22 @@ pub inline fn Uplink.enqueue(
   take item: T,
   device: Int = 0,
 ) -> Arrival<T> {
-  spec before = (old self).waiting(header.flow)
-  spec packet = Packet { item: old item, header, arrived: now }
-  spec counts_for = (old self).counts_for(header.flow, device)
-  spec held = (old self).held_by(counts_for)
-
   require now >= @time
 
-  // The packet goes to the back of its own flow, takes the place of the last one there, or comes
-  // straight back.
-  claim match result {
-    :queued => identical(@waiting(header.flow), before + [packet])
-    :replaced(removed) => before.size > 0
-      and identical(removed, before[before.size - 1].item)
-      and identical(@waiting(header.flow), before.with_item_at(before.size - 1, packet))
-    :refused(given_back, _) =>
-      identical(given_back, old item) and identical(@waiting(header.flow), before)
-  }
+  // The packet is queued, replaces an acknowledgment or comes straight back, for a true reason.
+  claim @has_placed(old self, Packet { item: old item, header, arrived: now }, result)
+  claim (old self).is_right_answer(header, device, result)
 
-  claim every other: u16 {
-    other == header.flow or identical(@waiting(other), (old self).waiting(other))
-  }
-
-  // It replaces one exactly when both are acknowledgments, and it says all that the other said.
-  claim (result is :replaced(_))
-    == (0 <= device < @settings.devices
-      and header.size <= @settings.mtu
-      and header.kind is :ack(newer)
-      and slots.ends_redundantly(before, newer))
-
-  // It's only refused for a true reason, and only queued if there's none.
-  claim (result is :refused(_, :unknown_device)) == not (0 <= device < @settings.devices)
-  claim match result {
-    :refused(_, :unknown_flow) => header.flow >= @settings.flows
-    :refused(_, :over_mtu) => header.size > @settings.mtu
-    :refused(_, :no_room) => not has_room(u32(before.size), held, old @size, @settings)
-    :queued => header.flow < @settings.flows
-      and header.size <= @settings.mtu
-      and has_room(u32(before.size), held, old @size, @settings)
-    :replaced(_) | :refused(_, :unknown_device) => true
-  }
+  // It counts for the right device, and disturbs no share, pace of drops or time on the line.
+  claim @has_counted(old self, header.flow, device, result)
+  claim @has_kept_records(old self, header.flow)
+  claim @has_kept_line(old self, result)
 
   // Whatever the others hold, a device with nothing queued gets any slot that's free.
-  claim if held == 0 and old @size < @settings.capacity { result is not :refused(_, :no_room) }
-
-  // It counts for the device that it names, unless its flow has packets that count for another.
-  claim if @waiting(header.flow).size > 0 { @device_of(header.flow) == counts_for }
-  claim every other: u8 {
-    @held_by(other) == (old self).held_by(other) + Int(other == counts_for and result is :queued)
+  claim if (old self).held_by((old self).counts_for(header.flow, device)) == 0
+      and old @size < @settings.capacity {
+    result is not :refused(_, :no_room)
   }
-
-  // No arrival, on any flow, wipes out a device's lead over one that's waiting.
-  claim if @settings.devices > 1 { @devices.is_fair_since(old @devices) }
-
-  // No arrival counts against the favorite, and one that finds the queue empty clears its record.
-  claim @keeps_favor_on_arrival(old self)
-
-  // Whichever ids change hands, no flow gains or loses a pace, and no other flow a share.
-  claim @state(header.flow).codel.essence(@settings.interval, now)
-    == (old self).state(header.flow).codel.essence(@settings.interval, now)
-  claim every other: u16 {
-    other == header.flow
-      or @state(other).acts_like((old self).state(other), @schedulers, @settings.interval, now)
-  }
-
-  // An idle line saves up nothing, and no other arrival changes when it's free.
-  claim @pacer
-    == if result is :queued and old @size == 0 { (old @pacer).skipped_to(now) } else { old @pacer }
 
   claim every flow: u16 { @waits(flow) == (old self).waits(flow) }
   claim @settings == old @settings and @time == now

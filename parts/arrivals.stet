@@ -10,65 +10,20 @@ inline fn Uplink.admit(
   take item: T,
   named: u8,
 ) -> Arrival<T> {
-  spec before = (old self).waiting(header.flow)
-  spec packet = Packet { item: old item, header, arrived: now }
-  spec counts_for = (old self).counts_for(header.flow, named)
-  spec held = (old self).held_by(counts_for)
-
   proved require named < @settings.devices and now == @time
 
   // These are enqueue's claims. Without them here, its proof is too long for an importer to find.
-  claim match result {
-    :queued => identical(@waiting(header.flow), before + [packet])
-    :replaced(removed) => before.size > 0
-      and identical(removed, before[before.size - 1].item)
-      and identical(@waiting(header.flow), before.with_item_at(before.size - 1, packet))
-    :refused(given_back, _) =>
-      identical(given_back, old item) and identical(@waiting(header.flow), before)
-  }
-
-  claim every other: u16 {
-    other == header.flow or identical(@waiting(other), (old self).waiting(other))
-  }
-
-  claim (result is :replaced(_))
-    == (header.size <= @settings.mtu
-      and header.kind is :ack(newer)
-      and slots.ends_redundantly(before, newer))
-
-  claim match result {
-    :refused(_, :unknown_flow) => header.flow >= @settings.flows
-    :refused(_, :over_mtu) => header.size > @settings.mtu
-    :refused(_, :no_room) => not has_room(u32(before.size), held, old @size, @settings)
-    :queued => header.flow < @settings.flows
-      and header.size <= @settings.mtu
-      and has_room(u32(before.size), held, old @size, @settings)
-    :replaced(_) => true
-    :refused(_, :unknown_device) => false
-  }
-
-  claim if @waiting(header.flow).size > 0 { @device_of(header.flow) == counts_for }
-  claim every other: u8 {
-    @held_by(other) == (old self).held_by(other) + Int(other == counts_for and result is :queued)
-  }
-
-  claim if @settings.devices > 1 { @devices.is_fair_since(old @devices) }
-  claim @keeps_favor_on_arrival(old self)
-
-  claim @state(header.flow).codel.essence(@settings.interval, now)
-    == (old self).state(header.flow).codel.essence(@settings.interval, now)
-  claim every other: u16 {
-    other == header.flow
-      or @state(other).acts_like((old self).state(other), @schedulers, @settings.interval, now)
-  }
-
-  claim @pacer
-    == if result is :queued and old @size == 0 { (old @pacer).skipped_to(now) } else { old @pacer }
+  claim @has_placed(old self, Packet { item: old item, header, arrived: now }, result)
+  claim (old self).is_right_answer(header, named, result)
+  claim @has_counted(old self, header.flow, named, result)
+  claim @has_kept_records(old self, header.flow)
+  claim @has_kept_line(old self, result)
 
   if not @directory.is_in_range(header.flow) { return :refused(item, :unknown_flow) }
   if header.size > @settings.mtu { return :refused(item, :over_mtu) }
 
   id = @directory.find(header.flow) else @add_flow(header.flow)
+  spec found = self
   proof bytes_fit(@waiting(header.flow))
   prove @flows[id].device < @settings.devices and named < @settings.devices
   edit flow = @flows[id]
@@ -107,6 +62,15 @@ inline fn Uplink.admit(
   if header.kind is :ack(_) { @ack_slots[header.flow & 255] = flow.last }
   if @settings.is_shared() { @devices.add_packet(device, is_alone: @size == 0) }
   @size += 1
+
+  // Without these, the proof about other flows' records takes a long search.
+  proof {
+    prove every other: u16 { other == header.flow or @state(other) == found.state(other) }
+    prove every idle: Flow {
+      if idle.has_lapsed(found.schedulers) { idle.has_lapsed(@schedulers) }
+    }
+  }
+
   :queued
 }
 

@@ -120,6 +120,66 @@ spec fn Flow.has_lapsed(self, schedulers: [Scheduler]) -> Bool {
 
 // ---- What an arrival does
 
+// The packet goes to the back of its own flow, takes the place of the last one there, or comes
+// straight back. No other flow's packets change.
+spec fn Uplink.has_placed(self, before: Uplink<T>, packet: Packet<T>, answer: Arrival<T>) -> Bool {
+  flow = packet.header.flow
+  earlier = before.waiting(flow)
+  is_placed = match answer {
+    :queued => identical(@waiting(flow), earlier + [packet])
+    :replaced(removed) => earlier.size > 0
+      and identical(removed, earlier[earlier.size - 1].item)
+      and identical(@waiting(flow), earlier.with_item_at(earlier.size - 1, packet))
+    :refused(given_back, _) =>
+      identical(given_back, packet.item) and identical(@waiting(flow), earlier)
+  }
+
+  is_placed and every other: u16 {
+    other == flow or identical(@waiting(other), before.waiting(other))
+  }
+}
+
+// A packet replaces one exactly when both are acknowledgments, and it says all that the other said.
+// It's only refused for a true reason, and only queued if there's none.
+spec fn Uplink.is_right_answer(self, header: Header, named: Int, answer: Arrival<T>) -> Bool {
+  earlier = @waiting(header.flow)
+  is_known = 0 <= named < @settings.devices
+  replaces = is_known
+    and header.size <= @settings.mtu
+    and header.kind is :ack(newer)
+    and slots.ends_redundantly(earlier, newer)
+  is_room = has_room(u32(earlier.size), @held_by(@counts_for(header.flow, named)), @size, @settings)
+
+  (answer is :replaced(_)) == replaces
+    and (answer is :refused(_, :unknown_device)) == not is_known
+    and match answer {
+      :refused(_, :unknown_flow) => header.flow >= @settings.flows
+      :refused(_, :over_mtu) => header.size > @settings.mtu
+      :refused(_, :no_room) => not is_room
+      :queued => header.flow < @settings.flows and header.size <= @settings.mtu and is_room
+      :replaced(_) | :refused(_, :unknown_device) => true
+    }
+}
+
+// A packet counts for the device that it names, unless its flow has packets that count for another.
+// No arrival, on any flow, wipes out a device's lead over one that's waiting.
+spec fn Uplink.has_counted(
+  self,
+  before: Uplink<T>,
+  flow: u16,
+  named: Int,
+  answer: Arrival<T>,
+) -> Bool {
+  device = before.counts_for(flow, named)
+  (@waiting(flow).size == 0 or @device_of(flow) == device)
+    and every other: u8 {
+      @held_by(other) == before.held_by(other) + Int(other == device and answer is :queued)
+    }
+    and (@settings.devices == 1 or @devices.is_fair_since(before.devices))
+    and @keeps_favor_on_arrival(before)
+}
+
+// No arrival counts against the favorite, and one that finds the queue empty clears its record.
 spec fn Uplink.keeps_favor_on_arrival(self, before: Uplink<T>) -> Bool {
   @devices.keeps_favor_since(before.devices)
     and (before.is_favorite_busy() or not @is_favorite_busy())
@@ -129,4 +189,19 @@ spec fn Uplink.keeps_favor_on_arrival(self, before: Uplink<T>) -> Bool {
         and @devices.favorite?.device is some(favorite) {
           @used_by(favorite) == 0 and not @is_favorite_busy()
         }
+}
+
+// Whichever ids change hands, no flow gains or loses a pace, and no other flow a share.
+spec fn Uplink.has_kept_records(self, before: Uplink<T>, flow: u16) -> Bool {
+  interval = @settings.interval
+  @state(flow).codel.essence(interval, @time) == before.state(flow).codel.essence(interval, @time)
+    and every other: u16 {
+      other == flow or @state(other).acts_like(before.state(other), @schedulers, interval, @time)
+    }
+}
+
+// An idle line saves up nothing, and no other arrival changes when it's free.
+spec fn Uplink.has_kept_line(self, before: Uplink<T>, answer: Arrival<T>) -> Bool {
+  ends_idle_spell = answer is :queued and before.size == 0
+  @pacer == if ends_idle_spell { before.pacer.skipped_to(@time) } else { before.pacer }
 }
