@@ -324,6 +324,7 @@ pub inline fn Uplink.dequeue(edit self, now: Duration) -> Departure<T> {
   // This comes before any choice, since choosing can start a round.
   if now < @pacer.free_at and @size > 0 { return :not_until(@pacer.free_at) }
 
+  // If the queue is empty, device 0 has no flow to choose. An earlier test for that is slower.
   device = if @settings.is_shared() and @size > 0 { @devices.choose(@favored()) } else { 0 }
   edit scheduler = @schedulers[device]
   id = scheduler.choose() else return :empty
@@ -377,6 +378,7 @@ pub inline fn Uplink.dequeue(edit self, now: Duration) -> Departure<T> {
     if is_signaled { :mark(left.item, waited) } else { :send(left.item, waited) }
   }
 
+  // On the favorite, a sparse flow that has come to a large packet goes behind the others.
   if scheduler.expects_small_from(id)
       and scheduler.is_large(@settings.cost(@slots.packet_size(flow.first))) {
     scheduler.step_aside(id)
